@@ -37,6 +37,8 @@ pub table Finding | code: Code {
 pub data Marking { codes: List<Code>, call: Call }
 
 pub fn finding(school: School, papers: Papers, period: Int) -> Finding {
+  require papers.fit(school) and 0 <= period < school.periods()
+
   bell = school.bells[period]
   if papers.trip is some(trip) and trip.is_counted and trip.hours.overlaps(bell) {
     return :counted_on_trip
@@ -58,46 +60,31 @@ fn absence(school: School, papers: Papers, period: Int) -> Finding {
   if note.received - papers.day > school.note_days { :note_overdue } else { :note_accepted }
 }
 
-pub fn findings(school: School, papers: Papers) -> List<Finding> {
-  claim result.size == school.periods()
-  claim every period in 0..result.size { result[period] == finding(school, papers, period) }
-
-  List.filled_by(school.periods(), period => finding(school, papers, period))
-}
-
 // Whether nothing explains this period, and no adult has seen the child since.
 pub fn is_lost_from(school: School, papers: Papers, period: Int) -> Bool {
+  require papers.fit(school) and 0 <= period < school.periods()
+
   if finding(school, papers, period) != :unexplained { return false }
   if papers.slip is some(stamp) and stamp >= school.bells[period].from { return false }
-  for later in period..school.periods() {
-    if finding(school, papers, later).code.was_seen { return false }
-  }
-
-  true
+  every later in period..school.periods() { not finding(school, papers, later).code.was_seen }
 }
 
 // Whether no adult can account for the child.
 pub fn is_missing(school: School, papers: Papers) -> Bool {
-  for period in 0..school.periods() {
-    if is_lost_from(school, papers, period) { return true }
-  }
+  require papers.fit(school)
 
-  false
+  any period in 0..school.periods() { is_lost_from(school, papers, period) }
 }
 
 pub fn right_marking(school: School, papers: Papers) -> Marking {
+  require papers.fit(school)
+  claim never panics
   claim result.codes.size == school.periods()
   claim (result.call == :alarm) == is_missing(school, papers)
 
-  codes = findings(school, papers).map(found => found.code)
-  needs_call = codes.has(:unexcused) or (school.calls_about_lates and codes.has(:late))
-  call: Call = if is_missing(school, papers) {
-    :alarm
-  } else if needs_call {
-    :home
-  } else {
-    :no_call
-  }
+  codes = List.filled_by(school.periods(), period => finding(school, papers, period).code)
+  if is_missing(school, papers) { return Marking { codes, call: :alarm } }
 
-  Marking { codes, call }
+  needs_call = codes.has(:unexcused) or (school.calls_about_lates and codes.has(:late))
+  Marking { codes, call: if needs_call { :home } else { :no_call } }
 }

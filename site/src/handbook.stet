@@ -1,0 +1,122 @@
+// The office handbook as logic, and the proof that any papers have exactly one right marking.
+//
+// Each code and each call has its own clause, and no clause takes priority over another, so nothing
+// in their form stops two from applying at once, or none. They share no code with marking.stet.
+import ./marking { Call, Code, right_marking }
+import ./papers { Papers }
+import ./school { School }
+
+spec fn is_on_trip(school: School, papers: Papers, period: Int) -> Bool {
+  bell = school.bells[period]
+  papers.trip is some(trip)
+    and trip.is_counted
+    and trip.hours.from < bell.to
+    and bell.from < trip.hours.to
+}
+
+// The slip was stamped during this period, or in the gap before it.
+spec fn arrives_for(school: School, papers: Papers, period: Int) -> Bool {
+  papers.slip is some(stamp)
+    and stamp < school.bells[period].to
+    and (period == 0 or school.bells[period - 1].to <= stamp)
+}
+
+spec fn arrives_within(school: School, papers: Papers, period: Int, minutes: Int) -> Bool {
+  arrives_for(school, papers, period)
+    and papers.slip is some(stamp)
+    and stamp <= school.bells[period].from + minutes
+}
+
+// A tick only stands once the period that the slip settles is over.
+spec fn has_standing_tick(school: School, papers: Papers, period: Int) -> Bool {
+  papers.ticks[period] and match papers.slip {
+    some(stamp) => period > 0 and stamp < school.bells[period - 1].to
+    none => true
+  }
+}
+
+spec fn is_absent(school: School, papers: Papers, period: Int) -> Bool {
+  not is_on_trip(school, papers, period)
+    and not arrives_within(school, papers, period, school.closes_after)
+    and not has_standing_tick(school, papers, period)
+}
+
+spec fn has_note_for(school: School, papers: Papers, period: Int) -> Bool {
+  bell = school.bells[period]
+  papers.note is some(note) and match note.span {
+    :all_day => true
+    :morning => period + 1 <= school.morning_periods
+    :afternoon => period + 1 > school.morning_periods
+    :between(hours) => hours.from < bell.to and bell.from < hours.to
+  }
+}
+
+spec fn has_excuse_for(school: School, papers: Papers, period: Int) -> Bool {
+  has_note_for(school, papers, period)
+    and papers.note is some(note)
+    and (note.reason is :illness | :dentist | :doctor or school.also_accepts.has(note.reason))
+    and note.received <= papers.day + school.note_days
+}
+
+spec fn allows_code(school: School, papers: Papers, period: Int, code: Code) -> Bool {
+  is_on_time = arrives_within(school, papers, period, school.grace)
+  is_in_class = arrives_within(school, papers, period, school.closes_after)
+  is_away = is_on_trip(school, papers, period)
+  match code {
+    :trip => is_away
+    :present => not is_away and (is_on_time or has_standing_tick(school, papers, period))
+    :late => not is_away and is_in_class and not is_on_time
+    :excused => is_absent(school, papers, period) and has_excuse_for(school, papers, period)
+    :unexcused => is_absent(school, papers, period) and not has_excuse_for(school, papers, period)
+  }
+}
+
+// No note speaks for some absence, and no teacher, trip leader or clerk has seen the child since.
+spec fn is_unaccounted_for(school: School, papers: Papers) -> Bool {
+  any period in 0..school.bells.size {
+    not has_note_for(school, papers, period)
+      and not (papers.slip is some(stamp) and stamp >= school.bells[period].from)
+      and every later in period..school.bells.size { is_absent(school, papers, later) }
+  }
+}
+
+spec fn concerns_the_family(school: School, papers: Papers) -> Bool {
+  any period in 0..school.bells.size {
+    allows_code(school, papers, period, :unexcused)
+      or (school.calls_about_lates and allows_code(school, papers, period, :late))
+  }
+}
+
+spec fn allows_call(school: School, papers: Papers, call: Call) -> Bool {
+  match call {
+    :alarm => is_unaccounted_for(school, papers)
+    :home => concerns_the_family(school, papers) and not is_unaccounted_for(school, papers)
+    :no_call => not concerns_the_family(school, papers)
+  }
+}
+
+// The handbook allows the page's code for a period, and no other.
+pub proof fn has_one_right_code(school: School, papers: Papers, period: Int, code: Code) {
+  require papers.fit(school) and 0 <= period < school.bells.size
+  claim allows_code(school, papers, period, code)
+    == (code == right_marking(school, papers).codes[period])
+}
+
+// The handbook allows the page's call, and no other.
+pub proof fn has_one_right_call(school: School, papers: Papers, call: Call) {
+  require papers.fit(school)
+  claim allows_call(school, papers, call) == (call == right_marking(school, papers).call)
+}
+
+// This is the harm that the rules are there to stop. Whatever a school's settings, a child who ends
+// the day with no adult's word for where they are gets the alarm.
+pub proof fn nobody_vanishes_quietly(school: School, papers: Papers) {
+  spec last = school.bells.size - 1
+
+  require papers.fit(school) and not papers.ticks[last]
+  require papers.note is none
+  require not (papers.trip is some(trip) and trip.is_counted)
+  require not (papers.slip is some(stamp) and stamp >= school.bells[last - 1].to)
+
+  claim right_marking(school, papers).call == :alarm
+}
