@@ -1,0 +1,121 @@
+// The mistaken rules that a beginner might hold, and how someone who held each would mark a case.
+import json { Json }
+import ./calendar { Hours, noon, with_weekends }
+import ./marking { Marking, right_marking }
+import ./papers { Note, Papers, Span }
+import ./school { Reason, School }
+
+// The course adds a kind of paperwork at each stage.
+pub table Stage | title: Str {
+  basics        | "Slips and notes"
+  trips         | "Bells and trips"
+  half_days     | "Half days"
+  belated       | "Belated notes"
+}
+
+pub Stage is Json
+
+pub table Mistake       | stage: Stage {
+  note_covers_day       | :basics
+  roll_beats_slip       | :basics
+  missing_can_wait      | :basics
+  back_means_fine       | :basics
+  any_slip_is_late      | :trips
+  register_never_closes | :trips
+  roll_beats_trip       | :trips
+  list_is_head_count    | :trips
+  half_is_whole         | :half_days
+  half_ends_at_noon     | :half_days
+  note_beats_roll       | :half_days
+  deadline_ignored      | :belated
+  weekends_count        | :belated
+  any_reason_will_do    | :belated
+}
+
+pub Mistake is Json
+
+pub fn Mistake.is_open_at(self, stage: Stage) -> Bool { Int(@stage) <= Int(stage) }
+
+// A school's own rules can make a mistake harmless, and then there's nothing to drill.
+pub fn Mistake.matters_at(self, school: School) -> Bool {
+  match self {
+    :register_never_closes => school.bells.any(bell => bell.length() > school.closes_after + 1)
+    :half_ends_at_noon => noon_misleads(school, :morning) or noon_misleads(school, :afternoon)
+    :any_reason_will_do => Reason.all.any(reason => not school.accepts(reason))
+    else => true
+  }
+}
+
+// A half day, as it's read by someone who divides the day at twelve o'clock.
+pub fn split_at_noon(school: School, span: Span) -> Span {
+  day = school.hours()
+  if not (day.from < noon < day.to) { return span }
+  match span {
+    :morning => :between(Hours { from: day.from, to: noon })
+    :afternoon => :between(Hours { from: noon, to: day.to })
+    else => span
+  }
+}
+
+pub fn noon_misleads(school: School, half: Span) -> Bool {
+  misread = split_at_noon(school, half)
+  any period in 0..school.periods() {
+    half.covers(school, period) != misread.covers(school, period)
+  }
+}
+
+// What a clerk would write if this were their only mistake.
+pub fn mistaken_marking(mistake: Mistake, school: School, papers: Papers) -> Marking {
+  var marking = right_marking(school, misread(mistake, school, papers))
+  is_back = marking.codes[school.periods() - 1].was_seen
+  if mistake == :missing_can_wait and marking.call == :alarm { marking.call = :home }
+  if mistake == :back_means_fine and is_back and marking.codes.has(:unexcused) {
+    marking.call = :no_call
+  }
+
+  marking
+}
+
+// Most mistakes amount to applying the right rules to papers that say something else.
+fn misread(mistake: Mistake, school: School, papers: Papers) -> Papers {
+  var seen = papers
+  match mistake {
+    :roll_beats_slip => seen.slip = none
+    :roll_beats_trip => seen.trip = none
+    :list_is_head_count => if edit seen.trip is some(trip) { trip.is_counted = true }
+    :any_slip_is_late | :register_never_closes => misread_stamp(mistake, school, edit seen)
+    :note_beats_roll => if papers.note is some(note) {
+      for period in 0..school.periods() {
+        if note.span.covers(school, period) { seen.ticks[period] = false }
+      }
+    }
+    else => if edit seen.note is some(note) { misread_note(mistake, school, papers, edit note) }
+  }
+
+  seen
+}
+
+fn misread_stamp(mistake: Mistake, school: School, edit papers: Papers) {
+  stamp = papers.slip else return
+  bell = school.bells.first_where(hours => stamp < hours.to) else return
+  papers.slip = if mistake == :any_slip_is_late {
+    max(stamp, bell.from + school.grace + 1)
+  } else {
+    min(stamp, bell.from + school.closes_after)
+  }
+}
+
+fn misread_note(mistake: Mistake, school: School, papers: Papers, edit note: Note) {
+  days_with_weekends = with_weekends(note.received) - with_weekends(papers.day)
+  match mistake {
+    :note_covers_day if note.span is :between(_) => note.span = :all_day
+    :half_is_whole if note.span is :morning | :afternoon => note.span = :all_day
+    :half_ends_at_noon => note.span = split_at_noon(school, note.span)
+    :any_reason_will_do => note.reason = :illness
+    :deadline_ignored => note.received = papers.day
+    :weekends_count if days_with_weekends > school.note_days => {
+      note.received = papers.day + school.note_days + 1
+    }
+    else => {}
+  }
+}

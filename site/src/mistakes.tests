@@ -1,0 +1,55 @@
+import ./calendar { at }
+import ./helpers { letters, noted, rolls }
+import ./papers { Trip }
+import ./school { larkfield }
+
+// The right marking, and then the mistaken one.
+fn compared(mistake: Mistake, papers: Papers) -> Text {
+  right = letters(right_marking(larkfield(), papers))
+  "{right} -> {letters(mistaken_marking(mistake, larkfield(), papers))}"
+}
+
+fn stamped(hour: Int, minute: Int) -> Papers {
+  Papers { ..rolls("x/////"), slip: at(hour, minute) }
+}
+
+fn listed(is_counted: Bool) -> Papers {
+  hours = Hours { from: at(13, 40), to: at(15, 25) }
+  Papers { ..rolls("////xx"), trip: Trip { hours, is_counted } }
+}
+
+test "mistakes about slips, trips and calls" {
+  expect compared(:roll_beats_slip, stamped(9, 0)) == "LPPPPP N -> UPPPPP C"
+  expect compared(:any_slip_is_late, stamped(8, 53)) == "PPPPPP N -> LPPPPP N"
+  expect compared(:register_never_closes, stamped(9, 30)) == "UPPPPP C -> LPPPPP N"
+  expect compared(:roll_beats_trip, listed(true)) == "PPPPTT N -> PPPPUU A"
+  expect compared(:list_is_head_count, listed(false)) == "PPPPUU A -> PPPPTT N"
+  expect compared(:missing_can_wait, rolls("///xxx")) == "PPPUUU A -> PPPUUU C"
+  expect compared(:back_means_fine, rolls("//x///")) == "PPUPPP C -> PPUPPP N"
+}
+
+test "mistakes about notes" {
+  visit = Span.between(Hours { from: at(9, 0), to: at(10, 0) })
+  expect compared(:note_covers_day, noted("xxxxxx", visit)) == "EEUUUU A -> EEEEEE N"
+  expect compared(:note_beats_roll, noted("x/////", visit)) == "EPPPPP N -> EEPPPP N"
+  expect compared(:half_is_whole, noted("xxxxxx", :morning)) == "EEEEUU A -> EEEEEE N"
+  expect compared(:half_ends_at_noon, noted("xxxx//", :morning)) == "EEEEPP N -> EEEUPP C"
+
+  holiday = noted("xxxxxx", :all_day, reason: :holiday)
+  overdue = noted("xxxxxx", :all_day, days_after: 4)
+  from_friday = Papers { ..noted("xxxxxx", :all_day, days_after: 2), day: 19 }
+  expect compared(:any_reason_will_do, holiday) == "UUUUUU C -> EEEEEE N"
+  expect compared(:deadline_ignored, overdue) == "UUUUUU C -> EEEEEE N"
+  expect compared(:weekends_count, from_friday) == "EEEEEE N -> UUUUUU C"
+}
+
+test "no mistake troubles a child who was in all day" {
+  expect compared(Mistake.all[each(0..14)], rolls("//////")) == "PPPPPP N -> PPPPPP N"
+}
+
+test "a school's rules can make a mistake harmless" {
+  expect Mistake.all.all(mistake => mistake.matters_at(larkfield()))
+  lenient = School { ..larkfield(), closes_after: 90, morning_periods: 3, also_accepts: Reason.all }
+  expect Mistake.all.filter(mistake => not mistake.matters_at(lenient))
+    == [:register_never_closes, :half_ends_at_noon, :any_reason_will_do]
+}
