@@ -24,6 +24,9 @@ pub fn clock_time(minute: Minute) -> Text { "{minute / 60}:{(minute % 60).zero_p
 // School days since the term began. It began on a Monday, and has no holidays.
 pub type Day = Int where 0 <= it < 100
 
+// A day that the clerk works on. It leaves room before it for the absence behind a belated note.
+pub type Today = Int where 20 <= it < 70
+
 pub const days_in_week = 5
 
 const weekdays: List<Text> = ["Monday", "Tuesday", "Wednesday", "Thursday", "Friday"]

@@ -1,0 +1,189 @@
+// For each mistake, ways to invent a pair of cases that would show it up. These only propose, and
+// twins.stet checks each pair.
+import ./calendar { Day, Hours, days_in_week }
+import ./inventor { Inventor }
+import ./mistakes { Mistake, noon_misleads, split_at_noon }
+import ./papers { Note, Papers, Span }
+import ./school { Reason }
+
+// The mistaken rule happens to get `plain` right, and gets `trap` wrong.
+pub data Pair { plain: Papers, trap: Papers }
+
+pub fn propose(edit make: Inventor, mistake: Mistake) -> Pair {
+  match mistake {
+    :note_covers_day => overstayed_appointment(edit make)
+    :roll_beats_slip => late_arrival(edit make)
+    :missing_can_wait => vanished(edit make)
+    :back_means_fine => skipped_lesson(edit make)
+    :any_slip_is_late => just_in_time(edit make)
+    :register_never_closes => just_too_late(edit make)
+    :roll_beats_trip => outing(edit make, is_trap_counted: true)
+    :list_is_head_count => outing(edit make, is_trap_counted: false)
+    :half_is_whole => overstayed_half_day(edit make)
+    :half_ends_at_noon => away_at_noon(edit make)
+    :note_beats_roll => came_after_all(edit make)
+    :deadline_ignored => overdue_note(edit make)
+    :weekends_count => note_after_weekend(edit make)
+    :any_reason_will_do => day_off(edit make)
+  }
+}
+
+fn with_tick(papers: Papers, period: Int) -> Papers {
+  var ticked = papers
+  ticked.ticks[period] = true
+  ticked
+}
+
+fn overstayed_appointment(edit make: Inventor) -> Pair {
+  end = make.last_period()
+  first = if make.rng.chance(0.6) { 0 } else { make.rng.between(0, end - 2) }
+  last_covered = first + make.rng.below(2)
+  last_away = if make.rng.chance(0.3) { end } else { make.rng.between(last_covered + 1, end) }
+  short = make.appointment(first, last_covered)
+  long = Hours { ..make.appointment(first, last_away), from: short.from }
+  enough: Span = if first == 0 and last_away == end { :all_day } else { :between(long) }
+  reason = make.one_of([Reason.dentist, :dentist, :doctor])
+  rolls = make.away(first, last_away)
+  Pair {
+    plain: Papers { ..rolls, note: make.note(reason, enough) },
+    trap: Papers { ..rolls, note: make.note(reason, :between(short)) },
+  }
+}
+
+fn late_arrival(edit make: Inventor) -> Pair {
+  period = make.one_of([0, 0, 0, 1, 2])
+
+  // Some teachers tick a latecomer when they walk in, and others leave the cross.
+  plain = make.away(0, if make.rng.chance(0.25) { period - 1 } else { period })
+  Pair { trap: Papers { ..plain, slip: make.late_stamp(period) }, plain }
+}
+
+fn vanished(edit make: Inventor) -> Pair {
+  end = make.last_period()
+  first = make.rng.between(0, end - 1)
+  trap = make.away(first, end)
+  if first == 0 {
+    return Pair { plain: Papers { ..trap, note: make.note(:illness, :all_day) }, trap }
+  }
+
+  Pair { plain: with_tick(trap, end), trap }
+}
+
+fn skipped_lesson(edit make: Inventor) -> Pair {
+  first = make.rng.between(1, make.last_period() - 1)
+  last = min(first + make.rng.below(2), make.last_period() - 1)
+  trap = make.away(first, last)
+  hours = make.appointment(first, last)
+  Pair { plain: Papers { ..trap, note: make.note(:doctor, :between(hours)) }, trap }
+}
+
+fn just_in_time(edit make: Inventor) -> Pair {
+  period = make.one_of([0, 0, 0, 1])
+  grace = make.school.grace
+  last_on_time = make.school.bells[period].from + grace
+  rolls = make.away(0, period)
+  Pair {
+    plain: Papers {
+      ..rolls,
+      slip: last_on_time + make.rng.between(1, min(4, make.school.closes_after - grace)),
+    },
+    trap: Papers { ..rolls, slip: last_on_time - make.rng.between(0, grace / 2) },
+  }
+}
+
+fn just_too_late(edit make: Inventor) -> Pair {
+  (grace, closes_after) = (make.school.grace, make.school.closes_after)
+  var long_enough = List<Int>()
+  for index, bell in make.school.bells {
+    if bell.length() > closes_after + 1 { long_enough.push(index) }
+  }
+
+  long_enough.truncate(2)
+  period = make.one_of(long_enough)
+  bell = make.school.bells[period]
+  closing = bell.from + closes_after
+  rolls = make.away(0, if make.rng.chance(0.3) { period - 1 } else { period })
+  Pair {
+    plain: Papers { ..rolls, slip: closing - make.rng.below(min(7, closes_after - grace)) },
+    trap: Papers { ..rolls, slip: make.rng.between(closing + 1, min(closing + 9, bell.to - 1)) },
+  }
+}
+
+fn outing(edit make: Inventor, is_trap_counted: Bool) -> Pair {
+  first = make.rng.between(1, make.last_period() - 1)
+  last = min(first + make.rng.between(1, 2), make.last_period())
+  rolls = make.away(first, last)
+  Pair {
+    plain: Papers { ..rolls, trip: make.trip(first, last, not is_trap_counted) },
+    trap: Papers { ..rolls, trip: make.trip(first, last, is_trap_counted) },
+  }
+}
+
+fn overstayed_half_day(edit make: Inventor) -> Pair {
+  reason = make.medical_reason()
+  half = make.one_of([Span.morning, :afternoon])
+  var trap = make.away_with(make.note(reason, half))
+  if make.rng.chance(0.4) {
+    trap.ticks.fill(false)
+    return Pair { plain: Papers { ..trap, note: make.note(reason, :all_day) }, trap }
+  }
+
+  across_lunch = make.school.morning_periods - if half == :morning { 0 } else { 1 }
+  trap.ticks[across_lunch] = false
+  Pair { plain: with_tick(trap, across_lunch), trap }
+}
+
+fn away_at_noon(edit make: Inventor) -> Pair {
+  reason = make.medical_reason()
+  halves = [Span.morning, :afternoon].filter(span => noon_misleads(make.school, span))
+  half = make.one_of(halves)
+  by_the_clock = split_at_noon(make.school, half)
+  var trap = make.away_with(make.note(reason, half))
+  for period in 0..trap.ticks.size {
+    if by_the_clock.covers(make.school, period) { trap.ticks[period] = false }
+  }
+
+  Pair { plain: Papers { ..trap, note: make.note(reason, by_the_clock) }, trap }
+}
+
+fn came_after_all(edit make: Inventor) -> Pair {
+  reason = make.medical_reason()
+  lunch = make.school.morning_periods
+  choices = [(Span.morning, lunch - 1), (Span.afternoon, lunch), (Span.all_day, make.last_period())]
+  (span, seen_in) = make.one_of(choices)
+  plain = make.away_with(make.note(reason, span))
+  Pair { trap: with_tick(plain, seen_in), plain }
+}
+
+fn day_off(edit make: Inventor) -> Pair {
+  accepted = Reason.all.filter(reason => make.school.accepts(reason))
+  refused = Reason.all.filter(reason => not make.school.accepts(reason))
+  (good, bad) = (make.one_of(accepted), make.one_of(refused))
+  span = make.one_of([Span.all_day, :all_day, :afternoon])
+  Pair { plain: make.away_with(make.note(good, span)), trap: make.away_with(make.note(bad, span)) }
+}
+
+fn overdue_note(edit make: Inventor) -> Pair {
+  allowed = make.school.note_days
+  taken = allowed + make.rng.between(1, 2)
+  (in_time, overdue) = belated_notes(edit make, make.today - taken, taken)
+  Pair { plain: in_time, trap: overdue }
+}
+
+fn note_after_weekend(edit make: Inventor) -> Pair {
+  allowed = make.school.note_days
+  friday = (make.today - allowed) / days_in_week * days_in_week - 1
+  day = friday - make.rng.below(min(allowed, 3))
+  (in_time, overdue) = belated_notes(edit make, day, allowed + 1)
+  Pair { plain: overdue, trap: in_time }
+}
+
+// An earlier absence, with its note arriving on the last day allowed, and then after `taken` days.
+// The note covers all of the absence, since nobody could still be missing from days ago.
+fn belated_notes(edit make: Inventor, day: Day, taken: Int) -> (Papers, Papers) {
+  reason = make.medical_reason()
+  span = make.one_of([Span.all_day, :all_day, :morning, :afternoon])
+  note = Note { reason, span, received: day + make.school.note_days }
+  in_time = Papers { ..make.away_with(note), day }
+  (in_time, Papers { ..in_time, note: Note { ..note, received: day + taken } })
+}
