@@ -1,9 +1,11 @@
 // Short ways to write papers and markings in the tests of the rules.
 import random
 import ./calendar { Day, Hours, at }
-import ./marking { Marking }
+import ./cast { Pupil }
+import ./marking { Call, Code, Marking }
 import ./papers { Note, Papers, Span }
-import ./school { Reason, School, max_periods, min_periods, room_to_be_late }
+import ./round { Case, Kind, Round, Spot }
+import ./school { Reason, School, larkfield, max_periods, min_periods, room_to_be_late }
 
 pub const monday: Day = 20
 
@@ -19,6 +21,29 @@ pub fn noted(marks: Str, span: Span, reason: Reason = :dentist, days_after: Int 
 // A marking as its letters, such as "ULPPPP C".
 pub fn letters(marking: Marking) -> Text {
   "{marking.codes.map(code => code.letter).join("")} {marking.call.letter}"
+}
+
+// A blank round at Larkfield School.
+pub fn round_of(bundles: [Papers], kind: Kind = :register) -> Round {
+  pupil = Pupil { given: "Ada", family: "Lam" }
+  Round(larkfield(), monday, kind, bundles.map(papers => Case { pupil, papers }))
+}
+
+// Fills in a line from letters such as "ULPPPP C".
+pub fn write_line(edit round: Round, line: Int, written: Str) {
+  for column in 0..written.size - 2 {
+    code = Code.all.first_where(it => it.letter[0] == written[column])
+    round.write_code(Spot { line, column }, code)
+  }
+
+  round.write_call(line, Call.all.first_where(call => written.ends_with(call.letter)))
+}
+
+pub fn answered(bundles: [Papers], lines: [Str], kind: Kind = :register) -> Round {
+  var round = round_of(bundles, kind)
+  for line, written in lines { write_line(edit round, line, written) }
+
+  round
 }
 
 // A school with any settings that the page accepts, which leans toward the ends of their ranges.

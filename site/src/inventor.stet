@@ -16,6 +16,10 @@ pub fn Inventor.one_of<T: Copy>(edit self, choices: [T]) -> T {
   @rng.choice(choices) else panic("there's nothing to choose from")
 }
 
+pub fn Inventor.in_all_day(self) -> Papers {
+  Papers { day: @today, ticks: List.filled(@school.periods(), true) }
+}
+
 // Rolls that have a cross from the first period to the last, including both, and ticks elsewhere.
 pub fn Inventor.away(self, first: Int, last: Int) -> Papers {
   ticks = List.filled_by(@school.periods(), period => not (first <= period <= last))

@@ -1,0 +1,75 @@
+// Deals fresh rounds: a day's register, or a pair of twins.
+import ./cast
+import ./inventor { Inventor }
+import ./mistakes { Mistake, Stage }
+import ./papers { Papers }
+import ./round { Case, Round }
+import ./twins { is_trap_for }
+
+pub const register_lines = 5
+
+// The rest of a register is revision, so that the clerk can't assume that every line is a trap.
+const most_traps = 3
+
+pub fn deal_twins(edit make: Inventor, mistake: Mistake) -> Round {
+  pair = twins.invent(edit make, mistake)
+  (first, second) = if make.rng.chance(0.5) {
+    (pair.plain, pair.trap)
+  } else {
+    (pair.trap, pair.plain)
+  }
+
+  (elder, younger) = cast.siblings(edit make.rng)
+  cases: List<Case> = [
+    Case { pupil: elder, papers: first },
+    Case { pupil: younger, papers: second },
+  ]
+  Round(make.school, make.today, :twins(mistake), cases)
+}
+
+// The first few of the `wanted` mistakes each get a case that would show them up.
+pub fn deal_register(edit make: Inventor, stage: Stage, wanted: [Mistake]) -> Round {
+  aimed_at = wanted[..min(wanted.size, most_traps)]
+  var bundles = List<Papers>()
+  for mistake in aimed_at {
+    trap = twins.invent(edit make, mistake).trap
+    busier = with_another_paper(edit make, stage, trap)
+    bundles.push(if is_trap_for(mistake, make.school, busier) { busier } else { trap })
+  }
+
+  var revision = Mistake.all.filter(it => it.is_open_at(stage) and it.matters_at(make.school))
+  make.rng.shuffle(edit revision)
+  revision.sort_by(mistake => aimed_at.has(mistake))
+  for mistake in revision[..min(revision.size, register_lines - bundles.size)] {
+    pair = twins.invent(edit make, mistake)
+    is_trap = not aimed_at.has(mistake) and make.rng.chance(0.5)
+    bundles.push(with_another_paper(edit make, stage, if is_trap { pair.trap } else { pair.plain }))
+  }
+
+  while bundles.size < register_lines { bundles.push(make.in_all_day()) }
+
+  make.rng.shuffle(edit bundles)
+  pupils = cast.classmates(edit make.rng, register_lines)
+  cases = List.filled_by(register_lines, i => Case { pupil: pupils[i], papers: bundles[i] })
+  Round(make.school, make.today, :register, cases)
+}
+
+// After the first stage, a case may also have a late slip or a trip where its day has room for one.
+fn with_another_paper(edit make: Inventor, stage: Stage, papers: Papers) -> Papers {
+  if stage == :basics or make.rng.chance(0.4) { return papers }
+
+  last = make.last_period()
+  var busier = papers
+  if papers.slip is none and papers.ticks[0] and papers.ticks[1] {
+    busier.ticks[0] = false
+    busier.slip = make.late_stamp(0)
+  } else if papers.trip is none
+      and papers.ticks[last - 1]
+      and papers.ticks[last]
+      and papers.slip is none {
+    busier.ticks[last] = false
+    busier.trip = make.trip(last, last, true)
+  }
+
+  busier
+}

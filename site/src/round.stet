@@ -1,0 +1,122 @@
+// One page of the register: its cases, what the clerk has written, and whether that passes.
+import json { Json }
+import ./calendar { Today }
+import ./cast { Pupil }
+import ./marking { Call, Code, Marking, is_missing, right_marking }
+import ./mistakes { Mistake }
+import ./papers { Papers }
+import ./school { School }
+import ./twins { differences }
+
+// This share of a round's lines have to be right in every box.
+pub const pass_percent = 80
+
+pub type Kind = register | twins(Mistake)
+pub data Case { pupil: Pupil, papers: Papers }
+
+// What the clerk has written on one line. A box that's still blank is none.
+pub data Entry { codes: List<Code?>, call: Call? = none }
+
+// A box in the register. The column after the last period is the call's.
+pub data Spot { line: Int, column: Int }
+
+pub Kind is Json
+pub Case is Json
+pub Entry is Json
+pub Spot is Json
+
+pub fn Entry.blanks(self) -> Int {
+  @codes.count(code => code is none) + if @call is none { 1 } else { 0 }
+}
+
+pub fn Entry.matches(self, marking: Marking) -> Bool {
+  @call == marking.call
+    and @codes.size == marking.codes.size
+    and every period in 0..@codes.size { @codes[period] == marking.codes[period] }
+}
+
+pub type Round {
+  pub readonly school: School,
+  pub readonly today: Today,
+  pub readonly kind: Kind,
+  pub readonly cases: List<Case>,
+  pub readonly entries: List<Entry>,
+  pub readonly hints: List<Spot> = [],
+  pub readonly is_handed_in: Bool = false,
+}
+  claim is_fair_deal(@school, @kind, @cases)
+  claim @entries.size == @cases.size
+  claim every entry in @entries { entry.codes.size == @school.periods() }
+
+pub Round is Json
+
+// Papers that fit the school are all that handbook.stet needs, to prove that they have one marking.
+pub fn is_fair_deal(school: School, kind: Kind, cases: [Case]) -> Bool {
+  cases.size >= 1
+    and cases.all(case => case.papers.fit(school))
+    and (kind == :register
+      or (cases.size == 2 and differences(cases[0].papers, cases[1].papers).size == 1))
+}
+
+pub fn Round.new(school: School, today: Today, kind: Kind, take cases: List<Case>) -> Round {
+  require is_fair_deal(school, kind, cases)
+  claim result.school == school and result.kind == kind and not result.is_handed_in
+
+  blank = Entry { codes: List.filled(school.periods(), none) }
+  Round { school, today, kind, entries: List.filled(cases.size, blank), cases }
+}
+
+pub fn Round.write_code(edit self, spot: Spot, code: Code?) {
+  claim identical(self, Round { ..old self, entries: @entries })
+  claim if @is_handed_in { identical(self, old self) }
+
+  if not @is_handed_in { @entries[spot.line].codes[spot.column] = code }
+}
+
+pub fn Round.write_call(edit self, line: Int, call: Call?) {
+  claim identical(self, Round { ..old self, entries: @entries })
+  claim if @is_handed_in { identical(self, old self) }
+
+  if not @is_handed_in { @entries[line].call = call }
+}
+
+pub fn Round.take_hint(edit self, spot: Spot) {
+  claim if @is_handed_in { identical(self, old self) } else { @hints.has(spot) }
+
+  if not @is_handed_in and not @hints.has(spot) { @hints.push(spot) }
+}
+
+pub fn Round.blanks(self) -> Int { @entries.sum(entry => entry.blanks()) }
+
+// Returns false if a box is blank, or if the round was handed in before.
+pub fn Round.hand_in(edit self) -> Bool {
+  claim identical(self, Round { ..old self, is_handed_in: result or old @is_handed_in })
+
+  if @is_handed_in or @blanks() > 0 { return false }
+  @is_handed_in = true
+  true
+}
+
+pub fn Round.answer(self, line: Int) -> Marking { right_marking(@school, @cases[line].papers) }
+
+pub fn Round.is_right(self, line: Int) -> Bool { @entries[line].matches(@answer(line)) }
+
+pub fn Round.overlooks(self, line: Int) -> Bool {
+  @answer(line).call == :alarm and @entries[line].call != :alarm
+}
+
+pub fn Round.lines(self) -> List<Int> { List.filled_by(@cases.size, line => line) }
+
+pub fn Round.right_lines(self) -> Int { @lines().count(line => @is_right(line)) }
+
+pub fn Round.passes(self) -> Bool {
+  // Overlooking a child whom no adult can account for fails the round, however good the rest was.
+  claim every line in 0..@cases.size {
+    if is_missing(@school, @cases[line].papers) and @entries[line].call != :alarm { not result }
+  }
+
+  claim if every line in 0..@cases.size { @is_right(line) } { result }
+
+  if any line in 0..@cases.size { @overlooks(line) } { return false }
+  @right_lines() * 100 >= @cases.size * pass_percent
+}
