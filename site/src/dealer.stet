@@ -1,7 +1,7 @@
 // Deals fresh rounds: a day's register, or a pair of twins.
 import ./cast
 import ./inventor { Inventor }
-import ./mistakes { Mistake, Stage }
+import ./mistakes { Mistake, Stage, syllabus }
 import ./papers { Papers }
 import ./round { Case, Round }
 import ./twins { is_trap_for }
@@ -37,7 +37,7 @@ pub fn deal_register(edit make: Inventor, stage: Stage, wanted: [Mistake]) -> Ro
     bundles.push(if is_trap_for(mistake, make.school, busier) { busier } else { trap })
   }
 
-  var revision = Mistake.all.filter(it => it.is_open_at(stage) and it.matters_at(make.school))
+  var revision = syllabus(make.school, stage)
   make.rng.shuffle(edit revision)
   revision.sort_by(mistake => aimed_at.has(mistake))
   for mistake in revision[..min(revision.size, register_lines - bundles.size)] {

@@ -46,6 +46,11 @@ pub fn Mistake.matters_at(self, school: School) -> Bool {
   }
 }
 
+// The mistakes that a clerk at this stage can be drilled on.
+pub fn syllabus(school: School, stage: Stage) -> List<Mistake> {
+  Mistake.all.filter(mistake => mistake.is_open_at(stage) and mistake.matters_at(school))
+}
+
 // A half day, as it's read by someone who divides the day at twelve o'clock.
 pub fn split_at_noon(school: School, span: Span) -> Span {
   day = school.hours()

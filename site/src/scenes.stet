@@ -139,9 +139,13 @@ fn away_at_noon(edit make: Inventor) -> Pair {
   half = make.one_of(halves)
   by_the_clock = split_at_noon(make.school, half)
   var trap = make.away_with(make.note(reason, half))
-  for period in 0..trap.ticks.size {
-    if by_the_clock.covers(make.school, period) { trap.ticks[period] = false }
+
+  // Where noon stretches the half day, only a longer absence tells this from `half_is_whole`.
+  is_stretched = any period in 0..trap.ticks.size {
+    trap.ticks[period] and by_the_clock.covers(make.school, period)
   }
+
+  if is_stretched { trap.ticks.fill(false) }
 
   Pair { plain: Papers { ..trap, note: make.note(reason, by_the_clock) }, trap }
 }

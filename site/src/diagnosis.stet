@@ -1,0 +1,77 @@
+// Works out which mistaken rules would explain a clerk's errors.
+import ./marking { Marking }
+import ./mistakes { Mistake, Stage, mistaken_marking, syllabus }
+import ./round { Entry, Round, Spot }
+import ./twins { is_trap_for }
+
+// `explains` are the wrong boxes in which the clerk wrote just what the mistaken rule would.
+// `against` counts the boxes in which that rule would have gone wrong, and the clerk didn't follow.
+pub data Suspicion { key mistake: Mistake, explains: List<Spot>, against: Int }
+
+fn agrees(entry: Entry, marking: Marking, column: Int) -> Bool {
+  if column == entry.codes.size {
+    entry.call == marking.call
+  } else {
+    entry.codes[column] == marking.codes[column]
+  }
+}
+
+// The columns in which two markings differ.
+fn telling_columns(right: Marking, mistaken: Marking) -> List<Int> {
+  var columns = List<Int>()
+  for period, code in right.codes {
+    if code != mistaken.codes[period] { columns.push(period) }
+  }
+
+  if right.call != mistaken.call { columns.push(right.codes.size) }
+  columns
+}
+
+fn weigh(round: Round, mistake: Mistake) -> Suspicion {
+  var suspicion = Suspicion { mistake, explains: [], against: 0 }
+  for line, case in round.cases {
+    mistaken = mistaken_marking(mistake, round.school, case.papers)
+    telling = telling_columns(round.answer(line), mistaken)
+    followed = telling.filter(column => agrees(round.entries[line], mistaken, column))
+    suspicion.against += telling.size - followed.size
+
+    // One box in several that happens to match is more likely a slip of the pen.
+    if followed.size * 2 >= telling.size {
+      suspicion.explains += followed.map(column => Spot { line, column })
+    }
+  }
+
+  suspicion
+}
+
+// The best explanation comes first, and no error is blamed on two rules.
+pub fn suspicions(round: Round, stage: Stage) -> List<Suspicion> {
+  var candidates = syllabus(round.school, stage).map(mistake => weigh(round, mistake))
+  var found = List<Suspicion>()
+  loop {
+    candidates.retain(it => not it.explains.is_empty())
+    best = copy candidates.min_by(it => (-it.explains.size, it.against)) else return found
+    for edit candidate in candidates {
+      candidate.explains.retain(spot => not best.explains.has(spot))
+    }
+
+    found.push(best)
+  }
+}
+
+// How a pair of twins came out. `confirmed` means that the clerk got the plain twin right, and
+// that this mistaken rule is the best explanation of their errors on the other.
+pub type Verdict = learned | helped | confirmed | muddled
+
+pub fn verdict(round: Round, mistake: Mistake) -> Verdict {
+  require round.kind == :twins(mistake)
+
+  if round.is_right(0) and round.is_right(1) {
+    return if round.hints.is_empty() { :learned } else { :helped }
+  }
+
+  plain = if is_trap_for(mistake, round.school, round.cases[0].papers) { 1 } else { 0 }
+  explained = weigh(round, mistake).explains.size
+  has_rival = Mistake.all.any(other => weigh(round, other).explains.size > explained)
+  if round.is_right(plain) and explained > 0 and not has_rival { :confirmed } else { :muddled }
+}

@@ -1,0 +1,78 @@
+import ./calendar { Hours, at }
+import ./dealer { deal_register, deal_twins }
+import ./helpers { answered, letters, noted, random_school, rolls, write_line }
+import ./inventor { Inventor }
+import ./papers { Papers }
+import ./school { larkfield }
+
+fn dentist() -> Papers {
+  noted("xxxxxx", :between(Hours { from: at(9, 0), to: at(10, 0) }))
+}
+
+fn suspects(bundles: [Papers], lines: [Str]) -> List<Mistake> {
+  suspicions(answered(bundles, lines), :belated).map(it => it.mistake)
+}
+
+fn marked_by_believer(take round: Round, mistake: Mistake) -> Round {
+  for line in round.lines() {
+    written = letters(mistaken_marking(mistake, round.school, round.cases[line].papers))
+    write_line(edit round, line, written)
+  }
+
+  round
+}
+
+test "right answers and stray slips raise no suspicion" {
+  expect suspects([dentist()], [each("EEUUUU A", "EEEUUU A", "TTUUUU A")]) == []
+}
+
+test "different errors on the same papers point to different rules" {
+  too_late = Papers { ..rolls("x/////"), slip: at(9, 30) }
+  expect suspects([dentist()], ["EEEEEE N"]) == [:note_covers_day]
+  expect suspects([dentist()], ["EEUUUU C"]) == [:missing_can_wait]
+  expect suspects([too_late], ["LPPPPP N"]) == [:register_never_closes]
+  expect suspects([too_late], ["UPPPPP N"]) == [:back_means_fine]
+  expect suspects([too_late, dentist()], ["LPPPPP N", "EEEEEE N"])
+    == [:note_covers_day, :register_never_closes]
+}
+
+test "a clerk who holds just one mistaken rule is suspected of that one" {
+  mistake = Mistake.all[each(0..14)]
+  for seed in 0..25 {
+    var make = Inventor(larkfield(), 20, seed)
+    round = marked_by_believer(deal_register(edit make, :belated, [mistake]), mistake)
+    expect suspicions(round, :belated).map(it => it.mistake) == [mistake]
+  }
+}
+
+test "twins confirm a mistaken rule at any school" (seed: Int, mistake: Mistake) {
+  var make = Inventor(random_school(seed), 20, seed)
+  if not mistake.matters_at(make.school) { return }
+  expect verdict(marked_by_believer(deal_twins(edit make, mistake), mistake), mistake) == :confirmed
+}
+
+test "each way that twins can come out" {
+  (plain, trap, expected) = each(
+    ("EEEEEE N", "EEUUUU A", Verdict.learned),
+    ("EEEEEE N", "EEEEEE N", Verdict.confirmed),
+    ("EEEEEE N", "PPUUUU A", Verdict.muddled),
+    ("EEUUUU A", "EEUUUU A", Verdict.muddled),
+    ("EEUUUU A", "EEEEEE N", Verdict.muddled),
+  )
+  var round =
+    answered([noted("xxxxxx", :all_day), dentist()], [plain, trap], :twins(:note_covers_day))
+  expect verdict(round, :note_covers_day) == expected
+  round.take_hint(Spot { line: 0, column: 0 })
+  expect verdict(round, :note_covers_day) == if expected == :learned { :helped } else { expected }
+}
+
+test "twins don't confirm a rule when another explains more" {
+  from_noon = noted("xxxxxx", :between(Hours { from: at(12, 0), to: at(15, 25) }))
+  (trap, expected) = each(("UUUEEE A", Verdict.confirmed), ("EEEEEE N", Verdict.muddled))
+  round = answered(
+    [from_noon, noted("xxxxxx", :afternoon)],
+    ["UUUEEE A", trap],
+    :twins(:half_ends_at_noon),
+  )
+  expect verdict(round, :half_ends_at_noon) == expected
+}
