@@ -1,0 +1,71 @@
+// The report card: where the clerk stands on each rule.
+import json { Json }
+import ./diagnosis { Verdict, verdict }
+import ./mistakes { Mistake }
+import ./round { Round }
+
+// These are in the order in which they need attention.
+pub table Standing | label: Str {
+  confirmed        | "Confused"
+  suspected        | "Suspected"
+  unsettled        | "Not yet"
+  untested         | "Untested"
+  learned          | "Learned"
+}
+
+pub Standing is Json
+
+pub type Card { standings: Map<Mistake, Standing> = Map() }
+pub Card is Json
+
+pub fn Card.new() -> Card {
+  claim every mistake: Mistake { not result.has_learned(mistake) }
+
+  Card {}
+}
+
+pub fn Card.standing(self, mistake: Mistake) -> Standing { @standings.get(mistake) else :untested }
+
+pub fn Card.has_learned(self, mistake: Mistake) -> Bool { @standing(mistake) == :learned }
+
+// Both of this rule's twins were marked right in every box, without a hint.
+pub spec fn earns(round: Round, mistake: Mistake) -> Bool {
+  round.kind == :twins(mistake)
+    and round.hints.is_empty()
+    and round.is_right(0)
+    and round.is_right(1)
+}
+
+pub spec fn learns_nothing(before: Card, after: Card) -> Bool {
+  every mistake: Mistake {
+    if after.has_learned(mistake) { before.has_learned(mistake) }
+  }
+}
+
+table standing_after(outcome: Verdict) -> Standing {
+  :learned            => :learned
+  :confirmed          => :confirmed
+  :helped or :muddled => :unsettled
+}
+
+// This is the only way that a rule becomes learned.
+pub fn Card.record_twins(edit self, round: Round, tested: Mistake) {
+  require round.kind == :twins(tested)
+  claim @has_learned(tested) == earns(round, tested)
+  claim every other: Mistake { other == tested or @standing(other) == old @standing(other) }
+
+  @standings[tested] = standing_after(verdict(round, tested))
+}
+
+// An error can cast doubt on a rule that was learned, but doesn't soften a confirmed confusion.
+pub fn Card.suspect(edit self, mistake: Mistake) {
+  claim learns_nothing(old self, self)
+
+  if @standing(mistake) != :confirmed { @standings[mistake] = :suspected }
+}
+
+pub fn Card.unlearn(edit self, mistake: Mistake) {
+  claim learns_nothing(old self, self)
+
+  if @has_learned(mistake) { @standings[mistake] = :untested }
+}

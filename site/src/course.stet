@@ -1,0 +1,148 @@
+// The clerk's progress, and the pacing that decides what lands on their desk next.
+import json { Json }
+import ./calendar { Today }
+import ./card { Card, earns, learns_nothing }
+import ./dealer { deal_register, deal_twins }
+import ./diagnosis { suspicions }
+import ./inventor { Inventor }
+import ./marking { Call, Code }
+import ./mistakes { Mistake, Stage, syllabus }
+import ./round { Kind, Round, Spot }
+import ./school { School }
+
+// After a register, up to three suspicions are tested. If there are fewer than two, spot checks of
+// rules that aren't learned yet make up the number.
+const most_suspects = 3
+const least_twins = 2
+
+// How a round that was handed in came out.
+pub data Outcome {
+  kind: Kind,
+  right_lines: Int,
+  lines: Int,
+  missing: Int,
+  overlooked: Int,
+  has_passed: Bool,
+}
+
+pub Outcome is Json
+
+pub type Course {
+  // The school's current rules are the round's own, so its cases can't be from older ones.
+  pub readonly round: Round,
+  pub readonly seed: Int,
+  pub readonly card: Card,
+  pub readonly stage: Stage = :basics,
+  pub readonly has_passed_register: Bool = false,
+  // The rules whose twins come before the next register.
+  pub readonly due: List<Mistake> = [],
+  pub readonly history: List<Outcome> = [],
+}
+
+pub Course is Json
+
+pub fn Course.new(school: School, seed: Int) -> Course {
+  claim every mistake: Mistake { not result.card.has_learned(mistake) }
+
+  var make = Inventor(school, day_after(0), seed)
+  Course { round: deal_register(edit make, :basics, syllabus(school, :basics)), seed, card: Card() }
+}
+
+// Each register is the next school day's, and the term starts over when it runs out.
+fn day_after(registers: Size) -> Today { 20 + registers % 50 }
+
+pub fn Course.registers(self) -> List<Outcome> { @history.filter(it => it.kind == :register) }
+
+// The rules that are still to be learned at this stage, with the most troubled first.
+pub fn Course.unlearned(self) -> List<Mistake> {
+  syllabus(@round.school, @stage)
+    .filter(mistake => not @card.has_learned(mistake))
+    .sorted_by(mistake => Int(@card.standing(mistake)))
+}
+
+pub fn Course.has_cleared_stage(self) -> Bool { @has_passed_register and @unlearned().is_empty() }
+
+// The stage that the next register will move up to, if this one is cleared.
+pub fn Course.promotion(self) -> Stage? {
+  if @has_cleared_stage() { Stage.all.get(Int(@stage) + 1) } else { none }
+}
+
+pub fn Course.is_complete(self) -> Bool { @stage == :belated and @has_cleared_stage() }
+
+pub fn Course.write_code(edit self, spot: Spot, code: Code?) { @round.write_code(spot, code) }
+
+pub fn Course.write_call(edit self, line: Int, call: Call?) { @round.write_call(line, call) }
+
+pub fn Course.take_hint(edit self, spot: Spot) { @round.take_hint(spot) }
+
+pub fn Course.hand_in(edit self) {
+  claim every mistake: Mistake {
+    if @card.has_learned(mistake) { old @card.has_learned(mistake) or earns(@round, mistake) }
+  }
+
+  if not @round.hand_in() { return }
+  @history.push(outcome_of(@round))
+  match @round.kind {
+    :twins(tested) => {
+      @card.record_twins(@round, tested)
+      @due.retain(mistake => mistake != tested)
+    }
+    :register => @plan_twins()
+  }
+}
+
+fn outcome_of(round: Round) -> Outcome {
+  Outcome {
+    kind: round.kind,
+    right_lines: round.right_lines(),
+    lines: round.cases.size,
+    missing: round.lines().count(line => round.answer(line).call == :alarm),
+    overlooked: round.lines().count(line => round.overlooks(line)),
+    has_passed: round.passes(),
+  }
+}
+
+fn Course.plan_twins(edit self) {
+  claim learns_nothing(old @card, @card)
+
+  if @round.passes() { @has_passed_register = true }
+  var due = suspicions(@round, @stage).map(it => it.mistake)
+  for mistake in due { @card.suspect(mistake) }
+
+  due.truncate(most_suspects)
+  for mistake in @unlearned() {
+    if due.size < least_twins and not due.has(mistake) { due.push(mistake) }
+  }
+
+  @due = due
+}
+
+// Moves on from a round that's been handed in.
+pub fn Course.deal_next(edit self, seed: Int) {
+  claim identical(@card, old @card)
+
+  if not @round.is_handed_in { return }
+  if @due.first() is some(mistake) { return @practice(mistake, seed) }
+  if @promotion() is some(next) { (@stage, @has_passed_register) = (next, false) }
+  @open_register(@round.school, seed)
+}
+
+fn Course.open_register(edit self, school: School, seed: Int) {
+  var make = Inventor(school, day_after(@registers().size), seed)
+  var wanted = syllabus(school, @stage)
+  make.rng.shuffle(edit wanted)
+  if not @is_complete() {
+    wanted.sort_by(mistake => (Int(@card.standing(mistake)), mistake.stage != @stage))
+  }
+
+  (@round, @seed) = (deal_register(edit make, @stage, wanted), seed)
+}
+
+// Puts a fresh pair of twins on the desk, in place of whatever is there.
+pub fn Course.practice(edit self, mistake: Mistake, seed: Int) {
+  claim identical(@card, old @card)
+
+  if not syllabus(@round.school, @stage).has(mistake) { return }
+  var make = Inventor(@round.school, @round.today, seed)
+  (@round, @seed) = (deal_twins(edit make, mistake), seed)
+}

@@ -1,0 +1,94 @@
+import ./helpers { random_school }
+import ./mistakes { mistaken_marking }
+import ./school { larkfield }
+import ./twins { is_trap_for }
+
+// Marks the round as a clerk would who holds this mistaken rule, or none, and hands it in.
+fn sit(edit course: Course, belief: Mistake? = none) {
+  round = copy course.round
+  for line, case in round.cases {
+    marking = if belief is some(mistake) {
+      mistaken_marking(mistake, round.school, case.papers)
+    } else {
+      round.answer(line)
+    }
+
+    for column, code in marking.codes { course.write_code(Spot { line, column }, code) }
+    course.write_call(line, marking.call)
+  }
+
+  course.hand_in()
+}
+
+test "a perfect clerk finishes in eight registers and fourteen pairs of twins" {
+  var course = Course(larkfield(), 1)
+  for seed in 0..22 {
+    expect not course.is_complete()
+    course.deal_next(seed)
+    sit(edit course)
+  }
+
+  expect course.is_complete() and course.registers().size == 8
+}
+
+test "the course can be finished at any school, and goes on afterward" (seed: u16) {
+  var course = Course(random_school(seed), seed)
+  for step in 0..24 {
+    course.deal_next(step + seed)
+    sit(edit course)
+  }
+
+  expect course.is_complete() and course.round.kind == :register
+}
+
+test "a mistaken rule is found, holds the clerk back, and returns until it's unlearned" {
+  belief = Mistake.all[each(0..14)]
+  var course = Course(larkfield(), 1)
+  for seed in 0..50 {
+    course.deal_next(seed)
+    if course.round.kind == :register and course.card.standing(belief) == :confirmed {
+      expect course.round.cases.any(case => is_trap_for(belief, larkfield(), case.papers))
+    }
+
+    sit(edit course, belief)
+  }
+
+  expect Mistake.all.filter(it => course.card.standing(it) == :confirmed) == [belief]
+  expect Int(course.stage) <= Int(belief.stage) and not course.is_complete()
+  for seed in 50..80 {
+    course.deal_next(seed)
+    sit(edit course)
+  }
+
+  expect course.is_complete()
+}
+
+test "a perfect register learns nothing, and nor do twins with a hint" {
+  var course = Course(larkfield(), 1)
+  sit(edit course)
+  course.deal_next(2)
+  course.take_hint(Spot { line: 1, column: 0 })
+  sit(edit course)
+  expect course.unlearned().size == 4
+  expect course.card.standing(:note_covers_day) == :unsettled
+}
+
+test "a learned rule falls under suspicion again if its error comes back" {
+  var course = Course(larkfield(), 1)
+  register = course.round
+  course.practice(:note_covers_day, 2)
+  sit(edit course)
+  expect course.card.has_learned(:note_covers_day)
+  course.round = register
+  sit(edit course, :note_covers_day)
+  expect course.card.standing(:note_covers_day) == :suspected and course.due[0] == :note_covers_day
+}
+
+test "handing in twice counts once, and an open round can't be skipped" {
+  var course = Course(larkfield(), 1)
+  course.deal_next(2)
+  expect course.seed == 1
+  sit(edit course)
+  course.hand_in()
+  expect course.history.size == 1
+}
