@@ -1,6 +1,7 @@
 // The invented school's people and places. None of this bears on a mark.
 import json { Json }
 import random { Rng }
+import ./calendar { Hours }
 
 pub data Pupil { given: Text, family: Text }
 pub Pupil is Json
@@ -27,4 +28,37 @@ pub fn classmates(edit rng: Rng, count: Size) -> List<Pupil> {
 pub fn siblings(edit rng: Rng) -> (Pupil, Pupil) {
   pupils = classmates(edit rng, 2).sorted_by(pupil => pupil.given[..])
   (pupils[0], Pupil { ..pupils[1], family: pupils[0].family })
+}
+
+const teachers: List<Text> = [
+  "Mr Osei", "Ms Hart", "Dr Iqbal", "Mrs Bell", "Mr Cho", "Ms Reyes", "Mr Nagy", "Mrs Diaz",
+  "Ms Webb", "Mr Roy",
+]
+
+pub fn teacher(period: Int) -> Text { teachers[period] }
+
+const destinations: List<Text> = [
+  "the Canal Museum",
+  "the swimming baths",
+  "Heron Marsh",
+  "the Old Observatory",
+  "the fire station",
+  "the town library",
+  "Castle Hill",
+]
+
+// Trips at the same hours go to the same place.
+pub fn destination(hours: Hours) -> Text {
+  destinations[(hours.from + hours.to) % destinations.size]
+}
+
+// A trip's list, in order of family name, with whether each child was counted on the coach. The
+// others on it are from another class.
+pub fn trip_list(pupil: Pupil, is_counted: Bool) -> List<(Pupil, Bool)> {
+  [
+    (Pupil { given: "Noor", family: "Dale" }, true),
+    (Pupil { given: "Felix", family: "Kerr" }, false),
+    (Pupil { given: "Ivy", family: "Singh" }, true),
+    (pupil, is_counted),
+  ].sorted_by(row => row.0.family[..])
 }

@@ -1,0 +1,38 @@
+.desk {
+  display: grid;
+  grid-template-columns: repeat(2, minmax(0, 1fr));
+  grid-template-rows: auto auto 1fr;
+  align-items: start;
+  gap: 1.1rem 1.6rem;
+  outline: none;
+}
+
+.briefing { grid-column: 1 / -1; }
+.briefing h1 { color: #fffaf0; font-size: 1.9rem; }
+.briefing p { margin: 0; color: #cfe0d5; }
+.briefing .stage { color: var(--brass); font-size: .75rem; font-weight: 700; letter-spacing: .12em; text-transform: uppercase; }
+
+.book {
+  border-left: 10px solid #6d2429;
+  border-radius: 5px;
+  background: var(--paper);
+  box-shadow: 2px 2px 0 #e4dcc5, 4px 4px 0 #cfc6ab, 0 10px 22px #0006;
+}
+
+.book > header {
+  display: flex;
+  flex-wrap: wrap;
+  align-items: baseline;
+  justify-content: space-between;
+  gap: 0 1rem;
+  padding: .7rem var(--gutter) .5rem;
+}
+
+.book h2 { font-size: 1.2rem; overflow-wrap: anywhere; }
+.today { color: var(--ink); font: italic 1.1rem var(--font-hand); }
+.papers { display: grid; grid-row: 2 / span 2; grid-column: 2; grid-template-columns: minmax(0, 1fr); gap: 1.1rem; }
+
+@media (max-width: 900px) {
+  .desk { grid-template-columns: minmax(0, 1fr); grid-template-rows: none; }
+  .papers { grid-row: auto; grid-column: auto; }
+}

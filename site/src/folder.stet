@@ -1,0 +1,110 @@
+// Draws one child's papers. Every fact that a mark depends on has to be legible here.
+import ./calendar { Day, Minute, clock_time, date_of }
+import ./cast { Pupil }
+import ./papers { Note, Span, Trip }
+import ./round { Case }
+import ./school { Reason, School }
+
+pub view Folder(school: School, case: Case) {
+  (pupil, day) = (case.pupil, case.papers.day)
+
+  <section class="folder" aria-label="Papers for {pupil.full_name()}">
+    <header><h2>{pupil.full_name()}</h2><span class="case-date">{date_of(day)}</span></header>
+    <div class="contents">
+      <Rolls school={school} ticks={case.papers.ticks}/>
+      <div class="loose">
+        if case.papers.slip is some(stamp) { <LateSlip pupil={pupil} stamp={stamp}/> }
+        if case.papers.note is some(note) { <ParentNote pupil={pupil} day={day} note={note}/> }
+        if case.papers.trip is some(trip) { <TripList pupil={pupil} trip={trip}/> }
+        if case.papers.slip is none and case.papers.note is none and case.papers.trip is none {
+          <p class="nothing-else">"No slip, note or trip list for {pupil.given}."</p>
+        }
+      </div>
+    </div>
+  </section>
+}
+
+view Rolls(school: School, ticks: [Bool]) {
+  <ol class="rolls" aria-label="Teachers' rolls">
+    for period, is_ticked in ticks key period {
+      <li class="roll" class.crossed={not is_ticked}>
+        <b>"Period {period + 1}"</b>
+        <span class="bell">{school.bells[period].label()}</span>
+        <span class="tick" aria-hidden="true">
+          if is_ticked { "✓" } else { "✗" }
+        </span>
+        <span class="seen">
+          if is_ticked { "here" } else { "not here" }
+        </span>
+        <small>{cast.teacher(period)}</small>
+      </li>
+      if period + 1 == school.morning_periods { <li class="lunch">"lunch"</li> }
+    }
+  </ol>
+}
+
+view LateSlip(pupil: Pupil, stamp: Minute) {
+  <article class="slip">
+    <h3>"Late slip"</h3>
+    <p class="hand">{pupil.full_name()}</p>
+    <p class="stamp">"Front office · arrived" <time>{clock_time(stamp)}</time></p>
+  </article>
+}
+
+table because(reason: Reason) -> Str {
+  :illness  => "to rest a bad cold"
+  :dentist  => "to see the dentist"
+  :doctor   => "to see the doctor"
+  :funeral  => "for a family funeral"
+  :festival => "for a religious festival"
+  :wedding  => "for a cousin's wedding"
+  :holiday  => "for a family holiday"
+  :birthday => "for a birthday outing"
+}
+
+pub fn span_words(span: Span) -> Text {
+  match span {
+    :all_day => "all day"
+    :morning => "all morning"
+    :afternoon => "all afternoon"
+    :between(hours) => "from {clock_time(hours.from)} to {clock_time(hours.to)}"
+  }
+}
+
+view ParentNote(pupil: Pupil, day: Day, note: Note) {
+  is_belated = note.received > day
+
+  <article class="note">
+    <h3>"Note from home"</h3>
+    <p class="hand">
+      if is_belated {
+        "On {date_of(day)}, {pupil.given} was away "
+      } else {
+        "Today {pupil.given} will be away "
+      }
+      <span class="span">{span_words(note.span)}</span>
+      " "
+      <span class="reason">{because(note.reason)}</span>
+      if is_belated { ". This has been in a coat pocket!" } else { ". Many thanks," }
+      <span class="signed">"J. {pupil.family}"</span>
+    </p>
+    <p class="stamp">"Received" <time>{date_of(note.received)}</time></p>
+  </article>
+}
+
+view TripList(pupil: Pupil, trip: Trip) {
+  <article class="trip">
+    <h3>"Trip to {cast.destination(trip.hours)}"</h3>
+    <p>"Off site " <time>{trip.hours.label()}</time></p>
+    <ul>
+      for i, (child, is_counted) in cast.trip_list(pupil, trip.is_counted) key i {
+        <li>
+          "{child.full_name()} "
+          <span class="hand">
+            if is_counted { "✓ on coach" } else { "✗ not counted" }
+          </span>
+        </li>
+      }
+    </ul>
+  </article>
+}

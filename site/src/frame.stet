@@ -1,0 +1,11 @@
+// The bar that's along the top of every screen.
+import icons { Icon }
+
+pub view Frame(children: view()) {
+  <div class="office light">
+    <header>
+      <a class="name" href="/"><Icon name={icons.bell}/>"Marking the Morning Register"</a>
+    </header>
+    children()
+  </div>
+}

@@ -1,0 +1,12 @@
+// The course, as it's saved in the browser. Other files change it only through these functions.
+import storage
+import ./course { Course }
+import ./school { larkfield }
+
+// Everyone starts with the same register, which was picked for its good mix of cases.
+const first_seed = 5
+
+live saved = storage.slot("course", Course(larkfield(), first_seed))
+
+pub live progress = @saved.value
+pub live rules = @saved.value.round.school

@@ -1,0 +1,21 @@
+.page { overflow-x: auto; }
+table { width: 100%; border-collapse: collapse; }
+th, td { padding: 0; border: 1px solid var(--rule); text-align: center; vertical-align: middle; }
+td { min-width: 1.9rem; }
+tr > :first-child { width: 27%; border-right: 3px double var(--margin); border-left: 0; text-align: left; }
+tr > .call { width: 18%; border-right: 0; border-left: 3px double var(--margin); }
+.after-lunch { border-left: 3px solid var(--rule); }
+tr.current { background: #fdf0b8; }
+
+thead th {
+  padding: .3rem 0;
+  border-bottom: 2px solid var(--margin);
+  color: var(--faint);
+  font-size: .75rem;
+  letter-spacing: .08em;
+  text-transform: uppercase;
+}
+
+thead th:first-child, .pupil, th small { padding-left: var(--gutter); }
+.pupil { width: 100%; color: var(--foreground); font: 1.05rem/1.15 var(--font-heading); text-align: left; white-space: normal; }
+th small { display: block; color: var(--faint); font-size: .7rem; font-weight: 400; }
