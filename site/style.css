@@ -28,6 +28,8 @@ body {
   font-synthesis: weight;
 }
 
+h2 { font-family: var(--font-heading); }
+
 .sheet-of-paper {
   display: grid;
   grid-template-columns: minmax(0, 1fr);

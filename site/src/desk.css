@@ -30,6 +30,8 @@
 
 .book h2 { font-size: 1.2rem; overflow-wrap: anywhere; }
 .today { color: var(--ink); font: italic 1.1rem var(--font-hand); }
+.tools { display: flex; flex-wrap: wrap; align-items: center; gap: .3rem; padding: .8rem var(--gutter); }
+.blanks { margin: 0 .4rem 0 auto; color: var(--faint); font-size: .8rem; }
 .papers { display: grid; grid-row: 2 / span 2; grid-column: 2; grid-template-columns: minmax(0, 1fr); gap: 1.1rem; }
 
 @media (max-width: 900px) {

@@ -40,6 +40,7 @@ h2 { font-size: 1.35rem; }
 .roll:nth-child(3n) { rotate: .9deg; }
 .roll:nth-child(3n + 1) { rotate: -.7deg; }
 .roll.crossed { border-top-color: #55504a; background: #ebe7de; }
+.roll.current { outline: 2px solid var(--ink); translate: 0 -.25rem; }
 .roll small { color: var(--faint); font-size: .72rem; }
 .bell { font-size: .74rem; }
 .tick { color: var(--ink); font-size: 1.7rem; line-height: 1.15; }

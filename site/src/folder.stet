@@ -5,13 +5,14 @@ import ./papers { Note, Span, Trip }
 import ./round { Case }
 import ./school { Reason, School }
 
-pub view Folder(school: School, case: Case) {
+// The roll for `period` stands out from the rest.
+pub view Folder(school: School, case: Case, period: Int? = none) {
   (pupil, day) = (case.pupil, case.papers.day)
 
   <section class="folder" aria-label="Papers for {pupil.full_name()}">
     <header><h2>{pupil.full_name()}</h2><span class="case-date">{date_of(day)}</span></header>
     <div class="contents">
-      <Rolls school={school} ticks={case.papers.ticks}/>
+      <Rolls school={school} ticks={case.papers.ticks} current={period}/>
       <div class="loose">
         if case.papers.slip is some(stamp) { <LateSlip pupil={pupil} stamp={stamp}/> }
         if case.papers.note is some(note) { <ParentNote pupil={pupil} day={day} note={note}/> }
@@ -24,10 +25,10 @@ pub view Folder(school: School, case: Case) {
   </section>
 }
 
-view Rolls(school: School, ticks: [Bool]) {
+view Rolls(school: School, ticks: [Bool], current: Int?) {
   <ol class="rolls" aria-label="Teachers' rolls">
     for period, is_ticked in ticks key period {
-      <li class="roll" class.crossed={not is_ticked}>
+      <li class="roll" class.crossed={not is_ticked} class.current={period == current}>
         <b>"Period {period + 1}"</b>
         <span class="bell">{school.bells[period].label()}</span>
         <span class="tick" aria-hidden="true">

@@ -1,5 +1,6 @@
 // The bar that's along the top of every screen.
 import icons { Icon }
+import widgets/tooltips
 
 pub view Frame(children: view()) {
   <div class="office light">
@@ -7,5 +8,6 @@ pub view Frame(children: view()) {
       <a class="name" href="/"><Icon name={icons.bell}/>"Marking the Morning Register"</a>
     </header>
     children()
+    <tooltips.Tooltips/>
   </div>
 }

@@ -1,6 +1,8 @@
 // The course, as it's saved in the browser. Other files change it only through these functions.
 import storage
 import ./course { Course }
+import ./pen { Stroke }
+import ./round { Spot }
 import ./school { larkfield }
 
 // Everyone starts with the same register, which was picked for its good mix of cases.
@@ -10,3 +12,8 @@ live saved = storage.slot("course", Course(larkfield(), first_seed))
 
 pub live progress = @saved.value
 pub live rules = @saved.value.round.school
+
+// Returns where the cursor goes next.
+pub fn write(spot: Spot, stroke: Stroke) -> Spot {
+  @saved.change(it => pen.write(edit it, spot, stroke))
+}

@@ -19,3 +19,30 @@ thead th {
 thead th:first-child, .pupil, th small { padding-left: var(--gutter); }
 .pupil { width: 100%; color: var(--foreground); font: 1.05rem/1.15 var(--font-heading); text-align: left; white-space: normal; }
 th small { display: block; color: var(--faint); font-size: .7rem; font-weight: 400; }
+
+.box {
+  display: flex;
+  flex-wrap: wrap;
+  align-content: center;
+  align-items: center;
+  justify-content: center;
+  gap: 0 .2rem;
+  width: 100%;
+  height: 2.7rem;
+  border-radius: 0;
+  color: var(--ink);
+  font: italic 700 1.45rem/1 var(--font-hand);
+}
+
+.box:hover { background: #fff8; }
+.box.cursor { background: #fff; outline: 2px solid var(--ink); outline-offset: -2px; }
+.call .box { font-size: 1.05rem; }
+.mark { animation: write .15s ease-out; }
+
+@keyframes write { from { opacity: 0; scale: 1.6; } }
+
+@media (max-width: 500px) {
+  td { min-width: 1.25rem; }
+  .pupil, .call .box { font-size: .88rem; }
+  .box { height: 2.4rem; font-size: 1.15rem; }
+}

@@ -29,11 +29,38 @@ pub view Register(round: Round, cursor: Spot, on.point: Spot) {
               <td
                 class.after-lunch={column == round.school.morning_periods}
                 class.call={column == round.school.periods()}
-              ></td>
+              >
+                <MarkBox
+                  round={round}
+                  spot={Spot { line, column }}
+                  cursor={cursor}
+                  on.point={on.point(Spot { line, column })}
+                />
+              </td>
             }
           </tr>
         }
       </tbody>
     </table>
   </div>
+}
+
+pub fn box_id(spot: Spot) -> Text { "box-{spot.line}-{spot.column}" }
+
+view MarkBox(round: Round, spot: Spot, cursor: Spot, on.point) {
+  entry = round.entries[spot.line]
+  is_call = spot.column == round.school.periods()
+  written = if is_call { entry.call?.label } else { entry.codes[spot.column]?.letter }
+  place = if is_call { "family" } else { "period {spot.column + 1}" }
+
+  <button
+    id="box-{spot.line}-{spot.column}"
+    class="plain box"
+    class.cursor={spot == cursor}
+    tabindex={if spot == cursor { 0 } else { -1 }}
+    aria-label="{round.cases[spot.line].pupil.given}, {place}: {written else "blank"}"
+    on.click={on.point()}
+  >
+    if written is some(mark) { <span class="mark" key={mark}>{mark}</span> }
+  </button>
 }

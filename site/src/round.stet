@@ -86,6 +86,15 @@ pub fn Round.take_hint(edit self, spot: Spot) {
   if not @is_handed_in and not @hints.has(spot) { @hints.push(spot) }
 }
 
+pub fn Round.is_blank(self, spot: Spot) -> Bool {
+  entry = @entries[spot.line]
+  if spot.column == entry.codes.size {
+    entry.call is none
+  } else {
+    entry.codes[spot.column] is none
+  }
+}
+
 pub fn Round.blanks(self) -> Int { @entries.sum(entry => entry.blanks()) }
 
 // Returns false if a box is blank, or if the round was handed in before.

@@ -1,0 +1,14 @@
+// Helpers for the page tests, which work the desk as a person would.
+import test_tabs { BrowserTab, css }
+
+// The right answers for the first register, worked out by hand from its papers.
+pub const first_answers: List<Text> = ["EEEEEP N", "EEUUUU A", "PUUUUU A", "LPPPPP N", "PPPUUP C"]
+
+pub fn type_lines(tab: BrowserTab, lines: [Text]) {
+  for letter in lines.join("").replace(" ", "").lower_ascii().chars { tab.press("{letter}") }
+}
+
+// What's written on one line of the register, where the top line is 1.
+pub fn written(tab: BrowserTab, line: Int) -> Text {
+  tab.texts(css("tbody tr:nth-child({line}) .mark")).join(" ")
+}

@@ -1,0 +1,85 @@
+// The stamps that write in the register, and the keys that do the same.
+import widgets/shortcuts { Command }
+import ./marking { Call, Code }
+import ./pen { Stroke }
+import ./round { Round, Spot }
+import ./school { School }
+
+pub type Key = write(Stroke) | move(down: Int, across: Int)
+
+pub fn commands() -> List<Command<Key>> {
+  codes = Code.all.map(code => command(:write(:code(code)), code.label, code.letter))
+  calls = Call.all.map(call => command(:write(:call(call)), call.label, call.letter))
+  codes + calls + [
+    command(:write(:ditto), "Ditto to the end of the line", "d"),
+    command(:write(:erase), "Erase", "backspace"),
+    command(:move(0, -1), "Previous box", "left"),
+    command(:move(0, 1), "Next box", "right"),
+    command(:move(-1, 0), "Previous pupil", "up"),
+    command(:move(1, 0), "Next pupil", "down"),
+  ]
+}
+
+fn command(id: Key, label: Str, keys: Str) -> Command<Key> {
+  Command { id, label, keys: keys.lower_ascii() }
+}
+
+table code_caption(code: Code) -> Str {
+  :present   => "in on time"
+  :late      => "in, but late"
+  :trip      => "out with staff"
+  :excused   => "good note"
+  :unexcused => "no good note"
+}
+
+fn call_caption(school: School, call: Call) -> Text {
+  match call {
+    :no_call => "nothing to raise"
+    :home => if school.calls_about_lates { "any U or L" } else { "any U" }
+    :alarm => "no adult knows where"
+  }
+}
+
+pub view Stamps(round: Round, cursor: Spot, on.write: Stroke) {
+  <div class="stamps">
+    <div role="group" aria-label="Codes">
+      for code in Code.all {
+        <Stamp
+          letter={code.letter}
+          label={code.label}
+          is_usable={Stroke.code(code).works_at(round, cursor)}
+          on.press={on.write(:code(code))}
+        >
+          {code_caption(code)}
+        </Stamp>
+      }
+    </div>
+    <div role="group" aria-label="Calls">
+      for call in Call.all {
+        <Stamp
+          letter={call.letter}
+          label={call.label}
+          is_usable={true}
+          on.press={on.write(:call(call))}
+        >
+          {call_caption(round.school, call)}
+        </Stamp>
+      }
+    </div>
+  </div>
+}
+
+// A button that's really disabled would lose the focus, and swallow the keys that came next.
+view Stamp(letter: Str, label: Str, is_usable: Bool, children: view(), on.press) {
+  <button
+    class="plain"
+    aria-label={label}
+    aria-keyshortcuts={letter}
+    aria-disabled={not is_usable}
+    on.click={on.press()}
+  >
+    <b>{letter}</b>
+    <span>{label}</span>
+    <small>children()</small>
+  </button>
+}
