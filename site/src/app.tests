@@ -1,5 +1,5 @@
 import test_tabs { css, open_tab }
-import ./clerk { type_lines, written }
+import ./clerk { first_answers, first_answers_but, hand_in, type_lines, written }
 
 with test_tabs
 
@@ -53,4 +53,42 @@ test "half a register survives a reload, and shows in another tab" {
   tab.press("u")
   expect written(tab, 2) == "E E U" and written(tab, 4) == "L"
   expect written(other, 2) == "E E U"
+}
+
+test "a register with a blank box isn't taken, and the cursor goes to that box" {
+  tab = open_tab("/")
+  type_lines(tab, first_answers)
+  expect tab.is_focused("Hand in")
+  tab.click("Idris, period 3: U")
+  tab.click("Erase")
+  tab.click("Hana Okafor")
+  tab.click("Hand in")
+  expect tab.is_visible("Fill in every box before you hand it in.")
+  hand_in(tab, ["U"])
+  expect tab.texts(css(".score, .verdict")) == ["5 of 5 lines right. You need 4.", "Passed"]
+}
+
+test "one wrong line passes, unless it overlooks a missing child" {
+  (line, answer, verdict) = each((4, "PPPUUP N", "Passed"), (2, "PUUUUU C", "Failed"))
+  tab = open_tab("/")
+  hand_in(tab, first_answers_but(line, answer))
+  expect tab.texts(css(".score, .verdict")) == ["4 of 5 lines right. You need 4.", verdict]
+  expect tab.has_text(css(".remarks"), "No adult can account for Idris Lam,")
+    == (verdict == "Failed")
+}
+
+test "the red pen corrects each wrong box, and proves it from the papers" {
+  tab = open_tab("/")
+  hand_in(tab, first_answers_but(1, "EEEEEE N"))
+  expect tab.texts(css("ins")) == ["U", "U", "U", "U", "Alarm"]
+  expect tab.texts(css(".workings .when")) == ["Periods 1–2", "Periods 3–6", "Family"]
+  expect tab.texts(css(".workings b")) == ["Excused", "Unexcused", "Alarm"]
+  expect tab.texts(css(".missed .why")) == [
+    "Not in class. No note covers this time.",
+    "Nothing explains period 3, and no adult has seen them since.",
+  ]
+
+  tab.press("a")
+  tab.reload()
+  expect written(tab, 2) == "E E E E E E No call" and tab.is_visible("Failed")
 }

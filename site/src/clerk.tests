@@ -12,3 +12,15 @@ pub fn type_lines(tab: BrowserTab, lines: [Text]) {
 pub fn written(tab: BrowserTab, line: Int) -> Text {
   tab.texts(css("tbody tr:nth-child({line}) .mark")).join(" ")
 }
+
+pub fn hand_in(tab: BrowserTab, lines: [Text]) {
+  type_lines(tab, lines)
+  tab.click("Hand in")
+}
+
+// The first register, with one line answered differently.
+pub fn first_answers_but(line: Int, answer: Str) -> List<Text> {
+  var lines = first_answers
+  lines[line] = answer
+  lines
+}

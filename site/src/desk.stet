@@ -1,6 +1,7 @@
 // The main screen, with the register on one side and the current child's papers on the other.
 import icons { Icon }
 import widgets/shortcuts
+import widgets/toasts
 import ./calendar { date_of }
 import ./course { Course }
 import ./folder { Folder }
@@ -9,8 +10,10 @@ import ./mistakes { Stage }
 import ./office
 import ./pen { Stroke }
 import ./register { Register }
+import ./remarks { Remarks }
 import ./round { Round, Spot }
 import ./stamps { Stamps }
+import ./workings { Workings }
 
 pub view Desk() at "/" in Frame {
   <title>"Marking the Morning Register"</title>
@@ -24,13 +27,24 @@ view Sitting(progress: Course) {
 
   fn write(stroke: Stroke) { @cursor = office.write(@cursor, stroke) }
 
+  // This goes to the first blank box if there is one, and otherwise to the first wrong line.
+  fn hand_in() {
+    office.hand_in()
+    marked = office.progress.round
+    line = marked.lines().first_where(it => not marked.is_right(it)) else 0
+    @cursor = pen.first_blank(marked, 0) else Spot { line, column: 0 }
+    if not marked.is_handed_in { toasts.show("Fill in every box before you hand it in.") }
+  }
+
   fn press(event: KeyEvent) {
+    had_blanks = office.progress.round.blanks() > 0
     match @listener.press(event, stamps.commands()) else return {
       :write(stroke) => write(stroke)
       :move(down, across) => @cursor = pen.moved(@round, @cursor, down, across)
     }
 
-    Window.focus(register.box_id(@cursor))
+    is_just_filled = had_blanks and office.progress.round.blanks() == 0
+    Window.focus(if is_just_filled { "hand-in" } else { register.box_id(@cursor) })
   }
 
   <main class="desk" tabindex="-1" autofocus on.keydown={press(event)}>
@@ -40,9 +54,14 @@ view Sitting(progress: Course) {
         <h2>"{@round.school.name}, Class 7B"</h2><span class="today">{date_of(@round.today)}</span>
       </header>
       <Register round={@round} cursor={@cursor} on.point={@cursor = value}/>
-      <Stamps round={@round} cursor={@cursor} on.write={write(value)}/>
-      <Tools round={@round} cursor={@cursor} on.write={write(value)}/>
+      if not @round.is_handed_in {
+        <Stamps round={@round} cursor={@cursor} on.write={write(value)}/>
+        <Tools round={@round} cursor={@cursor} on.write={write(value)} on.hand_in={hand_in()}/>
+      }
     </section>
+    if @round.is_handed_in {
+      <Remarks progress={progress} on.next={office.deal_next()}/>
+    }
     <div class="papers">
       <Folder
         key={@cursor.line}
@@ -50,11 +69,12 @@ view Sitting(progress: Course) {
         case={@round.cases[@cursor.line]}
         period={@cursor.column}
       />
+      if @round.is_handed_in { <Workings round={@round} line={@cursor.line}/> }
     </div>
   </main>
 }
 
-view Tools(round: Round, cursor: Spot, on.write: Stroke) {
+view Tools(round: Round, cursor: Spot, on.write: Stroke, on.hand_in) {
   <footer class="tools">
     <button
       class="ghost small"
@@ -69,6 +89,9 @@ view Tools(round: Round, cursor: Spot, on.write: Stroke) {
       <Icon name={icons.eraser}/>"Erase"
     </button>
     <span class="blanks">"{round.blanks().with_noun("box", "boxes")} to go"</span>
+    <button id="hand-in" class.primary={round.blanks() == 0} on.click={on.hand_in()}>
+      "Hand in"
+    </button>
   </footer>
 }
 

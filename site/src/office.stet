@@ -17,3 +17,12 @@ pub live rules = @saved.value.round.school
 pub fn write(spot: Spot, stroke: Stroke) -> Spot {
   @saved.change(it => pen.write(edit it, spot, stroke))
 }
+
+pub fn hand_in() { @saved.change(it => it.hand_in()) }
+
+pub fn deal_next() {
+  seed = fresh_seed()
+  @saved.change(it => it.deal_next(seed))
+}
+
+fn fresh_seed() -> Int { Random.below(1_000_000_000) }

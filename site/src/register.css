@@ -38,6 +38,11 @@ th small { display: block; color: var(--faint); font-size: .7rem; font-weight: 4
 .box.cursor { background: #fff; outline: 2px solid var(--ink); outline-offset: -2px; }
 .call .box { font-size: 1.05rem; }
 .mark { animation: write .15s ease-out; }
+.box:focus-visible { outline-offset: -2px; }
+.wrong .mark { font-size: .9rem; font-weight: 400; text-decoration: line-through 2px var(--red-pen); }
+.call .wrong .mark { flex-basis: 100%; text-align: center; }
+ins { background: none; color: var(--red-pen); text-decoration: none; rotate: -5deg; }
+.right .pupil::after { content: " ✓"; color: var(--red-pen); }
 
 @keyframes write { from { opacity: 0; scale: 1.6; } }
 

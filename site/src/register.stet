@@ -18,7 +18,10 @@ pub view Register(round: Round, cursor: Spot, on.point: Spot) {
       </thead>
       <tbody>
         for line, case in round.cases key line {
-          <tr class.current={line == cursor.line}>
+          <tr
+            class.current={line == cursor.line}
+            class.right={round.is_handed_in and round.is_right(line)}
+          >
             <th scope="row">
               <button class="plain pupil" on.click={on.point(Spot { line, column: 0 })}>
                 {case.pupil.full_name()}
@@ -47,20 +50,37 @@ pub view Register(round: Round, cursor: Spot, on.point: Spot) {
 
 pub fn box_id(spot: Spot) -> Text { "box-{spot.line}-{spot.column}" }
 
+// What the box should have had, if the round has been handed in and the box is wrong.
+fn correction(round: Round, spot: Spot) -> Text? {
+  if not round.is_handed_in { return none }
+  (entry, answer) = (round.entries[spot.line], round.answer(spot.line))
+  if answer.codes.get(spot.column) is some(code) {
+    if entry.codes[spot.column] == code { none } else { code.letter }
+  } else if entry.call == answer.call {
+    none
+  } else {
+    answer.call.label
+  }
+}
+
 view MarkBox(round: Round, spot: Spot, cursor: Spot, on.point) {
   entry = round.entries[spot.line]
   is_call = spot.column == round.school.periods()
   written = if is_call { entry.call?.label } else { entry.codes[spot.column]?.letter }
   place = if is_call { "family" } else { "period {spot.column + 1}" }
+  corrected = correction(round, spot)
+  remark = corrected.map(right => ", should be {right}") else ""
 
   <button
     id="box-{spot.line}-{spot.column}"
     class="plain box"
-    class.cursor={spot == cursor}
+    class.cursor={spot == cursor and not round.is_handed_in}
+    class.wrong={corrected is not none}
     tabindex={if spot == cursor { 0 } else { -1 }}
-    aria-label="{round.cases[spot.line].pupil.given}, {place}: {written else "blank"}"
+    aria-label="{round.cases[spot.line].pupil.given}, {place}: {written else "blank"}{remark}"
     on.click={on.point()}
   >
     if written is some(mark) { <span class="mark" key={mark}>{mark}</span> }
+    if corrected is some(right) { <ins>{right}</ins> }
   </button>
 }

@@ -1,0 +1,99 @@
+// Puts into words how the papers prove each mark. No sentence names a code, so they serve as hints.
+import ./calendar { Minute, clock_time }
+import ./marking { Code, finding, is_lost_from, right_marking }
+import ./papers { Note, Papers }
+import ./school { School }
+
+pub fn for_period(school: School, papers: Papers, period: Int) -> Text {
+  found = finding(school, papers, period)
+  note = if papers.note is some(it) and it.span.covers(school, period) { some(it) } else { none }
+  match found {
+    :counted_on_trip => "The trip covers this time, and its leader counted them onto the coach."
+    :stamped_on_time | :stamped_late => whereabouts(school, papers, period)
+    :ticked if note is not none => "Ticked on the roll, whatever the note expected."
+    :ticked => "Ticked on the roll."
+    else => {
+      excuse = note.map(it => about_note(school, papers, it)) else "No note covers this time."
+      "{whereabouts(school, papers, period)} {excuse}"
+    }
+  }
+}
+
+fn whereabouts(school: School, papers: Papers, period: Int) -> Text {
+  if papers.slip is some(stamp) and (period == 0 or stamp >= school.bells[period - 1].to) {
+    return about_stamp(school, stamp, period)
+  }
+
+  if papers.trip is some(trip) and trip.hours.overlaps(school.bells[period]) {
+    return "Listed for the trip, but neither counted onto the coach nor in class."
+  }
+
+  "Not in class."
+}
+
+fn about_stamp(school: School, stamp: Minute, period: Int) -> Text {
+  bell = school.bells[period]
+  delay = stamp - bell.from
+  if stamp >= bell.to { return "Not stamped in until {clock_time(stamp)}." }
+  if delay <= 0 {
+    return "Stamped in at {clock_time(stamp)}, in time for the bell."
+  }
+
+  limit = if delay <= school.grace {
+    "within the {school.grace}-minute grace"
+  } else if delay <= school.closes_after {
+    "past the grace, but before the register closed"
+  } else {
+    "after the register closed at {clock_time(bell.from + school.closes_after)}"
+  }
+
+  "Stamped in at {clock_time(stamp)}, {minutes(delay)} after the bell. That's {limit}."
+}
+
+fn about_note(school: School, papers: Papers, note: Note) -> Text {
+  taken = note.received - papers.day
+  if not school.accepts(note.reason) { return "This school doesn't excuse {note.reason.label}." }
+  if taken == 0 {
+    return "The note about {note.reason.label} covers this time."
+  }
+
+  "The note took {school_days(taken)}, and the limit is {school.note_days}."
+}
+
+pub fn for_call(school: School, papers: Papers) -> Text {
+  for period in 0..school.periods() {
+    if is_lost_from(school, papers, period) {
+      return "Nothing explains period {period + 1}, and no adult has seen them since."
+    }
+  }
+
+  codes = right_marking(school, papers).codes
+  if codes.find(Code.unexcused) is some(period) {
+    "Period {period + 1} has no valid excuse, but an adult can account for them."
+  } else if codes.has(:late) {
+    "This school {if school.calls_about_lates { "calls" } else { "doesn't call" }} about lateness."
+  } else {
+    "Every period is attended or properly excused."
+  }
+}
+
+pub fn minutes(count: Int) -> Text { count.with_noun("minute", "minutes") }
+
+pub fn school_days(count: Int) -> Text { count.with_noun("school day", "school days") }
+
+// Periods in a row that have the same evidence.
+pub data Step { key first: Int, last: Int, code: Code, words: Text }
+
+pub fn steps(school: School, papers: Papers) -> List<Step> {
+  var found = List<Step>()
+  for period, code in right_marking(school, papers).codes {
+    words = for_period(school, papers, period)
+    if found.last()?.words == words {
+      found[found.size - 1].last = period
+    } else {
+      found.push(Step { first: period, last: period, code, words })
+    }
+  }
+
+  found
+}
