@@ -1,5 +1,6 @@
 // Helpers for the page tests, which work the desk as a person would.
 import test_tabs { BrowserTab, css }
+import ./reader { Policy, read_folder }
 
 // The right answers for the first register, worked out by hand from its papers.
 pub const first_answers: List<Text> = ["EEEEEP N", "EEUUUU A", "PUUUUU A", "LPPPPP N", "PPPUUP C"]
@@ -23,4 +24,11 @@ pub fn first_answers_but(line: Int, answer: Str) -> List<Text> {
   var lines = first_answers
   lines[line] = answer
   lines
+}
+
+// Marks every line by reading its folder, and hands the round in.
+pub fn work_round(tab: BrowserTab, policy: Policy = Policy {}) {
+  for _ in 0..tab.count(css(".pupil")) { type_lines(tab, [read_folder(tab, policy)]) }
+
+  tab.click("Hand in")
 }

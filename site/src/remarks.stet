@@ -1,11 +1,24 @@
 // What the head clerk writes in red pen under a round that's been handed in.
 import icons { Icon }
+import ./comparison { Comparison }
 import ./course { Course }
+import ./diagnosis { suspicions, verdict }
+import ./lessons
+import ./mistakes { Mistake }
 import ./round { Round, pass_percent }
 
 pub view Remarks(progress: Course, on.next) {
   <section class="remarks" aria-label="Red pen" tabindex="-1" autofocus>
     <Result round={progress.round}/>
+    match progress.round.kind {
+      :register => <Hunches progress={progress}/>
+      :twins(mistake) => <Lesson round={progress.round} mistake={mistake}/>
+    }
+    if progress.is_complete() {
+      <p class="farewell">
+        "That's every rule learned. The register is yours. Carry on for as long as you like."
+      </p>
+    }
     <footer>
       <button class="primary next" on.click={on.next()}>
         {next_label(progress)}<Icon name={icons.arrow_right}/>
@@ -39,4 +52,44 @@ view Result(round: Round) {
       "No adult can account for {overlooked.join(" or ")}, and you didn't raise the alarm. That alone fails the round."
     </p>
   }
+}
+
+view Hunches(progress: Course) {
+  round = progress.round
+  hunches = suspicions(round, progress.stage)
+
+  for hunch in hunches {
+    lines = round.lines().filter(line => hunch.explains.any(spot => spot.line == line))
+    names = lines.map(line => round.cases[line].pupil.given).join(" and ")
+    <p class="hunch">
+      "From how you marked {names}, I suspect you think that "
+      <u>{lessons.belief(hunch.mistake)}</u> "."
+    </p>
+  }
+  <p class="plan">
+    if not hunches.is_empty() {
+      "It may have been a slip. Twin cases will tell me."
+    } else if round.right_lines() < round.cases.size {
+      "I can't see a pattern in these errors. Choose a name to see what their papers prove."
+    } else if progress.due.is_empty() {
+      "Not a mark out of place."
+    } else {
+      "Not a mark out of place. Now show me that it wasn't luck."
+    }
+  </p>
+}
+
+view Lesson(round: Round, mistake: Mistake) {
+  <p class="finding">
+    match verdict(round, mistake) {
+      :learned => "Both right, and no hints. I'm marking this rule as learned."
+      :helped => "Both right, but with a hint, so it isn't learned yet. It will come round again."
+      :confirmed => "So you do think that {lessons.belief(mistake)}. It will come round again."
+      :muddled => "That isn't the error I was testing for, but the rule isn't learned yet. It will come round again."
+    }
+  </p>
+  <Comparison round={round}/>
+  <p class="lesson">
+    <u>"{lessons.title(mistake)}."</u> " {lessons.lesson(mistake, round.school)}"
+  </p>
 }

@@ -75,6 +75,10 @@ pub fn School.hours(self) -> Hours {
   Hours { from: @bells[0].from, to: @bells[@bells.size - 1].to }
 }
 
+pub fn School.lunch(self) -> Hours {
+  Hours { from: @bells[@morning_periods - 1].to, to: @bells[@morning_periods].from }
+}
+
 pub fn School.accepts(self, reason: Reason) -> Bool {
   reason.is_medical or @also_accepts.has(reason)
 }

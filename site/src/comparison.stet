@@ -1,0 +1,85 @@
+// Lays two twins' days one above the other, and names the one fact that separates them.
+import ./calendar { Hours, Minute, clock_time, date_of }
+import ./folder { span_words }
+import ./marking { right_marking }
+import ./papers { Papers, Span }
+import ./round { Round }
+import ./school { School }
+import ./twins { Fact, differences }
+
+pub view Comparison(round: Round) {
+  fact = differences(round.cases[0].papers, round.cases[1].papers)[0]
+
+  <figure>
+    <figcaption>"The one fact"</figcaption>
+    for line, case in round.cases key line {
+      <div class="twin">
+        <p class="fact"><b>"{case.pupil.given}: "</b><mark>{describe(fact, case.papers)}</mark></p>
+        <Timeline school={round.school} papers={case.papers}/>
+      </div>
+    }
+  </figure>
+}
+
+fn describe(fact: Fact, papers: Papers) -> Text {
+  match fact {
+    :day => "the papers are for {date_of(papers.day)}"
+    :roll(period) =>
+      "{if papers.ticks[period] { "here" } else { "not here" }} in period {period + 1}"
+    :slip => papers.slip.map(stamp => "stamped in at {clock_time(stamp)}") else "no late slip"
+    :note | :note_span =>
+      papers.note.map(note => "the note says “{span_words(note.span)}”") else "no note"
+    :note_reason => papers.note.map(note => "away for {note.reason.label}") else "no note"
+    :note_received =>
+      papers.note.map(note => "the note came on {date_of(note.received)}") else "no note"
+    :trip | :trip_hours => papers.trip.map(trip => "a trip, {trip.hours.label()}") else "no trip"
+    :head_count => if papers.trip?.is_counted == true {
+      "counted onto the coach"
+    } else {
+      "not counted"
+    }
+  }
+}
+
+view Timeline(school: School, papers: Papers) {
+  marking = right_marking(school, papers)
+
+  <div class="timeline">
+    <div class="track">
+      if papers.note is some(note) {
+        <Bar school={school} hours={hours_of(school, note.span)} class="paper">"note"</Bar>
+      }
+      if papers.trip is some(trip) {
+        <Bar school={school} hours={trip.hours} class="paper">"trip"</Bar>
+      }
+      for period, code in marking.codes key period {
+        <Bar school={school} hours={school.bells[period]} class="period {code.name}">
+          {code.letter}
+        </Bar>
+      }
+      if papers.slip is some(stamp) {
+        <span class="pin" style.left="{percent_through(school, stamp)}%">"slip"</span>
+      }
+    </div>
+    <b class="outcome" class.alarm={marking.call == :alarm}>{marking.call.label}</b>
+  </div>
+}
+
+view Bar(school: School, hours: Hours, children: view(), ...span) {
+  (left, right) = (percent_through(school, hours.from), percent_through(school, hours.to))
+  <span ... style.left="{left}%" style.width="{right - left}%">children()</span>
+}
+
+fn percent_through(school: School, minute: Minute) -> F64 {
+  day = school.hours()
+  F64(minute - day.from) * 100.0 / F64(day.length())
+}
+
+fn hours_of(school: School, span: Span) -> Hours {
+  match span {
+    :all_day => school.hours()
+    :morning => Hours { ..school.hours(), to: school.lunch().from }
+    :afternoon => Hours { ..school.hours(), from: school.lunch().to }
+    :between(hours) => hours
+  }
+}

@@ -1,0 +1,108 @@
+// A second clerk, who works out a marking from nothing but the words on the screen. It shares no
+// code with the page, so it tests that the papers shown are enough to prove the page's answer.
+import test_tabs { BrowserTab, css }
+
+// The defaults are Larkfield's rules, as its handbook states them.
+pub data Policy {
+  grace: Int = 5,
+  closes_after: Int = 25,
+  note_days: Int = 3,
+  good_reasons: List<Text> = ["cold", "dentist", "doctor", "funeral", "festival"],
+  calls_about_lates: Bool = false,
+}
+
+data Period { from: Int, to: Int, is_ticked: Bool, is_morning: Bool }
+
+// The open folder's answer, such as "ULPPPP C".
+pub fn read_folder(tab: BrowserTab, policy: Policy) -> Text {
+  var arrival = text_of(tab, ".slip time").map(time => minutes(time))
+  (trip, span) = (counted_trip(tab), text_of(tab, ".note .span") else "")
+  is_note_good = not span.is_empty() and has_good_note(tab, policy)
+  var codes = "", is_lost = false
+  for period in periods(tab) {
+    var code = if period.is_ticked and arrival is none { "P" } else { "U" }
+    var is_stamped = false
+    if arrival is some(time) and time < period.to {
+      delay = time - period.from
+      code = if delay <= policy.grace {
+        "P"
+      } else if delay <= policy.closes_after {
+        "L"
+      } else {
+        "U"
+      }
+
+      (arrival, is_stamped) = (none, true)
+    }
+
+    if trip is some(hours) and touches(hours, period) { code = "T" }
+    is_noted = is_covered(span, period)
+    if code != "U" or is_stamped { is_lost = false } else if not is_noted { is_lost = true }
+    codes.add(if code == "U" and is_noted and is_note_good { "E" } else { code })
+  }
+
+  needs_call = codes.contains("U") or (policy.calls_about_lates and codes.contains("L"))
+  codes + if is_lost { " A" } else if needs_call { " C" } else { " N" }
+}
+
+fn text_of(tab: BrowserTab, selector: Str) -> Text? { tab.texts(css(selector)).first() }
+
+fn number(text: Str) -> Int { text.to_int() else panic("that isn't a number") }
+
+fn minutes(time: Str) -> Int {
+  number(time[..time.size - 3]) * 60 + number(time[time.size - 2..])
+}
+
+fn range(text: Str) -> (Int, Int) {
+  ends = text.split_text("–").list()
+  (minutes(ends[0]), minutes(ends[1]))
+}
+
+fn touches(hours: (Int, Int), period: Period) -> Bool {
+  max(hours.0, period.from) < min(hours.1, period.to)
+}
+
+fn periods(tab: BrowserTab) -> List<Period> {
+  (bells, seen) = (tab.texts(css(".roll .bell")), tab.texts(css(".roll .seen")))
+  before_lunch = bells.size - tab.count(css(".lunch ~ .roll"))
+  List.filled_by(bells.size, i => {
+    (from, to) = range(bells[i])
+    Period { from, to, is_ticked: seen[i] == "here", is_morning: i < before_lunch }
+  })
+}
+
+fn counted_trip(tab: BrowserTab) -> (Int, Int)? {
+  name = try text_of(tab, ".folder h2")
+  if not tab.texts(css(".folder .trip li")).has("{name} ✓ on coach") { return none }
+  range(try text_of(tab, ".trip time"))
+}
+
+fn is_covered(span: Str, period: Period) -> Bool {
+  match span {
+    "" => false
+    "all day" => true
+    "all morning" => period.is_morning
+    "all afternoon" => not period.is_morning
+    else => touches(range(span.replace("from ", "").replace(" to ", "–")), period)
+  }
+}
+
+fn has_good_note(tab: BrowserTab, policy: Policy) -> Bool {
+  reason = tab.texts(css(".note .reason"))[0]
+  dates = tab.texts(css(".case-date, .note time"))
+  policy.good_reasons.any(word => reason.contains(word))
+    and school_day(dates[1]) - school_day(dates[0]) <= policy.note_days
+}
+
+// Counts the weekdays from Monday 7 Sep to a date such as "Friday 2 Oct".
+fn school_day(date: Str) -> Int {
+  words = date.split(' ').list()
+  days = number(words[1]) - 7 + match words[2] {
+    "Sep" => 0
+    "Oct" => 30
+    "Nov" => 61
+    else => 91
+  }
+
+  days - days / 7 * 2
+}
