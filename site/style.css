@@ -28,6 +28,7 @@ body {
   font-synthesis: weight;
 }
 
+h1, h2, h3, p { margin: 0; }
 h2 { font-family: var(--font-heading); }
 
 .sheet-of-paper {

@@ -1,4 +1,4 @@
-figure { display: grid; gap: .5rem; margin: 0; padding: .6rem 0 .8rem; border-block: 1px solid var(--rule); }
+figure { display: grid; gap: .8rem; margin: 0; padding: .6rem 0 .8rem; border-block: 1px solid var(--rule); }
 figcaption { margin: 0; color: var(--faint); font-size: .7rem; font-weight: 700; letter-spacing: .12em; text-transform: uppercase; }
 mark { padding: 0 .2rem; background: #fde98f; color: inherit; }
 .timeline { display: grid; grid-template-columns: 1fr 4.6rem; align-items: end; gap: .6rem; }

@@ -4,11 +4,13 @@ import widgets/shortcuts
 import widgets/toasts
 import ./calendar { date_of }
 import ./course { Course }
+import ./evidence
 import ./folder { Folder }
 import ./frame { Frame }
 import ./mistakes { Stage }
 import ./office
 import ./pen { Stroke }
+import ./reference { DeskCard }
 import ./register { Register }
 import ./remarks { Remarks }
 import ./round { Round, Spot }
@@ -40,6 +42,7 @@ view Sitting(progress: Course) {
     had_blanks = office.progress.round.blanks() > 0
     match @listener.press(event, stamps.commands()) else return {
       :write(stroke) => write(stroke)
+      :hint => office.take_hint(@cursor)
       :move(down, across) => @cursor = pen.moved(@round, @cursor, down, across)
     }
 
@@ -57,6 +60,9 @@ view Sitting(progress: Course) {
       if not @round.is_handed_in {
         <Stamps round={@round} cursor={@cursor} on.write={write(value)}/>
         <Tools round={@round} cursor={@cursor} on.write={write(value)} on.hand_in={hand_in()}/>
+        <div role="status">
+          if @round.hints.has(@cursor) { <Hint round={@round} spot={@cursor}/> }
+        </div>
       }
     </section>
     if @round.is_handed_in {
@@ -69,7 +75,11 @@ view Sitting(progress: Course) {
         case={@round.cases[@cursor.line]}
         period={@cursor.column}
       />
-      if @round.is_handed_in { <Workings round={@round} line={@cursor.line}/> }
+      if @round.is_handed_in {
+        <Workings round={@round} line={@cursor.line}/>
+      } else {
+        <DeskCard school={@round.school}/>
+      }
     </div>
   </main>
 }
@@ -88,11 +98,38 @@ view Tools(round: Round, cursor: Spot, on.write: Stroke, on.hand_in) {
     <button class="ghost small" on.click={on.write(:erase)}>
       <Icon name={icons.eraser}/>"Erase"
     </button>
+    <button
+      class="ghost small"
+      data-tip="See what the papers say about this box"
+      data-tip-keys="H"
+      on.click={office.take_hint(cursor)}
+    >
+      <Icon name={icons.lightbulb}/>"Hint"
+    </button>
     <span class="blanks">"{round.blanks().with_noun("box", "boxes")} to go"</span>
     <button id="hand-in" class.primary={round.blanks() == 0} on.click={on.hand_in()}>
       "Hand in"
     </button>
   </footer>
+}
+
+view Hint(round: Round, spot: Spot) {
+  (school, papers) = (round.school, round.cases[spot.line].papers)
+
+  <p class="hint">
+    if spot.column == school.periods() {
+      {evidence.for_call(school, papers)}
+    } else {
+      {evidence.for_period(school, papers, spot.column)}
+    }
+  </p>
+}
+
+table introduction(stage: Stage) -> Str {
+  :basics    => "The papers disagree. Read each child's folder, mark every period, and decide whose family needs a call. Press a stamp, or type its letter."
+  :trips     => "The coaches are out, and the late slips are cutting it fine. Check the head counts, and count the minutes."
+  :half_days => "Parents have started writing “morning” and “afternoon” in place of times."
+  :belated   => "Old notes are turning up in coat pockets, so some lines are for earlier days. Check the dates, and the reasons."
 }
 
 view Briefing(progress: Course) {
@@ -104,13 +141,16 @@ view Briefing(progress: Course) {
     </p>
     if round.kind == :register {
       <h1>"Where was everyone today?"</h1>
-      <p>
-        "The papers disagree. Read each child's folder, mark every period, and decide whose family needs a call. Press a stamp, or type its letter."
-      </p>
+      <p>{introduction(progress.stage)}</p>
     } else {
       <h1>"The {round.cases[0].pupil.family} twins"</h1>
       <p>
-        "Their papers differ in just one fact. Mark both without a hint, and the rule counts as learned."
+        "Their papers differ in just one fact. "
+        if round.hints.is_empty() {
+          "Mark both correctly without a hint, and the rule counts as learned."
+        } else {
+          "You've had a hint, so this pair is only practice."
+        }
       </p>
     }
   </hgroup>

@@ -93,7 +93,7 @@ h3 { font: 700 .72rem var(--font-sans); letter-spacing: .12em; text-transform: u
 .note { flex: 0 1 19rem; background: #f5faff; rotate: 1.2deg; }
 
 .note .hand {
-  background: repeating-linear-gradient(transparent 0 calc(1.7rem - 1px), #c3d6ea 0 1.7rem);
+  background: linear-gradient(transparent 84%, #c3d6ea 88%, transparent 92%) 0 0 / 100% 1.7rem;
   line-height: 1.7rem;
 }
 

@@ -41,7 +41,7 @@ pub table belief(mistake: Mistake) -> Str {
 
 pub fn lesson(mistake: Mistake, school: School) -> Text {
   match mistake {
-    :note_covers_day => "The dentist doesn't keep them all day. Hold the note's hours against the bells, and excuse only the periods that they touch."
+    :note_covers_day => "An hour at the dentist isn't a day off. Hold the note's hours against the bells, and excuse only the periods that they touch."
     :roll_beats_slip => "A roll can't tell you when a child walked in, and the office stamp can. Find the period that the stamp falls in, and mark that one from the slip."
     :missing_can_wait => "Read the rolls from the right. If there's a gap that no note speaks for, and no adult has seen the child since, stop and raise the alarm."
     :back_means_fine => "We know that they're safe now, but not where they were. Any U on the line means that the family hears from us."

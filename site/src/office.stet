@@ -18,6 +18,8 @@ pub fn write(spot: Spot, stroke: Stroke) -> Spot {
   @saved.change(it => pen.write(edit it, spot, stroke))
 }
 
+pub fn take_hint(spot: Spot) { @saved.change(it => it.take_hint(spot)) }
+
 pub fn hand_in() { @saved.change(it => it.hand_in()) }
 
 pub fn deal_next() {

@@ -68,7 +68,7 @@ view Hunches(progress: Course) {
   }
   <p class="plan">
     if not hunches.is_empty() {
-      "It may have been a slip. Twin cases will tell me."
+      "It may have been a one-off. Twin cases will tell me."
     } else if round.right_lines() < round.cases.size {
       "I can't see a pattern in these errors. Choose a name to see what their papers prove."
     } else if progress.due.is_empty() {

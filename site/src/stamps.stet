@@ -5,7 +5,7 @@ import ./pen { Stroke }
 import ./round { Round, Spot }
 import ./school { School }
 
-pub type Key = write(Stroke) | move(down: Int, across: Int)
+pub type Key = write(Stroke) | move(down: Int, across: Int) | hint
 
 pub fn commands() -> List<Command<Key>> {
   codes = Code.all.map(code => command(:write(:code(code)), code.label, code.letter))
@@ -13,6 +13,7 @@ pub fn commands() -> List<Command<Key>> {
   codes + calls + [
     command(:write(:ditto), "Ditto to the end of the line", "d"),
     command(:write(:erase), "Erase", "backspace"),
+    command(:hint, "Hint for this box", "h"),
     command(:move(0, -1), "Previous box", "left"),
     command(:move(0, 1), "Next box", "right"),
     command(:move(-1, 0), "Previous pupil", "up"),
