@@ -7,11 +7,6 @@
   outline: none;
 }
 
-.briefing { grid-column: 1 / -1; }
-.briefing h1 { color: #fffaf0; font-size: 1.9rem; }
-.briefing p { margin: 0; color: #cfe0d5; }
-.briefing .stage { color: var(--brass); font-size: .75rem; font-weight: 700; letter-spacing: .12em; text-transform: uppercase; }
-
 .book {
   border-left: 10px solid #6d2429;
   border-radius: 5px;

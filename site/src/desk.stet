@@ -2,12 +2,12 @@
 import icons { Icon }
 import widgets/shortcuts
 import widgets/toasts
+import ./briefing { Briefing }
 import ./calendar { date_of }
 import ./course { Course }
 import ./evidence
 import ./folder { Folder }
 import ./frame { Frame }
-import ./mistakes { Stage }
 import ./office
 import ./pen { Stroke }
 import ./reference { DeskCard }
@@ -123,35 +123,4 @@ view Hint(round: Round, spot: Spot) {
       {evidence.for_period(school, papers, spot.column)}
     }
   </p>
-}
-
-table introduction(stage: Stage) -> Str {
-  :basics    => "The papers disagree. Read each child's folder, mark every period, and decide whose family needs a call. Press a stamp, or type its letter."
-  :trips     => "The coaches are out, and the late slips are cutting it fine. Check the head counts, and count the minutes."
-  :half_days => "Parents have started writing “morning” and “afternoon” in place of times."
-  :belated   => "Old notes are turning up in coat pockets, so some lines are for earlier days. Check the dates, and the reasons."
-}
-
-view Briefing(progress: Course) {
-  round = progress.round
-
-  <hgroup class="briefing">
-    <p class="stage">
-      "Stage {Int(progress.stage) + 1} of {Stage.all.size} · {progress.stage.title}"
-    </p>
-    if round.kind == :register {
-      <h1>"Where was everyone today?"</h1>
-      <p>{introduction(progress.stage)}</p>
-    } else {
-      <h1>"The {round.cases[0].pupil.family} twins"</h1>
-      <p>
-        "Their papers differ in just one fact. "
-        if round.hints.is_empty() {
-          "Mark both correctly without a hint, and the rule counts as learned."
-        } else {
-          "You've had a hint, so this pair is only practice."
-        }
-      </p>
-    }
-  </hgroup>
 }

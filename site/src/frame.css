@@ -12,3 +12,12 @@ header {
 }
 
 .name { display: flex; align-items: center; gap: .5rem; color: var(--brass); font: 700 1.15rem var(--font-heading); text-decoration: none; }
+nav { display: flex; gap: .25rem; }
+nav a { padding: .3rem .8rem; border-radius: 1rem; color: #e3eee6; text-decoration: none; }
+nav a:hover { background: #ffffff1a; }
+nav a[aria-current] { background: var(--brass); color: #21342b; font-weight: 600; }
+a:focus-visible { outline-color: #fff; }
+
+@media print {
+  header { display: none; }
+}

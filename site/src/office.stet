@@ -1,6 +1,7 @@
 // The course, as it's saved in the browser. Other files change it only through these functions.
 import storage
 import ./course { Course }
+import ./mistakes { Mistake }
 import ./pen { Stroke }
 import ./round { Spot }
 import ./school { larkfield }
@@ -26,5 +27,12 @@ pub fn deal_next() {
   seed = fresh_seed()
   @saved.change(it => it.deal_next(seed))
 }
+
+pub fn practice(mistake: Mistake) {
+  seed = fresh_seed()
+  @saved.change(it => it.practice(mistake, seed))
+}
+
+pub fn start_over() { @saved.set(Course(@rules, fresh_seed())) }
 
 fn fresh_seed() -> Int { Random.below(1_000_000_000) }

@@ -97,6 +97,11 @@ pub fn Round.is_blank(self, spot: Spot) -> Bool {
 
 pub fn Round.blanks(self) -> Int { @entries.sum(entry => entry.blanks()) }
 
+// Whether there's work on it that hasn't been handed in.
+pub fn Round.is_under_way(self) -> Bool {
+  not @is_handed_in and @blanks() < @cases.size * (@school.periods() + 1)
+}
+
 // Returns false if a box is blank, or if the round was handed in before.
 pub fn Round.hand_in(edit self) -> Bool {
   claim identical(self, Round { ..old self, is_handed_in: result or old @is_handed_in })

@@ -1,0 +1,66 @@
+import test_tabs { BrowserTab, css, open_tab }
+import ./clerk { first_answers_but, hand_in, type_lines, work_round, written }
+import ./reader { Policy, read_folder }
+
+with test_tabs
+
+fn figures(tab: BrowserTab) -> List<Text> { tab.texts(css(".stats dd")) }
+
+test "a new clerk's card is blank, and only the first stage can be practiced" {
+  tab = open_tab("/report")
+  expect figures(tab) == ["0 of 14", "None yet", "None yet", "None yet"]
+  expect tab.texts(css(".standing"))
+    == List<Text>.filled(4, "Untested") + List<Text>.filled(10, "Still to come")
+  expect tab.count(css("td button")) == 4
+}
+
+test "the card follows suspicion, confirmation and learning" {
+  tab = open_tab("/")
+  hand_in(tab, ["EEEEEP N", "EEEEEE N", "PUUUUU A", "UPPPPP C", "PPPUUP C"])
+  tab.click("Report card")
+  expect figures(tab) == ["0 of 14", "0 of 1", "3 of 5", "1 of 2"]
+
+  // Just one of these twins is missing.
+  tab.click("Practice: A missing child can't wait")
+  work_round(tab)
+  expect tab.texts(css(".stars small")) == ["1 of 14 rules learned"]
+  tab.click("Report card")
+  tab.click("Practice: Coming back doesn't cancel the call")
+  for _ in 0..2 {
+    type_lines(tab, [read_folder(tab, Policy {}).replace("C", "N")])
+  }
+
+  tab.click("Hand in")
+  expect tab.texts(css(".stars i"))[..4] == ["?", "?", "★", "!"]
+  tab.click("Report card")
+  expect figures(tab) == ["1 of 14", "0 of 1", "6 of 9", "2 of 3"]
+  expect tab.texts(css("[data-standing]")) == ["Suspected", "Suspected", "Learned", "Confused"]
+  expect tab.texts(css(".confusions p")) == [
+    "Thinks that a child who turns up again needs no call.",
+    "May think that a note for an appointment excuses the whole day.",
+    "May think that the teacher's roll outranks a late slip.",
+  ]
+}
+
+test "practice asks before it clears a half-marked round" {
+  answer = each("Cancel", "Clear it")
+  tab = open_tab("/")
+  tab.press("e")
+  tab.click("Report card")
+  tab.click("Practice: A late slip beats the roll")
+  tab.click(answer)
+  tab.click("Desk")
+  expect (written(tab, 1), tab.count(css(".pupil")))
+    == if answer == "Cancel" { ("E", 5) } else { ("", 2) }
+}
+
+test "starting over wipes the card only once it's confirmed" {
+  (answer, lines_right) = each(("Cancel", "4 of 5"), ("Wipe it", "None yet"))
+  tab = open_tab("/")
+  hand_in(tab, first_answers_but(1, "EEEEEE N"))
+  tab.click("Report card")
+  tab.click("Start over")
+  tab.click(answer)
+  tab.visit("/report")
+  expect figures(tab)[2] == lines_right
+}
