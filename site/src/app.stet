@@ -5,6 +5,7 @@ import ./desk
 import ./frame { Frame }
 import ./office
 import ./report
+import ./settings
 
 // A report card is never wiped without asking.
 claim before office.start_over() { dialog.confirm returned true }

@@ -146,3 +146,18 @@ pub fn Course.practice(edit self, mistake: Mistake, seed: Int) {
   var make = Inventor(@round.school, @round.today, seed)
   (@round, @seed) = (deal_twins(edit make, mistake), seed)
 }
+
+// The round on the desk is replaced, and a learned rule that has changed has to be earned again.
+pub fn Course.change_school(edit self, school: School, seed: Int) {
+  claim learns_nothing(old @card, @card)
+  claim @round.school == school
+
+  for mistake in Mistake.all {
+    invariant learns_nothing(old @card, @card)
+
+    if mistake.rule_differs(@round.school, school) { @card.unlearn(mistake) }
+  }
+
+  @due = []
+  @open_register(school, seed)
+}

@@ -92,3 +92,16 @@ test "handing in twice counts once, and an open round can't be skipped" {
   course.hand_in()
   expect course.history.size == 1
 }
+
+test "changing a rule reopens just what was learned about it" {
+  var course = Course(larkfield(), 1)
+  for seed in 0..22 {
+    course.deal_next(seed)
+    sit(edit course)
+  }
+
+  course.change_school(School { ..larkfield(), name: "Hill Top" }, 30)
+  expect course.is_complete()
+  course.change_school(School { ..larkfield(), grace: 0, note_days: 5 }, 31)
+  expect course.unlearned() == [:any_slip_is_late, :deadline_ignored, :weekends_count]
+}

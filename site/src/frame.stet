@@ -18,6 +18,9 @@ pub view Frame(children: view()) {
         <a href="/report" aria-current={if screen == "report" { "page" }}>
           "Report card"
         </a>
+        <a href="/rules" aria-current={if screen == "rules" { "page" }}>
+          "School rules"
+        </a>
       </nav>
     </header>
     children()

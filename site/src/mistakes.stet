@@ -46,6 +46,18 @@ pub fn Mistake.matters_at(self, school: School) -> Bool {
   }
 }
 
+// Whether the true rule behind this mistake is different at two schools.
+pub fn Mistake.rule_differs(self, a: School, b: School) -> Bool {
+  match self {
+    :any_slip_is_late => a.grace != b.grace
+    :register_never_closes => a.closes_after != b.closes_after
+    :half_ends_at_noon => a.lunch() != b.lunch()
+    :deadline_ignored | :weekends_count => a.note_days != b.note_days
+    :any_reason_will_do => Reason.all.any(reason => a.accepts(reason) != b.accepts(reason))
+    else => false
+  }
+}
+
 // The mistakes that a clerk at this stage can be drilled on.
 pub fn syllabus(school: School, stage: Stage) -> List<Mistake> {
   Mistake.all.filter(mistake => mistake.is_open_at(stage) and mistake.matters_at(school))

@@ -4,7 +4,7 @@ import ./course { Course }
 import ./mistakes { Mistake }
 import ./pen { Stroke }
 import ./round { Spot }
-import ./school { larkfield }
+import ./school { School, larkfield }
 
 // Everyone starts with the same register, which was picked for its good mix of cases.
 const first_seed = 5
@@ -31,6 +31,11 @@ pub fn deal_next() {
 pub fn practice(mistake: Mistake) {
   seed = fresh_seed()
   @saved.change(it => it.practice(mistake, seed))
+}
+
+pub fn change_school(school: School) {
+  seed = fresh_seed()
+  @saved.change(it => it.change_school(school, seed))
 }
 
 pub fn start_over() { @saved.set(Course(@rules, fresh_seed())) }

@@ -8,9 +8,9 @@ pub const max_periods = 10
 // A period has to outlast the grace by this many minutes, so that a child can be late for it.
 pub const room_to_be_late = 5
 
-pub type Grace = Int where 0 <= it <= 30, "Give 0 to 30 minutes."
-pub type Closing = Int where 1 <= it <= 120, "Give 1 to 120 minutes."
-pub type NoteDays = Int where 1 <= it <= 10, "Give 1 to 10 school days."
+pub type Grace = Int where 0 <= it <= 30
+pub type Closing = Int where 1 <= it <= 120
+pub type NoteDays = Int where 1 <= it <= 10
 
 // Why a parent says that their child was away. Every school accepts the medical reasons.
 pub table Reason | label: Str             | is_medical: Bool {
