@@ -31,11 +31,10 @@ body {
 h1, h2, h3, p { margin: 0; }
 h2 { font-family: var(--font-heading); }
 
+dialog { background: var(--paper); }
 .eyebrow { font-size: .75rem; font-weight: 700; letter-spacing: .12em; text-transform: uppercase; }
 
 .sheet-of-paper {
-  --background: var(--paper);
-  --card: var(--paper);
   display: grid;
   grid-template-columns: minmax(0, 1fr);
   gap: 1.4rem;

@@ -112,3 +112,38 @@ test "keys don't write in the register while the handbook is open" {
   tab.press("e")
   expect written(tab, 1) == "E"
 }
+
+test "keys work straight after coming back to the desk" {
+  tab = open_tab("/report")
+  tab.click("Desk")
+  tab.press("e")
+  expect written(tab, 1) == "E"
+}
+
+test "a double click on Hand in doesn't skip the red pen, and the next round starts at the top" {
+  tab = open_tab("/")
+  tab.resize(390, 500)
+  type_lines(tab, List<Text>.filled(5, "UDA"))
+  tab.double_click("Hand in")
+  expect tab.is_visible("Failed")
+  tab.click(css(".next"))
+  expect tab.bounding_box(css("h1")).y > 0
+}
+
+test "every screen fits a phone, even with ten periods" {
+  tab = open_tab("/rules")
+  tab.resize(360, 800)
+  for _ in 0..4 { tab.click("Add a period") }
+
+  expect tab.is_disabled("Add a period") and not tab.overflows_horizontally(css("html"))
+  for control in ["Save rules", "Report card"] {
+    tab.click(control)
+    expect not tab.overflows_horizontally(css("html"))
+  }
+}
+
+test "nothing that's clicked or typed at random breaks the page" {
+  set_time_limit(5m)
+  tab = open_tab(each("/", "/report", "/rules"))
+  tab.run_random_steps(150)
+}

@@ -57,7 +57,7 @@ pub fn destination(hours: Hours) -> Text {
 pub fn trip_list(pupil: Pupil, is_counted: Bool) -> List<(Pupil, Bool)> {
   [
     (Pupil { given: "Noor", family: "Dale" }, true),
-    (Pupil { given: "Felix", family: "Kerr" }, false),
+    (Pupil { given: "Felix", family: "Kerr" }, true),
     (Pupil { given: "Ivy", family: "Singh" }, true),
     (pupil, is_counted),
   ].sorted_by(row => row.0.family[..])

@@ -34,3 +34,8 @@
   .desk { grid-template-columns: minmax(0, 1fr); grid-template-rows: none; }
   .papers { grid-row: auto; grid-column: auto; }
 }
+
+@media (max-width: 500px) {
+  .tools { gap: 0; }
+  .tools :global(svg) { display: none; }
+}

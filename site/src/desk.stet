@@ -38,6 +38,11 @@ view Sitting(progress: Course) {
     if not marked.is_handed_in { toasts.show("Fill in every box before you hand it in.") }
   }
 
+  fn move_on() {
+    office.deal_next()
+    Window.scroll_to("office")
+  }
+
   fn press(event: KeyEvent) {
     had_blanks = office.progress.round.blanks() > 0
     match @listener.press(event, stamps.commands()) else return {
@@ -66,7 +71,7 @@ view Sitting(progress: Course) {
       }
     </section>
     if @round.is_handed_in {
-      <Remarks progress={progress} on.next={office.deal_next()}/>
+      <Remarks progress={progress} on.next={move_on()}/>
     }
     <div class="papers">
       <Folder

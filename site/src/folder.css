@@ -1,5 +1,3 @@
-.folder { filter: drop-shadow(0 6px 10px #0005); }
-
 header {
   display: inline-flex;
   flex-wrap: wrap;
@@ -19,6 +17,7 @@ h2 { font-size: 1.35rem; }
   padding: 1rem 1rem 1.4rem;
   border-radius: 0 10px 10px 10px;
   background: linear-gradient(var(--manila), #dcbf86);
+  box-shadow: 0 10px 14px -2px #0005;
 }
 
 .rolls { display: flex; flex-wrap: wrap; gap: .35rem; margin: 0; padding: 0; list-style: none; }
@@ -99,7 +98,6 @@ h3 { font: 700 .72rem var(--font-sans); letter-spacing: .12em; text-transform: u
 
 .note .stamp { justify-self: start; margin-top: -1.2rem; background: #f5faff; }
 .signed { display: block; text-align: right; }
-.span, .reason { white-space: nowrap; }
 
 .trip { flex: 0 1 16.5rem; background: #eef6dc; font: .85rem var(--font-typed); rotate: -.8deg; }
 .trip ul { margin: 0; padding: 0; list-style: none; }
@@ -114,3 +112,15 @@ h3 { font: 700 .72rem var(--font-sans); letter-spacing: .12em; text-transform: u
 }
 
 .trip .hand { font-size: .95rem; white-space: nowrap; }
+
+/* On a phone the rolls keep to one row, so that the stamps and the papers fit on a screen together. */
+@media (max-width: 500px) {
+  .contents { gap: .7rem; padding: .7rem .5rem 1rem; }
+  .rolls { gap: .25rem; }
+  .roll { flex-basis: 2.9rem; max-width: 4.5rem; min-width: 0; padding: .25rem 0; font-size: .68rem; }
+  .roll small { display: none; }
+  .bell { width: 2.6rem; text-align: center; }
+  .tick { font-size: 1.3rem; }
+  .seen { font-size: .8rem; }
+  .hand { font-size: 1.05rem; }
+}

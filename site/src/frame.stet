@@ -8,7 +8,7 @@ import widgets/tooltips
 pub view Frame(children: view()) {
   screen = router.segments().join("/")
 
-  <div class="office light">
+  <div id="office" class="office light">
     <header>
       <a class="name" href="/"><Icon name={icons.bell}/>"Marking the Morning Register"</a>
       <nav>

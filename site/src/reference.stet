@@ -54,8 +54,8 @@ view Clauses(school: School) {
     </li>
     <li>
       <b>"Late slips. "</b>
-      "A slip overrules the rolls up to the period that the child arrived for, and they were absent before that one. "
-      "Count from its bell. Up to {minutes(school.grace)} is P, up to {minutes(school.closes_after)} is L, and any later is an absence."
+      "Whatever the rolls say, the stamp settles the period that the child arrived for, and any period before it is an absence. "
+      "Count from the bell. Up to {minutes(school.grace)} is P, up to {minutes(school.closes_after)} is L, and any later is an absence."
     </li>
     <li><b>"Rolls. "</b> "A tick is P, and a cross is an absence."</li>
   </ol>

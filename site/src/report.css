@@ -12,6 +12,8 @@ h2 { margin-bottom: .3rem; font-size: 1.2rem; }
 [data-standing=suspected], [data-standing=unsettled] { color: #9a5400; }
 [data-standing=learned] { color: #1d6b3d; }
 [data-standing=learned]::after { content: " ★"; color: #d9a406; font-style: normal; }
+main :global(tr) { --row-background: var(--paper); }
+main :global(th) { background: var(--paper); }
 footer { display: flex; justify-content: space-between; }
 
 @media print {
