@@ -3,7 +3,7 @@ import json { Json }
 import ./calendar { Today }
 import ./card { Card, earns, learns_nothing }
 import ./dealer { deal_register, deal_twins }
-import ./diagnosis { suspicions }
+import ./diagnosis { Suspicion, suspicions, verdict }
 import ./inventor { Inventor }
 import ./marking { Call, Code }
 import ./mistakes { Mistake, Stage, syllabus }
@@ -75,6 +75,17 @@ pub fn Course.write_call(edit self, line: Int, call: Call?) { @round.write_call(
 
 pub fn Course.take_hint(edit self, spot: Spot) { @round.take_hint(spot) }
 
+// The mistaken rules that this round's errors point to. Twins that don't settle the rule that they
+// test may still point to another.
+pub fn Course.hunches(self) -> List<Suspicion> {
+  match @round.kind {
+    :register => suspicions(@round, @stage)
+    :twins(tested) if verdict(@round, tested) == :muddled =>
+      suspicions(@round, @stage).filter(it => it.mistake != tested)
+    :twins(_) => []
+  }
+}
+
 pub fn Course.hand_in(edit self) {
   claim every mistake: Mistake {
     if @card.has_learned(mistake) { old @card.has_learned(mistake) or earns(@round, mistake) }
@@ -82,12 +93,22 @@ pub fn Course.hand_in(edit self) {
 
   if not @round.hand_in() { return }
   @history.push(outcome_of(@round))
+  suspects = @hunches().map(it => it.mistake)
+  for mistake in suspects {
+    invariant learns_nothing(old @card, @card)
+
+    @card.suspect(mistake)
+  }
+
   match @round.kind {
     :twins(tested) => {
       @card.record_twins(@round, tested)
       @due.retain(mistake => mistake != tested)
     }
-    :register => @plan_twins()
+    :register => {
+      if @round.passes() { @has_passed_register = true }
+      @due = @twins_to_follow(suspects)
+    }
   }
 }
 
@@ -102,19 +123,14 @@ fn outcome_of(round: Round) -> Outcome {
   }
 }
 
-fn Course.plan_twins(edit self) {
-  claim learns_nothing(old @card, @card)
-
-  if @round.passes() { @has_passed_register = true }
-  var due = suspicions(@round, @stage).map(it => it.mistake)
-  for mistake in due { @card.suspect(mistake) }
-
+fn Course.twins_to_follow(self, take suspects: List<Mistake>) -> List<Mistake> {
+  var due = suspects
   due.truncate(most_suspects)
   for mistake in @unlearned() {
     if due.size < least_twins and not due.has(mistake) { due.push(mistake) }
   }
 
-  @due = due
+  due
 }
 
 // Moves on from a round that's been handed in.

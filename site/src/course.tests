@@ -105,3 +105,15 @@ test "changing a rule reopens just what was learned about it" {
   course.change_school(School { ..larkfield(), grace: 0, note_days: 5 }, 31)
   expect course.unlearned() == [:any_slip_is_late, :deadline_ignored, :weekends_count]
 }
+
+test "twins for one rule can cast suspicion on another" {
+  var course = Course(larkfield(), 1), seed = 0
+  while course.round.kind == :register or course.round.answer(0).call != :alarm {
+    seed += 1
+    course.practice(:note_covers_day, seed)
+  }
+
+  sit(edit course, :missing_can_wait)
+  expect course.card.standing(:note_covers_day) == :unsettled
+  expect course.card.standing(:missing_can_wait) == :suspected
+}

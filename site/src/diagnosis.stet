@@ -1,5 +1,5 @@
 // Works out which mistaken rules would explain a clerk's errors.
-import ./marking { Marking }
+import ./marking { Code, Marking }
 import ./mistakes { Mistake, Stage, mistaken_marking, syllabus }
 import ./round { Entry, Round, Spot }
 import ./twins { is_trap_for }
@@ -27,6 +27,14 @@ fn telling_columns(right: Marking, mistaken: Marking) -> List<Int> {
   columns
 }
 
+// One box in several that happens to match is more likely a slip of the pen. And a wrong call, by
+// itself, only points to a rule about calls, and only if the clerk saw something to call about.
+fn is_convincing(entry: Entry, telling: [Int], followed: [Int]) -> Bool {
+  is_just_the_call = followed == [entry.codes.size]
+  if is_just_the_call { return telling.size == 1 and entry.codes.has(Code.unexcused) }
+  followed.size * 2 >= telling.size
+}
+
 fn weigh(round: Round, mistake: Mistake) -> Suspicion {
   var suspicion = Suspicion { mistake, explains: [], against: 0 }
   for line, case in round.cases {
@@ -35,8 +43,7 @@ fn weigh(round: Round, mistake: Mistake) -> Suspicion {
     followed = telling.filter(column => agrees(round.entries[line], mistaken, column))
     suspicion.against += telling.size - followed.size
 
-    // One box in several that happens to match is more likely a slip of the pen.
-    if followed.size * 2 >= telling.size {
+    if is_convincing(round.entries[line], telling, followed) {
       suspicion.explains += followed.map(column => Spot { line, column })
     }
   }

@@ -26,6 +26,11 @@ test "right answers and stray slips raise no suspicion" {
   expect suspects([dentist()], [each("EEUUUU A", "EEEUUU A", "TTUUUU A")]) == []
 }
 
+test "a wrong call isn't blamed on a rule that the clerk's own marks rule out" {
+  expect suspects([rolls("//xx//")], ["PPEEPP N"]) == []
+  expect suspects([Papers { ..rolls("x/////"), slip: at(9, 0) }], ["LPPPPP C"]) == []
+}
+
 test "different errors on the same papers point to different rules" {
   too_late = Papers { ..rolls("x/////"), slip: at(9, 30) }
   expect suspects([dentist()], ["EEEEEE N"]) == [:note_covers_day]

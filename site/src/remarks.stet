@@ -2,7 +2,7 @@
 import icons { Icon }
 import ./comparison { Comparison }
 import ./course { Course }
-import ./diagnosis { suspicions, verdict }
+import ./diagnosis { verdict }
 import ./lessons
 import ./mistakes { Mistake }
 import ./round { Round, pass_percent }
@@ -10,8 +10,9 @@ import ./round { Round, pass_percent }
 pub view Remarks(progress: Course, on.next) {
   <section class="remarks" aria-label="Red pen" tabindex="-1" autofocus>
     <Result round={progress.round}/>
+    <Hunches progress={progress}/>
     match progress.round.kind {
-      :register => <Hunches progress={progress}/>
+      :register => <Plan progress={progress}/>
       :twins(mistake) => <Lesson round={progress.round} mistake={mistake}/>
     }
     if progress.is_complete() {
@@ -56,9 +57,8 @@ view Result(round: Round) {
 
 view Hunches(progress: Course) {
   round = progress.round
-  hunches = suspicions(round, progress.stage)
 
-  for hunch in hunches {
+  for hunch in progress.hunches() {
     lines = round.lines().filter(line => hunch.explains.any(spot => spot.line == line))
     names = lines.map(line => round.cases[line].pupil.given).join(" and ")
     <p class="hunch">
@@ -66,8 +66,13 @@ view Hunches(progress: Course) {
       <u>{lessons.belief(hunch.mistake)}</u> "."
     </p>
   }
+}
+
+view Plan(progress: Course) {
+  round = progress.round
+
   <p class="plan">
-    if not hunches.is_empty() {
+    if not progress.hunches().is_empty() {
       "It may have been a one-off. Twin cases will tell me."
     } else if round.right_lines() < round.cases.size {
       "I can't see a pattern in these errors. Choose a name to see what their papers prove."
@@ -85,7 +90,7 @@ view Lesson(round: Round, mistake: Mistake) {
       :learned => "Both right, and no hints. I'm marking this rule as learned."
       :helped => "Both right, but with a hint, so it isn't learned yet. It will come round again."
       :confirmed => "So you do think that {lessons.belief(mistake)}. It will come round again."
-      :muddled => "That isn't the error I was testing for, but the rule isn't learned yet. It will come round again."
+      :muddled => "These errors don't settle the rule that I was testing. It will come round again."
     }
   </p>
   <Comparison round={round}/>
