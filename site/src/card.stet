@@ -48,13 +48,16 @@ table standing_after(outcome: Verdict) -> Standing {
   :helped or :muddled => :unsettled
 }
 
-// This is the only way that a rule becomes learned.
+// This is the only way that a rule becomes learned. A hint doesn't cost one that already was.
 pub fn Card.record_twins(edit self, round: Round, tested: Mistake) {
   require round.kind == :twins(tested)
-  claim @has_learned(tested) == earns(round, tested)
+  spec is_kept = old @has_learned(tested) and round.is_right(0) and round.is_right(1)
+  claim @has_learned(tested) == (earns(round, tested) or is_kept)
   claim every other: Mistake { other == tested or @standing(other) == old @standing(other) }
 
-  @standings[tested] = standing_after(verdict(round, tested))
+  outcome = verdict(round, tested)
+  if outcome == :helped and @has_learned(tested) { return }
+  @standings[tested] = standing_after(outcome)
 }
 
 // An error can cast doubt on a rule that was learned, but doesn't soften a confirmed confusion.

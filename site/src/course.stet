@@ -69,11 +69,23 @@ pub fn Course.promotion(self) -> Stage? {
 
 pub fn Course.is_complete(self) -> Bool { @stage == :belated and @has_cleared_stage() }
 
-pub fn Course.write_code(edit self, spot: Spot, code: Code?) { @round.write_code(spot, code) }
+pub fn Course.write_code(edit self, spot: Spot, code: Code?) {
+  claim identical(@card, old @card) and @round.hints == old @round.hints
 
-pub fn Course.write_call(edit self, line: Int, call: Call?) { @round.write_call(line, call) }
+  @round.write_code(spot, code)
+}
 
-pub fn Course.take_hint(edit self, spot: Spot) { @round.take_hint(spot) }
+pub fn Course.write_call(edit self, line: Int, call: Call?) {
+  claim identical(@card, old @card) and @round.hints == old @round.hints
+
+  @round.write_call(line, call)
+}
+
+pub fn Course.take_hint(edit self, spot: Spot) {
+  claim identical(@card, old @card) and (@round.is_handed_in or @round.hints.has(spot))
+
+  @round.take_hint(spot)
+}
 
 // The mistaken rules that this round's errors point to. Twins that don't settle the rule that they
 // test may still point to another.
@@ -87,6 +99,7 @@ pub fn Course.hunches(self) -> List<Suspicion> {
 }
 
 pub fn Course.hand_in(edit self) {
+  claim @round.hints == old @round.hints
   claim every mistake: Mistake {
     if @card.has_learned(mistake) { old @card.has_learned(mistake) or earns(@round, mistake) }
   }

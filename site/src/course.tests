@@ -117,3 +117,13 @@ test "twins for one rule can cast suspicion on another" {
   expect course.card.standing(:note_covers_day) == :unsettled
   expect course.card.standing(:missing_can_wait) == :suspected
 }
+
+test "practicing a learned rule with a hint doesn't cost its star" {
+  var course = Course(larkfield(), 1)
+  course.practice(:roll_beats_slip, 2)
+  sit(edit course)
+  course.practice(:roll_beats_slip, 3)
+  course.take_hint(Spot { line: 0, column: 0 })
+  sit(edit course)
+  expect course.card.has_learned(:roll_beats_slip)
+}

@@ -88,7 +88,7 @@ view Lesson(round: Round, mistake: Mistake) {
   <p class="finding">
     match verdict(round, mistake) {
       :learned => "Both right, and no hints. I'm marking this rule as learned."
-      :helped => "Both right, but with a hint, so it isn't learned yet. It will come round again."
+      :helped => "Both right, but with a hint, so this pair doesn't count toward learning the rule."
       :confirmed => "So you do think that {lessons.belief(mistake)}. It will come round again."
       :muddled => "These errors don't settle the rule that I was testing. It will come round again."
     }

@@ -113,7 +113,15 @@ pub fn Round.hand_in(edit self) -> Bool {
 
 pub fn Round.answer(self, line: Int) -> Marking { right_marking(@school, @cases[line].papers) }
 
-pub fn Round.is_right(self, line: Int) -> Bool { @entries[line].matches(@answer(line)) }
+pub fn Round.is_right(self, line: Int) -> Bool {
+  spec entry = @entries[line]
+  spec marking = right_marking(@school, @cases[line].papers)
+  claim result
+    == (entry.call == marking.call
+      and every period in 0..@school.periods() { entry.codes[period] == marking.codes[period] })
+
+  @entries[line].matches(@answer(line))
+}
 
 pub fn Round.overlooks(self, line: Int) -> Bool {
   @answer(line).call == :alarm and @entries[line].call != :alarm
