@@ -1,0 +1,26 @@
+import ./calendar { at }
+import ./helpers { noted, rolls }
+import ./papers { Trip }
+import ./school { larkfield }
+
+test "each fact is described as the papers have it" {
+  trip = Trip { hours: Hours { from: at(11, 0), to: at(12, 50) }, is_counted: true }
+  full = Papers { ..noted("x/xx//", :morning, :wedding, 2), slip: at(9, 3), trip }
+  facts = [Fact.roll(0), :roll(1), :slip, :note_span, :note_reason, :note_received, :head_count]
+  expect facts.map(fact => describe(fact, full)) == [
+    "not here in period 1",
+    "here in period 2",
+    "stamped in at 9:03",
+    "the note says “all morning”",
+    "away for a wedding",
+    "the note came on Wednesday 7 Oct",
+    "counted onto the coach",
+  ]
+  expect [Fact.slip, :note, :head_count].map(fact => describe(fact, rolls("//////")))
+    == ["no late slip", "no note", "not counted"]
+}
+
+test "a half day's bar stops at its own side of lunch" {
+  expect hours_of(larkfield(), :morning).label() == "8:50–12:50"
+  expect hours_of(larkfield(), :afternoon).label() == "13:40–15:25"
+}
