@@ -9,6 +9,8 @@ It's a web page with no server, and keeps your progress in the browser. It's wri
     stet prove          # proves the claims
     stet release        # writes the site to site/dist
 
+A host should serve it at the top of a site, and answer /report and /rules with index.html.
+
 ## Using it
 
 - **Desk.** Read a child's folder, and mark each period **P**resent, **L**ate, **T**rip, **E**xcused or **U**nexcused. Then choose **N**o call, **C**all home or **A**larm. Press a stamp or type its letter. D repeats a code along the line, H gives a hint, the arrows move and Backspace erases. The handbook has every rule, and doesn't count as a hint.
