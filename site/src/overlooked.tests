@@ -1,0 +1,156 @@
+// What the desk and the report card say to a clerk who overlooks a missing child.
+import test_tabs { BrowserTab, css, open_tab }
+import ./clerk { first_answers_but, hand_in, type_lines, work_round }
+import ./reader { Policy, read_folder }
+
+with test_tabs
+
+const alarm_rule = "A missing child can't wait"
+const alarm_belief = "a child nobody can account for needs no alarm"
+const note_rule = "A note covers only its hours"
+const note_belief = "a note for an appointment excuses the whole day"
+
+fn hunch(names: Str, belief: Str) -> Text {
+  "From how you marked {names}, I suspect you think that {belief}."
+}
+
+fn score(tab: BrowserTab) -> Text { tab.texts(css(".score, .verdict")).join(" ") }
+
+// Reads part of the report card, and goes back to the desk.
+fn on_card(tab: BrowserTab, selector: Str) -> List<Text> {
+  tab.click("Report card")
+  found = tab.texts(css(selector))
+  tab.click("Desk")
+  found
+}
+
+fn standing(tab: BrowserTab, rule: Str) -> Text {
+  row = on_card(tab, "td .rule").find_where(it => it == rule) else panic("no such rule")
+  on_card(tab, ".standing")[row]
+}
+
+// Gets the next pair of twins right, and returns the rule that they tested.
+fn work_next_twins(tab: BrowserTab) -> Text {
+  tab.click("Next: twin cases")
+  work_round(tab)
+  tab.texts(css(".lesson u"))[0].replace(".", "")
+}
+
+// Hands in a round that's right, but for No call on its first missing child. Returns false if
+// nobody was missing.
+fn overlook_one(tab: BrowserTab) -> Bool {
+  var has_overlooked = false
+  for _ in 0..tab.count(css(".pupil")) {
+    answer = read_folder(tab, Policy {})
+    type_lines(tab, [if has_overlooked { answer } else { answer.replace("A", "N") }])
+    if answer.ends_with("A") { has_overlooked = true }
+  }
+
+  tab.click("Hand in")
+  has_overlooked
+}
+
+fn practice(tab: BrowserTab, rule: Str) {
+  tab.click("Report card")
+  tab.click("Practice: {rule}")
+}
+
+fn after_whole_course() -> BrowserTab {
+  tab = open_tab("/")
+  for _ in 0..22 {
+    work_round(tab)
+    tab.click(css(".next"))
+  }
+
+  tab
+}
+
+test "no call for two missing children is a pattern" {
+  tab = open_tab("/")
+  hand_in(tab, ["EEEEEP N", "EEUUUU N", "PUUUUU N", "LPPPPP N", "PPPUUP C"])
+  expect score(tab) == "3 of 5 lines right. You need 4. Failed"
+  expect standing(tab, alarm_rule) == "Suspected"
+  expect tab.texts(css(".hunch")) == [hunch("Nia and Idris", alarm_belief)]
+  expect tab.texts(css(".plan")) == ["It may have been a one-off. Twin cases will tell me."]
+  expect on_card(tab, ".confusions p") == ["May think that {alarm_belief}."]
+  expect work_next_twins(tab) == alarm_rule
+}
+
+test "an ordinary call for one missing child and none for another make one hunch" {
+  tab = open_tab("/")
+  hand_in(tab, ["EEEEEP N", "EEUUUU N", "PUUUUU C", "LPPPPP N", "PPPUUP C"])
+  expect tab.texts(css(".hunch")) == [hunch("Nia and Idris", alarm_belief)]
+}
+
+test "a missing child who's marked present all day casts suspicion too" {
+  tab = open_tab("/")
+  hand_in(tab, first_answers_but(2, "PPPPPP N"))
+  expect score(tab) == "4 of 5 lines right. You need 4. Failed"
+  expect standing(tab, alarm_rule) == "Suspected"
+  expect work_next_twins(tab) == alarm_rule
+}
+
+test "another rule that explains the missed alarm takes the blame" {
+  tab = open_tab("/")
+  hand_in(tab, first_answers_but(1, "EEEEEE N"))
+  expect score(tab) == "4 of 5 lines right. You need 4. Failed"
+  expect standing(tab, note_rule) == "Suspected"
+  expect standing(tab, alarm_rule) == "Untested"
+}
+
+test "each missed alarm is blamed by itself, and the missing child's twins come first" {
+  tab = open_tab("/")
+  hand_in(tab, ["EEEEEP N", "EEEEEE N", "EEEEEE N", "LPPPPP N", "PPPUUP C"])
+  expect tab.texts(css(".hunch")) == [hunch("Nia", note_belief), hunch("Idris", alarm_belief)]
+  expect work_next_twins(tab) == alarm_rule
+  expect work_next_twins(tab) == note_rule
+}
+
+test "a stray error on a child who isn't missing casts no suspicion" {
+  tab = open_tab("/")
+  hand_in(tab, first_answers_but(3, "LTPPPP N"))
+  expect score(tab) == "4 of 5 lines right. You need 4. Passed"
+  expect tab.count(css(".hunch")) == 0
+  expect on_card(tab, "[data-standing]") == List<Text>.filled(4, "Untested")
+}
+
+test "no call for the missing twin confirms the confusion" {
+  tab = open_tab("/")
+  practice(tab, alarm_rule)
+  expect overlook_one(tab)
+  expect score(tab) == "1 of 2 lines right. You need 2. Failed"
+  expect standing(tab, alarm_rule) == "Confused"
+  expect tab.texts(css(".hunch, .finding"))
+    == ["So you do think that {alarm_belief}. It will come round again."]
+}
+
+test "a clerk who was ready overlooks a child, and isn't ready until the star is earned back" {
+  set_time_limit(5m)
+  tab = after_whole_course()
+  while not overlook_one(tab) { tab.click("Next register") }
+
+  for _ in 0..2 {
+    expect tab.texts(css(".stars small")) == ["13 of 14 rules learned"]
+    expect not tab.has_text(css(".remarks"), "The register is yours")
+    expect on_card(tab, ".confusions p") == ["May think that {alarm_belief}."]
+    tab.reload()
+  }
+
+  expect work_next_twins(tab) == alarm_rule
+  expect tab.texts(css(".stars small")) == ["14 of 14 rules learned"]
+  expect tab.has_text(css(".remarks"), "The register is yours")
+  expect on_card(tab, ".confusions p") == ["None at all. Ready for the real register."]
+}
+
+test "a child who's overlooked on another rule's twins costs the star" {
+  set_time_limit(5m)
+  tab = after_whole_course()
+  expect standing(tab, alarm_rule) == "Learned"
+  loop {
+    practice(tab, "Listed isn't counted")
+    if overlook_one(tab) { break }
+  }
+
+  expect score(tab) == "1 of 2 lines right. You need 2. Failed"
+  expect standing(tab, alarm_rule) == "Suspected"
+}
