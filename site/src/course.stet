@@ -60,14 +60,34 @@ pub fn Course.unlearned(self) -> List<Mistake> {
     .sorted_by(mistake => Int(@card.standing(mistake)))
 }
 
+// The clerk is suspected of a mistaken rule that they've reached, or is known to hold it.
+spec fn has_confusion(course: Course) -> Bool {
+  any mistake in syllabus(course.round.school, course.stage) {
+    course.card.standing(mistake) is :confirmed | :suspected
+  }
+}
+
+// What the report card lists under "Confusions that remain".
+pub fn Course.confusions(self) -> List<Mistake> {
+  claim result.is_empty() == not has_confusion(self)
+
+  @unlearned().filter(mistake => @card.standing(mistake) is :confirmed | :suspected)
+}
+
 pub fn Course.has_cleared_stage(self) -> Bool { @has_passed_register and @unlearned().is_empty() }
 
 // The stage that the next register will move up to, if this one is cleared.
 pub fn Course.promotion(self) -> Stage? {
+  claim if has_confusion(self) { result is none }
+
   if @has_cleared_stage() { Stage.all.get(Int(@stage) + 1) } else { none }
 }
 
-pub fn Course.is_complete(self) -> Bool { @stage == :belated and @has_cleared_stage() }
+pub fn Course.is_complete(self) -> Bool {
+  claim if has_confusion(self) { not result }
+
+  @stage == :belated and @has_cleared_stage()
+}
 
 pub fn Course.write_code(edit self, spot: Spot, code: Code?) {
   claim identical(@card, old @card) and @round.hints == old @round.hints
@@ -98,10 +118,23 @@ pub fn Course.hunches(self) -> List<Suspicion> {
   }
 }
 
+// The desk has a register, or twins for a rule that the clerk has reached.
+spec fn is_on_syllabus(course: Course) -> Bool {
+  if course.round.kind is not :twins(tested) { return true }
+  syllabus(course.round.school, course.stage).has(tested)
+}
+
 pub fn Course.hand_in(edit self) {
-  claim @round.hints == old @round.hints
+  claim @round.hints == old @round.hints and @stage == old @stage
   claim every mistake: Mistake {
     if @card.has_learned(mistake) { old @card.has_learned(mistake) or earns(@round, mistake) }
+  }
+
+  // Whatever else was written, an overlooked child leaves a confusion on the report card.
+  claim if @round.is_handed_in and not old @round.is_handed_in and is_on_syllabus(self) {
+    every line in 0..@round.cases.size {
+      if @round.overlooks(line) { has_confusion(self) }
+    }
   }
 
   if not @round.hand_in() { return }
@@ -149,6 +182,7 @@ fn Course.twins_to_follow(self, take suspects: List<Mistake>) -> List<Mistake> {
 // Moves on from a round that's been handed in.
 pub fn Course.deal_next(edit self, seed: Int) {
   claim identical(@card, old @card)
+  claim if has_confusion(old self) { @stage == old @stage }
 
   if not @round.is_handed_in { return }
   if @due.first() is some(mistake) { return @practice(mistake, seed) }
@@ -169,7 +203,8 @@ fn Course.open_register(edit self, school: School, seed: Int) {
 
 // Puts a fresh pair of twins on the desk, in place of whatever is there.
 pub fn Course.practice(edit self, mistake: Mistake, seed: Int) {
-  claim identical(@card, old @card)
+  claim identical(@card, old @card) and @stage == old @stage
+  claim is_on_syllabus(self) or identical(self, old self)
 
   if not syllabus(@round.school, @stage).has(mistake) { return }
   var make = Inventor(@round.school, @round.today, seed)
@@ -179,7 +214,7 @@ pub fn Course.practice(edit self, mistake: Mistake, seed: Int) {
 // The round on the desk is replaced, and a learned rule that has changed has to be earned again.
 pub fn Course.change_school(edit self, school: School, seed: Int) {
   claim learns_nothing(old @card, @card)
-  claim @round.school == school
+  claim @round.school == school and @stage == old @stage
 
   for mistake in Mistake.all {
     invariant learns_nothing(old @card, @card)

@@ -1,3 +1,4 @@
+import random
 import ./helpers { random_school }
 import ./mistakes { mistaken_marking }
 import ./school { larkfield }
@@ -126,4 +127,65 @@ test "practicing a learned rule with a hint doesn't cost its star" {
   course.take_hint(Spot { line: 0, column: 0 })
   sit(edit course)
   expect course.card.has_learned(:roll_beats_slip)
+}
+
+// Each line follows a mistaken rule or none, and then any of its boxes may get a stray mark.
+fn sit_carelessly(edit course: Course, edit rng: random.Rng) {
+  round = copy course.round
+  for line, case in round.cases {
+    traps = Mistake.all.filter(it => is_trap_for(it, round.school, case.papers))
+    var markings = traps.map(it => mistaken_marking(it, round.school, case.papers))
+    markings.push(round.answer(line))
+    marking = markings[rng.below(markings.size)]
+    for column, code in marking.codes {
+      stray = Code.all[rng.below(Code.all.size)]
+      course.write_code(Spot { line, column }, if rng.chance(0.05) { stray } else { code })
+    }
+
+    stray = Call.all[rng.below(Call.all.size)]
+    course.write_call(line, if rng.chance(0.4) { stray } else { marking.call })
+  }
+
+  course.hand_in()
+}
+
+// A clerk who has just cleared this stage without an error.
+fn having_cleared(school: School, stage: Stage) -> Course {
+  var course = Course(school, 0)
+  while course.stage != stage or not course.has_cleared_stage() {
+    course.deal_next(course.seed + 1)
+    sit(edit course)
+  }
+
+  course
+}
+
+test "however a child is overlooked, a confusion remains and holds the clerk back" (
+  seed: u16,
+  stage: Stage,
+) {
+  cleared = having_cleared(random_school(seed), stage)
+  rules = syllabus(cleared.round.school, stage)
+  var rng = random.new(seed)
+  for deal in 0..rules.size * 2 {
+    var course = copy cleared
+    if rules.get(deal) is some(tested) {
+      course.practice(tested, deal + seed)
+    } else {
+      course.open_register(cleared.round.school, deal + seed)
+    }
+
+    sit_carelessly(edit course, edit rng)
+    if not course.round.lines().any(line => course.round.overlooks(line)) {
+      expect not course.confusions().has(:missing_can_wait)
+      continue
+    }
+
+    expect not course.confusions().is_empty() and not course.is_complete()
+    is_due = course.round.kind == :register and course.confusions().has(:missing_can_wait)
+    expect course.due.size <= 3
+    course.deal_next(seed)
+    expect course.stage == stage
+    if is_due { expect course.round.kind == :twins(:missing_can_wait) }
+  }
 }

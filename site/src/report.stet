@@ -96,8 +96,7 @@ view Figure(label: Str, part: Int, whole: Int) {
 }
 
 view Confusions(progress: Course) {
-  troubles =
-    progress.unlearned().filter(it => progress.card.standing(it) is :confirmed | :suspected)
+  troubles = progress.confusions()
 
   <section class="confusions">
     <h2>"Confusions that remain"</h2>

@@ -124,6 +124,8 @@ pub fn Round.is_right(self, line: Int) -> Bool {
 }
 
 pub fn Round.overlooks(self, line: Int) -> Bool {
+  claim result == (is_missing(@school, @cases[line].papers) and @entries[line].call != :alarm)
+
   @answer(line).call == :alarm and @entries[line].call != :alarm
 }
 
