@@ -3,7 +3,7 @@ import json { Json }
 import ./calendar { Today }
 import ./card { Card, earns, learns_nothing }
 import ./dealer { deal_register, deal_twins }
-import ./diagnosis { Suspicion, suspicions, verdict }
+import ./diagnosis { Suspicion, blame_missed_alarms, suspicions, verdict }
 import ./inventor { Inventor }
 import ./marking { Call, Code }
 import ./mistakes { Mistake, Stage, syllabus }
@@ -110,12 +110,14 @@ pub fn Course.take_hint(edit self, spot: Spot) {
 // The mistaken rules that this round's errors point to. Twins that don't settle the rule that they
 // test may still point to another.
 pub fn Course.hunches(self) -> List<Suspicion> {
-  match @round.kind {
+  named: List<Suspicion> = match @round.kind {
     :register => suspicions(@round, @stage)
     :twins(tested) if verdict(@round, tested) == :muddled =>
       suspicions(@round, @stage).filter(it => it.mistake != tested)
     :twins(_) => []
   }
+
+  blame_missed_alarms(@round, named)
 }
 
 // The desk has a register, or twins for a rule that the clerk has reached.
@@ -148,7 +150,8 @@ pub fn Course.hand_in(edit self) {
 
   match @round.kind {
     :twins(tested) => {
-      @card.record_twins(@round, tested)
+      // Muddled twins mustn't wipe out a suspicion that they have just cast on their own rule.
+      if not suspects.has(tested) { @card.record_twins(@round, tested) }
       @due.retain(mistake => mistake != tested)
     }
     :register => {
@@ -171,6 +174,7 @@ fn outcome_of(round: Round) -> Outcome {
 
 fn Course.twins_to_follow(self, take suspects: List<Mistake>) -> List<Mistake> {
   var due = suspects
+  due.sort_by(mistake => mistake != :missing_can_wait)  // The worst error is tested first.
   due.truncate(most_suspects)
   for mistake in @unlearned() {
     if due.size < least_twins and not due.has(mistake) { due.push(mistake) }

@@ -1,5 +1,7 @@
 import random
-import ./helpers { random_school }
+import ./calendar { Hours, at }
+import ./card { Standing }
+import ./helpers { answered, noted, random_school, rolls }
 import ./mistakes { mistaken_marking }
 import ./school { larkfield }
 import ./twins { is_trap_for }
@@ -127,6 +129,44 @@ test "practicing a learned rule with a hint doesn't cost its star" {
   course.take_hint(Spot { line: 0, column: 0 })
   sit(edit course)
   expect course.card.has_learned(:roll_beats_slip)
+}
+
+test "on the missing child's own twins, no call counts just as an ordinary call does" {
+  call = each("N", "C")
+  (plain, codes, expected) = each(
+    ("PPPUUP C", "PPPUUU", Standing.confirmed),
+    ("PPPUUP C", "LPPUUU", Standing.confirmed),
+    ("PPPUUP C", "PPPPPP", Standing.suspected),
+    ("PPPUUP N", "PPPUUU", Standing.suspected),
+    ("PPPUUP A", "PPPUUU", Standing.suspected),
+  )
+  pair = [rolls("///xx/"), rolls("///xxx")]
+  var course = Course(larkfield(), 1)
+  was_confused = each(false, true)
+  if was_confused {
+    course.practice(:missing_can_wait, 2)
+    sit(edit course, :missing_can_wait)
+  }
+
+  course.round = answered(pair, [plain, "{codes} {call}"], :twins(:missing_can_wait))
+  course.hand_in()
+  expect course.card.standing(:missing_can_wait) == if was_confused { :confirmed } else { expected }
+}
+
+test "on another rule's twins, that rule takes the blame only if it's confirmed and fits the call" {
+  (plain, trap, note_standing, alarm_standing) = each(
+    ("EEEEEE N", "EEEEEE N", Standing.confirmed, Standing.untested),
+    ("EEEEEE N", "EEEEEE C", Standing.confirmed, Standing.suspected),
+    ("PEEEEE N", "EEEEEE N", Standing.unsettled, Standing.suspected),
+    ("EEEEEE N", "EEUUUU N", Standing.unsettled, Standing.suspected),
+  )
+  dentist = noted("xxxxxx", :between(Hours { from: at(9, 0), to: at(10, 0) }))
+  var course = Course(larkfield(), 1)
+  course.round =
+    answered([noted("xxxxxx", :all_day), dentist], [plain, trap], :twins(:note_covers_day))
+  course.hand_in()
+  expect course.card.standing(:note_covers_day) == note_standing
+  expect course.card.standing(:missing_can_wait) == alarm_standing
 }
 
 // Each line follows a mistaken rule or none, and then any of its boxes may get a stray mark.

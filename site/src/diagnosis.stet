@@ -66,6 +66,38 @@ pub fn suspicions(round: Round, stage: Stage) -> List<Suspicion> {
   }
 }
 
+// The call boxes of the children who were overlooked.
+fn missed_alarms(round: Round) -> List<Spot> {
+  round.lines()
+    .filter(line => round.overlooks(line))
+    .map(line => Spot { line, column: round.school.periods() })
+}
+
+// A missed alarm is never put down to a slip of the pen. Unless one of the `named` rules explains
+// it, or the rule that these twins confirm, it casts suspicion on `missing_can_wait`.
+pub fn blame_missed_alarms(round: Round, take named: List<Suspicion>) -> List<Suspicion> {
+  var unexplained = missed_alarms(round).filter(spot => not named.any(it => it.explains.has(spot)))
+  if round.kind is :twins(tested) and verdict(round, tested) == :confirmed {
+    explained = confirming_errors(round, tested)
+    unexplained.retain(spot => not explained.has(spot))
+  }
+
+  if named.find_where(it => it.mistake == :missing_can_wait) is some(at) {
+    named[at].explains += unexplained
+  } else if not unexplained.is_empty() {
+    named.push(Suspicion { mistake: :missing_can_wait, explains: unexplained, against: 0 })
+  }
+
+  named
+}
+
+// The errors that a mistaken rule explains on its own twins. There, a clerk who sees the absence
+// and makes no call has let a missing child wait, just as one who calls home has.
+fn confirming_errors(round: Round, tested: Mistake) -> List<Spot> {
+  if tested != :missing_can_wait { return weigh(round, tested).explains }
+  missed_alarms(round).filter(spot => round.entries[spot.line].codes.has(Code.unexcused))
+}
+
 // How a pair of twins came out. `confirmed` means that the clerk got the plain twin right, and
 // that this mistaken rule is the best explanation of their errors on the other.
 pub type Verdict = learned | helped | confirmed | muddled
@@ -78,7 +110,7 @@ pub fn verdict(round: Round, mistake: Mistake) -> Verdict {
   }
 
   plain = if is_trap_for(mistake, round.school, round.cases[0].papers) { 1 } else { 0 }
-  explained = weigh(round, mistake).explains.size
+  explained = confirming_errors(round, mistake).size
   has_rival = Mistake.all.any(other => weigh(round, other).explains.size > explained)
   if round.is_right(plain) and explained > 0 and not has_rival { :confirmed } else { :muddled }
 }

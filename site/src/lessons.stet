@@ -25,7 +25,7 @@ pub table title(mistake: Mistake) -> Str {
 pub table belief(mistake: Mistake) -> Str {
   :note_covers_day       => "a note for an appointment excuses the whole day"
   :roll_beats_slip       => "the teacher's roll outranks a late slip"
-  :missing_can_wait      => "an ordinary call will do for a child nobody has seen"
+  :missing_can_wait      => "a child nobody can account for needs no alarm"
   :back_means_fine       => "a child who turns up again needs no call"
   :any_slip_is_late      => "every late slip means a late mark"
   :register_never_closes => "arriving at any point in a period is just late"

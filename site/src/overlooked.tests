@@ -106,6 +106,17 @@ test "each missed alarm is blamed by itself, and the missing child's twins come 
   expect work_next_twins(tab) == note_rule
 }
 
+test "the missing child's twins come first among four suspicions, and there are still three pairs" {
+  tab = open_tab("/")
+  hand_in(tab, ["EEEEEP N", "EEEEEE N", each("PUUUUU N", "PUUUUU C"), "UPPPPP C", "PPPUUP N"])
+  expect tab.count(css(".hunch")) == 4
+  for rule in [alarm_rule, note_rule, "A late slip beats the roll"] {
+    expect work_next_twins(tab) == rule
+  }
+
+  expect tab.texts(css(".next")) == ["Next register"]
+}
+
 test "a stray error on a child who isn't missing casts no suspicion" {
   tab = open_tab("/")
   hand_in(tab, first_answers_but(3, "LTPPPP N"))
