@@ -28,6 +28,10 @@ pub fn Card.standing(self, mistake: Mistake) -> Standing { @standings.get(mistak
 
 pub fn Card.has_learned(self, mistake: Mistake) -> Bool { @standing(mistake) == :learned }
 
+pub fn Card.is_in_doubt(self, mistake: Mistake) -> Bool {
+  @standing(mistake) is :confirmed | :suspected
+}
+
 // Both of this rule's twins were marked right in every box, without a hint.
 pub spec fn earns(round: Round, mistake: Mistake) -> Bool {
   round.kind == :twins(mistake)
@@ -53,6 +57,7 @@ pub fn Card.record_twins(edit self, round: Round, tested: Mistake) {
   require round.kind == :twins(tested)
   spec is_kept = old @has_learned(tested) and round.is_right(0) and round.is_right(1)
   claim @has_learned(tested) == (earns(round, tested) or is_kept)
+  claim if verdict(round, tested) == :confirmed { @standing(tested) == :confirmed }
   claim every other: Mistake { other == tested or @standing(other) == old @standing(other) }
 
   outcome = verdict(round, tested)
@@ -63,6 +68,8 @@ pub fn Card.record_twins(edit self, round: Round, tested: Mistake) {
 // An error can cast doubt on a rule that was learned, but doesn't soften a confirmed confusion.
 pub fn Card.suspect(edit self, mistake: Mistake) {
   claim learns_nothing(old self, self)
+  claim @is_in_doubt(mistake)
+  claim every other: Mistake { other == mistake or @standing(other) == old @standing(other) }
 
   if @standing(mistake) != :confirmed { @standings[mistake] = :suspected }
 }

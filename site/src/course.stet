@@ -3,7 +3,9 @@ import json { Json }
 import ./calendar { Today }
 import ./card { Card, earns, learns_nothing }
 import ./dealer { deal_register, deal_twins }
-import ./diagnosis { Suspicion, blame_missed_alarms, suspicions, verdict }
+import ./diagnosis {
+  Suspicion, blame_missed_alarms, blames_every_missed_alarm, suspicions, verdict,
+}
 import ./inventor { Inventor }
 import ./marking { Call, Code }
 import ./mistakes { Mistake, Stage, syllabus }
@@ -43,6 +45,7 @@ pub Course is Json
 
 pub fn Course.new(school: School, seed: Int) -> Course {
   claim every mistake: Mistake { not result.card.has_learned(mistake) }
+  claim is_on_syllabus(result)
 
   var make = Inventor(school, day_after(0), seed)
   Course { round: deal_register(edit make, :basics, syllabus(school, :basics)), seed, card: Card() }
@@ -71,7 +74,7 @@ spec fn has_confusion(course: Course) -> Bool {
 pub fn Course.confusions(self) -> List<Mistake> {
   claim result.is_empty() == not has_confusion(self)
 
-  @unlearned().filter(mistake => @card.standing(mistake) is :confirmed | :suspected)
+  @unlearned().filter(mistake => @card.is_in_doubt(mistake))
 }
 
 pub fn Course.has_cleared_stage(self) -> Bool { @has_passed_register and @unlearned().is_empty() }
@@ -110,6 +113,9 @@ pub fn Course.take_hint(edit self, spot: Spot) {
 // The mistaken rules that this round's errors point to. Twins that don't settle the rule that they
 // test may still point to another.
 pub fn Course.hunches(self) -> List<Suspicion> {
+  claim every hunch in result { syllabus(@round.school, @stage).has(hunch.mistake) }
+  claim blames_every_missed_alarm(@round, result)
+
   named: List<Suspicion> = match @round.kind {
     :register => suspicions(@round, @stage)
     :twins(tested) if verdict(@round, tested) == :muddled =>
@@ -142,8 +148,9 @@ pub fn Course.hand_in(edit self) {
   if not @round.hand_in() { return }
   @history.push(outcome_of(@round))
   suspects = @hunches().map(it => it.mistake)
-  for mistake in suspects {
+  for at, mistake in suspects {
     invariant learns_nothing(old @card, @card)
+    invariant every earlier in suspects[..at] { @card.is_in_doubt(earlier) }
 
     @card.suspect(mistake)
   }
@@ -152,6 +159,15 @@ pub fn Course.hand_in(edit self) {
     :twins(tested) => {
       // Muddled twins mustn't wipe out a suspicion that they have just cast on their own rule.
       if not suspects.has(tested) { @card.record_twins(@round, tested) }
+      prove if suspects.is_empty()
+          and (any line in 0..@round.cases.size { @round.overlooks(line) }) {
+        verdict(@round, tested) == :confirmed
+      }
+
+      prove if suspects.first() is some(first) {
+        @card.is_in_doubt(first) and syllabus(@round.school, @stage).has(first)
+      }
+
       @due.retain(mistake => mistake != tested)
     }
     :register => {
@@ -187,6 +203,7 @@ fn Course.twins_to_follow(self, take suspects: List<Mistake>) -> List<Mistake> {
 pub fn Course.deal_next(edit self, seed: Int) {
   claim identical(@card, old @card)
   claim if has_confusion(old self) { @stage == old @stage }
+  claim is_on_syllabus(self) or identical(self, old self)
 
   if not @round.is_handed_in { return }
   if @due.first() is some(mistake) { return @practice(mistake, seed) }
@@ -218,7 +235,7 @@ pub fn Course.practice(edit self, mistake: Mistake, seed: Int) {
 // The round on the desk is replaced, and a learned rule that has changed has to be earned again.
 pub fn Course.change_school(edit self, school: School, seed: Int) {
   claim learns_nothing(old @card, @card)
-  claim @round.school == school and @stage == old @stage
+  claim @round.school == school and @stage == old @stage and is_on_syllabus(self)
 
   for mistake in Mistake.all {
     invariant learns_nothing(old @card, @card)

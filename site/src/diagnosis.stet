@@ -36,6 +36,8 @@ fn is_convincing(entry: Entry, telling: [Int], followed: [Int]) -> Bool {
 }
 
 fn weigh(round: Round, mistake: Mistake) -> Suspicion {
+  claim result.mistake == mistake
+
   var suspicion = Suspicion { mistake, explains: [], against: 0 }
   for line, case in round.cases {
     mistaken = mistaken_marking(mistake, round.school, case.papers)
@@ -53,9 +55,14 @@ fn weigh(round: Round, mistake: Mistake) -> Suspicion {
 
 // The best explanation comes first, and no error is blamed on two rules.
 pub fn suspicions(round: Round, stage: Stage) -> List<Suspicion> {
+  claim every it in result { syllabus(round.school, stage).has(it.mistake) }
+
   var candidates = syllabus(round.school, stage).map(mistake => weigh(round, mistake))
   var found = List<Suspicion>()
   loop {
+    invariant every it in candidates { syllabus(round.school, stage).has(it.mistake) }
+    invariant every it in found { syllabus(round.school, stage).has(it.mistake) }
+
     candidates.retain(it => not it.explains.is_empty())
     best = copy candidates.min_by(it => (-it.explains.size, it.against)) else return found
     for edit candidate in candidates {
@@ -68,14 +75,31 @@ pub fn suspicions(round: Round, stage: Stage) -> List<Suspicion> {
 
 // The call boxes of the children who were overlooked.
 fn missed_alarms(round: Round) -> List<Spot> {
+  claim every line in 0..round.cases.size {
+    result.has(Spot { line, column: round.school.periods() }) == round.overlooks(line)
+  }
+
   round.lines()
     .filter(line => round.overlooks(line))
     .map(line => Spot { line, column: round.school.periods() })
 }
 
+// Each overlooked child's call is explained by a hunch, or by the rule that these twins confirm.
+pub spec fn blames_every_missed_alarm(round: Round, hunches: [Suspicion]) -> Bool {
+  every spot in missed_alarms(round) {
+    hunches.any(it => it.explains.has(spot))
+      or (round.kind is :twins(tested)
+        and verdict(round, tested) == :confirmed
+        and confirming_errors(round, tested).has(spot))
+  }
+}
+
 // A missed alarm is never put down to a slip of the pen. Unless one of the `named` rules explains
 // it, or the rule that these twins confirm, it casts suspicion on `missing_can_wait`.
 pub fn blame_missed_alarms(round: Round, take named: List<Suspicion>) -> List<Suspicion> {
+  claim blames_every_missed_alarm(round, result)
+  claim every it in result { it.mistake == :missing_can_wait or named.has(it) }
+
   var unexplained = missed_alarms(round).filter(spot => not named.any(it => it.explains.has(spot)))
   if round.kind is :twins(tested) and verdict(round, tested) == :confirmed {
     explained = confirming_errors(round, tested)
