@@ -19,6 +19,8 @@ A host should serve it at the top of a site, and answer /report and /rules with 
 
 A register passes with four of its five lines wholly right. Up to three pairs of twins follow it, for your suspected mistakes first and then as spot checks. Pass a register and learn every rule so far, and you move up a stage: slips and notes, bells and trips, half days, and belated notes. With no errors, that takes 8 registers and 14 pairs of twins.
 
+Overlook a missing child, on a register or on twins, and the red pen suspects "A missing child can't wait", whatever else you wrote on that line. The one exception is when another mistaken rule that it names explains the missed alarm, and so takes the blame. A suspected rule loses its star, and is listed under "Confusions that remain". After a register that casts suspicion on this one, its twins come first. On those twins, No call for the missing child confirms the confusion just as Call home does. You earn the star back in the usual way.
+
 ## The rules that it keeps
 
 The proofs are about calls that return, and none of them covers what's drawn.
@@ -35,12 +37,22 @@ The proofs are about calls that return, and none of them covers what's drawn.
 **Overlooking a child whom no adult can account for always fails the round.**
 - Proved: a round doesn't pass if such a child has anything but Alarm, and a perfect round does pass. Whatever the settings, a child needs the alarm if they miss the last period with no note, no head count and no slip for that period.
 
-It's also proved that Start over asks before it wipes the card. The diagnosis, the pacing, the wording, the report card's figures and the rules form are only tested.
+**Straight after a round that overlooks a missing child, the report card names a confusion that remains.**
+- Proved: whatever else was written, handing in such a round leaves at least one rule on the list of confusions.
+- Only tested: which rule gets the blame, the order of the twins, and that the card shows the list.
+
+**While a confusion remains, you're neither moved up a stage nor called ready.**
+- Proved: while a rule of your course is Suspected or Confused, the course doesn't count as complete, and the next round is at the same stage.
+- Only tested: that "The register is yours" and "Ready for the real register" show only when it's complete.
+
+It's also proved that Start over asks before it wipes the card. The rest of the diagnosis and the pacing, the wording, the report card's figures and the rules form are only tested.
 
 ## What was decided where the brief is silent
 
 - No adult can account for a child if they have an absence that no note covers, and no teacher, trip leader or office stamp has seen them since. An ordinary call home counts as overlooking them. A note that's overdue, or whose reason is refused, still accounts for a child.
 - A learned rule is reopened if its error comes back, if you get its twins wrong, or if you change the setting behind it.
+- Another rule explains a missed alarm only if it leads to the very call that you made. The rule that a pair of twins tests takes the blame only if they confirm it.
+- The missing child's own twins confirm the confusion if the other twin is right, and the missing one has a U. Otherwise a missed alarm there leaves the rule Suspected, or Confused if it already was.
 - A mistake that can't matter at your school leaves the course, as when every reason excuses.
 - The five codes are fixed, medical reasons always excuse, and the term has no holidays. The rules are an invented school's, and aren't safeguarding guidance.
 
