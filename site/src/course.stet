@@ -126,7 +126,7 @@ pub fn Course.hunches(self) -> List<Suspicion> {
   blame_missed_alarms(@round, named)
 }
 
-// The desk has a register, or twins for a rule that the clerk has reached.
+// The desk has a register, or twins for a rule that the clerk has reached. Every deal claims this.
 spec fn is_on_syllabus(course: Course) -> Bool {
   if course.round.kind is not :twins(tested) { return true }
   syllabus(course.round.school, course.stage).has(tested)
@@ -159,6 +159,8 @@ pub fn Course.hand_in(edit self) {
     :twins(tested) => {
       // Muddled twins mustn't wipe out a suspicion that they have just cast on their own rule.
       if not suspects.has(tested) { @card.record_twins(@round, tested) }
+
+      // The confusion is the rule that these twins confirmed, or else the first suspect.
       prove if suspects.is_empty()
           and (any line in 0..@round.cases.size { @round.overlooks(line) }) {
         verdict(@round, tested) == :confirmed
