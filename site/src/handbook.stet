@@ -109,14 +109,26 @@ pub proof fn has_one_right_call(school: School, papers: Papers, call: Call) {
 }
 
 // This is the harm that the rules are there to stop. Whatever a school's settings, a child who ends
-// the day with no adult's word for where they are gets the alarm.
+// the day with no adult's word for where they are gets the alarm. A note, a trip or a slip from
+// earlier in the day makes no difference, so this covers one who never comes back from the dentist.
 pub proof fn nobody_vanishes_quietly(school: School, papers: Papers) {
   spec last = school.bells.size - 1
 
   require papers.fit(school) and not papers.ticks[last]
-  require papers.note is none
-  require not (papers.trip is some(trip) and trip.is_counted)
+  require not has_note_for(school, papers, last)
+  require not is_on_trip(school, papers, last)
   require not (papers.slip is some(stamp) and stamp >= school.bells[last - 1].to)
 
   claim right_marking(school, papers).call == :alarm
+}
+
+// The opposite harm is an alarm that's raised so often that nobody heeds it. There's none for a
+// child whom the last period's teacher ticked, or who's out on a trip then.
+pub proof fn no_alarm_for_a_child_in_sight(school: School, papers: Papers) {
+  spec last = school.bells.size - 1
+
+  require papers.fit(school)
+  require papers.ticks[last] or is_on_trip(school, papers, last)
+
+  claim right_marking(school, papers).call != :alarm
 }

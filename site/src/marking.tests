@@ -58,6 +58,12 @@ test "a trip counts only if the child was counted on it" {
   expect marked(Papers { ..rolls("////xx"), trip: Trip { hours, is_counted: false } }) == "PPPPUU A"
 }
 
+test "a trip accounts for a child only until it's over" {
+  trip = Trip { hours: Hours { from: at(9, 45), to: at(11, 55) }, is_counted: true }
+  expect marked(Papers { ..rolls("/xxxxx"), trip }) == "PTTUUU A"
+  expect marked(Papers { ..rolls("xxx///"), trip }) == "UTTPPP C"
+}
+
 test "a school may call home about lateness" {
   strict = School { ..larkfield(), calls_about_lates: true }
   expect letters(right_marking(strict, Papers { ..rolls("x/////"), slip: at(9, 0) })) == "LPPPPP C"
