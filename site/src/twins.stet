@@ -19,11 +19,60 @@ pub type Fact =
   | trip_hours
   | head_count
 
+// A note's details can only be compared if both have a note, and the same goes for a trip's.
+spec fn disagree_on(fact: Fact, a: Papers, b: Papers) -> Bool {
+  match fact {
+    :day => a.day != b.day
+    :roll(period) => a.ticks.get(period) != b.ticks.get(period)
+    :slip => a.slip != b.slip
+    :note => (a.note is none) != (b.note is none)
+    :note_reason => a.note is some(x) and b.note is some(y) and x.reason != y.reason
+    :note_span => a.note is some(x) and b.note is some(y) and x.span != y.span
+    :note_received => a.note is some(x) and b.note is some(y) and x.received != y.received
+    :trip => (a.trip is none) != (b.trip is none)
+    :trip_hours => a.trip is some(x) and b.trip is some(y) and x.hours != y.hours
+    :head_count => a.trip is some(x) and b.trip is some(y) and x.is_counted != y.is_counted
+  }
+}
+
+// No difference between two bundles of papers falls outside the facts. This stops being true if
+// Papers gets a field that has no Fact.
+pub proof fn facts_cover_the_papers(a: Papers, b: Papers) {
+  require a.ticks.size == b.ticks.size
+  claim differences(a, b).is_empty() == (a == b)
+
+  spec found = differences(a, b)
+  prove every period in 0..a.ticks.size {
+    found.has(:roll(period)) == (a.ticks[period] != b.ticks[period])
+  }
+
+  prove found.has(:day) == (a.day != b.day) and found.has(:slip) == (a.slip != b.slip)
+  prove a.note == b.note
+    or found.has(:note)
+    or found.has(:note_reason)
+    or found.has(:note_span)
+    or found.has(:note_received)
+  prove a.trip == b.trip or found.has(:trip) or found.has(:trip_hours) or found.has(:head_count)
+}
+
+spec fn has_no_repeats(facts: [Fact]) -> Bool {
+  every later in 0..facts.size {
+    every earlier in 0..later { facts[earlier] != facts[later] }
+  }
+}
+
 pub fn differences(a: Papers, b: Papers) -> List<Fact> {
   require a.ticks.size == b.ticks.size
+  claim every fact: Fact { result.has(fact) == disagree_on(fact, a, b) }
+  claim has_no_repeats(result)
 
   var found = List<Fact>()
   for period in 0..a.ticks.size {
+    invariant has_no_repeats(found)
+    invariant every fact: Fact {
+      found.has(fact) == (fact is :roll(done) and done < period and disagree_on(fact, a, b))
+    }
+
     if a.ticks[period] != b.ticks[period] { found.push(:roll(period)) }
   }
 
@@ -45,6 +94,20 @@ pub fn differences(a: Papers, b: Papers) -> List<Fact> {
   }
 
   found
+}
+
+// What "the twins differ in one fact" means: the papers disagree on that fact, and on no other.
+pub proof fn one_difference_is_one_fact(a: Papers, b: Papers, fact: Fact) {
+  spec found = differences(a, b)
+
+  require a.ticks.size == b.ticks.size
+
+  claim (found.size == 1 and found[0] == fact)
+    == every other: Fact { disagree_on(other, a, b) == (other == fact) }
+
+  prove found.has(fact) == disagree_on(fact, a, b)
+  prove every at in 0..found.size { found.has(found[at]) and disagree_on(found[at], a, b) }
+  prove if found.size > 1 { found[0] != found[1] }
 }
 
 pub fn is_trap_for(mistake: Mistake, school: School, papers: Papers) -> Bool {
