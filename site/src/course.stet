@@ -4,12 +4,13 @@ import ./calendar { Today }
 import ./card { Card, earns, learns_nothing }
 import ./dealer { deal_register, deal_twins }
 import ./diagnosis {
-  Suspicion, blame_missed_alarms, blames_every_missed_alarm, suspicions, verdict,
+  Suspicion, blame_falls_somewhere, blame_missed_alarms, blames_every_missed_alarm, suspicions,
+  verdict,
 }
 import ./inventor { Inventor }
-import ./marking { Call, Code }
+import ./marking { Call, Code, is_missing }
 import ./mistakes { Mistake, Stage, syllabus }
-import ./round { Kind, Round, Spot }
+import ./round { Kind, Round, Spot, is_filled_in }
 import ./school { School }
 
 // After a register, up to three suspicions are tested. If there are fewer than two, spot checks of
@@ -145,9 +146,23 @@ pub fn Course.hand_in(edit self) {
     }
   }
 
+  // A full round is recorded once, as it stands, and only a register that passes counts as one.
+  claim if old @round.is_handed_in or not is_filled_in(old @round) {
+    identical(self, old self)
+  } else {
+    @round.is_handed_in
+      and @history == old @history + [outcome_of(@round)]
+      and @has_passed_register
+        == (old @has_passed_register or (@round.kind == :register and @round.passes()))
+  }
+
+  claim @round.entries == old @round.entries
+
   if not @round.hand_in() { return }
   @history.push(outcome_of(@round))
-  suspects = @hunches().map(it => it.mistake)
+  hunches = @hunches()
+  proof blame_falls_somewhere(@round, hunches)
+  suspects = hunches.map(it => it.mistake)
   for at, mistake in suspects {
     invariant learns_nothing(old @card, @card)
     invariant every earlier in suspects[..at] { @card.is_in_doubt(earlier) }
@@ -161,11 +176,6 @@ pub fn Course.hand_in(edit self) {
       if not suspects.has(tested) { @card.record_twins(@round, tested) }
 
       // The confusion is the rule that these twins confirmed, or else the first suspect.
-      prove if suspects.is_empty()
-          and (any line in 0..@round.cases.size { @round.overlooks(line) }) {
-        verdict(@round, tested) == :confirmed
-      }
-
       prove if suspects.first() is some(first) {
         @card.is_in_doubt(first) and syllabus(@round.school, @stage).has(first)
       }
@@ -180,6 +190,15 @@ pub fn Course.hand_in(edit self) {
 }
 
 fn outcome_of(round: Round) -> Outcome {
+  claim result.kind == round.kind and result.has_passed == round.passes()
+  claim result.right_lines == round.right_lines() and result.lines == round.cases.size
+  claim result.missing
+    == round.lines().count(line => is_missing(round.school, round.cases[line].papers))
+  claim result.overlooked == round.lines().count(line => round.overlooks(line))
+
+  // The record never shows a pass beside an overlooked child.
+  claim if result.has_passed { result.overlooked == 0 }
+
   Outcome {
     kind: round.kind,
     right_lines: round.right_lines(),

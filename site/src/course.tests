@@ -229,3 +229,31 @@ test "however a child is overlooked, a confusion remains and holds the clerk bac
     if is_due { expect course.round.kind == :twins(:missing_can_wait) }
   }
 }
+
+test "a register that overlooks a child isn't a pass, and passing twins doesn't make up for it" {
+  var course = Course(larkfield(), 1)
+  course.round = answered(List.filled(4, rolls("//////")) + [rolls("////xx")], [
+    "PPPPPP N", "PPPPPP N", "PPPPPP N", "PPPPPP N", "PPPPUU C",
+  ])
+  course.hand_in()
+  expect course.history == [
+    Outcome {
+      kind: :register,
+      right_lines: 4,
+      lines: 5,
+      missing: 1,
+      overlooked: 1,
+      has_passed: false,
+    },
+  ]
+
+  for mistake in course.unlearned() {
+    course.practice(mistake, 2)
+    sit(edit course)
+  }
+
+  expect course.unlearned().is_empty() and course.promotion() is none
+  course.deal_next(3)
+  sit(edit course)
+  expect course.promotion() == Stage.trips
+}

@@ -86,11 +86,21 @@ fn missed_alarms(round: Round) -> List<Spot> {
 
 // Each overlooked child's call is explained by a hunch, or by the rule that these twins confirm.
 pub spec fn blames_every_missed_alarm(round: Round, hunches: [Suspicion]) -> Bool {
-  every spot in missed_alarms(round) {
-    hunches.any(it => it.explains.has(spot))
+  every line in 0..round.cases.size {
+    spot = Spot { line, column: round.school.periods() }
+    not round.overlooks(line)
+      or hunches.any(it => it.explains.has(spot))
       or (round.kind is :twins(tested)
         and verdict(round, tested) == :confirmed
         and confirming_errors(round, tested).has(spot))
+  }
+}
+
+// So if there's no hunch, only twins that confirm their own rule can have overlooked a child.
+pub proof fn blame_falls_somewhere(round: Round, hunches: [Suspicion]) {
+  require blames_every_missed_alarm(round, hunches)
+  claim if hunches.is_empty() and (any line in 0..round.cases.size { round.overlooks(line) }) {
+    round.kind is :twins(tested) and verdict(round, tested) == :confirmed
   }
 }
 

@@ -72,6 +72,7 @@ pub fn is_lost_from(school: School, papers: Papers, period: Int) -> Bool {
 // Whether no adult can account for the child.
 pub fn is_missing(school: School, papers: Papers) -> Bool {
   require papers.fit(school)
+  claim never panics
 
   any period in 0..school.periods() { is_lost_from(school, papers, period) }
 }

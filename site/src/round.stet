@@ -102,9 +102,16 @@ pub fn Round.is_under_way(self) -> Bool {
   not @is_handed_in and @blanks() < @cases.size * (@school.periods() + 1)
 }
 
+pub spec fn is_filled_in(round: Round) -> Bool {
+  every entry in round.entries {
+    entry.call is not none and every code in entry.codes { code is not none }
+  }
+}
+
 // Returns false if a box is blank, or if the round was handed in before.
 pub fn Round.hand_in(edit self) -> Bool {
   claim identical(self, Round { ..old self, is_handed_in: result or old @is_handed_in })
+  claim result == (not old @is_handed_in and is_filled_in(self))
 
   if @is_handed_in or @blanks() > 0 { return false }
   @is_handed_in = true
@@ -116,6 +123,8 @@ pub fn Round.answer(self, line: Int) -> Marking { right_marking(@school, @cases[
 pub fn Round.is_right(self, line: Int) -> Bool {
   spec entry = @entries[line]
   spec marking = right_marking(@school, @cases[line].papers)
+  require 0 <= line < @cases.size
+  claim never panics
   claim result
     == (entry.call == marking.call
       and every period in 0..@school.periods() { entry.codes[period] == marking.codes[period] })
@@ -124,14 +133,24 @@ pub fn Round.is_right(self, line: Int) -> Bool {
 }
 
 pub fn Round.overlooks(self, line: Int) -> Bool {
+  require 0 <= line < @cases.size
+  claim never panics
   claim result == (is_missing(@school, @cases[line].papers) and @entries[line].call != :alarm)
 
   @answer(line).call == :alarm and @entries[line].call != :alarm
 }
 
-pub fn Round.lines(self) -> List<Int> { List.filled_by(@cases.size, line => line) }
+pub fn Round.lines(self) -> List<Int> {
+  claim result == range_list(0, @cases.size)
 
-pub fn Round.right_lines(self) -> Int { @lines().count(line => @is_right(line)) }
+  List.filled_by(@cases.size, line => line)
+}
+
+pub fn Round.right_lines(self) -> Int {
+  claim result == range_list(0, @cases.size).count(line => @is_right(line))
+
+  @lines().count(line => @is_right(line))
+}
 
 pub fn Round.passes(self) -> Bool {
   // Overlooking a child whom no adult can account for fails the round, however good the rest was.
@@ -140,6 +159,14 @@ pub fn Round.passes(self) -> Bool {
   }
 
   claim if every line in 0..@cases.size { @is_right(line) } { result }
+
+  // Otherwise the pass mark decides, and it's four lines in five.
+  claim if every line in 0..@cases.size { not @overlooks(line) } {
+    result == (5 * @right_lines() >= 4 * @cases.size)
+  }
+
+  // Half right isn't enough for twins.
+  claim if result and @kind != :register { @is_right(0) and @is_right(1) }
 
   if any line in 0..@cases.size { @overlooks(line) } { return false }
   @right_lines() * 100 >= @cases.size * pass_percent
