@@ -59,6 +59,11 @@ pub fn Course.registers(self) -> List<Outcome> { @history.filter(it => it.kind =
 
 // The rules that are still to be learned at this stage, with the most troubled first.
 pub fn Course.unlearned(self) -> List<Mistake> {
+  claim every mistake: Mistake {
+    result.has(mistake)
+      == (syllabus(@round.school, @stage).has(mistake) and @card.standing(mistake) != :learned)
+  }
+
   syllabus(@round.school, @stage)
     .filter(mistake => not @card.has_learned(mistake))
     .sorted_by(mistake => Int(@card.standing(mistake)))
@@ -74,21 +79,45 @@ spec fn has_confusion(course: Course) -> Bool {
 // What the report card lists under "Confusions that remain".
 pub fn Course.confusions(self) -> List<Mistake> {
   claim result.is_empty() == not has_confusion(self)
+  claim every mistake: Mistake {
+    result.has(mistake)
+      == (syllabus(@round.school, @stage).has(mistake)
+        and @card.standing(mistake) is :confirmed | :suspected)
+  }
 
   @unlearned().filter(mistake => @card.is_in_doubt(mistake))
 }
 
-pub fn Course.has_cleared_stage(self) -> Bool { @has_passed_register and @unlearned().is_empty() }
+// The clerk has passed a register at this stage, and has learned every rule so far.
+spec fn has_mastered_stage(course: Course) -> Bool {
+  course.has_passed_register and every mistake in syllabus(course.round.school, course.stage) {
+    course.card.standing(mistake) == :learned
+  }
+}
+
+pub fn Course.has_cleared_stage(self) -> Bool {
+  claim result == has_mastered_stage(self)
+
+  @has_passed_register and @unlearned().is_empty()
+}
 
 // The stage that the next register will move up to, if this one is cleared.
 pub fn Course.promotion(self) -> Stage? {
   claim if has_confusion(self) { result is none }
+  claim (result is not none) == (has_mastered_stage(self) and @stage != :belated)
+  claim if result is some(next) { Int(next) == Int(@stage) + 1 }
 
   if @has_cleared_stage() { Stage.all.get(Int(@stage) + 1) } else { none }
 }
 
 pub fn Course.is_complete(self) -> Bool {
   claim if has_confusion(self) { not result }
+  claim result == (has_mastered_stage(self) and @stage == :belated)
+
+  // Nobody is called ready with a rule unlearned, if it matters at their school.
+  claim every mistake: Mistake {
+    if result and mistake.matters_at(@round.school) { @card.standing(mistake) == :learned }
+  }
 
   @stage == :belated and @has_cleared_stage()
 }
@@ -225,6 +254,13 @@ pub fn Course.deal_next(edit self, seed: Int) {
   claim identical(@card, old @card)
   claim if has_confusion(old self) { @stage == old @stage }
   claim is_on_syllabus(self) or identical(self, old self)
+
+  // Once no twins are due, a clerk who has earned it moves up, and owes the new stage a register.
+  claim if old @round.is_handed_in and old @due.is_empty() and old @promotion() is some(next) {
+    @stage == next and not @has_passed_register
+  } else {
+    @stage == old @stage and @has_passed_register == old @has_passed_register
+  }
 
   if not @round.is_handed_in { return }
   if @due.first() is some(mistake) { return @practice(mistake, seed) }

@@ -60,6 +60,14 @@ pub fn Mistake.rule_differs(self, a: School, b: School) -> Bool {
 
 // The mistakes that a clerk at this stage can be drilled on.
 pub fn syllabus(school: School, stage: Stage) -> List<Mistake> {
+  claim never panics
+  claim every mistake: Mistake {
+    result.has(mistake) == (Int(mistake.stage) <= Int(stage) and mistake.matters_at(school))
+  }
+
+  // No stage and no setting takes the missing child out of the course.
+  claim result.has(:missing_can_wait)
+
   Mistake.all.filter(mistake => mistake.is_open_at(stage) and mistake.matters_at(school))
 }
 

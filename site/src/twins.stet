@@ -114,6 +114,12 @@ pub fn is_trap_for(mistake: Mistake, school: School, papers: Papers) -> Bool {
   mistaken_marking(mistake, school, papers) != right_marking(school, papers)
 }
 
+// A mistake only leaves the course if no papers at that school could show it up.
+pub proof fn dropped_mistakes_are_harmless(mistake: Mistake, school: School, papers: Papers) {
+  require papers.fit(school) and not mistake.matters_at(school)
+  claim not is_trap_for(mistake, school, papers)
+}
+
 // The twins' right markings have to differ too, so that copying one answer can't pass both.
 pub fn are_twins(mistake: Mistake, school: School, pair: Pair) -> Bool {
   pair.plain.fit(school)
