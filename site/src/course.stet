@@ -41,12 +41,22 @@ pub type Course {
   pub readonly due: List<Mistake> = [],
   pub readonly history: List<Outcome> = [],
 }
+  // Twins, whether on the desk or due, are for a rule that the clerk has reached. Otherwise they
+  // could confirm a confusion that the card doesn't list, or never be dealt.
+  claim is_on_syllabus(@round, @stage)
+  claim every mistake in @due { syllabus(@round.school, @stage).has(mistake) }
 
 pub Course is Json
 
+spec fn is_on_syllabus(round: Round, stage: Stage) -> Bool {
+  match round.kind {
+    :register => true
+    :twins(tested) => syllabus(round.school, stage).has(tested)
+  }
+}
+
 pub fn Course.new(school: School, seed: Int) -> Course {
   claim every mistake: Mistake { not result.card.has_learned(mistake) }
-  claim is_on_syllabus(result)
 
   var make = Inventor(school, day_after(0), seed)
   Course { round: deal_register(edit make, :basics, syllabus(school, :basics)), seed, card: Card() }
@@ -156,12 +166,6 @@ pub fn Course.hunches(self) -> List<Suspicion> {
   blame_missed_alarms(@round, named)
 }
 
-// The desk has a register, or twins for a rule that the clerk has reached. Every deal claims this.
-spec fn is_on_syllabus(course: Course) -> Bool {
-  if course.round.kind is not :twins(tested) { return true }
-  syllabus(course.round.school, course.stage).has(tested)
-}
-
 pub fn Course.hand_in(edit self) {
   claim @round.hints == old @round.hints and @stage == old @stage
   claim every mistake: Mistake {
@@ -169,7 +173,7 @@ pub fn Course.hand_in(edit self) {
   }
 
   // Whatever else was written, an overlooked child leaves a confusion on the report card.
-  claim if @round.is_handed_in and not old @round.is_handed_in and is_on_syllabus(self) {
+  claim if @round.is_handed_in and not old @round.is_handed_in {
     every line in 0..@round.cases.size {
       if @round.overlooks(line) { has_confusion(self) }
     }
@@ -253,7 +257,6 @@ fn Course.twins_to_follow(self, take suspects: List<Mistake>) -> List<Mistake> {
 pub fn Course.deal_next(edit self, seed: Int) {
   claim identical(@card, old @card)
   claim if has_confusion(old self) { @stage == old @stage }
-  claim is_on_syllabus(self) or identical(self, old self)
 
   // Once no twins are due, a clerk who has earned it moves up, and owes the new stage a register.
   claim if old @round.is_handed_in and old @due.is_empty() and old @promotion() is some(next) {
@@ -269,6 +272,8 @@ pub fn Course.deal_next(edit self, seed: Int) {
 }
 
 fn Course.open_register(edit self, school: School, seed: Int) {
+  proved require school == @round.school or @due.is_empty()
+
   var make = Inventor(school, day_after(@registers().size), seed)
   var wanted = syllabus(school, @stage)
   make.rng.shuffle(edit wanted)
@@ -282,7 +287,6 @@ fn Course.open_register(edit self, school: School, seed: Int) {
 // Puts a fresh pair of twins on the desk, in place of whatever is there.
 pub fn Course.practice(edit self, mistake: Mistake, seed: Int) {
   claim identical(@card, old @card) and @stage == old @stage
-  claim is_on_syllabus(self) or identical(self, old self)
 
   if not syllabus(@round.school, @stage).has(mistake) { return }
   var make = Inventor(@round.school, @round.today, seed)
@@ -292,7 +296,7 @@ pub fn Course.practice(edit self, mistake: Mistake, seed: Int) {
 // The round on the desk is replaced, and a learned rule that has changed has to be earned again.
 pub fn Course.change_school(edit self, school: School, seed: Int) {
   claim learns_nothing(old @card, @card)
-  claim @round.school == school and @stage == old @stage and is_on_syllabus(self)
+  claim @round.school == school and @stage == old @stage
 
   for mistake in Mistake.all {
     invariant learns_nothing(old @card, @card)

@@ -3,7 +3,7 @@ import ./cast
 import ./inventor { Inventor }
 import ./mistakes { Mistake, Stage, syllabus }
 import ./papers { Papers }
-import ./round { Case, Round }
+import ./round { Case, Round, is_untouched }
 import ./twins { is_trap_for }
 
 pub const register_lines = 5
@@ -12,6 +12,8 @@ pub const register_lines = 5
 const most_traps = 3
 
 pub fn deal_twins(edit make: Inventor, mistake: Mistake) -> Round {
+  claim result.kind == :twins(mistake) and result.school == old make.school and is_untouched(result)
+
   pair = twins.invent(edit make, mistake)
   (first, second) = if make.rng.chance(0.5) {
     (pair.plain, pair.trap)
@@ -29,6 +31,9 @@ pub fn deal_twins(edit make: Inventor, mistake: Mistake) -> Round {
 
 // The first few of the `wanted` mistakes each get a case that would show them up.
 pub fn deal_register(edit make: Inventor, stage: Stage, wanted: [Mistake]) -> Round {
+  claim result.kind == :register and result.school == old make.school and is_untouched(result)
+  claim result.cases.size == 5
+
   aimed_at = wanted[..min(wanted.size, most_traps)]
   var bundles = List<Papers>()
   for mistake in aimed_at {

@@ -58,9 +58,17 @@ pub fn is_fair_deal(school: School, kind: Kind, cases: [Case]) -> Bool {
       or (cases.size == 2 and differences(cases[0].papers, cases[1].papers).size == 1))
 }
 
+// Nothing has been written on the round, and no hint has been taken.
+pub spec fn is_untouched(round: Round) -> Bool {
+  not round.is_handed_in and round.hints.is_empty() and every entry in round.entries {
+    entry.call is none and every code in entry.codes { code is none }
+  }
+}
+
 pub fn Round.new(school: School, today: Today, kind: Kind, take cases: List<Case>) -> Round {
   require is_fair_deal(school, kind, cases)
   claim result.school == school and result.kind == kind and not result.is_handed_in
+  claim result.cases == cases and is_untouched(result)
 
   blank = Entry { codes: List.filled(school.periods(), none) }
   Round { school, today, kind, entries: List.filled(cases.size, blank), cases }

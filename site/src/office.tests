@@ -1,0 +1,49 @@
+// What the page makes of the progress that it finds saved in the browser.
+import test_tabs { BrowserTab, css, open_tab }
+import ./clerk { written }
+
+with test_tabs
+
+// The page wrote this before Course had any claims, so it has to stay readable. The clerk has one
+// star, and has had a hint on the twins that they've just begun.
+const earlier_save: List<Text> = [
+  `{"round":{"school":{"name":"Larkfield School","bells":[{"from":530,"to":580},`,
+  `{"from":585,"to":635},{"from":660,"to":715},{"from":720,"to":770},{"from":820,"to":870},`,
+  `{"from":875,"to":925}],"morning_periods":4,"grace":5,"closes_after":25,"note_days":3,`,
+  `"also_accepts":["funeral","festival"],"calls_about_lates":false},"today":20,`,
+  `"kind":{"twins":"roll_beats_slip"},"cases":[{"pupil":{"given":"Hana","family":"Lam"},`,
+  `"papers":{"day":20,"ticks":[false,true,true,true,true,true],"slip":537}},`,
+  `{"pupil":{"given":"Zoe","family":"Lam"},`,
+  `"papers":{"day":20,"ticks":[false,true,true,true,true,true]}}],`,
+  `"entries":[{"codes":["late",null,null,null,null,null]},`,
+  `{"codes":[null,null,null,null,null,null]}],"hints":[{"line":0,"column":0}],`,
+  `"is_handed_in":false},"seed":788639468,"card":{"standings":[["note_covers_day","learned"]]},`,
+  `"stage":"basics","has_passed_register":false,"due":["roll_beats_slip"],"history":[`,
+  `{"kind":"register","right_lines":4,"lines":5,"missing":2,"overlooked":1,"has_passed":false},`,
+  `{"kind":{"twins":"note_covers_day"},"right_lines":2,"lines":2,"missing":1,"overlooked":0,`,
+  `"has_passed":true}]}`,
+]
+
+fn open_with(text: Str) -> BrowserTab {
+  tab = open_tab("/")
+  tab.store(:local, "course", text)
+  tab.reload()
+  tab
+}
+
+test "progress that an earlier page saved keeps its star, its marks and its hint" {
+  tab = open_with(earlier_save.join(""))
+  expect written(tab, 1) == "L"
+  clerk.hand_in(tab, ["PPPPP N", "UPPPPP C"])
+  expect tab.has_text(css(".finding"), "Both right, but with a hint")
+  expect tab.texts(css(".stars small")) == ["1 of 14 rules learned"]
+}
+
+test "a save with twins for a rule that the clerk hasn't reached is set aside" {
+  field = each(`"twins":`, `"due":[`)
+  edited = earlier_save.join("").replace(field + `"roll_beats_slip"`, field + `"weekends_count"`)
+  tab = open_with(edited)
+  expect tab.texts(css(".stars small")) == ["0 of 14 rules learned"]
+  tab.press("e")
+  expect written(tab, 1) == "E" and tab.stored(:local, "course.unread") == edited
+}
