@@ -10,7 +10,7 @@ import ./diagnosis {
 import ./inventor { Inventor }
 import ./marking { Call, Code, is_missing }
 import ./mistakes { Mistake, Stage, syllabus }
-import ./round { Kind, Round, Spot, is_filled_in }
+import ./round { Kind, Round, Spot, is_filled_in, is_handing_in, is_marking, is_untouched }
 import ./school { School }
 
 // After a register, up to three suspicions are tested. If there are fewer than two, spot checks of
@@ -45,6 +45,36 @@ pub type Course {
   // could confirm a confusion that the card doesn't list, or never be dealt.
   claim is_on_syllabus(@round, @stage)
   claim every mistake in @due { syllabus(@round.school, @stage).has(mistake) }
+  // A star comes only from handing in that rule's twins, both right and with no hint.
+  claim every pub method {
+    every mistake: Mistake {
+      if @card.has_learned(mistake) and not old @card.has_learned(mistake) {
+        is_handing_in(old @round, @round) and earns(@round, mistake)
+      }
+    }
+  }
+  // A hint goes only when the round does, along with all that's written on it.
+  claim every pub method {
+    is_untouched(@round) or every spot in old @round.hints { @round.hints.has(spot) }
+  }
+  // A stage's register is passed only by handing in one that passes.
+  claim every pub method {
+    if @has_passed_register and not (old @has_passed_register and @stage == old @stage) {
+      is_handing_in(old @round, @round) and @round.kind == :register and @round.passes()
+    }
+  }
+  // The stage changes only by one step up, and only once that's been earned.
+  claim every pub method {
+    @stage == old @stage or (has_mastered_stage(old self) and Int(@stage) == Int(old @stage) + 1)
+  }
+  // The record is never rewritten, and grows only by the round that's being handed in.
+  claim every pub method {
+    if is_handing_in(old @round, @round) {
+      @history == old @history + [outcome_of(@round)]
+    } else {
+      @history == old @history
+    }
+  }
 
 pub Course is Json
 
@@ -132,14 +162,20 @@ pub fn Course.is_complete(self) -> Bool {
   @stage == :belated and @has_cleared_stage()
 }
 
+// Nothing has changed but what's written on a round that's still open.
+pub spec fn changes_only_marks(before: Course, after: Course) -> Bool {
+  identical(after, Course { ..before, round: after.round })
+    and is_marking(before.round, after.round)
+}
+
 pub fn Course.write_code(edit self, spot: Spot, code: Code?) {
-  claim identical(@card, old @card) and @round.hints == old @round.hints
+  claim changes_only_marks(old self, self)
 
   @round.write_code(spot, code)
 }
 
 pub fn Course.write_call(edit self, line: Int, call: Call?) {
-  claim identical(@card, old @card) and @round.hints == old @round.hints
+  claim changes_only_marks(old self, self)
 
   @round.write_call(line, call)
 }

@@ -1,5 +1,5 @@
 // What each stamp writes in the register, and where it leaves the cursor.
-import ./course { Course }
+import ./course { Course, changes_only_marks }
 import ./marking { Call, Code }
 import ./round { Round, Spot }
 
@@ -16,6 +16,31 @@ pub fn Stroke.works_at(self, round: Round, spot: Spot) -> Bool {
 
 // Returns where the cursor goes next.
 pub fn write(edit course: Course, spot: Spot, stroke: Stroke) -> Spot {
+  claim identical(course.card, old course.card) and course.round.hints == old course.round.hints
+  claim changes_only_marks(old course, course)
+
+  // An alarm that the clerk stamps is the one that's graded, and no code or ditto can smudge it.
+  claim every line, entry in course.round.entries {
+    match stroke {
+      :call(call) if line == spot.line and not course.round.is_handed_in => entry.call == call
+      :erase => entry.call is none or entry.call == (old course).round.entries[line].call
+      else => entry.call == (old course).round.entries[line].call
+    }
+  }
+
+  // A code goes in the box under the cursor, and in no other.
+  claim if stroke is :code(code) and not course.round.is_handed_in {
+    every line, entry in course.round.entries {
+      every column, mark in entry.codes {
+        if line == spot.line and column == spot.column {
+          mark == code
+        } else {
+          mark == (old course).round.entries[line].codes[column]
+        }
+      }
+    }
+  }
+
   if not stroke.works_at(course.round, spot) { return spot }
   match stroke {
     :code(code) => {
@@ -36,6 +61,11 @@ fn ditto(edit course: Course, spot: Spot) -> Spot {
   code = course.round.entries[spot.line].codes[spot.column - 1]
   periods = course.round.school.periods()
   for column in spot.column..periods {
+    invariant changes_only_marks(old course, course)
+    invariant every line, entry in course.round.entries {
+      entry.call == (old course).round.entries[line].call
+    }
+
     if course.round.is_blank(Spot { ..spot, column }) {
       course.write_code(Spot { ..spot, column }, code)
     }

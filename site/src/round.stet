@@ -74,6 +74,19 @@ pub fn Round.new(school: School, today: Today, kind: Kind, take cases: List<Case
   Round { school, today, kind, entries: List.filled(cases.size, blank), cases }
 }
 
+// Only the entries differ, and not even those if the round has been handed in.
+pub spec fn is_marking(before: Round, after: Round) -> Bool {
+  identical(
+    after,
+    if before.is_handed_in { before } else { Round { ..before, entries: after.entries } },
+  )
+}
+
+// The round was open, and has been handed in just as it stood.
+pub spec fn is_handing_in(before: Round, after: Round) -> Bool {
+  not before.is_handed_in and identical(after, Round { ..before, is_handed_in: true })
+}
+
 pub fn Round.write_code(edit self, spot: Spot, code: Code?) {
   claim identical(self, Round { ..old self, entries: @entries })
   claim if @is_handed_in { identical(self, old self) }
