@@ -1,14 +1,56 @@
 // A drill for a new attendance clerk. Each screen has its own file, and README.md has a map.
 import calls { CallError }
 import widgets/dialog
+import ./card { Card }
+import ./course { Course }
 import ./desk
+import ./evidence
 import ./frame { Frame }
 import ./office
 import ./report
+import ./round { Round }
 import ./settings
+import ./workings
 
 // A report card is never wiped without asking.
 claim before office.start_over() { dialog.confirm returned true }
+claim never uses Course.new except [office.start_over, office.first_course]
+
+// Nothing is saved but by way of these.
+claim never uses Storage.set except [
+  office.write,
+  office.take_hint,
+  office.hand_in,
+  office.deal_next,
+  office.practice,
+  office.change_school,
+  office.start_over,
+]
+
+// Only handing in and changing the rules write on the card.
+claim never uses Card.record_twins except [office.hand_in]
+claim never uses Card.suspect except [office.hand_in]
+claim never uses Card.unlearn except [office.change_school]
+
+// Only the clerk's pen writes in the register.
+claim never uses Round.write_code except [office.write]
+claim never uses Round.write_call except [office.write]
+
+// Only asking for a hint counts as one. Marking, hints and handing in never deal a round, which is
+// the only way to lose a hint.
+claim never uses Round.take_hint except [office.take_hint]
+
+claim never uses Round.new except [
+  office.deal_next,
+  office.practice,
+  office.change_school,
+  office.start_over,
+  office.first_course,
+]
+
+// The words that give a mark away are only used by a hint, and by the red pen's workings.
+claim never uses evidence.for_period except [evidence.hint, workings.Workings]
+claim never uses evidence.for_call except [evidence.hint, workings.Workings]
 
 view NotFound(error: CallError) at else in Frame {
   <title>"Not found"</title>

@@ -182,6 +182,7 @@ pub fn Course.write_call(edit self, line: Int, call: Call?) {
 
 pub fn Course.take_hint(edit self, spot: Spot) {
   claim identical(@card, old @card) and (@round.is_handed_in or @round.hints.has(spot))
+  claim @round.entries == old @round.entries
 
   @round.take_hint(spot)
 }

@@ -66,7 +66,7 @@ view Sitting(progress: Course) {
         <Stamps round={@round} cursor={@cursor} on.write={write(value)}/>
         <Tools round={@round} cursor={@cursor} on.write={write(value)} on.hand_in={hand_in()}/>
         <div role="status">
-          if @round.hints.has(@cursor) { <Hint round={@round} spot={@cursor}/> }
+          if evidence.hint(@round, @cursor) is some(words) { <p class="hint">{words}</p> }
         </div>
       }
     </section>
@@ -116,16 +116,4 @@ view Tools(round: Round, cursor: Spot, on.write: Stroke, on.hand_in) {
       "Hand in"
     </button>
   </footer>
-}
-
-view Hint(round: Round, spot: Spot) {
-  (school, papers) = (round.school, round.cases[spot.line].papers)
-
-  <p class="hint">
-    if spot.column == school.periods() {
-      {evidence.for_call(school, papers)}
-    } else {
-      {evidence.for_period(school, papers, spot.column)}
-    }
-  </p>
 }

@@ -2,6 +2,7 @@
 import ./calendar { Minute, clock_time }
 import ./marking { Code, finding, is_lost_from, right_marking }
 import ./papers { Note, Papers }
+import ./round { Round, Spot }
 import ./school { School }
 
 pub fn for_period(school: School, papers: Papers, period: Int) -> Text {
@@ -74,6 +75,19 @@ pub fn for_call(school: School, papers: Papers) -> Text {
     "This school {if school.calls_about_lates { "calls" } else { "doesn't call" }} about lateness."
   } else {
     "Every period is attended or properly excused."
+  }
+}
+
+pub fn hint(round: Round, spot: Spot) -> Text? {
+  // A hint has no words until it's on the round's record.
+  claim (result is not none) == round.hints.has(spot)
+
+  if not round.hints.has(spot) { return none }
+  (school, papers) = (round.school, round.cases[spot.line].papers)
+  if spot.column == school.periods() {
+    for_call(school, papers)
+  } else {
+    for_period(school, papers, spot.column)
   }
 }
 

@@ -1,4 +1,5 @@
 // The course, as it's saved in the browser. Other files change it only through these functions.
+// Each claims which call it makes on the saved course, and that call's claims say what may change.
 import storage
 import ./course { Course }
 import ./mistakes { Mistake }
@@ -9,31 +10,49 @@ import ./school { School, larkfield }
 // Everyone starts with the same register, which was picked for its good mix of cases.
 const first_seed = 5
 
-live saved = storage.slot("course", Course(larkfield(), first_seed))
+fn first_course() -> Course { Course(larkfield(), first_seed) }
+
+live saved = storage.slot("course", first_course())
 
 pub live progress = @saved.value
 pub live rules = @saved.value.round.school
 
 // Returns where the cursor goes next.
 pub fn write(spot: Spot, stroke: Stroke) -> Spot {
+  claim pen.write(_, spot, stroke) called
+
   @saved.change(it => pen.write(edit it, spot, stroke))
 }
 
-pub fn take_hint(spot: Spot) { @saved.change(it => it.take_hint(spot)) }
+pub fn take_hint(spot: Spot) {
+  claim Course.take_hint(_, spot) called
 
-pub fn hand_in() { @saved.change(it => it.hand_in()) }
+  @saved.change(it => it.take_hint(spot))
+}
+
+pub fn hand_in() {
+  claim Course.hand_in called
+
+  @saved.change(it => it.hand_in())
+}
 
 pub fn deal_next() {
+  claim Course.deal_next called
+
   seed = fresh_seed()
   @saved.change(it => it.deal_next(seed))
 }
 
 pub fn practice(mistake: Mistake) {
+  claim Course.practice(_, mistake, _) called
+
   seed = fresh_seed()
   @saved.change(it => it.practice(mistake, seed))
 }
 
 pub fn change_school(school: School) {
+  claim Course.change_school(_, school, _) called
+
   seed = fresh_seed()
   @saved.change(it => it.change_school(school, seed))
 }

@@ -1,6 +1,6 @@
 // What the page makes of the progress that it finds saved in the browser.
 import test_tabs { BrowserTab, css, open_tab }
-import ./clerk { written }
+import ./clerk { first_answers_but, type_lines, work_round, written }
 
 with test_tabs
 
@@ -46,4 +46,39 @@ test "a save with twins for a rule that the clerk hasn't reached is set aside" {
   expect tab.texts(css(".stars small")) == ["0 of 14 rules learned"]
   tab.press("e")
   expect written(tab, 1) == "E" and tab.stored(:local, "course.unread") == edited
+}
+
+// Practices twins in one tab, with the same desk open in another.
+fn twins_in_two_tabs() -> (BrowserTab, BrowserTab) {
+  tab = open_tab("/report")
+  tab.click("Practice: A late slip beats the roll")
+  (tab, open_tab("/"))
+}
+
+test "a hint that's taken in another tab counts, even if its box is then erased" {
+  (tab, other) = twins_in_two_tabs()
+  for key in ["h", "p", "backspace"] { other.press(key) }
+
+  work_round(tab)
+  expect tab.has_text(css(".finding"), "Both right, but with a hint")
+  expect other.texts(css(".stars small")) == ["0 of 14 rules learned"]
+}
+
+test "a hint counts even if the browser had no room to save it" {
+  (tab, _) = twins_in_two_tabs()
+  tab.set_storage_full(true)
+  tab.press("h")
+  expect tab.count(css(".hint")) == 1
+  tab.set_storage_full(false)
+  work_round(tab)
+  expect tab.has_text(css(".finding"), "Both right, but with a hint")
+}
+
+test "nothing on the desk gives a mark away before the round is handed in" {
+  tab = open_tab("/")
+  answers = [".workings", "ins", ".wrong", "tr.right", ".remarks"]
+  type_lines(tab, first_answers_but(1, "EEEEEE N"))
+  expect answers.all(it => tab.count(css(it)) == 0)
+  tab.click("Hand in")
+  expect answers.all(it => tab.count(css(it)) > 0)
 }

@@ -3,6 +3,8 @@ import ./evidence
 import ./round { Round }
 
 pub view Workings(round: Round, line: Int) {
+  require round.is_handed_in
+
   (case, entry) = (round.cases[line], round.entries[line])
   call = round.answer(line).call
 
