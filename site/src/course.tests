@@ -1,7 +1,7 @@
 import random
 import ./calendar { Hours, at }
 import ./card { Standing }
-import ./helpers { answered, noted, random_school, rolls }
+import ./helpers { answered, noted, random_school, rolls, sprawling_school }
 import ./mistakes { mistaken_marking }
 import ./school { larkfield }
 import ./twins { is_trap_for }
@@ -35,7 +35,7 @@ test "a perfect clerk finishes in eight registers and fourteen pairs of twins" {
 }
 
 test "the course can be finished at any school, and goes on afterward" (seed: u16) {
-  var course = Course(random_school(seed), seed)
+  var course = Course(each(random_school(seed), sprawling_school(seed)), seed)
   for step in 0..24 {
     course.deal_next(step + seed)
     sit(edit course)

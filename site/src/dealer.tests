@@ -1,5 +1,5 @@
 import ./calendar { Today }
-import ./helpers { random_school }
+import ./helpers { random_school, sprawling_school }
 
 test "a register has a trap for each wanted mistake, and no papers from later stages" (
   seed: Int,
@@ -7,7 +7,7 @@ test "a register has a trap for each wanted mistake, and no papers from later st
   stage: Stage,
   chosen: List<Mistake>,
 ) {
-  school = random_school(seed)
+  school = each(random_school(seed), sprawling_school(seed))
   wanted = chosen.filter(it => it.is_open_at(stage) and it.matters_at(school))
   var make = Inventor(school, today, seed)
   cases = deal_register(edit make, stage, wanted).cases

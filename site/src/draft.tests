@@ -1,7 +1,7 @@
-import ./helpers { random_school }
+import ./helpers { random_school, sprawling_school }
 
 test "a school comes through the form unchanged" (seed: Int) {
-  school = random_school(seed)
+  school = each(random_school(seed), sprawling_school(seed))
   saved = Draft(school).to_school()
   expect School { ..saved, also_accepts: school.also_accepts } == school
   expect Reason.all.all(reason => saved.accepts(reason) == school.accepts(reason))

@@ -69,6 +69,23 @@ pub fn random_school(seed: Int) -> School {
   }
 }
 
+// The same, with bells anywhere from midnight to midnight, so a period or a break can last for hours.
+pub fn sprawling_school(seed: Int) -> School {
+  school = random_school(seed)
+  shortest = school.grace + room_to_be_late
+  spare = at(23, 59) - school.periods() * shortest
+  var rng = random.stream(seed, 1)
+  var delays = List<Int>()
+  for _ in 0..2 * school.periods() { delays.push(often_extreme(edit rng, 0, spare)) }
+
+  delays.sort()
+  bells = List.filled_by(school.periods(), period => Hours {
+    from: period * shortest + delays[2 * period],
+    to: (period + 1) * shortest + delays[2 * period + 1],
+  })
+  School { ..school, bells }
+}
+
 fn often_extreme(edit rng: random.Rng, low: Int, high: Int) -> Int {
   match rng.below(5) {
     0 => low

@@ -1,5 +1,5 @@
 import ./calendar { Today }
-import ./helpers { noted, random_school, rolls }
+import ./helpers { noted, random_school, rolls, sprawling_school }
 import ./school { larkfield }
 
 test "each fact that differs is listed" {
@@ -16,7 +16,7 @@ test "cases that differ in two facts aren't twins" {
 }
 
 test "any school has twins for every mistake that matters there" (seed: Int, today: Today) {
-  school = random_school(seed)
+  school = each(random_school(seed), sprawling_school(seed))
   var make = Inventor(school, today, seed)
   for mistake in Mistake.all.filter(it => it.matters_at(school)) {
     pair = scenes.propose(edit make, mistake)
