@@ -12,6 +12,7 @@ pub const register_lines = 5
 const most_traps = 3
 
 pub fn deal_twins(edit make: Inventor, mistake: Mistake) -> Round {
+  proved require mistake.matters_at(make.school)
   claim result.kind == :twins(mistake) and result.school == old make.school and is_untouched(result)
 
   pair = twins.invent(edit make, mistake)
@@ -31,6 +32,7 @@ pub fn deal_twins(edit make: Inventor, mistake: Mistake) -> Round {
 
 // The first few of the `wanted` mistakes each get a case that would show them up.
 pub fn deal_register(edit make: Inventor, stage: Stage, wanted: [Mistake]) -> Round {
+  proved require every mistake in wanted { mistake.matters_at(make.school) }
   claim result.kind == :register and result.school == old make.school and is_untouched(result)
   claim result.cases.size == 5
 

@@ -69,7 +69,8 @@ pub fn random_school(seed: Int) -> School {
   }
 }
 
-// The same, with bells anywhere from midnight to midnight, so a period or a break can last for hours.
+// The same, with bells anywhere from midnight to midnight, so a period or a break can last for
+// hours.
 pub fn sprawling_school(seed: Int) -> School {
   school = random_school(seed)
   shortest = school.grace + room_to_be_late
@@ -83,6 +84,7 @@ pub fn sprawling_school(seed: Int) -> School {
     from: period * shortest + delays[2 * period],
     to: (period + 1) * shortest + delays[2 * period + 1],
   })
+
   School { ..school, bells }
 }
 

@@ -1,6 +1,6 @@
 // The mistaken rules that a beginner might hold, and how someone who held each would mark a case.
 import json { Json }
-import ./calendar { Hours, noon, with_weekends }
+import ./calendar { Day, Hours, noon, with_weekends }
 import ./marking { Marking, right_marking }
 import ./papers { Note, Papers, Span }
 import ./school { Reason, School }
@@ -89,8 +89,17 @@ pub fn noon_misleads(school: School, half: Span) -> Bool {
   }
 }
 
+// Counting weekends moves a note to the day after its deadline, which has to be within the term.
+pub fn can_misread(mistake: Mistake, school: School, papers: Papers) -> Bool {
+  papers.fit(school)
+    and (mistake != :weekends_count or Day.of(papers.day + school.note_days + 1) is not none)
+}
+
 // What a clerk would write if this were their only mistake.
 pub fn mistaken_marking(mistake: Mistake, school: School, papers: Papers) -> Marking {
+  require can_misread(mistake, school, papers)
+  claim never panics
+
   var marking = right_marking(school, misread(mistake, school, papers))
   is_back = marking.codes[school.periods() - 1].was_seen
   if mistake == :missing_can_wait and marking.call == :alarm { marking.call = :home }
@@ -102,7 +111,10 @@ pub fn mistaken_marking(mistake: Mistake, school: School, papers: Papers) -> Mar
 }
 
 // Most mistakes amount to applying the right rules to papers that say something else.
-fn misread(mistake: Mistake, school: School, papers: Papers) -> Papers {
+pub fn misread(mistake: Mistake, school: School, papers: Papers) -> Papers {
+  require can_misread(mistake, school, papers)
+  claim never panics
+
   var seen = papers
   match mistake {
     :roll_beats_slip => seen.slip = none
@@ -110,14 +122,28 @@ fn misread(mistake: Mistake, school: School, papers: Papers) -> Papers {
     :list_is_head_count => if edit seen.trip is some(trip) { trip.is_counted = true }
     :any_slip_is_late | :register_never_closes => misread_stamp(mistake, school, edit seen)
     :note_beats_roll => if papers.note is some(note) {
-      for period in 0..school.periods() {
-        if note.span.covers(school, period) { seen.ticks[period] = false }
-      }
+      misread_rolls(school, note, edit seen.ticks)
     }
     else => if edit seen.note is some(note) { misread_note(mistake, school, papers, edit note) }
   }
 
   seen
+}
+
+fn misread_rolls(school: School, note: Note, edit ticks: List<Bool>) {
+  require ticks.size == school.periods()
+  claim ticks.size == school.periods()
+  claim every period, tick in ticks {
+    tick == ((old ticks)[period] and not note.span.covers(school, period))
+  }
+
+  for period in 0..school.periods() {
+    invariant every other, tick in ticks {
+      tick == ((old ticks)[other] and not (other < period and note.span.covers(school, other)))
+    }
+
+    if note.span.covers(school, period) { ticks[period] = false }
+  }
 }
 
 fn misread_stamp(mistake: Mistake, school: School, edit papers: Papers) {

@@ -1,15 +1,21 @@
-// For each mistake, ways to invent a pair of cases that would show it up. These only propose, and
-// twins.stet checks each pair.
+// For each mistake, ways to invent a pair of cases that would show it up. Each is proved to give
+// twins at any school and for any draw, by the lemmas in twinning.stet.
 import ./calendar { Day, Hours, days_in_week }
 import ./inventor { Inventor }
 import ./mistakes { Mistake, noon_misleads, split_at_noon }
 import ./papers { Note, Papers, Span }
 import ./school { Reason }
+import ./twinning { missed_end, misled_period, shown_by_alarm, shown_by_call_home, shown_by_code }
+import ./twins { are_twins }
 
 // The mistaken rule happens to get `plain` right, and gets `trap` wrong.
 pub data Pair { plain: Papers, trap: Papers }
 
 pub fn propose(edit make: Inventor, mistake: Mistake) -> Pair {
+  proved require mistake.matters_at(make.school)
+  claim never panics
+  claim are_twins(mistake, make.school, result)
+
   match mistake {
     :note_covers_day => overstayed_appointment(edit make)
     :roll_beats_slip => late_arrival(edit make)
@@ -35,6 +41,9 @@ fn with_tick(papers: Papers, period: Int) -> Papers {
 }
 
 fn overstayed_appointment(edit make: Inventor) -> Pair {
+  claim never panics
+  claim are_twins(:note_covers_day, make.school, result)
+
   end = make.last_period()
   first = if make.rng.chance(0.6) { 0 } else { make.rng.between(0, end - 2) }
   last_covered = first + make.rng.below(2)
@@ -44,57 +53,95 @@ fn overstayed_appointment(edit make: Inventor) -> Pair {
   enough: Span = if first == 0 and last_away == end { :all_day } else { :between(long) }
   reason = make.one_of([Reason.dentist, :dentist, :doctor])
   rolls = make.away(first, last_away)
-  Pair {
+  pair = Pair {
     plain: Papers { ..rolls, note: make.note(reason, enough) },
     trap: Papers { ..rolls, note: make.note(reason, :between(short)) },
   }
+
+  proof shown_by_code(:note_covers_day, make.school, pair, :note_span, last_away)
+  pair
 }
 
 fn late_arrival(edit make: Inventor) -> Pair {
+  claim never panics
+  claim are_twins(:roll_beats_slip, make.school, result)
+
   period = make.one_of([0, 0, 0, 1, 2])
 
   // Some teachers tick a latecomer when they walk in, and others leave the cross.
   plain = make.away(0, if make.rng.chance(0.25) { period - 1 } else { period })
-  Pair { trap: Papers { ..plain, slip: make.late_stamp(period) }, plain }
+  pair = Pair { trap: Papers { ..plain, slip: make.late_stamp(period) }, plain }
+  proof shown_by_code(:roll_beats_slip, make.school, pair, :slip, period)
+  pair
 }
 
 fn vanished(edit make: Inventor) -> Pair {
+  claim never panics
+  claim are_twins(:missing_can_wait, make.school, result)
+
   end = make.last_period()
   first = make.rng.between(0, end - 1)
   trap = make.away(first, end)
   if first == 0 {
-    return Pair { plain: Papers { ..trap, note: make.note(:illness, :all_day) }, trap }
+    pair = Pair { plain: Papers { ..trap, note: make.note(:illness, :all_day) }, trap }
+    proof shown_by_alarm(make.school, pair, :note, end)
+    return pair
   }
 
-  Pair { plain: with_tick(trap, end), trap }
+  pair = Pair { plain: with_tick(trap, end), trap }
+  proof shown_by_alarm(make.school, pair, :roll(end), end)
+  pair
 }
 
 fn skipped_lesson(edit make: Inventor) -> Pair {
+  claim never panics
+  claim are_twins(:back_means_fine, make.school, result)
+
   first = make.rng.between(1, make.last_period() - 1)
   last = min(first + make.rng.below(2), make.last_period() - 1)
   trap = make.away(first, last)
   hours = make.appointment(first, last)
-  Pair { plain: Papers { ..trap, note: make.note(:doctor, :between(hours)) }, trap }
+  pair = Pair { plain: Papers { ..trap, note: make.note(:doctor, :between(hours)) }, trap }
+  proof shown_by_call_home(make.school, pair, :note, first)
+  pair
 }
 
 fn just_in_time(edit make: Inventor) -> Pair {
+  claim never panics
+  claim are_twins(:any_slip_is_late, make.school, result)
+
   period = make.one_of([0, 0, 0, 1])
   grace = make.school.grace
   last_on_time = make.school.bells[period].from + grace
   rolls = make.away(0, period)
-  Pair {
+  pair = Pair {
     plain: Papers {
       ..rolls,
       slip: last_on_time + make.rng.between(1, min(4, make.school.closes_after - grace)),
     },
     trap: Papers { ..rolls, slip: last_on_time - make.rng.between(0, grace / 2) },
   }
+
+  proof shown_by_code(:any_slip_is_late, make.school, pair, :slip, period)
+  pair
 }
 
 fn just_too_late(edit make: Inventor) -> Pair {
+  proved require Mistake.register_never_closes.matters_at(make.school)
+  claim never panics
+  claim are_twins(:register_never_closes, make.school, result)
+
   (grace, closes_after) = (make.school.grace, make.school.closes_after)
   var long_enough = List<Int>()
   for index, bell in make.school.bells {
+    invariant every found in long_enough {
+      0 <= found < index and make.school.bells[found].length() > closes_after + 1
+    }
+
+    invariant every earlier in 0..index {
+      make.school.bells[earlier].length() <= closes_after + 1 or long_enough.size > 0
+    }
+
     if bell.length() > closes_after + 1 { long_enough.push(index) }
   }
 
@@ -103,42 +150,66 @@ fn just_too_late(edit make: Inventor) -> Pair {
   bell = make.school.bells[period]
   closing = bell.from + closes_after
   rolls = make.away(0, if make.rng.chance(0.3) { period - 1 } else { period })
-  Pair {
+  pair = Pair {
     plain: Papers { ..rolls, slip: closing - make.rng.below(min(7, closes_after - grace)) },
     trap: Papers { ..rolls, slip: make.rng.between(closing + 1, min(closing + 9, bell.to - 1)) },
   }
+
+  proof shown_by_code(:register_never_closes, make.school, pair, :slip, period)
+  pair
 }
 
 fn outing(edit make: Inventor, is_trap_counted: Bool) -> Pair {
+  spec mistake = if is_trap_counted { Mistake.roll_beats_trip } else { :list_is_head_count }
+  claim never panics
+  claim are_twins(mistake, make.school, result)
+
   first = make.rng.between(1, make.last_period() - 1)
   last = min(first + make.rng.between(1, 2), make.last_period())
   rolls = make.away(first, last)
-  Pair {
+  pair = Pair {
     plain: Papers { ..rolls, trip: make.trip(first, last, not is_trap_counted) },
     trap: Papers { ..rolls, trip: make.trip(first, last, is_trap_counted) },
   }
+
+  proof shown_by_code(mistake, make.school, pair, :head_count, first)
+  pair
 }
 
 fn overstayed_half_day(edit make: Inventor) -> Pair {
+  claim never panics
+  claim are_twins(:half_is_whole, make.school, result)
+
   reason = make.medical_reason()
   half = make.one_of([Span.morning, :afternoon])
   var trap = make.away_with(make.note(reason, half))
+  across_lunch = make.school.morning_periods - if half == :morning { 0 } else { 1 }
   if make.rng.chance(0.4) {
     trap.ticks.fill(false)
-    return Pair { plain: Papers { ..trap, note: make.note(reason, :all_day) }, trap }
+    pair = Pair { plain: Papers { ..trap, note: make.note(reason, :all_day) }, trap }
+    proof shown_by_code(:half_is_whole, make.school, pair, :note_span, across_lunch)
+    return pair
   }
 
-  across_lunch = make.school.morning_periods - if half == :morning { 0 } else { 1 }
   trap.ticks[across_lunch] = false
-  Pair { plain: with_tick(trap, across_lunch), trap }
+  pair = Pair { plain: with_tick(trap, across_lunch), trap }
+  proof shown_by_code(:half_is_whole, make.school, pair, :roll(across_lunch), across_lunch)
+  pair
 }
 
 fn away_at_noon(edit make: Inventor) -> Pair {
+  proved require Mistake.half_ends_at_noon.matters_at(make.school)
+  claim never panics
+  claim are_twins(:half_ends_at_noon, make.school, result)
+
   reason = make.medical_reason()
   halves = [Span.morning, :afternoon].filter(span => noon_misleads(make.school, span))
   half = make.one_of(halves)
   by_the_clock = split_at_noon(make.school, half)
   var trap = make.away_with(make.note(reason, half))
+
+  spec misled = misled_period(make.school, half)
+  prove trap.ticks[misled] == by_the_clock.covers(make.school, misled)
 
   // Where noon stretches the half day, only a longer absence tells this from `half_is_whole`.
   is_stretched = any period in 0..trap.ticks.size {
@@ -146,40 +217,68 @@ fn away_at_noon(edit make: Inventor) -> Pair {
   }
 
   if is_stretched { trap.ticks.fill(false) }
+  prove not trap.ticks[misled]
 
-  Pair { plain: Papers { ..trap, note: make.note(reason, by_the_clock) }, trap }
+  pair = Pair { plain: Papers { ..trap, note: make.note(reason, by_the_clock) }, trap }
+  proof shown_by_code(:half_ends_at_noon, make.school, pair, :note_span, misled)
+  pair
 }
 
 fn came_after_all(edit make: Inventor) -> Pair {
+  claim never panics
+  claim are_twins(:note_beats_roll, make.school, result)
+
   reason = make.medical_reason()
   lunch = make.school.morning_periods
   choices = [(Span.morning, lunch - 1), (Span.afternoon, lunch), (Span.all_day, make.last_period())]
   (span, seen_in) = make.one_of(choices)
   plain = make.away_with(make.note(reason, span))
-  Pair { trap: with_tick(plain, seen_in), plain }
+  pair = Pair { trap: with_tick(plain, seen_in), plain }
+  proof shown_by_code(:note_beats_roll, make.school, pair, :roll(seen_in), seen_in)
+  pair
 }
 
 fn day_off(edit make: Inventor) -> Pair {
+  proved require Mistake.any_reason_will_do.matters_at(make.school)
+  claim never panics
+  claim are_twins(:any_reason_will_do, make.school, result)
+
   accepted = Reason.all.filter(reason => make.school.accepts(reason))
   refused = Reason.all.filter(reason => not make.school.accepts(reason))
   (good, bad) = (make.one_of(accepted), make.one_of(refused))
   span = make.one_of([Span.all_day, :all_day, :afternoon])
-  Pair { plain: make.away_with(make.note(good, span)), trap: make.away_with(make.note(bad, span)) }
+  pair = Pair {
+    plain: make.away_with(make.note(good, span)),
+    trap: make.away_with(make.note(bad, span)),
+  }
+
+  proof shown_by_code(:any_reason_will_do, make.school, pair, :note_reason, make.last_period())
+  pair
 }
 
 fn overdue_note(edit make: Inventor) -> Pair {
+  claim never panics
+  claim are_twins(:deadline_ignored, make.school, result)
+
   allowed = make.school.note_days
   taken = allowed + make.rng.between(1, 2)
   (in_time, overdue) = belated_notes(edit make, make.today - taken, taken)
-  Pair { plain: in_time, trap: overdue }
+  pair = Pair { plain: in_time, trap: overdue }
+  proof shown_by_code(:deadline_ignored, make.school, pair, :note_received, missed_end(pair.trap))
+  pair
 }
 
 fn note_after_weekend(edit make: Inventor) -> Pair {
+  claim never panics
+  claim are_twins(:weekends_count, make.school, result)
+
   allowed = make.school.note_days
   friday = (make.today - allowed) / days_in_week * days_in_week - 1
   day = friday - make.rng.below(min(allowed, 3))
   (in_time, overdue) = belated_notes(edit make, day, allowed + 1)
-  Pair { plain: overdue, trap: in_time }
+  pair = Pair { plain: overdue, trap: in_time }
+  proof shown_by_code(:weekends_count, make.school, pair, :note_received, missed_end(pair.trap))
+  pair
 }
 
 // An earlier absence, with its note arriving on the last day allowed, and then after `taken` days.

@@ -1,7 +1,7 @@
 // Twin cases differ in one fact, and a mistaken rule gets one of them right and the other wrong.
 import ./inventor { Inventor }
 import ./marking { right_marking }
-import ./mistakes { Mistake, mistaken_marking }
+import ./mistakes { Mistake, can_misread, mistaken_marking }
 import ./papers { Papers }
 import ./scenes { Pair }
 import ./school { School }
@@ -20,7 +20,7 @@ pub type Fact =
   | head_count
 
 // A note's details can only be compared if both have a note, and the same goes for a trip's.
-spec fn disagree_on(fact: Fact, a: Papers, b: Papers) -> Bool {
+pub spec fn disagree_on(fact: Fact, a: Papers, b: Papers) -> Bool {
   match fact {
     :day => a.day != b.day
     :roll(period) => a.ticks.get(period) != b.ticks.get(period)
@@ -65,6 +65,7 @@ pub fn differences(a: Papers, b: Papers) -> List<Fact> {
   require a.ticks.size == b.ticks.size
   claim every fact: Fact { result.has(fact) == disagree_on(fact, a, b) }
   claim has_no_repeats(result)
+  claim never panics
 
   var found = List<Fact>()
   for period in 0..a.ticks.size {
@@ -111,6 +112,9 @@ pub proof fn one_difference_is_one_fact(a: Papers, b: Papers, fact: Fact) {
 }
 
 pub fn is_trap_for(mistake: Mistake, school: School, papers: Papers) -> Bool {
+  require can_misread(mistake, school, papers)
+  claim never panics
+
   mistaken_marking(mistake, school, papers) != right_marking(school, papers)
 }
 
@@ -122,8 +126,10 @@ pub proof fn dropped_mistakes_are_harmless(mistake: Mistake, school: School, pap
 
 // The twins' right markings have to differ too, so that copying one answer can't pass both.
 pub fn are_twins(mistake: Mistake, school: School, pair: Pair) -> Bool {
-  pair.plain.fit(school)
-    and pair.trap.fit(school)
+  claim never panics
+
+  can_misread(mistake, school, pair.plain)
+    and can_misread(mistake, school, pair.trap)
     and differences(pair.plain, pair.trap).size == 1
     and right_marking(school, pair.plain) != right_marking(school, pair.trap)
     and is_trap_for(mistake, school, pair.trap)
@@ -131,6 +137,8 @@ pub fn are_twins(mistake: Mistake, school: School, pair: Pair) -> Bool {
 }
 
 pub fn invent(edit make: Inventor, mistake: Mistake) -> Pair {
+  proved require mistake.matters_at(make.school)
+  claim never panics
   claim are_twins(mistake, make.school, result)
 
   pair = scenes.propose(edit make, mistake)

@@ -1,0 +1,105 @@
+// The lemmas by which each scene proves that its pair are twins. A scene names the one fact that
+// differs, and a period in which that shows.
+import ./marking { Code, finding, is_lost_from, is_missing, right_marking }
+import ./mistakes { Mistake, can_misread, misread, noon_misleads, split_at_noon }
+import ./papers { Papers, Span }
+import ./scenes { Pair }
+import ./school { School }
+import ./twins { Fact, are_twins, disagree_on, is_trap_for, one_difference_is_one_fact }
+
+spec fn differ_only_in(fact: Fact, school: School, pair: Pair) -> Bool {
+  pair.plain.fit(school)
+    and pair.trap.fit(school)
+    and every other: Fact { disagree_on(other, pair.plain, pair.trap) == (other == fact) }
+}
+
+spec fn code_in(period: Int, school: School, papers: Papers) -> Code {
+  finding(school, papers, period).code
+}
+
+spec fn prove_the_same(school: School, a: Papers, b: Papers) -> Bool {
+  a.slip == b.slip and every period in 0..school.periods() {
+    finding(school, a, period) == finding(school, b, period)
+  }
+}
+
+proof fn are_marked_alike(school: School, a: Papers, b: Papers) {
+  require a.fit(school) and b.fit(school) and prove_the_same(school, a, b)
+  claim right_marking(school, a) == right_marking(school, b)
+
+  prove every period in 0..school.periods() {
+    is_lost_from(school, a, period) == is_lost_from(school, b, period)
+  }
+
+  prove is_missing(school, a) == is_missing(school, b)
+  prove right_marking(school, a).codes == right_marking(school, b).codes
+}
+
+// Misreading changes nothing for the plain twin, and changes this period's code for the trap.
+pub proof fn shown_by_code(mistake: Mistake, school: School, pair: Pair, fact: Fact, period: Int) {
+  require mistake is not :missing_can_wait | :back_means_fine
+  require can_misread(mistake, school, pair.plain) and can_misread(mistake, school, pair.trap)
+  require differ_only_in(fact, school, pair)
+  require 0 <= period < school.periods()
+  require code_in(period, school, pair.trap) != code_in(period, school, pair.plain)
+  require code_in(period, school, pair.trap)
+    != code_in(period, school, misread(mistake, school, pair.trap))
+  require prove_the_same(school, pair.plain, misread(mistake, school, pair.plain))
+  claim are_twins(mistake, school, pair)
+
+  one_difference_is_one_fact(pair.plain, pair.trap, fact)
+  are_marked_alike(school, pair.plain, misread(mistake, school, pair.plain))
+  prove right_marking(school, pair.trap).codes[period]
+    != right_marking(school, pair.plain).codes[period]
+  prove right_marking(school, pair.trap).codes[period]
+    != right_marking(school, misread(mistake, school, pair.trap)).codes[period]
+  prove is_trap_for(mistake, school, pair.trap)
+  prove not is_trap_for(mistake, school, pair.plain)
+}
+
+// Just the trap is missing, and has been since this period.
+pub proof fn shown_by_alarm(school: School, pair: Pair, fact: Fact, period: Int) {
+  require differ_only_in(fact, school, pair)
+  require 0 <= period < school.periods()
+  require is_lost_from(school, pair.trap, period) and not is_missing(school, pair.plain)
+  claim are_twins(:missing_can_wait, school, pair)
+
+  one_difference_is_one_fact(pair.plain, pair.trap, fact)
+}
+
+// Just the trap has a U, in this period, and is back by the end of the day.
+pub proof fn shown_by_call_home(school: School, pair: Pair, fact: Fact, period: Int) {
+  require differ_only_in(fact, school, pair)
+  require 0 <= period < school.periods()
+  require code_in(period, school, pair.trap) == :unexcused
+  require code_in(school.periods() - 1, school, pair.trap).was_seen
+  require every other in 0..school.periods() { code_in(other, school, pair.plain) != :unexcused }
+  claim are_twins(:back_means_fine, school, pair)
+
+  one_difference_is_one_fact(pair.plain, pair.trap, fact)
+  prove right_marking(school, pair.trap).codes[period] == :unexcused
+  prove right_marking(school, pair.plain).codes[period] != :unexcused
+  prove not right_marking(school, pair.plain).codes.has(:unexcused)
+  prove right_marking(school, pair.trap).codes[school.periods() - 1].was_seen
+  prove right_marking(school, pair.trap).call != :no_call
+  prove identical(misread(:back_means_fine, school, pair.trap), pair.trap)
+  prove identical(misread(:back_means_fine, school, pair.plain), pair.plain)
+  prove is_trap_for(:back_means_fine, school, pair.trap)
+  prove not is_trap_for(:back_means_fine, school, pair.plain)
+}
+
+// The first period or the last. Anyone who's away for a half day has missed one of them.
+pub spec fn missed_end(papers: Papers) -> Int {
+  if papers.ticks[0] { papers.ticks.size - 1 } else { 0 }
+}
+
+// A period that's on the wrong side of the half day, for someone who divides the day at noon.
+pub spec fn misled_period(school: School, half: Span) -> Int {
+  require noon_misleads(school, half)
+  claim 0 <= result < school.periods()
+  claim half.covers(school, result) != split_at_noon(school, half).covers(school, result)
+
+  range_list(0, school.periods()).first_where(
+    period => half.covers(school, period) != split_at_noon(school, half).covers(school, period)
+  ) else 0
+}
