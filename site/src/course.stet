@@ -2,7 +2,7 @@
 import json { Json }
 import ./calendar { Today }
 import ./card { Card, earns, learns_nothing }
-import ./dealer { deal_register, deal_twins }
+import ./dealer { deal_register, deal_twins, has_twins_for }
 import ./diagnosis {
   Suspicion, blame_falls_somewhere, blame_missed_alarms, blames_every_missed_alarm, suspicions,
   verdict,
@@ -87,6 +87,9 @@ spec fn is_on_syllabus(round: Round, stage: Stage) -> Bool {
 
 pub fn Course.new(school: School, seed: Int) -> Course {
   claim every mistake: Mistake { not result.card.has_learned(mistake) }
+  claim result.stage == :basics and not result.has_passed_register and result.history.is_empty()
+  claim result.round.school == school
+  claim never panics
 
   var make = Inventor(school, day_after(0), seed)
   Course { round: deal_register(edit make, :basics, syllabus(school, :basics)), seed, card: Card() }
@@ -302,6 +305,18 @@ pub fn Course.deal_next(edit self, seed: Int) {
     @stage == old @stage and @has_passed_register == old @has_passed_register
   }
 
+  // There's always a next round: the first twins that are due, or else a register.
+  claim never panics
+  claim @round.school == old @round.school and @due == old @due
+  claim if old @round.is_handed_in {
+    is_untouched(@round) and match @due.first() {
+      some(mistake) => @round.kind == :twins(mistake) and has_twins_for(mistake, @round)
+      none => @round.kind == :register
+    }
+  } else {
+    identical(self, old self)
+  }
+
   if not @round.is_handed_in { return }
   if @due.first() is some(mistake) { return @practice(mistake, seed) }
   if @promotion() is some(next) { (@stage, @has_passed_register) = (next, false) }
@@ -324,6 +339,13 @@ fn Course.open_register(edit self, school: School, seed: Int) {
 // Puts a fresh pair of twins on the desk, in place of whatever is there.
 pub fn Course.practice(edit self, mistake: Mistake, seed: Int) {
   claim identical(@card, old @card) and @stage == old @stage
+  claim never panics
+  claim @round.school == old @round.school
+  claim if syllabus(@round.school, @stage).has(mistake) {
+    @round.kind == :twins(mistake) and has_twins_for(mistake, @round) and is_untouched(@round)
+  } else {
+    identical(self, old self)
+  }
 
   if not syllabus(@round.school, @stage).has(mistake) { return }
   var make = Inventor(@round.school, @round.today, seed)
@@ -334,6 +356,8 @@ pub fn Course.practice(edit self, mistake: Mistake, seed: Int) {
 pub fn Course.change_school(edit self, school: School, seed: Int) {
   claim learns_nothing(old @card, @card)
   claim @round.school == school and @stage == old @stage
+  claim @round.kind == :register and is_untouched(@round)
+  claim never panics
 
   for mistake in Mistake.all {
     invariant learns_nothing(old @card, @card)

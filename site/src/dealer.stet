@@ -4,18 +4,30 @@ import ./inventor { Inventor }
 import ./mistakes { Mistake, Stage, syllabus }
 import ./papers { Papers }
 import ./round { Case, Round, is_untouched }
-import ./twins { is_trap_for }
+import ./scenes { Pair }
+import ./twinning { either_way_round }
+import ./twins { are_twins, is_trap_for }
 
 pub const register_lines = 5
 
 // The rest of a register is revision, so that the clerk can't assume that every line is a trap.
 const most_traps = 3
 
+// The round's two cases test this mistake, whichever of them is the trap.
+pub spec fn has_twins_for(mistake: Mistake, round: Round) -> Bool {
+  [first, second] = round.cases else return false
+  are_twins(mistake, round.school, Pair { plain: first.papers, trap: second.papers })
+    or are_twins(mistake, round.school, Pair { plain: second.papers, trap: first.papers })
+}
+
 pub fn deal_twins(edit make: Inventor, mistake: Mistake) -> Round {
   proved require mistake.matters_at(make.school)
   claim result.kind == :twins(mistake) and result.school == old make.school and is_untouched(result)
+  claim has_twins_for(mistake, result)
+  claim never panics
 
   pair = twins.invent(edit make, mistake)
+  proof either_way_round(pair.plain, pair.trap)
   (first, second) = if make.rng.chance(0.5) {
     (pair.plain, pair.trap)
   } else {
@@ -35,10 +47,14 @@ pub fn deal_register(edit make: Inventor, stage: Stage, wanted: [Mistake]) -> Ro
   proved require every mistake in wanted { mistake.matters_at(make.school) }
   claim result.kind == :register and result.school == old make.school and is_untouched(result)
   claim result.cases.size == 5
+  claim never panics
 
   aimed_at = wanted[..min(wanted.size, most_traps)]
   var bundles = List<Papers>()
   for mistake in aimed_at {
+    invariant make.school == old make.school
+    invariant every papers in bundles { papers.fit(make.school) }
+
     trap = twins.invent(edit make, mistake).trap
     busier = with_another_paper(edit make, stage, trap)
     bundles.push(if is_trap_for(mistake, make.school, busier) { busier } else { trap })
@@ -48,12 +64,20 @@ pub fn deal_register(edit make: Inventor, stage: Stage, wanted: [Mistake]) -> Ro
   make.rng.shuffle(edit revision)
   revision.sort_by(mistake => aimed_at.has(mistake))
   for mistake in revision[..min(revision.size, register_lines - bundles.size)] {
+    invariant make.school == old make.school
+    invariant every papers in bundles { papers.fit(make.school) }
+
     pair = twins.invent(edit make, mistake)
     is_trap = not aimed_at.has(mistake) and make.rng.chance(0.5)
     bundles.push(with_another_paper(edit make, stage, if is_trap { pair.trap } else { pair.plain }))
   }
 
-  while bundles.size < register_lines { bundles.push(make.in_all_day()) }
+  while bundles.size < register_lines {
+    invariant make.school == old make.school
+    invariant every papers in bundles { papers.fit(make.school) }
+
+    bundles.push(make.in_all_day())
+  }
 
   make.rng.shuffle(edit bundles)
   pupils = cast.classmates(edit make.rng, register_lines)
@@ -63,6 +87,10 @@ pub fn deal_register(edit make: Inventor, stage: Stage, wanted: [Mistake]) -> Ro
 
 // After the first stage, a case may also have a late slip or a trip where its day has room for one.
 fn with_another_paper(edit make: Inventor, stage: Stage, papers: Papers) -> Papers {
+  require papers.fit(make.school)
+  claim never panics
+  claim result.fit(make.school)
+
   if stage == :basics or make.rng.chance(0.4) { return papers }
 
   last = make.last_period()

@@ -5,7 +5,9 @@ import ./mistakes { Mistake, can_misread, misread, noon_misleads, split_at_noon 
 import ./papers { Papers, Span }
 import ./scenes { Pair }
 import ./school { School }
-import ./twins { Fact, are_twins, disagree_on, is_trap_for, one_difference_is_one_fact }
+import ./twins {
+  Fact, are_twins, differences, disagree_on, is_trap_for, one_difference_is_one_fact,
+}
 
 spec fn differ_only_in(fact: Fact, school: School, pair: Pair) -> Bool {
   pair.plain.fit(school)
@@ -86,6 +88,16 @@ pub proof fn shown_by_call_home(school: School, pair: Pair, fact: Fact, period: 
   prove identical(misread(:back_means_fine, school, pair.plain), pair.plain)
   prove is_trap_for(:back_means_fine, school, pair.trap)
   prove not is_trap_for(:back_means_fine, school, pair.plain)
+}
+
+// The dealer may put either twin first.
+pub proof fn either_way_round(a: Papers, b: Papers) {
+  require a.ticks.size == b.ticks.size and differences(a, b).size == 1
+  claim differences(b, a).size == 1
+
+  fact = differences(a, b)[0]
+  one_difference_is_one_fact(a, b, fact)
+  one_difference_is_one_fact(b, a, fact)
 }
 
 // The first period or the last. Anyone who's away for a half day has missed one of them.
