@@ -69,6 +69,7 @@ pub fn Card.record_twins(edit self, round: Round, tested: Mistake) {
 pub fn Card.suspect(edit self, mistake: Mistake) {
   claim learns_nothing(old self, self)
   claim @is_in_doubt(mistake)
+  claim (@standing(mistake) == :confirmed) == (old @standing(mistake) == :confirmed)
   claim every other: Mistake { other == mistake or @standing(other) == old @standing(other) }
 
   if @standing(mistake) != :confirmed { @standings[mistake] = :suspected }
@@ -76,6 +77,8 @@ pub fn Card.suspect(edit self, mistake: Mistake) {
 
 pub fn Card.unlearn(edit self, mistake: Mistake) {
   claim learns_nothing(old self, self)
+  claim @standing(mistake) == if old @has_learned(mistake) { :untested } else { old @standing(mistake) }
+  claim every other: Mistake { other == mistake or @standing(other) == old @standing(other) }
 
   if @has_learned(mistake) { @standings[mistake] = :untested }
 }

@@ -195,6 +195,9 @@ pub fn Course.take_hint(edit self, spot: Spot) {
 pub fn Course.hunches(self) -> List<Suspicion> {
   claim every hunch in result { syllabus(@round.school, @stage).has(hunch.mistake) }
   claim blames_every_missed_alarm(@round, result)
+  claim if @round.kind != :register and @round.is_right(0) and @round.is_right(1) {
+    result.is_empty()
+  }
 
   named: List<Suspicion> = match @round.kind {
     :register => suspicions(@round, @stage)
@@ -210,6 +213,21 @@ pub fn Course.hand_in(edit self) {
   claim @round.hints == old @round.hints and @stage == old @stage
   claim every mistake: Mistake {
     if @card.has_learned(mistake) { old @card.has_learned(mistake) or earns(@round, mistake) }
+  }
+
+  // Twins that earn a star always get it, and an error on either twin always costs it.
+  claim if is_handing_in(old @round, @round) and @round.kind is :twins(tested) {
+    @card.has_learned(tested)
+      == (@round.is_right(0)
+        and @round.is_right(1)
+        and (@round.hints.is_empty() or old @card.has_learned(tested)))
+  }
+
+  // Twins that are handed in are no longer due, so they can't hold up the next register.
+  claim if is_handing_in(old @round, @round) and @round.kind is :twins(tested) {
+    every mistake: Mistake {
+      @due.has(mistake) == (old @due.has(mistake) and mistake != tested)
+    }
   }
 
   // Whatever else was written, an overlooked child leaves a confusion on the report card.
@@ -239,6 +257,7 @@ pub fn Course.hand_in(edit self) {
   for at, mistake in suspects {
     invariant learns_nothing(old @card, @card)
     invariant every earlier in suspects[..at] { @card.is_in_doubt(earlier) }
+    invariant if at == 0 { identical(@card, old @card) }
 
     @card.suspect(mistake)
   }
@@ -359,8 +378,19 @@ pub fn Course.change_school(edit self, school: School, seed: Int) {
   claim @round.kind == :register and is_untouched(@round)
   claim never panics
 
-  for mistake in Mistake.all {
-    invariant learns_nothing(old @card, @card)
+  // Nothing else on the card changes, so editing the rules can't wipe out a confusion.
+  claim every mistake: Mistake {
+    is_reopened = old @card.has_learned(mistake) and mistake.rule_differs(old @round.school, school)
+    @card.standing(mistake) == if is_reopened { :untested } else { old @card.standing(mistake) }
+  }
+
+  for at, mistake in Mistake.all {
+    invariant every other: Mistake {
+      is_reopened = Int(other) < at
+        and old @card.has_learned(other)
+        and other.rule_differs(@round.school, school)
+      @card.standing(other) == if is_reopened { :untested } else { old @card.standing(other) }
+    }
 
     if mistake.rule_differs(@round.school, school) { @card.unlearn(mistake) }
   }

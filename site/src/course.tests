@@ -109,6 +109,18 @@ test "changing a rule reopens just what was learned about it" {
   expect course.unlearned() == [:any_slip_is_late, :deadline_ignored, :weekends_count]
 }
 
+test "each setting reopens its own rules" {
+  (school, reopened) = each(
+    (School { ..larkfield(), closes_after: 20 }, "register_never_closes"),
+    (School { ..larkfield(), morning_periods: 2 }, "half_ends_at_noon"),
+    (School { ..larkfield(), also_accepts: [:funeral] }, "any_reason_will_do"),
+    (School { ..larkfield(), also_accepts: [:festival, :funeral] }, ""),
+  )
+  var course = having_cleared(larkfield(), :belated)
+  course.change_school(school, 1)
+  expect course.unlearned().map(it => it.name).join(" ") == reopened
+}
+
 test "twins for one rule can cast suspicion on another" {
   var course = Course(larkfield(), 1), seed = 0
   while course.round.kind == :register or course.round.answer(0).call != :alarm {

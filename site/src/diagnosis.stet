@@ -75,6 +75,7 @@ pub fn suspicions(round: Round, stage: Stage) -> List<Suspicion> {
 
 // The call boxes of the children who were overlooked.
 fn missed_alarms(round: Round) -> List<Spot> {
+  claim result.is_empty() == every line in 0..round.cases.size { not round.overlooks(line) }
   claim every line in 0..round.cases.size {
     result.has(Spot { line, column: round.school.periods() }) == round.overlooks(line)
   }
@@ -109,6 +110,7 @@ pub proof fn blame_falls_somewhere(round: Round, hunches: [Suspicion]) {
 pub fn blame_missed_alarms(round: Round, take named: List<Suspicion>) -> List<Suspicion> {
   claim blames_every_missed_alarm(round, result)
   claim every it in result { it.mistake == :missing_can_wait or named.has(it) }
+  claim if every line in 0..round.cases.size { not round.overlooks(line) } { result.size == named.size }
 
   var unexplained = missed_alarms(round).filter(spot => not named.any(it => it.explains.has(spot)))
   if round.kind is :twins(tested) and verdict(round, tested) == :confirmed {
@@ -138,6 +140,9 @@ pub type Verdict = learned | helped | confirmed | muddled
 
 pub fn verdict(round: Round, mistake: Mistake) -> Verdict {
   require round.kind == :twins(mistake)
+  spec are_both_right = round.is_right(0) and round.is_right(1)
+  claim (result == :learned) == (are_both_right and round.hints.is_empty())
+  claim (result == :helped) == (are_both_right and not round.hints.is_empty())
 
   if round.is_right(0) and round.is_right(1) {
     return if round.hints.is_empty() { :learned } else { :helped }
