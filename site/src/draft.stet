@@ -56,6 +56,19 @@ pub fn Draft.remove_period(edit self) {
 
 // Fails with the first thing that's wrong, in words for the clerk.
 pub fn Draft.to_school(self) -> School {
+  // The rules that cases are marked by are the ones that the clerk entered.
+  claim if succeeds {
+    @grace == result.grace
+      and @closes_after == result.closes_after
+      and @note_days == result.note_days
+      and @morning_periods == result.morning_periods
+      and @calls_about_lates == result.calls_about_lates
+      and are_rung_as(@bells, result.bells)
+      and every reason: Reason {
+        result.accepts(reason) == (reason.is_medical or @accepts[Int(reason)])
+      }
+  }
+
   if @name.is_blank() { fail Problem { words: "Give the school a name." } }
   grace = Grace.of(@grace else -1)
     else fail Problem { words: "The grace has to be 0 to 30 minutes." }
@@ -78,6 +91,15 @@ pub fn Draft.to_school(self) -> School {
     note_days,
     also_accepts: Reason.all.filter(reason => not reason.is_medical and @accepts[Int(reason)]),
     calls_about_lates: @calls_about_lates,
+  }
+}
+
+spec fn are_rung_as(bells: [Bell], periods: [Hours]) -> Bool {
+  bells.size == periods.size and every index, bell in bells {
+    bell.from is some(from)
+      and bell.to is some(to)
+      and periods[index].from == 60 * from.hour + from.minute
+      and periods[index].to == 60 * to.hour + to.minute
   }
 }
 
