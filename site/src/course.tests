@@ -3,6 +3,7 @@ import ./calendar { Hours, at }
 import ./card { Standing }
 import ./helpers { answered, noted, random_school, rolls, sprawling_school }
 import ./mistakes { mistaken_marking }
+import ./pen { Stroke }
 import ./school { larkfield }
 import ./twins { is_trap_for }
 
@@ -268,4 +269,47 @@ test "a register that overlooks a child isn't a pass, and passing twins doesn't 
   course.deal_next(3)
   sit(edit course)
   expect course.promotion() == Stage.trips
+}
+
+type Deed =
+  | stamp(Stroke)
+  | move(down: i8, across: i8)
+  | take_hint
+  | hand_in
+  | mark_well
+  | mark_carelessly
+  | move_on
+  | practice(Mistake)
+  | change_school(seed: u16)
+
+type Deeds = List<Deed> where it.size <= 30
+
+// A save that couldn't be read would cost the clerk all of their progress.
+test "whatever a clerk does, the cursor stays in the register and the course reads back" (
+  seed: u16,
+  stage: Stage,
+  deeds: Deeds,
+) {
+  var course = Course { ..Course(larkfield(), seed), stage }
+  var cursor = Spot { line: 0, column: 0 }, rng = random.new(seed)
+  for deed in deeds {
+    dealt_by = course.seed
+    match deed {
+      :stamp(stroke) => cursor = pen.write(edit course, cursor, stroke)
+      :move(down, across) => cursor = pen.moved(course.round, cursor, down, across)
+      :take_hint => course.take_hint(cursor)
+      :hand_in => course.hand_in()
+      :mark_well => sit(edit course)
+      :mark_carelessly => sit_carelessly(edit course, edit rng)
+      :move_on => course.deal_next(dealt_by + 1)
+      :practice(mistake) => course.practice(mistake, dealt_by + 1)
+      :change_school(other) => course.change_school(sprawling_school(other), dealt_by + 1)
+    }
+
+    // The desk starts each round at its first box.
+    if course.seed != dealt_by { cursor = Spot { line: 0, column: 0 } }
+    expect 0 <= cursor.line < course.round.cases.size
+    expect 0 <= cursor.column <= course.round.school.periods()
+    expect json.try_decode<Course>(json.encode(course)) == course
+  }
 }
