@@ -61,7 +61,6 @@ pub fn suspicions(round: Round, stage: Stage) -> List<Suspicion> {
   var found = List<Suspicion>()
   loop {
     invariant every it in candidates { syllabus(round.school, stage).has(it.mistake) }
-    invariant every it in found { syllabus(round.school, stage).has(it.mistake) }
 
     candidates.retain(it => not it.explains.is_empty())
     best = copy candidates.min_by(it => (-it.explains.size, it.against)) else return found

@@ -138,10 +138,6 @@ fn misread_rolls(school: School, note: Note, edit ticks: List<Bool>) {
   }
 
   for period in 0..school.periods() {
-    invariant every other, tick in ticks {
-      tick == ((old ticks)[other] and not (other < period and note.span.covers(school, other)))
-    }
-
     if note.span.covers(school, period) { ticks[period] = false }
   }
 }

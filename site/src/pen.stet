@@ -61,11 +61,6 @@ fn ditto(edit course: Course, spot: Spot) -> Spot {
   code = course.round.entries[spot.line].codes[spot.column - 1]
   periods = course.round.school.periods()
   for column in spot.column..periods {
-    invariant changes_only_marks(old course, course)
-    invariant every line, entry in course.round.entries {
-      entry.call == (old course).round.entries[line].call
-    }
-
     if course.round.is_blank(Spot { ..spot, column }) {
       course.write_code(Spot { ..spot, column }, code)
     }

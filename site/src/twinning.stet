@@ -28,13 +28,6 @@ spec fn prove_the_same(school: School, a: Papers, b: Papers) -> Bool {
 proof fn are_marked_alike(school: School, a: Papers, b: Papers) {
   require a.fit(school) and b.fit(school) and prove_the_same(school, a, b)
   claim right_marking(school, a) == right_marking(school, b)
-
-  prove every period in 0..school.periods() {
-    is_lost_from(school, a, period) == is_lost_from(school, b, period)
-  }
-
-  prove is_missing(school, a) == is_missing(school, b)
-  prove right_marking(school, a).codes == right_marking(school, b).codes
 }
 
 // Misreading changes nothing for the plain twin, and changes this period's code for the trap.
@@ -51,12 +44,6 @@ pub proof fn shown_by_code(mistake: Mistake, school: School, pair: Pair, fact: F
 
   one_difference_is_one_fact(pair.plain, pair.trap, fact)
   are_marked_alike(school, pair.plain, misread(mistake, school, pair.plain))
-  prove right_marking(school, pair.trap).codes[period]
-    != right_marking(school, pair.plain).codes[period]
-  prove right_marking(school, pair.trap).codes[period]
-    != right_marking(school, misread(mistake, school, pair.trap)).codes[period]
-  prove is_trap_for(mistake, school, pair.trap)
-  prove not is_trap_for(mistake, school, pair.plain)
 }
 
 // Just the trap is missing, and has been since this period.
@@ -65,8 +52,6 @@ pub proof fn shown_by_alarm(school: School, pair: Pair, fact: Fact, period: Int)
   require 0 <= period < school.periods()
   require is_lost_from(school, pair.trap, period) and not is_missing(school, pair.plain)
   claim are_twins(:missing_can_wait, school, pair)
-
-  one_difference_is_one_fact(pair.plain, pair.trap, fact)
 }
 
 // Just the trap has a U, in this period, and is back by the end of the day.
@@ -79,15 +64,8 @@ pub proof fn shown_by_call_home(school: School, pair: Pair, fact: Fact, period: 
   claim are_twins(:back_means_fine, school, pair)
 
   one_difference_is_one_fact(pair.plain, pair.trap, fact)
-  prove right_marking(school, pair.trap).codes[period] == :unexcused
-  prove right_marking(school, pair.plain).codes[period] != :unexcused
   prove not right_marking(school, pair.plain).codes.has(:unexcused)
   prove right_marking(school, pair.trap).codes[school.periods() - 1].was_seen
-  prove right_marking(school, pair.trap).call != :no_call
-  prove identical(misread(:back_means_fine, school, pair.trap), pair.trap)
-  prove identical(misread(:back_means_fine, school, pair.plain), pair.plain)
-  prove is_trap_for(:back_means_fine, school, pair.trap)
-  prove not is_trap_for(:back_means_fine, school, pair.plain)
 }
 
 // The dealer may put either twin first.
@@ -95,9 +73,8 @@ pub proof fn either_way_round(a: Papers, b: Papers) {
   require a.ticks.size == b.ticks.size and differences(a, b).size == 1
   claim differences(b, a).size == 1
 
-  fact = differences(a, b)[0]
-  one_difference_is_one_fact(a, b, fact)
-  one_difference_is_one_fact(b, a, fact)
+  // It's the same fact, since disagreeing goes both ways.
+  one_difference_is_one_fact(b, a, differences(a, b)[0])
 }
 
 // The first period or the last. Anyone who's away for a half day has missed one of them.

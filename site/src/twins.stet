@@ -105,10 +105,6 @@ pub proof fn one_difference_is_one_fact(a: Papers, b: Papers, fact: Fact) {
 
   claim (found.size == 1 and found[0] == fact)
     == every other: Fact { disagree_on(other, a, b) == (other == fact) }
-
-  prove found.has(fact) == disagree_on(fact, a, b)
-  prove every at in 0..found.size { found.has(found[at]) and disagree_on(found[at], a, b) }
-  prove if found.size > 1 { found[0] != found[1] }
 }
 
 pub fn is_trap_for(mistake: Mistake, school: School, papers: Papers) -> Bool {
