@@ -77,7 +77,8 @@ pub fn Card.suspect(edit self, mistake: Mistake) {
 
 pub fn Card.unlearn(edit self, mistake: Mistake) {
   claim learns_nothing(old self, self)
-  claim @standing(mistake) == if old @has_learned(mistake) { :untested } else { old @standing(mistake) }
+  claim @standing(mistake)
+    == if old @has_learned(mistake) { :untested } else { old @standing(mistake) }
   claim every other: Mistake { other == mistake or @standing(other) == old @standing(other) }
 
   if @has_learned(mistake) { @standings[mistake] = :untested }

@@ -211,6 +211,7 @@ pub fn Course.hunches(self) -> List<Suspicion> {
 
 pub fn Course.hand_in(edit self) {
   claim @round.hints == old @round.hints and @stage == old @stage
+  claim @round.entries == old @round.entries
   claim every mistake: Mistake {
     if @card.has_learned(mistake) { old @card.has_learned(mistake) or earns(@round, mistake) }
   }
@@ -221,6 +222,13 @@ pub fn Course.hand_in(edit self) {
       == (@round.is_right(0)
         and @round.is_right(1)
         and (@round.hints.is_empty() or old @card.has_learned(tested)))
+  }
+
+  // While there's a rule to learn, every register is followed by one to three pairs of twins.
+  claim if is_handing_in(old @round, @round) and @round.kind == :register {
+    @due.size <= 3 and every mistake in syllabus(@round.school, @stage) {
+      @card.has_learned(mistake) or not @due.is_empty()
+    }
   }
 
   // Twins that are handed in are no longer due, so they can't hold up the next register.
@@ -241,13 +249,11 @@ pub fn Course.hand_in(edit self) {
   claim if old @round.is_handed_in or not is_filled_in(old @round) {
     identical(self, old self)
   } else {
-    @round.is_handed_in
+    is_handing_in(old @round, @round)
       and @history == old @history + [outcome_of(@round)]
       and @has_passed_register
         == (old @has_passed_register or (@round.kind == :register and @round.passes()))
   }
-
-  claim @round.entries == old @round.entries
 
   if not @round.hand_in() { return }
   @history.push(outcome_of(@round))
@@ -282,6 +288,7 @@ pub fn Course.hand_in(edit self) {
 }
 
 fn outcome_of(round: Round) -> Outcome {
+  claim never panics
   claim result.kind == round.kind and result.has_passed == round.passes()
   claim result.right_lines == round.right_lines() and result.lines == round.cases.size
   claim result.missing
@@ -302,6 +309,11 @@ fn outcome_of(round: Round) -> Outcome {
 }
 
 fn Course.twins_to_follow(self, take suspects: List<Mistake>) -> List<Mistake> {
+  claim result.size <= 3
+  claim every mistake in result { suspects.has(mistake) or @unlearned().has(mistake) }
+  claim if suspects.has(:missing_can_wait) { result.first() == :missing_can_wait }
+  claim if not @unlearned().is_empty() { not result.is_empty() }
+
   var due = suspects
   due.sort_by(mistake => mistake != :missing_can_wait)  // The worst error is tested first.
   due.truncate(most_suspects)

@@ -109,7 +109,9 @@ pub proof fn blame_falls_somewhere(round: Round, hunches: [Suspicion]) {
 pub fn blame_missed_alarms(round: Round, take named: List<Suspicion>) -> List<Suspicion> {
   claim blames_every_missed_alarm(round, result)
   claim every it in result { it.mistake == :missing_can_wait or named.has(it) }
-  claim if every line in 0..round.cases.size { not round.overlooks(line) } { result.size == named.size }
+  claim if every line in 0..round.cases.size { not round.overlooks(line) } {
+    result.size == named.size
+  }
 
   var unexplained = missed_alarms(round).filter(spot => not named.any(it => it.explains.has(spot)))
   if round.kind is :twins(tested) and verdict(round, tested) == :confirmed {

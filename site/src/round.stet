@@ -103,6 +103,7 @@ pub fn Round.write_call(edit self, line: Int, call: Call?) {
 
 pub fn Round.take_hint(edit self, spot: Spot) {
   claim if @is_handed_in { identical(self, old self) } else { @hints.has(spot) }
+  claim identical(self, Round { ..old self, hints: @hints })
 
   if not @is_handed_in and not @hints.has(spot) { @hints.push(spot) }
 }
@@ -168,12 +169,15 @@ pub fn Round.lines(self) -> List<Int> {
 }
 
 pub fn Round.right_lines(self) -> Int {
+  claim never panics
   claim result == range_list(0, @cases.size).count(line => @is_right(line))
 
   @lines().count(line => @is_right(line))
 }
 
 pub fn Round.passes(self) -> Bool {
+  claim never panics
+
   // Overlooking a child whom no adult can account for fails the round, however good the rest was.
   claim every line in 0..@cases.size {
     if is_missing(@school, @cases[line].papers) and @entries[line].call != :alarm { not result }
