@@ -48,6 +48,17 @@ test "a save with twins for a rule that the clerk hasn't reached is set aside" {
   expect written(tab, 1) == "E" and tab.stored(:local, "course.unread") == edited
 }
 
+test "a save whose round couldn't have been dealt is set aside" {
+  (was, now) = each(
+    (`"closes_after":25`, `"closes_after":5`),
+    (`"ticks":[false,true,`, `"ticks":[false,`),
+    (`["late",null,`, `["late",`),
+    (`true],"slip":537`, `false],"slip":537`),
+  )
+  tab = open_with(earlier_save.join("").replace(was, now))
+  expect tab.texts(css(".stars small")) == ["0 of 14 rules learned"]
+}
+
 // Practices twins in one tab, with the same desk open in another.
 fn twins_in_two_tabs() -> (BrowserTab, BrowserTab) {
   tab = open_tab("/report")
@@ -81,4 +92,12 @@ test "nothing on the desk gives a mark away before the round is handed in" {
   expect answers.all(it => tab.count(css(it)) == 0)
   tab.click("Hand in")
   expect answers.all(it => tab.count(css(it)) > 0)
+}
+
+test "starting over keeps the school's rules" {
+  tab = open_with(earlier_save.join("").replace(`"grace":5`, `"grace":9`))
+  for control in ["Report card", "Start over", "Wipe it"] { tab.click(control) }
+
+  expect tab.texts(css(".stars small")) == ["0 of 14 rules learned"]
+  expect tab.texts(css(".desk-card b")) == ["9 minutes", "25 minutes", "3 school days"]
 }
