@@ -23,29 +23,44 @@ Overlook a missing child, on a register or on twins, and the red pen suspects "A
 
 ## The rules that it keeps
 
-The proofs are about calls that return, and none of them covers what's drawn.
+No proof covers what's drawn, which button makes which call, or the browser's storage. Dealing and scoring a round are proved never to panic. Elsewhere the proofs are about calls that return, and it's only tested that the pen, the diagnosis and the rules form do. The claims about the whole page are in app.stet, and assume Stet's model of a page.
 
 **Every case has exactly one right marking under the current rules, provable from the papers shown.**
-- Proved: for any school's rules and any papers, the handbook's clauses allow exactly one code for each period and one call, and a line is right only if it has just those. Changing the rules deals a new round under them.
-- Only tested: that the screen shows all that you need. A second clerk, who shares no code with the page and reads only the folders' text, gets a whole course right at two different schools. The handbook's English was matched to its clauses by hand.
+- Proved: for any school's rules and any papers, the handbook's clauses allow exactly one code for each period and one call, and a line is right only if it has just those.
+- Proved: if the rules form is accepted, the school has just the settings and bells that it held. Changing the rules deals a fresh register under them, and moving on or practicing keeps them.
+- Only tested: that the form accepts every sensible school, and that the screen shows all that you need. A second clerk, who shares no code with the page and reads only the folders' text, gets a whole course right at two different schools. The handbook's English was matched to its clauses by hand.
+
+**Twins differ in one fact, and test their rule.**
+- Proved: twins can be dealt at any school, on any random draw, for every rule that you've reached. Their papers disagree on one fact and agree on all the rest, their right markings differ, and the mistaken rule gets one right and the other wrong. Having a note or a trip at all counts as one fact.
+- Only tested: that each mistaken rule marks a case as its name says, that a register has traps for the rules that it aims at, and that no note is dated in the future.
 
 **A rule counts as learned only after both twins are answered without hints.**
-- Proved: a rule becomes learned only by handing in its own twins, with both lines right and no hint on the round. Marking and handing in never remove a hint.
-- Checked on every deal: the twins differ in one fact, their right markings differ, and the mistaken rule gets one right and the other wrong.
-- Only tested: that such twins can be dealt for any school, that showing a hint records it, and that it survives a reload.
+- Proved, of every change to a course: a rule becomes learned only by handing in its own twins, with both lines right and no hint on the round. A hint goes only when a blank round takes its place.
+- Proved: such twins always earn the star, and an error on either always costs it. Stamps, Ditto and Erase change nothing but the marks on an open round. A hint has no words until the round has recorded it.
+- Checked by the compiler, for every screen: only office.stet's seven calls save your progress. Of those, only handing in, changing the rules and Start over reach the code that writes the card. Only a hint and the red pen's workings use the words that explain a mark.
+- Checked as it runs: the workings aren't drawn before the round is handed in.
+- Only tested: that a hint survives a reload, a second tab and full storage, and that no correction shows early.
 
 **Overlooking a child whom no adult can account for always fails the round.**
-- Proved: a round doesn't pass if such a child has anything but Alarm, and a perfect round does pass. Whatever the settings, a child needs the alarm if they miss the last period with no note, no head count and no slip for that period.
+- Proved: a round passes exactly when every such child has Alarm, and at least four lines in five are right, which for twins is both. It's recorded once, with that result, and only a register that passes counts toward moving up.
+- Proved: whatever the settings, a child needs the alarm if the last period's roll has a cross, no note or counted trip covers any of that period, and the office hasn't stamped them in since the period before it ended. Papers for earlier in the day, such as a dentist's note, make no difference. A child who's ticked or on a counted trip in the last period never needs it.
 
 **Straight after a round that overlooks a missing child, the report card names a confusion that remains.**
-- Proved: whatever else was written, handing in such a round leaves at least one rule on the list of confusions.
-- Only tested: which rule gets the blame, the order of the twins, and that the card shows the list.
+- Proved: whatever else was written, handing in such a round leaves at least one rule on the list of confusions. That list has exactly the rules that you've reached and that are Suspected or Confused.
+- Only tested: which rule gets the blame, the order in which twins reach the desk, and that the card shows the list.
 
 **While a confusion remains, you're neither moved up a stage nor called ready.**
-- Proved: while a rule of your course is Suspected or Confused, the course doesn't count as complete, and the next round is at the same stage.
-- Only tested: that "The register is yours" and "Ready for the real register" show only when it's complete.
+- Proved: once no twins are due, the next round moves you up one stage exactly when you've passed a register at this one and learned every rule so far. The course is complete exactly when that's true of the last stage.
+- Proved: while there's a rule to learn, one to three pairs of twins follow each register, and there's always a next round. A rule leaves your course only if no papers at your school could show up its mistake.
+- Proved: changing the rules takes the star from each rule that's found to have changed, and alters no other standing.
+- Only tested: finding which rules have changed, and that "The register is yours" and "Ready for the real register" show only when the course is complete.
 
-It's also proved that Start over asks before it wipes the card. The rest of the diagnosis and the pacing, the wording, the report card's figures and the rules form are only tested.
+**Saved progress keeps these rules too.**
+- Checked each time that it's read: the school's rules make sense, the papers and the marks fit its bells, twins differ in one fact, and any twins on the desk or due are for a rule that you've reached. The page is proved to keep all of that. A save that breaks it is set aside under "course.unread", and the course starts afresh.
+- Only tested: that whatever the page saves reads back the same, and that an earlier page's save still opens.
+- Not checked: that a save's stars and record were earned. Anyone can edit their own browser's storage.
+
+It's also proved that Start over asks before it wipes the card. The rest of the diagnosis and the pacing, the wording and the report card's totals are only tested.
 
 ## What was decided where the brief is silent
 
@@ -63,7 +78,7 @@ It's all in site/src, with tests and styles beside the files that they're for.
 | Part | Files |
 |-|-|
 | The right marking | calendar, school, papers, marking, and its proof in handbook |
-| Mistakes and cases | mistakes, inventor, scenes, twins, cast, dealer |
+| Mistakes and cases | mistakes, inventor, scenes, twins, cast, dealer, and the scenes' lemmas in twinning |
 | Grading and pacing | round, diagnosis, card, course |
 | Editing | pen, draft |
 | Words | evidence, lessons |
