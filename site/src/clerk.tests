@@ -5,6 +5,11 @@ import ./reader { Policy, read_folder }
 // The right answers for the first register, worked out by hand from its papers.
 pub const first_answers: List<Text> = ["EEEEEP N", "EEUUUU A", "PUUUUU A", "LPPPPP N", "PPPUUP C"]
 
+pub const alarm_rule = "A missing child can't wait"
+pub const alarm_belief = "a child nobody can account for needs no alarm"
+pub const note_rule = "A note covers only its hours"
+pub const note_belief = "a note for an appointment excuses the whole day"
+
 pub fn type_lines(tab: BrowserTab, lines: [Text]) {
   for letter in lines.join("").replace(" ", "").lower_ascii().chars { tab.press("{letter}") }
 }
@@ -31,4 +36,24 @@ pub fn work_round(tab: BrowserTab, policy: Policy = Policy {}) {
   for _ in 0..tab.count(css(".pupil")) { type_lines(tab, [read_folder(tab, policy)]) }
 
   tab.click("Hand in")
+}
+
+pub fn score(tab: BrowserTab) -> Text { tab.texts(css(".score, .verdict")).join(" ") }
+
+// Reads part of the report card, and goes back to the desk.
+pub fn on_card(tab: BrowserTab, selector: Str) -> List<Text> {
+  tab.click("Report card")
+  found = tab.texts(css(selector))
+  tab.click("Desk")
+  found
+}
+
+pub fn standing(tab: BrowserTab, rule: Str) -> Text {
+  row = on_card(tab, "td .rule").find_where(it => it == rule) else panic("no such rule")
+  on_card(tab, ".standing")[row]
+}
+
+pub fn practice(tab: BrowserTab, rule: Str) {
+  tab.click("Report card")
+  tab.click("Practice: {rule}")
 }

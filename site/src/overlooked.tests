@@ -1,32 +1,15 @@
 // What the desk and the report card say to a clerk who overlooks a missing child.
 import test_tabs { BrowserTab, css, open_tab }
-import ./clerk { first_answers_but, hand_in, type_lines, work_round }
+import ./clerk {
+  alarm_belief, alarm_rule, first_answers_but, hand_in, note_belief, note_rule, on_card, practice,
+  score, standing, type_lines, work_round,
+}
 import ./reader { Policy, read_folder }
 
 with test_tabs
 
-const alarm_rule = "A missing child can't wait"
-const alarm_belief = "a child nobody can account for needs no alarm"
-const note_rule = "A note covers only its hours"
-const note_belief = "a note for an appointment excuses the whole day"
-
 fn hunch(names: Str, belief: Str) -> Text {
   "From how you marked {names}, I suspect you think that {belief}."
-}
-
-fn score(tab: BrowserTab) -> Text { tab.texts(css(".score, .verdict")).join(" ") }
-
-// Reads part of the report card, and goes back to the desk.
-fn on_card(tab: BrowserTab, selector: Str) -> List<Text> {
-  tab.click("Report card")
-  found = tab.texts(css(selector))
-  tab.click("Desk")
-  found
-}
-
-fn standing(tab: BrowserTab, rule: Str) -> Text {
-  row = on_card(tab, "td .rule").find_where(it => it == rule) else panic("no such rule")
-  on_card(tab, ".standing")[row]
 }
 
 // Gets the next pair of twins right, and returns the rule that they tested.
@@ -48,11 +31,6 @@ fn overlook_one(tab: BrowserTab) -> Bool {
 
   tab.click("Hand in")
   has_overlooked
-}
-
-fn practice(tab: BrowserTab, rule: Str) {
-  tab.click("Report card")
-  tab.click("Practice: {rule}")
 }
 
 fn after_whole_course() -> BrowserTab {
