@@ -53,6 +53,16 @@ pub type Course {
       }
     }
   }
+  // A confusion ends only with its star. Until then, it can only go from Suspected to Confused.
+  claim every pub method {
+    every mistake: Mistake {
+      match old @card.standing(mistake) {
+        :confirmed => @card.standing(mistake) is :confirmed | :learned
+        :suspected => @card.standing(mistake) is :suspected | :confirmed | :learned
+        else => true
+      }
+    }
+  }
   // A hint goes only when the round does, along with all that's written on it.
   claim every pub method {
     is_untouched(@round) or every spot in old @round.hints { @round.hints.has(spot) }
@@ -223,6 +233,9 @@ pub fn Course.hand_in(edit self) {
         and @round.is_right(1)
         and (@round.hints.is_empty() or old @card.has_learned(tested)))
   }
+
+  // Whoever trains the clerk never loses sight of a confusion that's still to be put right.
+  claim every mistake in old @confusions() { @confusions().has(mistake) or earns(@round, mistake) }
 
   // While there's a rule to learn, every register is followed by one to three pairs of twins.
   claim if is_handing_in(old @round, @round) and @round.kind == :register {
