@@ -21,6 +21,8 @@ A register passes with four of its five lines wholly right. Up to three pairs of
 
 Overlook a missing child, on a register or on twins, and the red pen suspects "A missing child can't wait", whatever else you wrote on that line. The one exception is when another mistaken rule that it names explains the missed alarm, and so takes the blame. A suspected rule loses its star, and is listed under "Confusions that remain". After a register that casts suspicion on this one, its twins come first. On those twins, No call for the missing child confirms the confusion just as Call home does. You earn the star back in the usual way.
 
+A Confused rule stays Confused, and listed, until both of its twins are right with no hint. A Suspected rule stays Suspected, and listed, until its twins confirm the confusion or earn the star. For any other rule, twins that do neither give "Not yet", which isn't listed. There are two exceptions: a learned rule keeps its star if both twins are right with a hint, and overlooking a child on the missing child's own twins makes that rule Suspected.
+
 ## The rules that it keeps
 
 No proof covers what's drawn, which button makes which call, or the browser's storage. Dealing and scoring a round are proved never to panic. Elsewhere the proofs are about calls that return, and it's only tested that the pen, the diagnosis and the rules form do. The claims about the whole page are in app.stet, and assume Stet's model of a page.
@@ -49,6 +51,11 @@ No proof covers what's drawn, which button makes which call, or the browser's st
 - Proved: whatever else was written, handing in such a round leaves at least one rule on the list of confusions. That list has exactly the rules that you've reached and that are Suspected or Confused.
 - Only tested: which rule gets the blame, the order in which twins reach the desk, and that the card shows the list.
 
+**A confusion stays on the report card until its rule is learned.**
+- Proved: handing in a round takes a rule off "Confusions that remain" only by earning its star.
+- Proved, of every change to a course: a Confused rule can only become Learned, and a Suspected one only Confused or Learned. Start over begins a new course, and a rule that can't matter at your school leaves the list.
+- Only tested: which twins give "Not yet", and the card's words.
+
 **While a confusion remains, you're neither moved up a stage nor called ready.**
 - Proved: once no twins are due, the next round moves you up one stage exactly when you've passed a register at this one and learned every rule so far. The course is complete exactly when that's true of the last stage.
 - Proved: while there's a rule to learn, one to three pairs of twins follow each register, and there's always a next round. A rule leaves your course only if no papers at your school could show up its mistake.
@@ -68,6 +75,7 @@ It's also proved that Start over asks before it wipes the card. The rest of the 
 - A learned rule is reopened if its error comes back, if you get its twins wrong, or if you change the setting behind it.
 - Another rule explains a missed alarm only if it leads to the very call that you made. The rule that a pair of twins tests takes the blame only if they confirm it.
 - The missing child's own twins confirm the confusion if the other twin is right, and the missing one has a U. Otherwise a missed alarm there leaves the rule Suspected, or Confused if it already was.
+- Twins confirm their own rule if another explains the errors only equally well. So a clerk who divides the day at noon can also be marked Confused about a half day's note covering the whole day, and stays so until they earn that star.
 - A mistake that can't matter at your school leaves the course, as when every reason excuses.
 - The five codes are fixed, medical reasons always excuse, and the term has no holidays. The rules are an invented school's, and aren't safeguarding guidance.
 

@@ -46,23 +46,36 @@ pub spec fn learns_nothing(before: Card, after: Card) -> Bool {
   }
 }
 
-table standing_after(outcome: Verdict) -> Standing {
-  :learned            => :learned
-  :confirmed          => :confirmed
-  :helped or :muddled => :unsettled
+// A confusion ends only with its star. Until then, it can only go from Suspected to Confused.
+pub spec fn keeps_confusions(before: Card, after: Card) -> Bool {
+  every mistake: Mistake {
+    match before.standing(mistake) {
+      :confirmed => after.standing(mistake) is :confirmed | :learned
+      :suspected => after.standing(mistake) is :suspected | :confirmed | :learned
+      else => true
+    }
+  }
 }
 
-// This is the only way that a rule becomes learned. A hint doesn't cost one that already was.
+// Twins that settle nothing leave a confusion as it was, and a hint doesn't cost a star.
+table standing_after(before: Standing, outcome: Verdict) -> Standing {
+  _                        | :learned            => :learned
+  _                        | :confirmed          => :confirmed
+  :confirmed or :suspected | :helped or :muddled => before
+  :learned                 | :helped             => :learned
+  _                        | :helped or :muddled => :unsettled
+}
+
+// This is the only way that a rule becomes learned.
 pub fn Card.record_twins(edit self, round: Round, tested: Mistake) {
   require round.kind == :twins(tested)
   spec is_kept = old @has_learned(tested) and round.is_right(0) and round.is_right(1)
   claim @has_learned(tested) == (earns(round, tested) or is_kept)
   claim if verdict(round, tested) == :confirmed { @standing(tested) == :confirmed }
+  claim keeps_confusions(old self, self)
   claim every other: Mistake { other == tested or @standing(other) == old @standing(other) }
 
-  outcome = verdict(round, tested)
-  if outcome == :helped and @has_learned(tested) { return }
-  @standings[tested] = standing_after(outcome)
+  @standings[tested] = standing_after(@standing(tested), verdict(round, tested))
 }
 
 // An error can cast doubt on a rule that was learned, but doesn't soften a confirmed confusion.

@@ -1,7 +1,7 @@
 // The clerk's progress, and the pacing that decides what lands on their desk next.
 import json { Json }
 import ./calendar { Today }
-import ./card { Card, earns, learns_nothing }
+import ./card { Card, earns, keeps_confusions, learns_nothing }
 import ./dealer { deal_register, deal_twins, has_twins_for }
 import ./diagnosis {
   Suspicion, blame_falls_somewhere, blame_missed_alarms, blames_every_missed_alarm, suspicions,
@@ -53,16 +53,8 @@ pub type Course {
       }
     }
   }
-  // A confusion ends only with its star. Until then, it can only go from Suspected to Confused.
-  claim every pub method {
-    every mistake: Mistake {
-      match old @card.standing(mistake) {
-        :confirmed => @card.standing(mistake) is :confirmed | :learned
-        :suspected => @card.standing(mistake) is :suspected | :confirmed | :learned
-        else => true
-      }
-    }
-  }
+  // A confusion ends only with its star.
+  claim every pub method { keeps_confusions(old @card, @card) }
   // A hint goes only when the round does, along with all that's written on it.
   claim every pub method {
     is_untouched(@round) or every spot in old @round.hints { @round.hints.has(spot) }
@@ -274,7 +266,7 @@ pub fn Course.hand_in(edit self) {
   proof blame_falls_somewhere(@round, hunches)
   suspects = hunches.map(it => it.mistake)
   for at, mistake in suspects {
-    invariant learns_nothing(old @card, @card)
+    invariant learns_nothing(old @card, @card) and keeps_confusions(old @card, @card)
     invariant every earlier in suspects[..at] { @card.is_in_doubt(earlier) }
     invariant if at == 0 { identical(@card, old @card) }
 
@@ -283,8 +275,7 @@ pub fn Course.hand_in(edit self) {
 
   match @round.kind {
     :twins(tested) => {
-      // Muddled twins mustn't wipe out a suspicion that they have just cast on their own rule.
-      if not suspects.has(tested) { @card.record_twins(@round, tested) }
+      @card.record_twins(@round, tested)
 
       // The confusion is the rule that these twins confirmed, or else the first suspect.
       prove if suspects.first() is some(first) {
