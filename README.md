@@ -54,7 +54,8 @@ No proof covers what's drawn, which button makes which call, or the browser's st
 **A confusion stays on the report card until its rule is learned.**
 - Proved: handing in a round takes a rule off "Confusions that remain" only by earning its star.
 - Proved, of every change to a course: a Confused rule can only become Learned, and a Suspected one only Confused or Learned. Start over begins a new course, and a rule that can't matter at your school leaves the list.
-- Only tested: which twins give "Not yet", and the card's words.
+- Proved: handing in makes a rule Confused exactly when its own twins are judged to confirm it.
+- Only tested: that judgment, which twins give "Not yet", and the card's words.
 
 **While a confusion remains, you're neither moved up a stage nor called ready.**
 - Proved: once no twins are due, the next round moves you up one stage exactly when you've passed a register at this one and learned every rule so far. The course is complete exactly when that's true of the last stage.

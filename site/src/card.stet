@@ -71,7 +71,9 @@ pub fn Card.record_twins(edit self, round: Round, tested: Mistake) {
   require round.kind == :twins(tested)
   spec is_kept = old @has_learned(tested) and round.is_right(0) and round.is_right(1)
   claim @has_learned(tested) == (earns(round, tested) or is_kept)
-  claim if verdict(round, tested) == :confirmed { @standing(tested) == :confirmed }
+  claim (@standing(tested) == :confirmed)
+    == (verdict(round, tested) == :confirmed
+      or (old @standing(tested) == :confirmed and not earns(round, tested)))
   claim keeps_confusions(old self, self)
   claim every other: Mistake { other == tested or @standing(other) == old @standing(other) }
 

@@ -229,6 +229,14 @@ pub fn Course.hand_in(edit self) {
   // Whoever trains the clerk never loses sight of a confusion that's still to be put right.
   claim every mistake in old @confusions() { @confusions().has(mistake) or earns(@round, mistake) }
 
+  // A rule becomes Confused exactly when its own twins confirm it.
+  claim every mistake: Mistake {
+    if is_handing_in(old @round, @round) and old @card.standing(mistake) != :confirmed {
+      (@card.standing(mistake) == :confirmed)
+        == (@round.kind == :twins(mistake) and verdict(@round, mistake) == :confirmed)
+    }
+  }
+
   // While there's a rule to learn, every register is followed by one to three pairs of twins.
   claim if is_handing_in(old @round, @round) and @round.kind == :register {
     @due.size <= 3 and every mistake in syllabus(@round.school, @stage) {
@@ -268,6 +276,10 @@ pub fn Course.hand_in(edit self) {
   for at, mistake in suspects {
     invariant learns_nothing(old @card, @card) and keeps_confusions(old @card, @card)
     invariant every earlier in suspects[..at] { @card.is_in_doubt(earlier) }
+    invariant every other: Mistake {
+      if @card.standing(other) == :confirmed { old @card.standing(other) == :confirmed }
+    }
+
     invariant if at == 0 { identical(@card, old @card) }
 
     @card.suspect(mistake)
