@@ -130,3 +130,11 @@ test "a confusion over missing children outlasts hinted twins too" {
   expect standing(tab, alarm_rule) == "Confused"
   expect confusions(tab) == ["Thinks that {alarm_belief}."]
 }
+
+test "starting over wipes a confusion" {
+  tab = confused_over_notes()
+  for control in ["Report card", "Start over", "Wipe it"] { tab.click(control) }
+
+  expect standing(tab, note_rule) == "Untested"
+  expect confusions(tab) == ["Too soon to say. Hand in a register, and we'll see."]
+}

@@ -4,7 +4,7 @@ import ./card { Standing }
 import ./helpers { answered, noted, random_school, rolls, sprawling_school }
 import ./mistakes { mistaken_marking }
 import ./pen { Stroke }
-import ./school { larkfield }
+import ./school { Reason, larkfield }
 import ./twins { is_trap_for }
 
 // Marks the round as a clerk would who holds this mistaken rule, or none, and hands it in.
@@ -128,6 +128,17 @@ test "each setting reopens its own rules" {
   var course = having_cleared(larkfield(), :belated)
   course.change_school(school, 1)
   expect course.unlearned().map(it => it.name).join(" ") == reopened
+}
+
+test "a confusion is off the list for as long as its rule can't matter at the school" {
+  var course = having_cleared(larkfield(), :belated)
+  course.practice(:any_reason_will_do, 1)
+  sit(edit course, :any_reason_will_do)
+  expect course.confusions() == [:any_reason_will_do]
+  course.change_school(School { ..larkfield(), also_accepts: Reason.all }, 2)
+  expect course.confusions().is_empty() and course.is_complete()
+  course.change_school(larkfield(), 3)
+  expect course.confusions() == [:any_reason_will_do]
 }
 
 test "twins for one rule can cast suspicion on another" {

@@ -1,6 +1,6 @@
 // What the page makes of the progress that it finds saved in the browser.
 import test_tabs { BrowserTab, css, open_tab }
-import ./clerk { first_answers_but, type_lines, work_round, written }
+import ./clerk { first_answers_but, standing, type_lines, work_round, written }
 
 with test_tabs
 
@@ -37,6 +37,15 @@ test "progress that an earlier page saved keeps its star, its marks and its hint
   clerk.hand_in(tab, ["PPPPP N", "UPPPPP C"])
   expect tab.has_text(css(".finding"), "Both right, but with a hint")
   expect tab.texts(css(".stars small")) == ["1 of 14 rules learned"]
+}
+
+test "a saved Not yet stays so, even after more hinted twins" {
+  not_yet = `"standings":[["roll_beats_slip","unsettled"],`
+  tab = open_with(earlier_save.join("").replace(`"standings":[`, not_yet))
+  expect standing(tab, "A late slip beats the roll") == "Not yet"
+  clerk.hand_in(tab, ["PPPPP N", "UPPPPP C"])
+  expect tab.has_text(css(".finding"), "Both right, but with a hint")
+  expect standing(tab, "A late slip beats the roll") == "Not yet"
 }
 
 test "a save with twins for a rule that the clerk hasn't reached is set aside" {
