@@ -54,7 +54,7 @@ No proof covers what's drawn, which button makes which call, or the browser's st
 **A confusion stays on the report card until its rule is learned.**
 - Proved: handing in a round takes a rule off "Confusions that remain" only by earning its star.
 - Proved, of every change to a course: a Confused rule can only become Learned, and a Suspected one only Confused or Learned. Start over begins a new course, and a rule that can't matter at your school leaves the list.
-- Proved: handing in makes a rule Confused exactly when its own twins are judged to confirm it.
+- Proved: on handing in, a rule that wasn't Confused becomes so exactly when its own twins are judged to confirm it.
 - Only tested: that judgment, which twins give "Not yet", and the card's words.
 
 **While a confusion remains, you're neither moved up a stage nor called ready.**
@@ -76,7 +76,7 @@ It's also proved that Start over asks before it wipes the card. The rest of the 
 - A learned rule is reopened if its error comes back, if you get its twins wrong, or if you change the setting behind it.
 - Another rule explains a missed alarm only if it leads to the very call that you made. The rule that a pair of twins tests takes the blame only if they confirm it.
 - The missing child's own twins confirm the confusion if the other twin is right, and the missing one has a U. Otherwise a missed alarm there leaves the rule Suspected, or Confused if it already was.
-- Twins confirm their own rule if another explains the errors only equally well. So a clerk who divides the day at noon can also be marked Confused about a half day's note covering the whole day, and stays so until they earn that star.
+- Twins confirm their own rule if another explains the errors only equally well. So a clerk who divides the day at noon can also be marked Confused on "Half a day is only half", and stays so until they earn that star.
 - A mistake that can't matter at your school leaves the course, as when every reason excuses.
 - The five codes are fixed, medical reasons always excuse, and the term has no holidays. The rules are an invented school's, and aren't safeguarding guidance.
 
