@@ -57,15 +57,7 @@ test "a mistaken rule is found, holds the clerk back, and returns until it's unl
     sit(edit course, belief)
   }
 
-  // On some twins for `half_is_whole`, dividing the day at noon gives the very same marks, which
-  // confirm that rule too.
-  confused: List<Mistake> = if belief == :half_ends_at_noon {
-    [:half_is_whole, belief]
-  } else {
-    [belief]
-  }
-
-  expect Mistake.all.filter(it => course.card.standing(it) == :confirmed) == confused
+  expect Mistake.all.filter(it => course.card.standing(it) == :confirmed) == [belief]
   expect Int(course.stage) <= Int(belief.stage) and not course.is_complete()
   for seed in 50..80 {
     course.deal_next(seed)

@@ -81,3 +81,10 @@ test "twins don't confirm a rule when another explains more" {
   )
   expect verdict(round, :half_ends_at_noon) == expected
 }
+
+test "twins don't confirm a rule when another gives the very same marks" {
+  pair = [noted("////xx", :afternoon), noted("///xxx", :afternoon)]
+  round = answered(pair, ["PPPPEE N", "PPPEEE N"], :twins(:half_is_whole))
+  expect round == marked_by_believer(round, :half_ends_at_noon)
+  expect verdict(round, :half_is_whole) == :muddled
+}
