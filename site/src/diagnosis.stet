@@ -135,6 +135,13 @@ fn confirming_errors(round: Round, tested: Mistake) -> List<Spot> {
   missed_alarms(round).filter(spot => round.entries[spot.line].codes.has(Code.unexcused))
 }
 
+// Whether every box has just what this mistaken rule would put there.
+fn is_marked_by(round: Round, mistake: Mistake) -> Bool {
+  every line, case in round.cases {
+    round.entries[line].matches(mistaken_marking(mistake, round.school, case.papers))
+  }
+}
+
 // How a pair of twins came out. `confirmed` means that the clerk got the plain twin right, and
 // that this mistaken rule is the best explanation of their errors on the other.
 pub type Verdict = learned | helped | confirmed | muddled
@@ -144,6 +151,11 @@ pub fn verdict(round: Round, mistake: Mistake) -> Verdict {
   spec are_both_right = round.is_right(0) and round.is_right(1)
   claim (result == :learned) == (are_both_right and round.hints.is_empty())
   claim (result == :helped) == (are_both_right and not round.hints.is_empty())
+
+  // A clerk who marks both twins by one mistaken rule is never told that they hold another.
+  claim every held: Mistake {
+    if result == :confirmed and is_marked_by(round, held) { held == mistake }
+  }
 
   if round.is_right(0) and round.is_right(1) {
     return if round.hints.is_empty() { :learned } else { :helped }

@@ -1,6 +1,6 @@
 import ./calendar { Hours, at }
 import ./dealer { deal_register, deal_twins }
-import ./helpers { answered, letters, noted, random_school, rolls, write_line }
+import ./helpers { answered, letters, noted, random_school, rolls, sprawling_school, write_line }
 import ./inventor { Inventor }
 import ./papers { Papers }
 import ./school { larkfield }
@@ -50,10 +50,15 @@ test "a clerk who holds just one mistaken rule is suspected of that one" {
   }
 }
 
-test "twins confirm a mistaken rule at any school" (seed: Int, mistake: Mistake) {
-  var make = Inventor(random_school(seed), 20, seed)
-  if not mistake.matters_at(make.school) { return }
-  expect verdict(marked_by_believer(deal_twins(edit make, mistake), mistake), mistake) == :confirmed
+test "at any school, twins confirm their rule for its believer, and for no other rule's" (
+  seed: Int,
+) {
+  var make = Inventor(each(larkfield(), random_school(seed), sprawling_school(seed)), 20, seed)
+  for tested in syllabus(make.school, :belated) {
+    round = deal_twins(edit make, tested)
+    expect Mistake.all.filter(it => verdict(marked_by_believer(round, it), tested) == :confirmed)
+      == [tested]
+  }
 }
 
 test "each way that twins can come out" {
