@@ -55,7 +55,8 @@ No proof covers what's drawn, which button makes which call, or the browser's st
 - Proved: handing in a round takes a rule off "Confusions that remain" only by earning its star.
 - Proved, of every change to a course: a Confused rule can only become Learned, and a Suspected one only Confused or Learned. Start over begins a new course, and a rule that can't matter at your school leaves the list.
 - Proved: on handing in, a rule that wasn't Confused becomes so exactly when its own twins are judged to confirm it.
-- Only tested: that judgment, which twins give "Not yet", and the card's words.
+- Proved: twins never confirm their rule if another mistaken rule gives just the marks that you wrote on both.
+- Only tested: that they do confirm it for a clerk who holds it, at any school, the rest of that judgment, which twins give "Not yet", and the card's words.
 
 **While a confusion remains, you're neither moved up a stage nor called ready.**
 - Proved: once no twins are due, the next round moves you up one stage exactly when you've passed a register at this one and learned every rule so far. The course is complete exactly when that's true of the last stage.
@@ -76,7 +77,7 @@ It's also proved that Start over asks before it wipes the card. The rest of the 
 - A learned rule is reopened if its error comes back, if you get its twins wrong, or if you change the setting behind it.
 - Another rule explains a missed alarm only if it leads to the very call that you made. The rule that a pair of twins tests takes the blame only if they confirm it.
 - The missing child's own twins confirm the confusion if the other twin is right, and the missing one has a U. Otherwise a missed alarm there leaves the rule Suspected, or Confused if it already was.
-- Twins confirm their own rule if another explains the errors only equally well. So a clerk who divides the day at noon can also be marked Confused on "Half a day is only half", and stays so until they earn that star.
+- One line of a register can fit two mistaken rules, so the wrong one may be Suspected. Twins are dealt so as to tell their rule from each of the others.
 - A mistake that can't matter at your school leaves the course, as when every reason excuses.
 - The five codes are fixed, medical reasons always excuse, and the term has no holidays. The rules are an invented school's, and aren't safeguarding guidance.
 

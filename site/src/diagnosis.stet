@@ -142,8 +142,8 @@ fn is_marked_by(round: Round, mistake: Mistake) -> Bool {
   }
 }
 
-// How a pair of twins came out. `confirmed` means that the clerk got the plain twin right, and
-// that this mistaken rule is the best explanation of their errors on the other.
+// How a pair of twins came out. `confirmed` means that the clerk got the plain twin right, that
+// this mistaken rule best explains their errors on the other, and that no other fits every box.
 pub type Verdict = learned | helped | confirmed | muddled
 
 pub fn verdict(round: Round, mistake: Mistake) -> Verdict {
@@ -163,6 +163,9 @@ pub fn verdict(round: Round, mistake: Mistake) -> Verdict {
 
   plain = if is_trap_for(mistake, round.school, round.cases[0].papers) { 1 } else { 0 }
   explained = confirming_errors(round, mistake).size
-  has_rival = Mistake.all.any(other => weigh(round, other).explains.size > explained)
+  has_rival = Mistake.all.any(
+    other => weigh(round, other).explains.size > explained
+      or (other != mistake and is_marked_by(round, other))
+  )
   if round.is_right(plain) and explained > 0 and not has_rival { :confirmed } else { :muddled }
 }

@@ -4,7 +4,7 @@ import ./calendar { Day, Hours, days_in_week }
 import ./inventor { Inventor }
 import ./mistakes { Mistake, noon_misleads, split_at_noon }
 import ./papers { Note, Papers, Span }
-import ./school { Reason }
+import ./school { Reason, School }
 import ./twinning { missed_end, misled_period, shown_by_alarm, shown_by_call_home, shown_by_code }
 import ./twins { are_twins }
 
@@ -176,15 +176,25 @@ fn outing(edit make: Inventor, is_trap_counted: Bool) -> Pair {
   pair
 }
 
+// If noon falls in the first period or the last, it stretches one half over the whole day. A note
+// for that half can't tell `half_ends_at_noon` from `half_is_whole`, so this picks the other.
+fn telling_half(school: School, wanted: Span) -> Span {
+  if split_at_noon(school, :morning).covers(school, school.periods() - 1) { return :afternoon }
+  if split_at_noon(school, :afternoon).covers(school, 0) { :morning } else { wanted }
+}
+
 fn overstayed_half_day(edit make: Inventor) -> Pair {
   claim never panics
   claim are_twins(:half_is_whole, make.school, result)
 
   reason = make.medical_reason()
-  half = make.one_of([Span.morning, :afternoon])
+  wanted = make.one_of([Span.morning, :afternoon])
+  half = telling_half(make.school, wanted)
   var trap = make.away_with(make.note(reason, half))
   across_lunch = make.school.morning_periods - if half == :morning { 0 } else { 1 }
-  if make.rng.chance(0.4) {
+
+  // One extra cross won't do if dividing the day at noon would excuse it too.
+  if make.rng.chance(0.4) or split_at_noon(make.school, half).covers(make.school, across_lunch) {
     trap.ticks.fill(false)
     pair = Pair { plain: Papers { ..trap, note: make.note(reason, :all_day) }, trap }
     proof shown_by_code(:half_is_whole, make.school, pair, :note_span, across_lunch)
@@ -204,7 +214,15 @@ fn away_at_noon(edit make: Inventor) -> Pair {
 
   reason = make.medical_reason()
   halves = [Span.morning, :afternoon].filter(span => noon_misleads(make.school, span))
-  half = make.one_of(halves)
+  wanted = make.one_of(halves)
+  half = telling_half(make.school, wanted)
+  if not noon_misleads(make.school, half) {
+    pair = opposite_halves(make, reason, half, wanted)
+    spec shown_in = misled_period(make.school, wanted)
+    proof shown_by_code(:half_ends_at_noon, make.school, pair, :note_span, shown_in)
+    return pair
+  }
+
   by_the_clock = split_at_noon(make.school, half)
   var trap = make.away_with(make.note(reason, half))
 
@@ -222,6 +240,16 @@ fn away_at_noon(edit make: Inventor) -> Pair {
   pair = Pair { plain: Papers { ..trap, note: make.note(reason, by_the_clock) }, trap }
   proof shown_by_code(:half_ends_at_noon, make.school, pair, :note_span, misled)
   pair
+}
+
+// Both twins are away all day. Noon stretches the trap's note over all of it, but not the plain
+// twin's, which a believer in `half_is_whole` gets wrong.
+fn opposite_halves(make: Inventor, reason: Reason, plain: Span, trap: Span) -> Pair {
+  rolls = make.away(0, make.last_period())
+  Pair {
+    plain: Papers { ..rolls, note: make.note(reason, plain) },
+    trap: Papers { ..rolls, note: make.note(reason, trap) },
+  }
 }
 
 fn came_after_all(edit make: Inventor) -> Pair {
