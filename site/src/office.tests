@@ -94,6 +94,17 @@ test "a hint counts even if the browser had no room to save it" {
   expect tab.has_text(css(".finding"), "Both right, but with a hint")
 }
 
+test "a hint on twins isn't shown while a reload would forget it" {
+  (tab, _) = twins_in_two_tabs()
+  tab.set_storage_full(true)
+  tab.press("h")
+  has_seen_hint = tab.count(css(".hint")) > 0
+  tab.reload()
+  work_round(tab)
+  expect tab.texts(css(".stars small"))
+    == ["{if has_seen_hint { 0 } else { 1 }} of 14 rules learned"]
+}
+
 test "nothing on the desk gives a mark away before the round is handed in" {
   tab = open_tab("/")
   answers = [".workings", "ins", ".wrong", "tr.right", ".remarks"]
