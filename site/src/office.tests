@@ -105,6 +105,41 @@ test "a hint on twins isn't shown while a reload would forget it" {
     == ["{if has_seen_hint { 0 } else { 1 }} of 14 rules learned"]
 }
 
+type Mishap = fill_storage | free_storage | reload | change_tabs | scribble
+type Mishaps = List<Mishap> where it.size <= 5
+
+// The clerk is working in the first of the tabs.
+fn suffer(edit tabs: (BrowserTab, BrowserTab), mishaps: Mishaps) {
+  for mishap in mishaps {
+    match mishap {
+      :fill_storage => tabs.0.set_storage_full(true)
+      :free_storage => tabs.0.set_storage_full(false)
+      :reload => tabs.0.reload()
+      :change_tabs => tabs = (tabs.1, tabs.0)
+      :scribble => for key in ["p", "backspace"] { tabs.0.press(key) }
+    }
+  }
+}
+
+test "whatever befalls the browser, twins whose hint was seen earn no star" (
+  earlier: Mishaps,
+  later: Mishaps,
+) {
+  set_time_limit(5m)
+  var tabs = twins_in_two_tabs()
+  suffer(edit tabs, earlier)
+  tabs.0.press("h")
+  if tabs.0.count(css(".hint")) == 0 {
+    expect earlier.last_where(it => it is :fill_storage | :free_storage) == Mishap.fill_storage
+    return
+  }
+
+  suffer(edit tabs, later)
+  work_round(tabs.0)
+  expect tabs.0.has_text(css(".finding"), "Both right, but with a hint")
+  expect tabs.0.texts(css(".stars small")) == ["0 of 14 rules learned"]
+}
+
 test "nothing on the desk gives a mark away before the round is handed in" {
   tab = open_tab("/")
   answers = [".workings", "ins", ".wrong", "tr.right", ".remarks"]
