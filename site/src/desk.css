@@ -27,7 +27,7 @@
 .today { color: var(--ink); font: italic 1.1rem var(--font-hand); }
 .tools { display: flex; flex-wrap: wrap; align-items: center; gap: .3rem; padding: .8rem var(--gutter); }
 .blanks { margin: 0 .4rem 0 auto; color: var(--faint); font-size: .8rem; }
-.hint { margin: 0 var(--gutter) 1rem; padding: .6rem .8rem; background: #fdf08f; box-shadow: var(--paper-shadow); font: italic 1.05rem var(--font-hand); rotate: -.6deg; }
+.hint, .held-back { margin: 0 var(--gutter) 1rem; padding: .6rem .8rem; background: #fdf08f; box-shadow: var(--paper-shadow); font: italic 1.05rem var(--font-hand); rotate: -.6deg; }
 .papers { display: grid; grid-row: 2 / span 2; grid-column: 2; grid-template-columns: minmax(0, 1fr); gap: 1.1rem; }
 
 @media (max-width: 900px) {

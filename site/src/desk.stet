@@ -66,7 +66,13 @@ view Sitting(progress: Course) {
         <Stamps round={@round} cursor={@cursor} on.write={write(value)}/>
         <Tools round={@round} cursor={@cursor} on.write={write(value)} on.hand_in={hand_in()}/>
         <div role="status">
-          if evidence.hint(@round, @cursor) is some(words) { <p class="hint">{words}</p> }
+          if evidence.hint(@round, office.stored_round, @cursor) is some(words) {
+            <p class="hint">{words}</p>
+          } else if @round.hints.has(@cursor) {
+            <p class="held-back">
+              "A hint on twins has to be saved first. Make some room in this browser's storage, and ask again."
+            </p>
+          }
         </div>
       }
     </section>

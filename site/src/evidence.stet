@@ -78,17 +78,23 @@ pub fn for_call(school: School, papers: Papers) -> Text {
   }
 }
 
-pub fn hint(round: Round, spot: Spot) -> Text? {
-  // A hint has no words until it's on the round's record.
-  claim (result is not none) == round.hints.has(spot)
+// `stored` is the round that a reload would find, which lags behind if the last save failed.
+pub fn hint(round: Round, stored: Round, spot: Spot) -> Text? {
+  // A hint has no words until it's on the round's record, and a reload can't turn it into a star.
+  claim (result is not none) == (round.hints.has(spot) and not is_unhinted_copy(stored, round))
 
-  if not round.hints.has(spot) { return none }
+  if not round.hints.has(spot) or is_unhinted_copy(stored, round) { return none }
   (school, papers) = (round.school, round.cases[spot.line].papers)
   if spot.column == school.periods() {
     for_call(school, papers)
   } else {
     for_period(school, papers, spot.column)
   }
+}
+
+// Whether `stored` has this round's twins, with no hint on record.
+fn is_unhinted_copy(stored: Round, round: Round) -> Bool {
+  stored.kind != :register and stored.cases == round.cases and stored.hints.is_empty()
 }
 
 pub fn minutes(count: Int) -> Text { count.with_noun("minute", "minutes") }

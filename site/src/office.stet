@@ -17,6 +17,12 @@ live saved = storage.slot("course", first_course())
 pub live progress = @saved.value
 pub live rules = @saved.value.round.school
 
+// `saved` keeps a change that the browser had no room for. This slot is never written, so it has
+// what a reload would find.
+live stored = storage.slot("course", first_course())
+
+pub live stored_round = @stored.value.round
+
 // Returns where the cursor goes next.
 pub fn write(spot: Spot, stroke: Stroke) -> Spot {
   claim pen.write(_, spot, stroke) called

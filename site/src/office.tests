@@ -88,10 +88,23 @@ test "a hint counts even if the browser had no room to save it" {
   (tab, _) = twins_in_two_tabs()
   tab.set_storage_full(true)
   tab.press("h")
-  expect tab.count(css(".hint")) == 1
+  expect (tab.count(css(".hint")), tab.count(css(".held-back"))) == (0, 1)
   tab.set_storage_full(false)
+  if each(false, true) {
+    tab.press("h")
+    expect (tab.count(css(".hint")), tab.count(css(".held-back"))) == (1, 0)
+  }
+
   work_round(tab)
   expect tab.has_text(css(".finding"), "Both right, but with a hint")
+}
+
+test "a browser that stores nothing still gives hints, on a register and on twins" {
+  tab = open_tab("/")
+  tab.set_storage_full(true)
+  if each(false, true) { clerk.practice(tab, "A late slip beats the roll") }
+  tab.press("h")
+  expect tab.count(css(".hint")) == 1
 }
 
 test "a hint on twins isn't shown while a reload would forget it" {
