@@ -77,6 +77,15 @@ test "a perfect register learns nothing, and nor do twins with a hint" {
   expect course.card.standing(:note_covers_day) == :unsettled
 }
 
+test "practicing again doesn't bring back the pair that was just hinted" {
+  var course = Course(larkfield(), 1)
+  course.practice(:missing_can_wait, 2)
+  course.take_hint(Spot { line: 0, column: 6 })
+  hinted = course.round.cases.map(case => case.papers)
+  course.practice(:missing_can_wait, each(3..20))
+  expect not course.round.cases.any(case => hinted.has(case.papers))
+}
+
 test "a learned rule falls under suspicion again if its error comes back" {
   var course = Course(larkfield(), 1)
   register = course.round
