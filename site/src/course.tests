@@ -86,6 +86,33 @@ test "practicing again doesn't bring back the pair that was just hinted" {
   expect not course.round.cases.any(case => hinted.has(case.papers))
 }
 
+// At a small school, a register can leave no pair in which both twins are new.
+test "at any school, twins repeat neither of the last pair, and their trap is never a repeat" (
+  seed: u16,
+  stage: Stage,
+) {
+  school = each(larkfield(), random_school(seed), sprawling_school(seed))
+  var course = Course { ..Course(school, seed), stage }
+  for tested in syllabus(school, stage) {
+    course.open_register(school, course.seed + 1)
+    for is_due in [true, false, true] {
+      before = copy course.round
+      if is_due {
+        sit(edit course)
+        course.due = [tested]
+        course.deal_next(course.seed + 1)
+      } else {
+        course.practice(tested, course.seed + 1)
+      }
+
+      for case in course.round.cases {
+        if before.kind == :register and not is_trap_for(tested, school, case.papers) { continue }
+        expect before.cases.all(seen => seen.papers != case.papers)
+      }
+    }
+  }
+}
+
 test "a learned rule falls under suspicion again if its error comes back" {
   var course = Course(larkfield(), 1)
   register = course.round
