@@ -35,6 +35,7 @@ No proof covers what's drawn, which button makes which call, or the browser's st
 **Twins differ in one fact, and test their rule.**
 - Proved: twins can be dealt at any school, on any random draw, for every rule that you've reached. Their papers disagree on one fact and agree on all the rest, their right markings differ, and the mistaken rule gets one right and the other wrong. Having a note or a trip at all counts as one fact.
 - Only tested: that each mistaken rule marks a case as its name says, that a register has traps for the rules that it aims at, and that no note is dated in the future.
+- Only tested: that twins repeat neither of the pair just before them, and that their trap wasn't on the register just before them. Older cases can come back.
 
 **A rule counts as learned only after both twins are answered without hints.**
 - Proved, of every change to a course: a rule becomes learned only by handing in its own twins, with both lines right and no hint on the round. A hint goes only when a blank round takes its place.

@@ -17,7 +17,10 @@ fn instruction(progress: Course) -> Text {
   }
 
   if round.kind == :register { return introduction(progress.stage) }
-  if not round.hints.is_empty() { return "You've asked for a hint, so this pair is only practice." }
+  if not round.hints.is_empty() {
+    return "You've asked for a hint, so this pair is only practice."
+  }
+
   "Their papers differ in just one fact. Mark both correctly without a hint, and the rule counts as learned."
 }
 

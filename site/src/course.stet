@@ -396,7 +396,7 @@ pub fn Course.practice(edit self, mistake: Mistake, seed: Int) {
 
   if not syllabus(@round.school, @stage).has(mistake) { return }
   var make = Inventor(@round.school, @round.today, seed)
-  (@round, @seed) = (deal_twins(edit make, mistake), seed)
+  (@round, @seed) = (deal_twins(edit make, mistake, @round.cases), seed)
 }
 
 // The round on the desk is replaced, and a learned rule that has changed has to be earned again.

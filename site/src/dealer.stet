@@ -13,6 +13,9 @@ pub const register_lines = 5
 // The rest of a register is revision, so that the clerk can't assume that every line is a trap.
 const most_traps = 3
 
+// Even a scene with just two pairs gives the rarer one in a quarter of its draws.
+const most_redraws = 100
+
 // The round's two cases test this mistake, whichever of them is the trap.
 pub spec fn has_twins_for(mistake: Mistake, round: Round) -> Bool {
   [first, second] = round.cases else return false
@@ -20,13 +23,14 @@ pub spec fn has_twins_for(mistake: Mistake, round: Round) -> Bool {
     or are_twins(mistake, round.school, Pair { plain: second.papers, trap: first.papers })
 }
 
-pub fn deal_twins(edit make: Inventor, mistake: Mistake) -> Round {
+// `seen` are the cases on the desk, whose answers the clerk may have just been shown.
+pub fn deal_twins(edit make: Inventor, mistake: Mistake, seen: [Case]) -> Round {
   proved require mistake.matters_at(make.school)
   claim result.kind == :twins(mistake) and result.school == old make.school and is_untouched(result)
   claim has_twins_for(mistake, result)
   claim never panics
 
-  pair = twins.invent(edit make, mistake)
+  pair = fresh_pair(edit make, mistake, seen.map(case => case.papers))
   proof either_way_round(pair.plain, pair.trap)
   (first, second) = if make.rng.chance(0.5) {
     (pair.plain, pair.trap)
@@ -40,6 +44,24 @@ pub fn deal_twins(edit make: Inventor, mistake: Mistake) -> Round {
     Case { pupil: younger, papers: second },
   ]
   Round(make.school, make.today, :twins(mistake), cases)
+}
+
+// A register can have a twin from each of a small school's pairs. Then a new trap matters most.
+fn fresh_pair(edit make: Inventor, mistake: Mistake, seen: [Papers]) -> Pair {
+  proved require mistake.matters_at(make.school)
+  claim make.school == old make.school and are_twins(mistake, make.school, result)
+  claim never panics
+
+  var pair = twins.invent(edit make, mistake)
+  for _ in 0..most_redraws {
+    invariant make.school == old make.school and are_twins(mistake, make.school, pair)
+
+    if not seen.has(pair.trap) and not seen.has(pair.plain) { break }
+    other = twins.invent(edit make, mistake)
+    if not seen.has(other.trap) { pair = other }
+  }
+
+  pair
 }
 
 // The first few of the `wanted` mistakes each get a case that would show them up.

@@ -29,7 +29,7 @@ test "either twin may be the trap" {
   var first_is_trap = 0
   for seed in 0..100 {
     var make = Inventor(school, 20, seed)
-    papers = deal_twins(edit make, :note_covers_day).cases[0].papers
+    papers = deal_twins(edit make, :note_covers_day, []).cases[0].papers
     if is_trap_for(:note_covers_day, school, papers) { first_is_trap += 1 }
   }
 

@@ -55,7 +55,7 @@ test "at any school, twins confirm their rule for its believer, and for no other
 ) {
   var make = Inventor(each(larkfield(), random_school(seed), sprawling_school(seed)), 20, seed)
   for tested in syllabus(make.school, :belated) {
-    round = deal_twins(edit make, tested)
+    round = deal_twins(edit make, tested, [])
     expect Mistake.all.filter(it => verdict(marked_by_believer(round, it), tested) == :confirmed)
       == [tested]
   }
