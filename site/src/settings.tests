@@ -92,3 +92,12 @@ test "saving asks before it clears a half-marked round" {
   tab.click("Clear it")
   expect written(desk, 1) == "" and desk.count(css(".roll")) == 7
 }
+
+test "a form that was left open doesn't quietly undo the rules saved in another tab" {
+  (tab, other) = (open_tab("/rules"), open_tab("/rules"))
+  other.click("Add a period")
+  other.click("Save rules")
+  tab.type("School name", "Hill Top")
+  tab.click("Save rules")
+  expect other.count(css(".roll")) == 7
+}
