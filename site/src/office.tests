@@ -169,3 +169,25 @@ test "starting over keeps the school's rules" {
   expect tab.texts(css(".stars small")) == ["0 of 14 rules learned"]
   expect tab.texts(css(".desk-card b")) == ["9 minutes", "25 minutes", "3 school days"]
 }
+
+// A frozen tab doesn't hear of a save. The controls lead to each of office.stet's calls that save.
+test "nothing that's done in a stale tab loses newer rules without asking" {
+  (address, controls) = each(
+    ("/", "Present"),
+    ("/", "Hint"),
+    ("/", "Hand in"),
+    ("/", "Next: twin cases"),
+    ("/report", "Practice: A late slip beats the roll"),
+    ("/report", "Start over, Wipe it"),
+    ("/rules", "Add a period, Save rules"),
+  )
+  tab = open_tab("/")
+  tab.click("Hint")
+  if controls.starts_with("Next") { work_round(tab) }
+  tab.visit(address)
+  newer = tab.stored(:local, "course")?.replace(`"grace":5`, `"grace":9`)
+  tab.store(:local, "course", newer, is_heard: each(true, false))
+  for control in controls.split_text(", ") { tab.click(control) }
+
+  expect open_tab("/rules").value("Minutes of grace after a bell") == "9"
+}
