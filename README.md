@@ -15,7 +15,7 @@ A host should serve it at the top of a site, and answer /report and /rules with 
 
 - **Desk.** Read a child's folder, and mark each period **P**resent, **L**ate, **T**rip, **E**xcused or **U**nexcused. Then choose **N**o call, **C**all home or **A**larm. Press a stamp or type its letter. D repeats a code along the line, H gives a hint, the arrows move and Backspace erases. The handbook has every rule, and doesn't count as a hint.
 - **Report card.** It shows where you stand on fourteen mistaken rules, and lets you practice any that you've reached.
-- **School rules.** Set the bells (4 to 10 periods), lunch, the grace, when a register closes, the deadline for notes, the reasons that excuse, and whether lateness gets a call.
+- **School rules.** Set the bells (4 to 10 periods), lunch, the grace, when a register closes, the deadline for notes, the reasons that excuse, and whether lateness gets a call. If another tab has saved rules since you opened the form, saving asks before it replaces them.
 
 A register passes with four of its five lines wholly right. Up to three pairs of twins follow it, for your suspected mistakes first and then as spot checks. Pass a register and learn every rule so far, and you move up a stage: slips and notes, bells and trips, half days, and belated notes. With no errors, that takes 8 registers and 14 pairs of twins.
 
@@ -67,7 +67,7 @@ No proof covers what's drawn, which button makes which call, or the browser's st
 
 **Saved progress keeps these rules too.**
 - Checked each time that it's read: the school's rules make sense, the papers and the marks fit its bells, twins differ in one fact, and any twins on the desk or due are for a rule that you've reached. The page is proved to keep all of that. A save that breaks it is set aside under "course.unread", and the course starts afresh.
-- Only tested: that whatever the page saves reads back the same, and that an earlier page's save still opens.
+- Only tested: that whatever the page saves reads back the same, that an earlier page's save still opens, and that a stale tab doesn't lose newer rules without asking.
 - Not checked: that a save's stars and record were earned. Anyone can edit their own browser's storage.
 
 It's also proved that Start over asks before it wipes the card. The rest of the diagnosis and the pacing, the wording and the report card's totals are only tested.

@@ -56,13 +56,21 @@ pub fn practice(mistake: Mistake) {
   @saved.change(it => it.practice(mistake, seed))
 }
 
-pub fn change_school(school: School) {
-  claim Course.change_school(_, school, _) called
+// Returns false, and changes nothing, if another tab has saved other rules than `replaced`.
+pub fn change_school(school: School, replaced: School) -> Bool {
+  claim if result { Course.change_school(_, school, _) called }
 
   seed = fresh_seed()
-  @saved.change(it => it.change_school(school, seed))
+  @saved.change(it => {
+    if it.round.school != replaced { return false }
+    it.change_school(school, seed)
+    true
+  })
 }
 
-pub fn start_over() { @saved.set(Course(@rules, fresh_seed())) }
+pub fn start_over() {
+  seed = fresh_seed()
+  @saved.change(it => it = Course(copy it.round.school, seed))
+}
 
 fn fresh_seed() -> Int { Random.below(1_000_000_000) }

@@ -190,4 +190,8 @@ test "nothing that's done in a stale tab loses newer rules without asking" {
   for control in controls.split_text(", ") { tab.click(control) }
 
   expect open_tab("/rules").value("Minutes of grace after a bell") == "9"
+  if address == "/rules" {
+    tab.click("Replace them")
+    expect tab.count(css(".roll")) == 7
+  }
 }

@@ -8,6 +8,7 @@ import ./office
 import ./school { Reason, larkfield, max_periods, min_periods }
 
 pub view Settings() at "/rules" in Frame {
+  var opened_with = office.rules
   var draft = Draft(office.rules)
   live is_changed = @draft != Draft(office.rules)
   live problem = problem_with(@draft)
@@ -29,7 +30,15 @@ pub view Settings() at "/rules" in Frame {
       }
     }
 
-    office.change_school(school)
+    var replaced = @opened_with
+    while not office.change_school(school, replaced) {
+      replaced = office.rules
+      detail = "They were saved in another tab, after you opened this form."
+      if not await dialog.confirm("Replace the newer rules?", detail, accept: "Replace them") {
+        return
+      }
+    }
+
     toasts.show("Saved. Here's a fresh register under your rules.", kind: :success)
     router.push("/")
   }

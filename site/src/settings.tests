@@ -100,4 +100,7 @@ test "a form that was left open doesn't quietly undo the rules saved in another 
   tab.type("School name", "Hill Top")
   tab.click("Save rules")
   expect other.count(css(".roll")) == 7
+  (answer, name, periods) = each(("Cancel", "Larkfield School", 7), ("Replace them", "Hill Top", 6))
+  tab.click(answer)
+  expect other.is_visible("{name}, Class 7B") and other.count(css(".roll")) == periods
 }
