@@ -43,6 +43,15 @@ test "keys write, move and erase, and ditto leaves written boxes alone" {
   expect tab.is_focused("Milo, period 6: blank")
 }
 
+test "every letter works as a capital too, as it's printed on its stamp" {
+  tab = open_tab("/")
+  for letter in "pltedaudcpdnh".chars { tab.press("shift+{letter}") }
+
+  expect [1, 2, 3].map(line => written(tab, line))
+    == ["P L T E E E Alarm", "U U U U U U Call home", "P P P P P P No call"]
+  expect tab.count(css(".hint")) == 1
+}
+
 test "half a register survives a reload, and shows in another tab" {
   tab = open_tab("/")
   other = open_tab("/")
