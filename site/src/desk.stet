@@ -45,7 +45,7 @@ view Sitting(progress: Course) {
 
   fn press(event: KeyEvent) {
     had_blanks = office.progress.round.blanks() > 0
-    match @listener.press(event, stamps.commands()) else return {
+    match @listener.press(event, stamps.commands_in_either_case()) else return {
       :write(stroke) => write(stroke)
       :hint => office.take_hint(@cursor)
       :move(down, across) => @cursor = pen.moved(@round, @cursor, down, across)

@@ -21,6 +21,12 @@ pub fn commands() -> List<Command<Key>> {
   ]
 }
 
+// The stamps show capitals, so each letter works with Shift too. The handbook lists it only once.
+pub fn commands_in_either_case() -> List<Command<Key>> {
+  letters = commands().filter(it => it.keys.size == 1)
+  commands() + letters.map(it => command(it.id, it.label, "shift+{it.keys}"))
+}
+
 fn command(id: Key, label: Str, keys: Str) -> Command<Key> {
   Command { id, label, keys: keys.lower_ascii() }
 }
