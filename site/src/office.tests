@@ -195,3 +195,11 @@ test "nothing that's done in a stale tab loses newer rules without asking" {
     expect tab.count(css(".roll")) == 7
   }
 }
+
+test "a stamp in a frozen tab isn't aimed at a line that's no longer there" {
+  tab = open_tab("/")
+  tab.click("Hana Okafor")
+  tab.store(:local, "course", earlier_save.join(""), is_heard: false)
+  tab.press("p")
+  expect tab.texts(css(".pupil")) == ["Hana Lam", "Zoe Lam"]
+}
