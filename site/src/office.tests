@@ -203,3 +203,26 @@ test "a stamp in a frozen tab isn't aimed at a line that's no longer there" {
   tab.press("p")
   expect tab.texts(css(".pupil")) == ["Hana Lam", "Zoe Lam"]
 }
+
+test "a frozen tab doesn't touch a round that it hasn't shown, without asking" {
+  (address, controls) = each(
+    ("/", "Present"),
+    ("/", "Alarm"),
+    ("/", "Erase"),
+    ("/", "Nia Ito, Hint"),
+    ("/", "Hand in"),
+    ("/report", "Practice: A late slip beats the roll"),
+    ("/rules", "Add a period, Save rules"),
+  )
+  elsewhere = open_tab("/", browser: "elsewhere")
+  clerk.practice(elsewhere, "A late slip beats the roll")
+  type_lines(elsewhere, ["LDN", "UDC"])
+  newer = elsewhere.stored(:local, "course")
+
+  tab = open_tab(address)
+  tab.store(:local, "course", newer, is_heard: false)
+  for control in controls.split_text(", ") { tab.click(control) }
+
+  expect tab.stored(:local, "course") == newer
+  expect tab.is_visible(if address == "/" { "0 boxes to go" } else { "Clear it" })
+}
