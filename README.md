@@ -67,7 +67,7 @@ No proof covers what's drawn, which button makes which call, or the browser's st
 
 **Saved progress keeps these rules too.**
 - Checked each time that it's read: the school's rules make sense, the papers and the marks fit its bells, twins differ in one fact, and any twins on the desk or due are for a rule that you've reached. The page is proved to keep all of that. A save that breaks it is set aside under "course.unread", and the course starts afresh.
-- Only tested: that whatever the page saves reads back the same, that an earlier page's save still opens, and that a stale tab doesn't lose newer rules without asking.
+- Only tested: that whatever the page saves reads back the same, that an earlier page's save still opens, and that a stale tab doesn't touch newer rules or a newer round without asking.
 - Not checked: that a save's stars and record were earned. Anyone can edit their own browser's storage.
 
 It's also proved that Start over asks before it wipes the card. The rest of the diagnosis and the pacing, the wording and the report card's totals are only tested.

@@ -35,7 +35,7 @@ view Sitting(progress: Course) {
     marked = office.progress.round
     line = marked.lines().first_where(it => not marked.is_right(it)) else 0
     @cursor = pen.first_blank(marked, 0) else Spot { line, column: 0 }
-    if not marked.is_handed_in { toasts.show("Fill in every box before you hand it in.") }
+    if marked.blanks() > 0 { toasts.show("Fill in every box before you hand it in.") }
   }
 
   fn move_on() {

@@ -23,22 +23,33 @@ live stored = storage.slot("course", first_course())
 
 pub live stored_round = @stored.value.round
 
+// A frozen tab misses what another saves. Returns whether the round that it showed has gone.
+pub fn catch_up() -> Bool {
+  shown = @progress.seed
+  @saved.read_again()
+  @stored.read_again()
+  @progress.seed != shown
+}
+
 // Returns where the cursor goes next.
 pub fn write(spot: Spot, stroke: Stroke) -> Spot {
-  claim pen.write(_, spot, stroke) called
+  claim catch_up returned true or pen.write(_, spot, stroke) called
 
+  if catch_up() { return spot }
   @saved.change(it => pen.write(edit it, spot, stroke))
 }
 
 pub fn take_hint(spot: Spot) {
-  claim Course.take_hint(_, spot) called
+  claim catch_up returned true or Course.take_hint(_, spot) called
 
+  if catch_up() { return }
   @saved.change(it => it.take_hint(spot))
 }
 
 pub fn hand_in() {
-  claim Course.hand_in called
+  claim catch_up returned true or Course.hand_in called
 
+  if catch_up() { return }
   @saved.change(it => it.hand_in())
 }
 

@@ -99,12 +99,14 @@ test "a hint counts even if the browser had no room to save it" {
   expect tab.has_text(css(".finding"), "Both right, but with a hint")
 }
 
-test "a browser that stores nothing still gives hints, on a register and on twins" {
+test "a browser that stores nothing still gives hints and takes marks, on any round" {
   tab = open_tab("/")
   tab.set_storage_full(true)
   if each(false, true) { clerk.practice(tab, "A late slip beats the roll") }
   tab.press("h")
   expect tab.count(css(".hint")) == 1
+  work_round(tab)
+  expect tab.is_visible("Passed")
 }
 
 test "a hint on twins isn't shown while a reload would forget it" {

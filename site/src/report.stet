@@ -46,6 +46,7 @@ action start_over() {
 action practice(mistake: Mistake) {
   skip if running
 
+  _ = office.catch_up()
   if office.progress.round.is_under_way() {
     detail = "The marks that you've made on it will be lost."
     if not await dialog.confirm("Clear the round on your desk?", detail, accept: "Clear it") {

@@ -23,6 +23,7 @@ pub view Settings() at "/rules" in Frame {
     skip if running
 
     school = @draft.to_school() catch _ { return }
+    _ = office.catch_up()
     if office.progress.round.is_under_way() {
       detail = "It was dealt under the old rules, so you'll get a fresh one."
       if not await dialog.confirm("Clear the round on your desk?", detail, accept: "Clear it") {
