@@ -11,6 +11,14 @@ It's a web page with no server, and keeps your progress in the browser. It's wri
 
 A host should serve it at the top of a site, and answer /report and /rules with index.html.
 
+## Open questions for the owner
+
+- **Should "Call home about lateness" be a rule to learn?** None of the fourteen is about it. Switching it on reopens no star, and a clerk who then never calls about a late child gets "I can't see a pattern", and stays ready.
+- **Should a failed register take "ready" away?** Once the course is complete, only a lost star does. So 0 of 5, with no pattern and nobody overlooked, still gets "The register is yours".
+- **Should a school that ends by noon, or starts at noon or later, drill "Lunch divides the day"?** The card says "Not at this school", though its notes still say "morning" and "afternoon".
+- **Are there enough different twins?** At Larkfield, "A missing child can't wait" has five pairs, and "Lunch divides the day" has two but for the note's reason. A pair never follows itself, but one that was hinted can come back later and earn the star.
+- **Should a register pass with hints?** It does, however many were taken, and counts toward moving up.
+
 ## Using it
 
 - **Desk.** Read a child's folder, and mark each period **P**resent, **L**ate, **T**rip, **E**xcused or **U**nexcused. Then choose **N**o call, **C**all home or **A**larm. Press a stamp or type its letter. D repeats a code along the line, H gives a hint, the arrows move and Backspace erases. The handbook has every rule, and doesn't count as a hint.
@@ -61,7 +69,7 @@ No proof covers what's drawn, which button makes which call, or the browser's st
 
 **While a confusion remains, you're neither moved up a stage nor called ready.**
 - Proved: once no twins are due, the next round moves you up one stage exactly when you've passed a register at this one and learned every rule so far. The course is complete exactly when that's true of the last stage.
-- Proved: while there's a rule to learn, one to three pairs of twins follow each register, and there's always a next round. A rule leaves your course only if no papers at your school could show up its mistake.
+- Proved: while there's a rule to learn, one to three pairs of twins follow each register, and there's always a next round. A rule leaves your course only if no papers at your school could show up its mistake, as the page models it. That model has nobody divide the day at noon unless noon falls within it.
 - Proved: changing the rules takes the star from each rule that's found to have changed, and alters no other standing.
 - Only tested: finding which rules have changed, and that "The register is yours" and "Ready for the real register" show only when the course is complete.
 
