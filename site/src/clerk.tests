@@ -38,6 +38,26 @@ pub fn work_round(tab: BrowserTab, policy: Policy = Policy {}) {
   tab.click("Hand in")
 }
 
+// The same, but for a stray L in period 6 of every line, which fits no mistaken rule.
+pub fn botch_round(tab: BrowserTab) {
+  for _ in 0..tab.count(css(".pupil")) {
+    answer = read_folder(tab, Policy {})
+    type_lines(tab, ["{answer[..5]}L{answer[6..]}"])
+  }
+
+  tab.click("Hand in")
+}
+
+// Gets every round right until the course is complete, and moves on to the next register.
+pub fn finish_course(tab: BrowserTab, policy: Policy = Policy {}) {
+  loop {
+    work_round(tab, policy)
+    is_finished = tab.has_text(css(".remarks"), "The register is yours")
+    tab.click(css(".next"))
+    if is_finished { return }
+  }
+}
+
 pub fn score(tab: BrowserTab) -> Text { tab.texts(css(".score, .verdict")).join(" ") }
 
 // Reads part of the report card, and goes back to the desk.

@@ -35,11 +35,7 @@ fn overlook_one(tab: BrowserTab) -> Bool {
 
 fn after_whole_course() -> BrowserTab {
   tab = open_tab("/")
-  for _ in 0..22 {
-    work_round(tab)
-    tab.click(css(".next"))
-  }
-
+  clerk.finish_course(tab)
   tab
 }
 
@@ -113,7 +109,7 @@ test "no call for the missing twin confirms the confusion" {
     == ["So you do think that {alarm_belief}. It will come round again."]
 }
 
-test "a clerk who was ready overlooks a child, and isn't ready until the star is earned back" {
+test "a clerk who was ready overlooks a child, and then owes both the star and a pass" {
   set_time_limit(5m)
   tab = after_whole_course()
   while not overlook_one(tab) { tab.click("Next register") }
@@ -127,6 +123,12 @@ test "a clerk who was ready overlooks a child, and isn't ready until the star is
 
   expect work_next_twins(tab) == alarm_rule
   expect tab.texts(css(".stars small")) == ["14 of 14 rules learned"]
+  expect not tab.has_text(css(".remarks"), "The register is yours")
+  expect on_card(tab, ".confusions p")
+    == ["None, but you still have to pass a register without a hint."]
+
+  tab.click("Next register")
+  work_round(tab)
   expect tab.has_text(css(".remarks"), "The register is yours")
   expect on_card(tab, ".confusions p") == ["None at all. Ready for the real register."]
 }
