@@ -59,11 +59,16 @@ pub type Course {
   claim every pub method {
     is_untouched(@round) or every spot in old @round.hints { @round.hints.has(spot) }
   }
-  // A stage's register is passed only by handing in one that passes.
+  // A register that passes with no hint gives the pass, and one that fails cancels it. Nothing else
+  // touches it, but it doesn't carry over to the next stage.
   claim every pub method {
-    if @has_passed_register and not (old @has_passed_register and @stage == old @stage) {
-      is_handing_in(old @round, @round) and @round.kind == :register and @round.passes()
-    }
+    is_register_in = is_handing_in(old @round, @round) and @round.kind == :register
+    @has_passed_register
+      == if is_register_in {
+        @round.passes() and (@round.hints.is_empty() or old @has_passed_register)
+      } else {
+        old @has_passed_register and @stage == old @stage
+      }
   }
   // The stage changes only by one step up, and only once that's been earned.
   claim every pub method {
@@ -258,14 +263,16 @@ pub fn Course.hand_in(edit self) {
     }
   }
 
-  // A full round is recorded once, as it stands, and only a register that passes counts as one.
+  // Nobody who has just failed a register is offered the next stage, or is called ready.
+  claim if is_handing_in(old @round, @round) and @round.kind == :register and not @round.passes() {
+    @promotion() is none and not @is_complete()
+  }
+
+  // A full round is recorded once, as it stands.
   claim if old @round.is_handed_in or not is_filled_in(old @round) {
     identical(self, old self)
   } else {
-    is_handing_in(old @round, @round)
-      and @history == old @history + [outcome_of(@round)]
-      and @has_passed_register
-        == (old @has_passed_register or (@round.kind == :register and @round.passes()))
+    is_handing_in(old @round, @round) and @history == old @history + [outcome_of(@round)]
   }
 
   if not @round.hand_in() { return }
