@@ -14,10 +14,8 @@ A host should serve it at the top of a site, and answer /report and /rules with 
 ## Open questions for the owner
 
 - **Should "Call home about lateness" be a rule to learn?** None of the fourteen is about it. Switching it on reopens no star, and a clerk who then never calls about a late child gets "I can't see a pattern", and stays ready.
-- **Should a failed register take "ready" away?** Once the course is complete, only a lost star does. So 0 of 5, with no pattern and nobody overlooked, still gets "The register is yours".
 - **Should a school that ends by noon, or starts at noon or later, drill "Lunch divides the day"?** The card says "Not at this school", though its notes still say "morning" and "afternoon".
 - **Are there enough different twins?** At Larkfield, "A missing child can't wait" has five pairs, and "Lunch divides the day" has two but for the note's reason. A pair never follows itself, but one that was hinted can come back later and earn the star.
-- **Should a register pass with hints?** It does, however many were taken, and counts toward moving up.
 
 ## Using it
 
@@ -25,7 +23,9 @@ A host should serve it at the top of a site, and answer /report and /rules with 
 - **Report card.** It shows where you stand on fourteen mistaken rules, and lets you practice any that you've reached.
 - **School rules.** Set the bells (4 to 10 periods), lunch, the grace, when a register closes, the deadline for notes, the reasons that excuse, and whether lateness gets a call. If another tab has saved rules since you opened the form, saving asks before it replaces them.
 
-A register passes with four of its five lines wholly right. Up to three pairs of twins follow it, for your suspected mistakes first and then as spot checks. Pass a register and learn every rule so far, and you move up a stage: slips and notes, bells and trips, half days, and belated notes. With no errors, that takes 8 registers and 14 pairs of twins.
+A register passes with four of its five lines wholly right. Up to three pairs of twins follow it, for your suspected mistakes first and then as spot checks. With every star so far and a standing pass, you move up a stage: slips and notes, bells and trips, half days, and belated notes. With both at the last stage, you're ready. With no errors, that takes 8 registers and 14 pairs of twins.
+
+A register that passes with no hint gives you the pass for this stage, and any failed register cancels it. Twins and changes to the school's rules do neither. A register that passes with a hint says Passed, and counts in "Registers passed", but it's only practice: it neither gives the pass nor cancels it. When only the pass is lacking, the red pen and the card both say so.
 
 Overlook a missing child, on a register or on twins, and the red pen suspects "A missing child can't wait", whatever else you wrote on that line. The one exception is when another mistaken rule that it names explains the missed alarm, and so takes the blame. A suspected rule loses its star, and is listed under "Confusions that remain". After a register that casts suspicion on this one, its twins come first. On those twins, No call for the missing child confirms the confusion just as Call home does. You earn the star back in the usual way.
 
@@ -53,7 +53,7 @@ No proof covers what's drawn, which button makes which call, or the browser's st
 - Only tested: reading the stored round, that a hint you've seen survives any mix of reloads, a second tab and full storage, and that no correction shows early.
 
 **Overlooking a child whom no adult can account for always fails the round.**
-- Proved: a round passes exactly when every such child has Alarm, and at least four lines in five are right, which for twins is both. It's recorded once, with that result, and only a register that passes counts toward moving up.
+- Proved: a round passes exactly when every such child has Alarm, and at least four lines in five are right, which for twins is both. It's recorded once, with that result.
 - Proved: whatever the settings, a child needs the alarm if the last period's roll has a cross, no note or counted trip covers any of that period, and the office hasn't stamped them in since the period before it ended. Papers for earlier in the day, such as a dentist's note, make no difference. A child who's ticked or on a counted trip in the last period never needs it.
 
 **Straight after a round that overlooks a missing child, the report card names a confusion that remains.**
@@ -67,8 +67,13 @@ No proof covers what's drawn, which button makes which call, or the browser's st
 - Proved: twins never confirm their rule if another mistaken rule gives just the marks that you wrote on both.
 - Only tested: that they do confirm it for a clerk who holds it, at any school, the rest of that judgment, which twins give "Not yet", and the card's words.
 
+**After you fail a register, you're neither moved up nor called ready until you pass one without a hint.**
+- Proved, of every change to a course: handing in a register that fails cancels the pass, and handing in one that passes with no hint gives it. Moving up leaves it behind, and nothing else touches it.
+- Proved: moving up and completing the course both need the pass.
+- Only tested: what the desk and the card say about it.
+
 **While a confusion remains, you're neither moved up a stage nor called ready.**
-- Proved: once no twins are due, the next round moves you up one stage exactly when you've passed a register at this one and learned every rule so far. The course is complete exactly when that's true of the last stage.
+- Proved: once no twins are due, the next round moves you up one stage exactly when you hold the pass at this one and have learned every rule so far. The course is complete exactly when that's true of the last stage.
 - Proved: while there's a rule to learn, one to three pairs of twins follow each register, and there's always a next round. A rule leaves your course only if no papers at your school could show up its mistake, as the page models it. That model has nobody divide the day at noon unless noon falls within it.
 - Proved: changing the rules takes the star from each rule that's found to have changed, and alters no other standing.
 - Only tested: finding which rules have changed, and that "The register is yours" and "Ready for the real register" show only when the course is complete.

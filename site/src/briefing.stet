@@ -16,7 +16,11 @@ fn instruction(progress: Course) -> Text {
     return "It's back from the head clerk. Choose a name to see what their papers prove."
   }
 
-  if round.kind == :register { return introduction(progress.stage) }
+  if round.kind == :register {
+    if round.hints.is_empty() { return introduction(progress.stage) }
+    return "You've asked for a hint, so this register is only practice. Failing it still counts against you."
+  }
+
   if not round.hints.is_empty() {
     return "You've asked for a hint, so this pair is only practice."
   }

@@ -36,6 +36,7 @@ pub type Course {
   pub readonly seed: Int,
   pub readonly card: Card,
   pub readonly stage: Stage = :basics,
+  // The standing pass at this stage, which a failed register cancels.
   pub readonly has_passed_register: Bool = false,
   // The rules whose twins come before the next register.
   pub readonly due: List<Mistake> = [],
@@ -138,11 +139,21 @@ pub fn Course.confusions(self) -> List<Mistake> {
   @unlearned().filter(mistake => @card.is_in_doubt(mistake))
 }
 
-// The clerk has passed a register at this stage, and has learned every rule so far.
-spec fn has_mastered_stage(course: Course) -> Bool {
-  course.has_passed_register and every mistake in syllabus(course.round.school, course.stage) {
+spec fn has_every_star(course: Course) -> Bool {
+  every mistake in syllabus(course.round.school, course.stage) {
     course.card.standing(mistake) == :learned
   }
+}
+
+// The clerk has a standing pass at this stage, and has learned every rule so far.
+spec fn has_mastered_stage(course: Course) -> Bool {
+  course.has_passed_register and has_every_star(course)
+}
+
+pub fn Course.lacks_only_pass(self) -> Bool {
+  claim result == (has_every_star(self) and not has_mastered_stage(self))
+
+  not @has_passed_register and @unlearned().is_empty()
 }
 
 pub fn Course.has_cleared_stage(self) -> Bool {
@@ -304,7 +315,12 @@ pub fn Course.hand_in(edit self) {
       @due.retain(mistake => mistake != tested)
     }
     :register => {
-      if @round.passes() { @has_passed_register = true }
+      if not @round.passes() {
+        @has_passed_register = false
+      } else if @round.hints.is_empty() {
+        @has_passed_register = true
+      }
+
       @due = @twins_to_follow(suspects)
     }
   }

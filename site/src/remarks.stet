@@ -19,6 +19,10 @@ pub view Remarks(progress: Course, on.next) {
       <p class="farewell">
         "That's every rule learned. The register is yours. Carry on for as long as you like."
       </p>
+    } else if progress.lacks_only_pass() {
+      <p class="owed">
+        "That's every rule so far, but you still have to pass a register without a hint."
+      </p>
     }
     <footer>
       <button class="primary next" on.click={on.next()}>
@@ -52,6 +56,9 @@ view Result(round: Round) {
     <p class="overlooked">
       "No adult can account for {overlooked.join(" or ")}, and you didn't raise the alarm. That alone fails the round."
     </p>
+  }
+  if round.kind == :register and round.passes() and not round.hints.is_empty() {
+    <p>"You had a hint, so this register is only practice."</p>
   }
 }
 

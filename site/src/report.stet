@@ -107,6 +107,8 @@ view Confusions(progress: Course) {
     }
     if progress.is_complete() {
       <p>"None at all. Ready for the real register."</p>
+    } else if progress.lacks_only_pass() {
+      <p>"None, but you still have to pass a register without a hint."</p>
     } else if progress.history.is_empty() {
       <p>"Too soon to say. Hand in a register, and we'll see."</p>
     } else if troubles.is_empty() {
