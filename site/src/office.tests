@@ -120,6 +120,18 @@ test "a hint on twins isn't shown while a reload would forget it" {
     == ["{if has_seen_hint { 0 } else { 1 }} of 14 rules learned"]
 }
 
+test "a hint on a register isn't shown while a reload would forget it" {
+  tab = open_tab("/")
+  for key in ["p", "backspace"] { tab.press(key) }
+
+  tab.set_storage_full(true)
+  tab.press("h")
+  expect (tab.count(css(".hint")), tab.count(css(".held-back"))) == (0, 1)
+  tab.set_storage_full(false)
+  tab.press("h")
+  expect (tab.count(css(".hint")), tab.count(css(".held-back"))) == (1, 0)
+}
+
 type Mishap = fill_storage | free_storage | reload | change_tabs | scribble
 type Mishaps = List<Mishap> where it.size <= 5
 
