@@ -148,23 +148,38 @@ fn suffer(edit tabs: (BrowserTab, BrowserTab), mishaps: Mishaps) {
   }
 }
 
+// Asks for a hint, and returns whether it was shown. Only full storage may hold it back.
+fn sees_hint_after(edit tabs: (BrowserTab, BrowserTab), mishaps: Mishaps) -> Bool {
+  suffer(edit tabs, mishaps)
+  tabs.0.press("h")
+  if tabs.0.count(css(".hint")) > 0 { return true }
+  expect mishaps.last_where(it => it is :fill_storage | :free_storage) == Mishap.fill_storage
+  false
+}
+
 test "whatever befalls the browser, twins whose hint was seen earn no star" (
   earlier: Mishaps,
   later: Mishaps,
 ) {
   set_time_limit(5m)
   var tabs = twins_in_two_tabs()
-  suffer(edit tabs, earlier)
-  tabs.0.press("h")
-  if tabs.0.count(css(".hint")) == 0 {
-    expect earlier.last_where(it => it is :fill_storage | :free_storage) == Mishap.fill_storage
-    return
-  }
-
+  if not sees_hint_after(edit tabs, earlier) { return }
   suffer(edit tabs, later)
   work_round(tabs.0)
   expect tabs.0.has_text(css(".finding"), "Both right, but with a hint")
   expect tabs.0.texts(css(".stars small")) == ["0 of 14 rules learned"]
+}
+
+test "whatever befalls the browser, a saved register whose hint was seen is only practice" (
+  earlier: Mishaps,
+  later: Mishaps,
+) {
+  set_time_limit(5m)
+  var tabs = (open_tab("/"), open_tab("/"))
+  suffer(edit tabs, [:scribble])
+  if not sees_hint_after(edit tabs, earlier) { return }
+  suffer(edit tabs, later)
+  expect tabs.0.has_text(css(".instruction"), "this register is only practice")
 }
 
 test "nothing on the desk gives a mark away before the round is handed in" {
