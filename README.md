@@ -47,10 +47,10 @@ No proof covers what's drawn, which button makes which call, or the browser's st
 
 **A rule counts as learned only after both twins are answered without hints.**
 - Proved, of every change to a course: a rule becomes learned only by handing in its own twins, with both lines right and no hint on the round. A hint goes only when a blank round takes its place.
-- Proved: such twins always earn the star, and an error on either always costs it. Stamps, Ditto and Erase change nothing but the marks on an open round. A hint has no words until the round has recorded it, nor while the stored round is the same twins with no hint.
+- Proved: such twins always earn the star, and an error on either always costs it. Stamps, Ditto and Erase change nothing but the marks on an open round. A hint has no words until the round has recorded it, nor while the stored round has the same cases and no hint.
 - Checked by the compiler, for every screen: only office.stet's seven calls save your progress. Of those, only handing in, changing the rules and Start over reach the code that writes the card. Only a hint and the red pen's workings use the words that explain a mark.
 - Checked as it runs: the workings aren't drawn before the round is handed in.
-- Only tested: reading the stored round, that a hint you've seen survives any mix of reloads, a second tab and full storage, and that no correction shows early.
+- Only tested: reading the stored round, that a hint you've seen on a stored round survives any mix of reloads, a second tab and full storage, and that no correction shows early.
 
 **Overlooking a child whom no adult can account for always fails the round.**
 - Proved: a round passes exactly when every such child has Alarm, and at least four lines in five are right, which for twins is both. It's recorded once, with that result.
@@ -92,7 +92,7 @@ It's also proved that Start over asks before it wipes the card. The rest of the 
 - Another rule explains a missed alarm only if it leads to the very call that you made. The rule that a pair of twins tests takes the blame only if they confirm it.
 - The missing child's own twins confirm the confusion if the other twin is right, and the missing one has a U. Otherwise a missed alarm there leaves the rule Suspected, or Confused if it already was.
 - One line of a register can fit two mistaken rules, so the wrong one may be Suspected. Twins are dealt so as to tell their rule from each of the others.
-- If the browser has stored a pair of twins and has no room for their hint, the hint counts but isn't shown.
+- If the browser has stored a round and has no room for its hint, the hint counts but isn't shown. That goes for a register as for twins. A browser that has stored nothing still gives hints.
 - A mistake that can't matter at your school leaves the course, as when every reason excuses.
 - The five codes are fixed, medical reasons always excuse, and the term has no holidays. The rules are an invented school's, and aren't safeguarding guidance.
 

@@ -70,7 +70,7 @@ view Sitting(progress: Course) {
             <p class="hint">{words}</p>
           } else if @round.hints.has(@cursor) {
             <p class="held-back">
-              "A hint on twins has to be saved first. Make some room in this browser's storage, and ask again."
+              "A hint has to be saved first. Make some room in this browser's storage, and ask again."
             </p>
           }
         </div>

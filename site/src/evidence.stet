@@ -78,9 +78,9 @@ pub fn for_call(school: School, papers: Papers) -> Text {
   }
 }
 
-// `stored` is the round that a reload would find, which lags behind if the last save failed.
-pub fn hint(round: Round, stored: Round, spot: Spot) -> Text? {
-  // A hint has no words until it's on the round's record, and a reload can't turn it into a star.
+// `stored` is the round in the browser's storage, which lags behind if the last save failed.
+pub fn hint(round: Round, stored: Round?, spot: Spot) -> Text? {
+  // A hint has no words until it's recorded, so a reload can't turn it into a star or a pass.
   claim (result is not none) == (round.hints.has(spot) and not is_unhinted_copy(stored, round))
 
   if not round.hints.has(spot) or is_unhinted_copy(stored, round) { return none }
@@ -92,9 +92,9 @@ pub fn hint(round: Round, stored: Round, spot: Spot) -> Text? {
   }
 }
 
-// Whether `stored` has this round's twins, with no hint on record.
-fn is_unhinted_copy(stored: Round, round: Round) -> Bool {
-  stored.kind != :register and stored.cases == round.cases and stored.hints.is_empty()
+// Whether `stored` has this round's cases, with no hint on record.
+fn is_unhinted_copy(stored: Round?, round: Round) -> Bool {
+  stored is some(saved) and saved.cases == round.cases and saved.hints.is_empty()
 }
 
 pub fn minutes(count: Int) -> Text { count.with_noun("minute", "minutes") }

@@ -21,7 +21,7 @@ pub live rules = @saved.value.round.school
 // what a reload would find.
 live stored = storage.slot("course", first_course())
 
-pub live stored_round = @stored.value.round
+pub live stored_round = @stored.found?.round
 
 // A frozen tab misses what another saves. Returns whether the round that it showed has gone.
 pub fn catch_up() -> Bool {
