@@ -1,0 +1,67 @@
+// The call about lateness, at a school that makes it.
+import test_tabs { BrowserTab, css, open_tab }
+import ./clerk { finish_course, on_card, practice, score, standing, type_lines, work_round }
+import ./reader { Policy, read_folder }
+
+with test_tabs
+
+const late_rule = "A late mark means a call"
+const late_belief = "a child who's only late needs no call"
+const ready = "None at all. Ready for the real register."
+
+const calling = Policy { calls_about_lates: true }
+
+fn flip_setting(tab: BrowserTab) {
+  for control in ["School rules", "Call home about lateness", "Save rules"] { tab.click(control) }
+}
+
+// Hands in a round that's right, but for No call on each line that has an L and no U. Returns false
+// if there was no such line.
+fn spare_latecomers(tab: BrowserTab) -> Bool {
+  var has_spared = false
+  for _ in 0..tab.count(css(".pupil")) {
+    answer = read_folder(tab, calling)
+    is_only_late = answer.contains("L") and not answer.contains("U")
+    type_lines(tab, [if is_only_late { answer.replace("C", "N") } else { answer }])
+    if is_only_late { has_spared = true }
+  }
+
+  tab.click("Hand in")
+  has_spared
+}
+
+test "switching the call on takes ready away, until its twins are learned" {
+  set_time_limit(5m)
+  tab = open_tab("/")
+  finish_course(tab)
+  flip_setting(tab)
+  expect on_card(tab, ".confusions p") != [ready]
+  expect (standing(tab, late_rule), on_card(tab, ".stats dd")[0]) == ("Untested", "14 of 15")
+
+  practice(tab, late_rule)
+  work_round(tab, calling)
+  expect tab.has_text(css(".lesson"), "{late_rule}.") and tab.is_visible(css(".farewell"))
+  expect on_card(tab, ".stats dd")[0] == "15 of 15" and on_card(tab, ".confusions p") == [ready]
+
+  flip_setting(tab)
+  expect standing(tab, late_rule) == "Not at this school"
+  expect on_card(tab, ".stats dd")[0] == "14 of 14" and on_card(tab, ".confusions p") == [ready]
+  flip_setting(tab)
+  expect standing(tab, late_rule) == "Untested" and on_card(tab, ".confusions p") != [ready]
+}
+
+test "a clerk who never calls about a late child is suspected of just that, and twins confirm it" {
+  set_time_limit(5m)
+  tab = open_tab("/")
+  flip_setting(tab)
+  finish_course(tab, calling)
+  while not spare_latecomers(tab) { tab.click("Next register") }
+
+  expect on_card(tab, ".confusions p") == ["May think that {late_belief}."]
+  tab.click("Next: twin cases")
+  expect spare_latecomers(tab)
+  expect score(tab) == "1 of 2 lines right. You need 2. Failed"
+  expect standing(tab, late_rule) == "Confused"
+  expect on_card(tab, ".confusions p") == ["Thinks that {late_belief}."]
+  expect on_card(tab, ".stats dd")[0] == "14 of 15"
+}
