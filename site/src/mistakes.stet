@@ -58,6 +58,14 @@ pub fn Mistake.rule_differs(self, a: School, b: School) -> Bool {
   }
 }
 
+// Under the same bells, no setting can change a right marking without changing a rule on the card.
+// This stops being true if School gets a setting that has no Mistake.
+pub proof fn every_setting_has_a_rule(a: School, b: School, papers: Papers) {
+  require a.bells == b.bells and papers.fit(a)
+  require every mistake: Mistake { not mistake.rule_differs(a, b) }
+  claim right_marking(a, papers) == right_marking(b, papers)
+}
+
 // The mistakes that a clerk at this stage can be drilled on.
 pub fn syllabus(school: School, stage: Stage) -> List<Mistake> {
   claim never panics
