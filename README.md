@@ -11,21 +11,17 @@ It's a web page with no server, and keeps your progress in the browser. It's wri
 
 A host should serve it at the top of a site, and answer /report and /rules with index.html.
 
-## Open questions for the owner
-
-- **Should "Call home about lateness" be a rule to learn?** None of the fourteen is about it. Switching it on reopens no star, and a clerk who then never calls about a late child gets "I can't see a pattern", and stays ready.
-- **Should a school that ends by noon, or starts at noon or later, drill "Lunch divides the day"?** The card says "Not at this school", though its notes still say "morning" and "afternoon".
-- **Are there enough different twins?** At Larkfield, "A missing child can't wait" has five pairs, and "Lunch divides the day" has two but for the note's reason. A pair never follows itself, but one that was hinted can come back later and earn the star.
-
 ## Using it
 
 - **Desk.** Read a child's folder, and mark each period **P**resent, **L**ate, **T**rip, **E**xcused or **U**nexcused. Then choose **N**o call, **C**all home or **A**larm. Press a stamp or type its letter. D repeats a code along the line, H gives a hint, the arrows move and Backspace erases. The handbook has every rule, and doesn't count as a hint.
-- **Report card.** It shows where you stand on fourteen mistaken rules, and lets you practice any that you've reached.
+- **Report card.** It shows where you stand on fifteen mistaken rules, of which Larkfield has fourteen, and lets you practice any that you've reached.
 - **School rules.** Set the bells (4 to 10 periods), lunch, the grace, when a register closes, the deadline for notes, the reasons that excuse, and whether lateness gets a call. If another tab has saved rules since you opened the form, saving asks before it replaces them.
 
-A register passes with four of its five lines wholly right. Up to three pairs of twins follow it, for your suspected mistakes first and then as spot checks. With every star so far and a standing pass, you move up a stage: slips and notes, bells and trips, half days, and belated notes. With both at the last stage, you're ready. With no errors, that takes 8 registers and 14 pairs of twins.
+A register passes with four of its five lines wholly right. Up to three pairs of twins follow it, for your suspected mistakes first and then as spot checks. With every star so far and a standing pass, you move up a stage: slips and notes, bells and trips, half days, and belated notes. With both at the last stage, you're ready. With no errors, that takes 8 registers and 14 pairs of twins at Larkfield.
 
 A register that passes with no hint gives you the pass for this stage, and any failed register cancels it. Twins and changes to the school's rules do neither. A register that passes with a hint says Passed, and counts in "Registers passed", but it's only practice: it neither gives the pass nor cancels it. When only the pass is lacking, the red pen and the card both say so.
+
+"A late mark means a call" is a rule of stage 2 at a school that calls about lateness, and is "Not at this school" elsewhere. Its believer gives No call to a line that has an L and no U. Changing that setting reopens its star.
 
 Overlook a missing child, on a register or on twins, and the red pen suspects "A missing child can't wait", whatever else you wrote on that line. The one exception is when another mistaken rule that it names explains the missed alarm, and so takes the blame. A suspected rule loses its star, and is listed under "Confusions that remain". After a register that casts suspicion on this one, its twins come first. On those twins, No call for the missing child confirms the confusion just as Call home does. You earn the star back in the usual way.
 
@@ -76,7 +72,12 @@ No proof covers what's drawn, which button makes which call, or the browser's st
 - Proved: once no twins are due, the next round moves you up one stage exactly when you hold the pass at this one and have learned every rule so far. The course is complete exactly when that's true of the last stage.
 - Proved: while there's a rule to learn, one to three pairs of twins follow each register, and there's always a next round. A rule leaves your course only if no papers at your school could show up its mistake, as the page models it. That model has nobody divide the day at noon unless noon falls within it.
 - Proved: changing the rules takes the star from each rule that's found to have changed, and alters no other standing.
-- Only tested: finding which rules have changed, and that "The register is yours" and "Ready for the real register" show only when the course is complete.
+- Proved: under the same bells, any change of settings that alters a right marking is found to have changed some rule.
+- Only tested: that it's the right rule, and that "The register is yours" and "Ready for the real register" show only when the course is complete.
+
+**At a school that calls about lateness, you're never called ready until you've learned that rule from its twins.**
+- Proved: the course isn't complete there without its star, which comes only from its twins, as every star does. Switching the setting on or off takes the star away.
+- Only tested: that a clerk who skips just those calls is suspected of this rule and no other.
 
 **Saved progress keeps these rules too.**
 - Checked each time that it's read: the school's rules make sense, the papers and the marks fit its bells, twins differ in one fact, and any twins on the desk or due are for a rule that you've reached. The page is proved to keep all of that. A save that breaks it is set aside under "course.unread", and the course starts afresh.
@@ -95,6 +96,14 @@ It's also proved that Start over asks before it wipes the card. The rest of the 
 - If the browser has stored a round and has no room for its hint, the hint counts but isn't shown. That goes for a register as for twins. A browser that has stored nothing still gives hints.
 - A mistake that can't matter at your school leaves the course, as when every reason excuses.
 - The five codes are fixed, medical reasons always excuse, and the term has no holidays. The rules are an invented school's, and aren't safeguarding guidance.
+
+## Limits
+
+- A school day that doesn't span noon doesn't drill "Lunch divides the day", though its notes still say "morning" and "afternoon".
+- Some rules have only two to five different pairs. A pair never follows itself, but an older one may come back, even if it was hinted, and earn the star.
+- Stage 1 has late slips, so a missed call about lateness is corrected there too. The red pen names its rule only from stage 2.
+- If the browser can't save, a reload goes back to the last save, and so forgets any round that was handed in since, failed or not.
+- A course that an earlier page saved keeps its stars, its stage and its pass, even if that pass had hints or a failed register has followed it.
 
 ## The code
 

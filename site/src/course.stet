@@ -180,6 +180,8 @@ pub fn Course.is_complete(self) -> Bool {
     if result and mistake.matters_at(@round.school) { @card.standing(mistake) == :learned }
   }
 
+  claim if result and @round.school.calls_about_lates { @card.has_learned(:late_needs_no_call) }
+
   @stage == :belated and @has_cleared_stage()
 }
 
@@ -428,6 +430,11 @@ pub fn Course.change_school(edit self, school: School, seed: Int) {
   claim @round.school == school and @stage == old @stage
   claim @round.kind == :register and is_untouched(@round)
   claim never panics
+
+  // A star for the call about lateness never outlasts a change to that setting.
+  claim if school.calls_about_lates != old @round.school.calls_about_lates {
+    not @card.has_learned(:late_needs_no_call)
+  }
 
   // Nothing else on the card changes, so editing the rules can't wipe out a confusion.
   claim every mistake: Mistake {

@@ -1,7 +1,7 @@
 import random
 import ./calendar { Hours, at }
 import ./card { Standing }
-import ./helpers { answered, noted, random_school, rolls, sprawling_school }
+import ./helpers { answered, noted, random_school, rolls, sprawling_school, strict_school }
 import ./mistakes { mistaken_marking }
 import ./pen { Stroke }
 import ./school { Reason, larkfield }
@@ -37,7 +37,7 @@ test "a perfect clerk finishes in eight registers and fourteen pairs of twins" {
 
 test "the course can be finished at any school, and goes on afterward" (seed: u16) {
   var course = Course(each(random_school(seed), sprawling_school(seed)), seed)
-  for step in 0..24 {
+  for step in 0..26 {
     course.deal_next(step + seed)
     sit(edit course)
   }
@@ -46,12 +46,13 @@ test "the course can be finished at any school, and goes on afterward" (seed: u1
 }
 
 test "a mistaken rule is found, holds the clerk back, and returns until it's unlearned" {
-  belief = Mistake.all[each(0..14)]
-  var course = Course(larkfield(), 1)
+  (school, belief) = (each(larkfield(), strict_school()), Mistake.all[each(0..15)])
+  if not belief.matters_at(school) { return }
+  var course = Course(school, 1)
   for seed in 0..50 {
     course.deal_next(seed)
     if course.round.kind == :register and course.card.standing(belief) == :confirmed {
-      expect course.round.cases.any(case => is_trap_for(belief, larkfield(), case.papers))
+      expect course.round.cases.any(case => is_trap_for(belief, school, case.papers))
     }
 
     sit(edit course, belief)
@@ -149,6 +150,7 @@ test "changing a rule reopens just what was learned about it" {
 test "each setting reopens its own rules" {
   (school, reopened) = each(
     (School { ..larkfield(), closes_after: 20 }, "register_never_closes"),
+    (strict_school(), "late_needs_no_call"),
     (School { ..larkfield(), morning_periods: 2 }, "half_ends_at_noon"),
     (School { ..larkfield(), also_accepts: [:funeral] }, "any_reason_will_do"),
     (School { ..larkfield(), also_accepts: [:festival, :funeral] }, ""),

@@ -1,6 +1,8 @@
 import ./calendar { Hours, at }
 import ./dealer { deal_register, deal_twins }
-import ./helpers { answered, letters, noted, random_school, rolls, sprawling_school, write_line }
+import ./helpers {
+  answered, letters, noted, random_school, rolls, sprawling_school, strict_school, write_line,
+}
 import ./inventor { Inventor }
 import ./papers { Papers }
 import ./school { larkfield }
@@ -31,6 +33,21 @@ test "a wrong call isn't blamed on a rule that the clerk's own marks rule out" {
   expect suspects([Papers { ..rolls("x/////"), slip: at(9, 0) }], ["LPPPPP C"]) == []
 }
 
+test "a missed call is blamed on lateness only if the clerk wrote an L and no U" {
+  (marks, written, expected) = each(
+    ("x/////", "LPPPPP N", "late_needs_no_call"),
+    ("x/////", "LPPPPP A", ""),
+    ("x/////", "TPPPPP N", ""),
+    ("x/////", "LPPUPP N", ""),
+    ("x/////", "PPPPPP N", ""),
+    ("x//x//", "LPPUPP N", "back_means_fine"),
+    ("x//x//", "LPPEPP N", ""),
+  )
+  papers = Papers { ..rolls(marks), slip: at(9, 0) }
+  round = answered([papers], [written], school: strict_school())
+  expect suspicions(round, :belated).map(it => it.mistake.name).join(" ") == expected
+}
+
 test "different errors on the same papers point to different rules" {
   too_late = Papers { ..rolls("x/////"), slip: at(9, 30) }
   expect suspects([dentist()], ["EEEEEE N"]) == [:note_covers_day]
@@ -42,9 +59,10 @@ test "different errors on the same papers point to different rules" {
 }
 
 test "a clerk who holds just one mistaken rule is suspected of that one" {
-  mistake = Mistake.all[each(0..14)]
+  (school, mistake) = (each(larkfield(), strict_school()), Mistake.all[each(0..15)])
+  if not mistake.matters_at(school) { return }
   for seed in 0..25 {
-    var make = Inventor(larkfield(), 20, seed)
+    var make = Inventor(school, 20, seed)
     round = marked_by_believer(deal_register(edit make, :belated, [mistake]), mistake)
     expect suspicions(round, :belated).map(it => it.mistake) == [mistake]
   }

@@ -23,10 +23,10 @@ pub fn letters(marking: Marking) -> Text {
   "{marking.codes.map(code => code.letter).join("")} {marking.call.letter}"
 }
 
-// A blank round at Larkfield School.
-pub fn round_of(bundles: [Papers], kind: Kind = :register) -> Round {
+// A blank round.
+pub fn round_of(bundles: [Papers], kind: Kind = :register, school: School = larkfield()) -> Round {
   pupil = Pupil { given: "Ada", family: "Lam" }
-  Round(larkfield(), monday, kind, bundles.map(papers => Case { pupil, papers }))
+  Round(school, monday, kind, bundles.map(papers => Case { pupil, papers }))
 }
 
 // Fills in a line from letters such as "ULPPPP C".
@@ -39,12 +39,20 @@ pub fn write_line(edit round: Round, line: Int, written: Str) {
   round.write_call(line, Call.all.first_where(call => written.ends_with(call.letter)))
 }
 
-pub fn answered(bundles: [Papers], lines: [Str], kind: Kind = :register) -> Round {
-  var round = round_of(bundles, kind)
+pub fn answered(
+  bundles: [Papers],
+  lines: [Str],
+  kind: Kind = :register,
+  school: School = larkfield(),
+) -> Round {
+  var round = round_of(bundles, kind, school)
   for line, written in lines { write_line(edit round, line, written) }
 
   round
 }
+
+// Larkfield, but with a call about lateness, so that every rule matters.
+pub fn strict_school() -> School { School { ..larkfield(), calls_about_lates: true } }
 
 // A school with any settings that the page accepts, which leans toward the ends of their ranges.
 pub fn random_school(seed: Int) -> School {

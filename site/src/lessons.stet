@@ -13,6 +13,7 @@ pub table title(mistake: Mistake) -> Str {
   :register_never_closes => "The register closes"
   :roll_beats_trip       => "A trip isn't an absence"
   :list_is_head_count    => "Listed isn't counted"
+  :late_needs_no_call    => "A late mark means a call"
   :half_is_whole         => "Half a day is only half"
   :half_ends_at_noon     => "Lunch divides the day"
   :note_beats_roll       => "A tick beats a note"
@@ -31,6 +32,7 @@ pub table belief(mistake: Mistake) -> Str {
   :register_never_closes => "arriving at any point in a period is just late"
   :roll_beats_trip       => "a cross on the roll outranks a trip's head count"
   :list_is_head_count    => "a name on a trip list proves that the child went"
+  :late_needs_no_call    => "a child who's only late needs no call"
   :half_is_whole         => "a note for half the day excuses all of it"
   :half_ends_at_noon     => "the morning ends at twelve o'clock"
   :note_beats_roll       => "a parent's note outranks a teacher's tick"
@@ -49,6 +51,7 @@ pub fn lesson(mistake: Mistake, school: School) -> Text {
     :register_never_closes => "Late has a limit. More than {minutes(school.closes_after)} after the bell, the period is an absence, slip or no slip."
     :roll_beats_trip => "Of course the teacher put a cross: the child was on the coach. Once the leader has counted them, the trip's periods are T."
     :list_is_head_count => "A list is only a plan. If the leader didn't count them, each teacher thinks that the other one has them. Look for the tick."
+    :late_needs_no_call => "They got here in the end, but this school tells the family. An L on the line means a call home, even when there's no U."
     :half_is_whole => "A half-day note stops at lunch. A cross on the other side of lunch needs an explanation of its own."
     :half_ends_at_noon => "Go by the bells. Our morning runs to the end of period {school.morning_periods}, at {clock_time(school.lunch().from)}, and the afternoon is what's left."
     :note_beats_roll => "A note says what a parent expected, and a tick says what a teacher saw. If they were in the room, they were present."

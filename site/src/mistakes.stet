@@ -24,6 +24,7 @@ pub table Mistake       | stage: Stage {
   register_never_closes | :trips
   roll_beats_trip       | :trips
   list_is_head_count    | :trips
+  late_needs_no_call    | :trips
   half_is_whole         | :half_days
   half_ends_at_noon     | :half_days
   note_beats_roll       | :half_days
@@ -40,6 +41,7 @@ pub fn Mistake.is_open_at(self, stage: Stage) -> Bool { Int(@stage) <= Int(stage
 pub fn Mistake.matters_at(self, school: School) -> Bool {
   match self {
     :register_never_closes => school.bells.any(bell => bell.length() > school.closes_after + 1)
+    :late_needs_no_call => school.calls_about_lates
     :half_ends_at_noon => noon_misleads(school, :morning) or noon_misleads(school, :afternoon)
     :any_reason_will_do => Reason.all.any(reason => not school.accepts(reason))
     else => true
@@ -51,6 +53,7 @@ pub fn Mistake.rule_differs(self, a: School, b: School) -> Bool {
   match self {
     :any_slip_is_late => a.grace != b.grace
     :register_never_closes => a.closes_after != b.closes_after
+    :late_needs_no_call => a.calls_about_lates != b.calls_about_lates
     :half_ends_at_noon => a.lunch() != b.lunch()
     :deadline_ignored | :weekends_count => a.note_days != b.note_days
     :any_reason_will_do => Reason.all.any(reason => a.accepts(reason) != b.accepts(reason))
@@ -114,6 +117,9 @@ pub fn mistaken_marking(mistake: Mistake, school: School, papers: Papers) -> Mar
   if mistake == :back_means_fine and is_back and marking.codes.has(:unexcused) {
     marking.call = :no_call
   }
+
+  is_only_late = marking.codes.has(:late) and not marking.codes.has(:unexcused)
+  if mistake == :late_needs_no_call and is_only_late { marking.call = :no_call }
 
   marking
 }

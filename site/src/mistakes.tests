@@ -1,12 +1,12 @@
 import ./calendar { at }
-import ./helpers { letters, noted, rolls }
+import ./helpers { letters, noted, rolls, strict_school }
 import ./papers { Trip }
 import ./school { larkfield }
 
 // The right marking, and then the mistaken one.
-fn compared(mistake: Mistake, papers: Papers) -> Text {
-  right = letters(right_marking(larkfield(), papers))
-  "{right} -> {letters(mistaken_marking(mistake, larkfield(), papers))}"
+fn compared(mistake: Mistake, papers: Papers, school: School = larkfield()) -> Text {
+  right = letters(right_marking(school, papers))
+  "{right} -> {letters(mistaken_marking(mistake, school, papers))}"
 }
 
 fn stamped(hour: Int, minute: Int) -> Papers {
@@ -28,6 +28,16 @@ test "mistakes about slips, trips and calls" {
   expect compared(:back_means_fine, rolls("//x///")) == "PPUPPP C -> PPUPPP N"
 }
 
+test "the mistake about lateness spares only a line that has an L and no U" {
+  (marks, expected) = each(
+    ("x/////", "LPPPPP C -> LPPPPP N"),
+    ("x//x//", "LPPUPP C -> LPPUPP C"),
+    ("x////x", "LPPPPU A -> LPPPPU A"),
+  )
+  papers = Papers { ..rolls(marks), slip: at(9, 0) }
+  expect compared(:late_needs_no_call, papers, strict_school()) == expected
+}
+
 test "mistakes about notes" {
   visit = Span.between(Hours { from: at(9, 0), to: at(10, 0) })
   expect compared(:note_covers_day, noted("xxxxxx", visit)) == "EEUUUU A -> EEEEEE N"
@@ -44,12 +54,13 @@ test "mistakes about notes" {
 }
 
 test "no mistake troubles a child who was in all day" {
-  expect compared(Mistake.all[each(0..14)], rolls("//////")) == "PPPPPP N -> PPPPPP N"
+  expect compared(Mistake.all[each(0..15)], rolls("//////")) == "PPPPPP N -> PPPPPP N"
 }
 
 test "a school's rules can make a mistake harmless" {
-  expect Mistake.all.all(mistake => mistake.matters_at(larkfield()))
+  expect Mistake.all.all(mistake => mistake.matters_at(strict_school()))
+  expect Mistake.all.filter(mistake => not mistake.matters_at(larkfield())) == [:late_needs_no_call]
   lenient = School { ..larkfield(), closes_after: 90, morning_periods: 3, also_accepts: Reason.all }
   expect Mistake.all.filter(mistake => not mistake.matters_at(lenient))
-    == [:register_never_closes, :half_ends_at_noon, :any_reason_will_do]
+    == [:register_never_closes, :late_needs_no_call, :half_ends_at_noon, :any_reason_will_do]
 }

@@ -39,6 +39,19 @@ test "progress that an earlier page saved keeps its star, its marks and its hint
   expect tab.texts(css(".stars small")) == ["1 of 14 rules learned"]
 }
 
+test "an earlier save keeps its stage and pass, and the call about lateness starts Untested" {
+  tab = open_with(
+    earlier_save.join("")
+      .replace(`"calls_about_lates":false`, `"calls_about_lates":true`)
+      .replace(`"basics","has_passed_register":false`, `"trips","has_passed_register":true`)
+  )
+  expect standing(tab, "A late mark means a call") == "Untested"
+  expect tab.texts(css(".stage, .stars small"))
+    == ["Stage 2 of 4 · Bells and trips", "1 of 15 rules learned"]
+  tab.press("p")
+  expect tab.stored(:local, "course")?.contains(`"has_passed_register":true`) == true
+}
+
 test "a saved Not yet stays so, even after more hinted twins" {
   not_yet = `"standings":[["roll_beats_slip","unsettled"],`
   tab = open_with(earlier_save.join("").replace(`"standings":[`, not_yet))

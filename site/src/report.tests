@@ -9,8 +9,9 @@ fn figures(tab: BrowserTab) -> List<Text> { tab.texts(css(".stats dd")) }
 test "a new clerk's card is blank, and only the first stage can be practiced" {
   tab = open_tab("/report")
   expect figures(tab) == ["0 of 14", "None yet", "None yet", "None yet"]
-  expect tab.texts(css(".standing"))
-    == List<Text>.filled(4, "Untested") + List<Text>.filled(10, "Still to come")
+  var standings = List<Text>.filled(4, "Untested") + List<Text>.filled(10, "Still to come")
+  standings.insert(8, "Not at this school")
+  expect tab.texts(css(".standing")) == standings
   expect tab.count(css("td button")) == 4
 }
 

@@ -5,7 +5,9 @@ import ./inventor { Inventor }
 import ./mistakes { Mistake, noon_misleads, split_at_noon }
 import ./papers { Note, Papers, Span }
 import ./school { Reason, School }
-import ./twinning { missed_end, misled_period, shown_by_alarm, shown_by_call_home, shown_by_code }
+import ./twinning {
+  missed_end, misled_period, shown_by_alarm, shown_by_call_home, shown_by_code, shown_by_late_call,
+}
 import ./twins { are_twins }
 
 // The mistaken rule happens to get `plain` right, and gets `trap` wrong.
@@ -25,6 +27,7 @@ pub fn propose(edit make: Inventor, mistake: Mistake) -> Pair {
     :register_never_closes => just_too_late(edit make)
     :roll_beats_trip => outing(edit make, is_trap_counted: true)
     :list_is_head_count => outing(edit make, is_trap_counted: false)
+    :late_needs_no_call => only_late(edit make)
     :half_is_whole => overstayed_half_day(edit make)
     :half_ends_at_noon => away_at_noon(edit make)
     :note_beats_roll => came_after_all(edit make)
@@ -173,6 +176,30 @@ fn outing(edit make: Inventor, is_trap_counted: Bool) -> Pair {
   }
 
   proof shown_by_code(mistake, make.school, pair, :head_count, first)
+  pair
+}
+
+// An appointment excuses any periods before the stamp, so that neither twin has a U to call about.
+fn only_late(edit make: Inventor) -> Pair {
+  proved require Mistake.late_needs_no_call.matters_at(make.school)
+  claim never panics
+  claim are_twins(:late_needs_no_call, make.school, result)
+
+  period = make.one_of([0, 0, 1, 2])
+  var rolls = make.away(0, if make.rng.chance(0.25) { period - 1 } else { period })
+  if period > 0 {
+    reason = make.one_of([Reason.dentist, :doctor])
+    hours = make.appointment(0, period - 1)
+    rolls.note = make.note(reason, :between(hours))
+  }
+
+  on_time = make.school.bells[period].from + make.rng.between(0, make.school.grace)
+  pair = Pair {
+    plain: Papers { ..rolls, slip: on_time },
+    trap: Papers { ..rolls, slip: make.late_stamp(period) },
+  }
+
+  proof shown_by_late_call(make.school, pair, :slip, period)
   pair
 }
 

@@ -32,7 +32,7 @@ proof fn are_marked_alike(school: School, a: Papers, b: Papers) {
 
 // Misreading changes nothing for the plain twin, and changes this period's code for the trap.
 pub proof fn shown_by_code(mistake: Mistake, school: School, pair: Pair, fact: Fact, period: Int) {
-  require mistake is not :missing_can_wait | :back_means_fine
+  require mistake is not :missing_can_wait | :back_means_fine | :late_needs_no_call
   require can_misread(mistake, school, pair.plain) and can_misread(mistake, school, pair.trap)
   require differ_only_in(fact, school, pair)
   require 0 <= period < school.periods()
@@ -66,6 +66,21 @@ pub proof fn shown_by_call_home(school: School, pair: Pair, fact: Fact, period: 
   one_difference_is_one_fact(pair.plain, pair.trap, fact)
   prove not right_marking(school, pair.plain).codes.has(:unexcused)
   prove right_marking(school, pair.trap).codes[school.periods() - 1].was_seen
+}
+
+// Just the trap has an L, in this period, and it has no U.
+pub proof fn shown_by_late_call(school: School, pair: Pair, fact: Fact, period: Int) {
+  require school.calls_about_lates and differ_only_in(fact, school, pair)
+  require 0 <= period < school.periods()
+  require code_in(period, school, pair.trap) == :late
+  require every other in 0..school.periods() { code_in(other, school, pair.trap) != :unexcused }
+  require every other in 0..school.periods() { code_in(other, school, pair.plain) != :late }
+  claim are_twins(:late_needs_no_call, school, pair)
+
+  one_difference_is_one_fact(pair.plain, pair.trap, fact)
+  prove not right_marking(school, pair.plain).codes.has(:late)
+  prove right_marking(school, pair.trap).codes[period] == :late
+  prove not right_marking(school, pair.trap).codes.has(:unexcused)
 }
 
 // The dealer may put either twin first.
