@@ -129,6 +129,14 @@ test "keys work straight after coming back to the desk" {
   expect written(tab, 1) == "E"
 }
 
+test "keys still work after clicking Desk while on the desk" {
+  tab = open_tab("/")
+  tab.press("e")
+  tab.click("Desk")
+  tab.press("e")
+  expect written(tab, 1) == "E E"
+}
+
 test "a double click on Hand in doesn't skip the red pen, and the next round starts at the top" {
   tab = open_tab("/")
   tab.resize(390, 500)
