@@ -137,6 +137,19 @@ test "keys still work after clicking Desk while on the desk" {
   expect written(tab, 1) == "E E"
 }
 
+// Handing in too soon raises a toast, which has a button of its own.
+test "whatever is clicked, if the desk is still showing then a key writes in the chosen box" {
+  tab = open_tab("/")
+  for control in ["Hand in", "Nia, period 3: blank"] { tab.click(control) }
+
+  links = tab.texts(css(".office > header a"))
+  targets = links + ["Dismiss", "Hint", "Ditto", css("h1"), css(".folder h2"), css(".desk-card h2")]
+  tab.click(targets[each(0..targets.size)])
+  if tab.address() != "/" { return }
+  tab.press("e")
+  expect tab.is_visible("Nia, period 3: E")
+}
+
 test "a double click on Hand in doesn't skip the red pen, and the next round starts at the top" {
   tab = open_tab("/")
   tab.resize(390, 500)
