@@ -55,7 +55,7 @@ view Sitting(progress: Course) {
     Window.focus(if is_just_filled { "hand-in" } else { register.box_id(@cursor) })
   }
 
-  <main class="desk" tabindex="-1" autofocus on.keydown={press(event)}>
+  <main id="desk" class="desk" tabindex="-1" autofocus on.keydown={press(event)}>
     <Briefing progress={progress}/>
     <section class="book">
       <header>
