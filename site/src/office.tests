@@ -1,5 +1,5 @@
 // What the page makes of the progress that it finds saved in the browser.
-import test_tabs { BrowserTab, css, open_tab }
+import test_tabs { BrowserTab, css, open_tab, wait }
 import ./clerk { first_answers_but, standing, type_lines, work_round, written }
 
 with test_tabs
@@ -79,6 +79,41 @@ test "a save whose round couldn't have been dealt is set aside" {
   )
   tab = open_with(earlier_save.join("").replace(was, now))
   expect tab.texts(css(".stars small")) == ["0 of 14 rules learned"]
+}
+
+const unread_notice =
+  "Your saved progress and your school's rules couldn't be read, so the course has started afresh."
+
+test "a save that can't be read is set aside, with a notice that can be dismissed" {
+  tab = open_tab("/")
+  expect not tab.is_visible(unread_notice)
+  clerk.hand_in(tab, clerk.first_answers)
+  whole = tab.stored(:local, "course") else panic("nothing was saved")
+  tab.store(:local, "course", whole[..200], is_heard: false)
+  tab.reload()
+  expect tab.is_visible("35 boxes to go") and tab.is_visible(unread_notice)
+
+  tab.click("Dismiss")
+  tab.press("e")
+  expect not tab.is_visible(unread_notice)
+  tab.reload()
+  expect written(tab, 1) == "E" and not tab.is_visible(unread_notice)
+  expect tab.stored(:local, "course.unread") == whole[..200]
+}
+
+test "that notice outlasts time, saves, other screens and other toasts, but not a reload" {
+  tab = open_with("\{")
+  tab.press("e")
+  for _ in 0..4 { tab.click("Hand in") }
+
+  for screen in ["Report card", "School rules", "Desk"] {
+    tab.click(screen)
+    wait(1h)
+    expect tab.count(css(".toast", text: unread_notice)) == 1
+  }
+
+  tab.reload()
+  expect not tab.is_visible(unread_notice)
 }
 
 // Practices twins in one tab, with the same desk open in another.
