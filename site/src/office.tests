@@ -247,21 +247,48 @@ test "starting over keeps the school's rules" {
   expect tab.texts(css(".desk-card b")) == ["9 minutes", "25 minutes", "3 school days"]
 }
 
-// A frozen tab doesn't hear of a save. The controls lead to each of office.stet's calls that save.
-test "nothing that's done in a stale tab loses newer rules without asking" {
-  (address, controls) = each(
-    ("/", "Present"),
-    ("/", "Hint"),
-    ("/", "Hand in"),
-    ("/", "Next: twin cases"),
-    ("/report", "Practice: A late slip beats the roll"),
-    ("/report", "Start over, Wipe it"),
-    ("/rules", "Add a period, Save rules"),
-  )
+// An address, and the controls there that lead to one of office.stet's calls that save.
+const ways_to_save: List<(Text, Text)> = [
+  ("/", "Present"),
+  ("/", "Hint"),
+  ("/", "Hand in"),
+  ("/", "Next: twin cases"),
+  ("/report", "Practice: A late slip beats the roll"),
+  ("/report", "Start over, Wipe it"),
+  ("/rules", "Add a period, Save rules"),
+]
+
+// A tab that has saved something, and in which these controls can be pressed.
+fn about_to_save(address: Str, controls: Str) -> BrowserTab {
   tab = open_tab("/")
   tab.click("Hint")
   if controls.starts_with("Next") { work_round(tab) }
   tab.visit(address)
+  tab
+}
+
+test "however a tab comes upon a save that it can't read, it says so once" {
+  (address, controls) = ways_to_save[each(0..ways_to_save.size)]
+  found_by = each("reloading", "hearing", "saving")
+  tab = about_to_save(address, controls)
+  expect not tab.is_visible(unread_notice)
+  tab.store(:local, "course", "\{", is_heard: found_by == "hearing")
+  if found_by == "reloading" { tab.reload() }
+  if found_by == "saving" {
+    for control in controls.split_text(", ") { tab.click(control) }
+  }
+
+  expect tab.count(css(".toast", text: unread_notice)) == 1
+  tab.click("Desk")
+  tab.click("Hint")
+  expect tab.count(css(".toast", text: unread_notice)) == 1
+  expect tab.stored(:local, "course.unread") == "\{"
+}
+
+// A frozen tab doesn't hear of a save.
+test "nothing that's done in a stale tab loses newer rules without asking" {
+  (address, controls) = ways_to_save[each(0..ways_to_save.size)]
+  tab = about_to_save(address, controls)
   newer = tab.stored(:local, "course")?.replace(`"grace":5`, `"grace":9`)
   tab.store(:local, "course", newer, is_heard: each(true, false))
   for control in controls.split_text(", ") { tab.click(control) }
