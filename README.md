@@ -17,6 +17,8 @@ A host should serve it at the top of a site, and answer /report and /rules with 
 - **Report card.** It shows where you stand on fifteen mistaken rules, of which Larkfield has fourteen, and lets you practice any that you've reached.
 - **School rules.** Set the bells (4 to 10 periods), lunch, the grace, when a register closes, the deadline for notes, the reasons that excuse, and whether lateness gets a call. If another tab has saved rules since you opened the form, saving asks before it replaces them.
 
+If your save can't be read, a notice says that your progress and the school's rules couldn't be read, and that the course has started afresh. It stays up until you dismiss it or reload, and comes back on a reload only if nothing has been saved since. A tab that already has your course open just keeps it.
+
 A register passes with four of its five lines wholly right. Up to three pairs of twins follow it, for your suspected mistakes first and then as spot checks. With every star so far and a standing pass, you move up a stage: slips and notes, bells and trips, half days, and belated notes. With both at the last stage, you're ready. With no errors, that takes 8 registers and 14 pairs of twins at Larkfield.
 
 A register that passes with no hint gives you the pass for this stage, and any failed register cancels it. Twins and changes to the school's rules do neither. A register that passes with a hint says Passed, and counts in "Registers passed", but it's only practice: it neither gives the pass nor cancels it. When only the pass is lacking, the red pen and the card both say so.
@@ -80,8 +82,8 @@ No proof covers what's drawn, which button makes which call, or the browser's st
 - Only tested: that a clerk who skips just those calls is suspected of this rule and no other.
 
 **Saved progress keeps these rules too.**
-- Checked each time that it's read: the school's rules make sense, the papers and the marks fit its bells, twins differ in one fact, and any twins on the desk or due are for a rule that you've reached. The page is proved to keep all of that. A save that breaks it is set aside under "course.unread", and the course starts afresh.
-- Only tested: that whatever the page saves reads back the same, that an earlier page's save still opens, and that a stale tab doesn't touch newer rules or a newer round without asking.
+- Checked each time that it's read: the school's rules make sense, the papers and the marks fit its bells, twins differ in one fact, and any twins on the desk or due are for a rule that you've reached. The page is proved to keep all of that. A save that breaks it, or can't be read, is set aside under "course.unread" when the page next saves, and the course starts afresh.
+- Only tested: that the page then says so, that whatever the page saves reads back the same, that an earlier page's save still opens, and that a stale tab doesn't touch newer rules or a newer round without asking.
 - Not checked: that a save's stars and record were earned. Anyone can edit their own browser's storage.
 
 It's also proved that Start over asks before it wipes the card. The rest of the diagnosis and the pacing, the wording and the report card's totals are only tested.

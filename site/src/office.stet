@@ -1,6 +1,7 @@
 // The course, as it's saved in the browser. Other files change it only through these functions.
 // Each claims which call it makes on the saved course, and that call's claims say what may change.
 import storage
+import widgets/toasts
 import ./course { Course }
 import ./mistakes { Mistake }
 import ./pen { Stroke }
@@ -13,6 +14,18 @@ const first_seed = 5
 fn first_course() -> Course { Course(larkfield(), first_seed) }
 
 live saved = storage.slot("course", first_course())
+
+// The slot sets such a save aside when it next saves. A tab that has already read a course keeps
+// it, and so has nothing to report.
+task report_unreadable_save {
+  run while @saved.is_unreadable and @saved.found is none
+
+  toasts.show(
+    "Your saved progress and your school's rules couldn't be read, so the course has started afresh.",
+    kind: :warning,
+    duration: 0s,
+  )
+}
 
 pub live progress = @saved.value
 pub live rules = @saved.value.round.school

@@ -101,6 +101,12 @@ test "a save that can't be read is set aside, with a notice that can be dismisse
   expect tab.stored(:local, "course.unread") == whole[..200]
 }
 
+test "a tab that has no course yet shows that notice if it hears of a save that it can't read" {
+  tab = open_tab("/")
+  tab.store(:local, "course", "\{")
+  expect tab.is_visible(unread_notice)
+}
+
 test "that notice outlasts time, saves, other screens and other toasts, but not a reload" {
   tab = open_with("\{")
   tab.press("e")
@@ -109,7 +115,7 @@ test "that notice outlasts time, saves, other screens and other toasts, but not 
   for screen in ["Report card", "School rules", "Desk"] {
     tab.click(screen)
     wait(1h)
-    expect tab.count(css(".toast", text: unread_notice)) == 1
+    expect tab.count(css(".toast", showing: unread_notice)) == 1
   }
 
   tab.reload()
@@ -267,21 +273,22 @@ fn about_to_save(address: Str, controls: Str) -> BrowserTab {
   tab
 }
 
-test "however a tab comes upon a save that it can't read, it says so once" {
+test "however a tab comes upon a save that it can't read, it keeps its course or says so, once" {
   (address, controls) = ways_to_save[each(0..ways_to_save.size)]
   found_by = each("reloading", "hearing", "saving")
   tab = about_to_save(address, controls)
-  expect not tab.is_visible(unread_notice)
+  tab.store(:local, "course", tab.stored(:local, "course")?.replace(`"grace":5`, `"grace":9`))
+  if address == "/rules" { tab.reload() }
   tab.store(:local, "course", "\{", is_heard: found_by == "hearing")
   if found_by == "reloading" { tab.reload() }
   if found_by == "saving" {
     for control in controls.split_text(", ") { tab.click(control) }
   }
 
-  expect tab.count(css(".toast", text: unread_notice)) == 1
-  tab.click("Desk")
-  tab.click("Hint")
-  expect tab.count(css(".toast", text: unread_notice)) == 1
+  for control in ["Report card", "Start over", "Wipe it"] { tab.click(control) }
+
+  expect (tab.texts(css(".desk-card b"))[0], tab.count(css(".toast", showing: unread_notice)))
+    == if found_by == "reloading" { ("5 minutes", 1) } else { ("9 minutes", 0) }
   expect tab.stored(:local, "course.unread") == "\{"
 }
 
