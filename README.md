@@ -84,6 +84,7 @@ No proof covers what's drawn, which button makes which call, or the browser's st
 **Saved progress keeps these rules too.**
 - Checked each time that it's read: the school's rules make sense, the papers and the marks fit its bells, twins differ in one fact, and any twins on the desk or due are for a rule that you've reached. The page is proved to keep all of that. A save that breaks it, or can't be read, is set aside under "course.unread" when the page next saves, and the course starts afresh.
 - Only tested: that the page then says so, that whatever the page saves reads back the same, that an earlier page's save still opens, and that a stale tab doesn't touch newer rules or a newer round without asking.
+- Proved: a stamp, a hint or Hand in is skipped only if reading the save again finds another round's seed, and marks, hints and handing in never change a seed. Saving rules is refused only if the saved rules aren't those that it was asked to replace. It's only tested that the form names the rules that it opened with.
 - Not checked: that a save's stars and record were earned. Anyone can edit their own browser's storage.
 
 It's also proved that Start over asks before it wipes the card. The rest of the diagnosis and the pacing, the wording and the report card's totals are only tested.

@@ -60,6 +60,8 @@ pub type Course {
   claim every pub method {
     is_untouched(@round) or every spot in old @round.hints { @round.hints.has(spot) }
   }
+  // The seed changes only when a blank round is dealt, so a new one means that the round has gone.
+  claim every pub method { @seed == old @seed or is_untouched(@round) }
   // A register that passes with no hint gives the pass, and one that fails cancels it. Nothing else
   // touches it, but it doesn't carry over to the next stage.
   claim every pub method {

@@ -38,6 +38,9 @@ pub live stored_round = @stored.found?.round
 
 // A frozen tab misses what another saves. Returns whether the round that it showed has gone.
 pub fn catch_up() -> Bool {
+  // A stamp, a hint and Hand in are skipped when this is true, so it mustn't be at any other time.
+  claim result == (@progress.seed != old @progress.seed)
+
   shown = @progress.seed
   @saved.read_again()
   @stored.read_again()
@@ -83,13 +86,19 @@ pub fn practice(mistake: Mistake) {
 // Returns false, and changes nothing, if another tab has saved other rules than `replaced`.
 pub fn change_school(school: School, replaced: School) -> Bool {
   claim if result { Course.change_school(_, school, _) called }
+  claim result or replace_school(_, school, replaced, _) returned false
 
   seed = fresh_seed()
-  @saved.change(it => {
-    if it.round.school != replaced { return false }
-    it.change_school(school, seed)
-    true
-  })
+  @saved.change(it => replace_school(edit it, school, replaced, seed))
+}
+
+fn replace_school(edit course: Course, school: School, replaced: School, seed: Int) -> Bool {
+  claim result == (old course.round.school == replaced)
+  claim if result { course.round.school == school } else { identical(course, old course) }
+
+  if course.round.school != replaced { return false }
+  course.change_school(school, seed)
+  true
 }
 
 pub fn start_over() {

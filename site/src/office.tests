@@ -337,3 +337,37 @@ test "a frozen tab doesn't touch a round that it hasn't shown, without asking" {
   expect tab.stored(:local, "course") == newer
   expect tab.is_visible(if address == "/" { "0 boxes to go" } else { "Clear it" })
 }
+
+test "a frozen tab that has only missed marks on its own round still writes there" {
+  tab = open_tab("/")
+  tab.press("e")
+  newer = tab.stored(:local, "course")?.replace(`["excused",null,null`, `["excused",null,"trip"`)
+  tab.store(:local, "course", newer, is_heard: false)
+  tab.press("u")
+  expect written(tab, 1) == "E U T"
+}
+
+test "a tab by itself skips nothing after a hundred rounds, and saves ten periods without asking" {
+  tab = open_tab("/")
+  tab.press("e")
+  outcome =
+    `{"kind":"register","right_lines":5,"lines":5,"missing":0,"overlooked":0,"has_passed":true}`
+  record = `"history":[` + List<Text>.filled(101, outcome).join(",")
+  tab.store(:local, "course", tab.stored(:local, "course")?.replace(`"history":[`, record))
+  tab.reload()
+
+  tab.press("e")
+  expect written(tab, 1) == "E E"
+  tab.click("Hint")
+  expect tab.count(css(".hint")) == 1
+  clerk.hand_in(tab, first_answers_but(0, "EEEP N"))
+  expect clerk.score(tab) == "5 of 5 lines right. You need 4. Passed"
+  expect clerk.on_card(tab, ".stats dd")[1] == "102 of 102"
+
+  tab.click("School rules")
+  for _ in 0..4 { tab.click("Add a period") }
+
+  tab.click("Save rules")
+  expect tab.count(css("dialog")) == 0 and tab.count(css(".roll")) == 10
+  expect tab.is_visible("55 boxes to go")
+}
