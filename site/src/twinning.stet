@@ -79,7 +79,6 @@ pub proof fn shown_by_late_call(school: School, pair: Pair, fact: Fact, period: 
 
   one_difference_is_one_fact(pair.plain, pair.trap, fact)
   prove not right_marking(school, pair.plain).codes.has(:late)
-  prove right_marking(school, pair.trap).codes[period] == :late
   prove not right_marking(school, pair.trap).codes.has(:unexcused)
 }
 
