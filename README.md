@@ -1,6 +1,6 @@
 # Marking the Morning Register
 
-A drill for a new school attendance clerk. You reconcile rolls, late slips, parents' notes and trip lists that disagree. The head clerk works out which rule you've misunderstood, tests her hunch with twin cases, and writes you a lesson in red pen.
+A drill for a new school attendance clerk. You reconcile rolls, late slips, parents' notes, trip lists and a sign-out book that disagree. The head clerk works out which rule you've misunderstood, tests her hunch with twin cases, and writes you a lesson in red pen.
 
 It's a web page with no server, and keeps your progress in the browser. It's written in Stet, whose pages are experimental, and has only been tried in Chromium.
 
@@ -13,13 +13,13 @@ A host should serve it at the top of a site, and answer /report and /rules with 
 
 ## Using it
 
-- **Desk.** Read a child's folder, and mark each period **P**resent, **L**ate, **T**rip, **E**xcused or **U**nexcused. Then choose **N**o call, **C**all home or **A**larm. Press a stamp or type its letter. D repeats a code along the line, H gives a hint, the arrows move and Backspace erases. The handbook has every rule, and doesn't count as a hint.
-- **Report card.** It shows where you stand on fifteen mistaken rules, of which Larkfield has fourteen, and lets you practice any that you've reached.
+- **Desk.** Read a child's folder, and mark each period **P**resent, **L**ate, **T**rip, **E**xcused or **U**nexcused. Then choose **N**o call, **C**all home or **A**larm. Press a stamp or type its letter. D repeats a code along the line, H gives a hint, the arrows move and Backspace erases. The handbook has every rule, and doesn't count as a hint. On a phone, the chosen child's line stays at the top of the screen and the stamps at the bottom, while the papers scroll between them.
+- **Report card.** It shows where you stand on eighteen mistaken rules, of which Larkfield has seventeen, and lets you practice any that you've reached.
 - **School rules.** Set the bells (4 to 10 periods), lunch, the grace, when a register closes, the deadline for notes, the reasons that excuse, and whether lateness gets a call. If another tab has saved rules since you opened the form, saving asks before it replaces them.
 
 If your save can't be read, a notice says that your progress and the school's rules couldn't be read, and that the course has started afresh. It stays up until you dismiss it or reload, and comes back on a reload only if nothing has been saved since. A tab that already has your course open just keeps it.
 
-A register passes with four of its five lines wholly right. Up to three pairs of twins follow it, for your suspected mistakes first and then as spot checks. With every star so far and a standing pass, you move up a stage: slips and notes, bells and trips, half days, and belated notes. With both at the last stage, you're ready. With no errors, that takes 8 registers and 14 pairs of twins at Larkfield.
+A register passes with four of its five lines wholly right. Up to three pairs of twins follow it, for your suspected mistakes first and then as spot checks. With every star so far and a standing pass, you move up a stage: slips and notes, bells and trips, half days, belated notes, and comings and goings. With both at the last stage, you're ready. With no errors, that takes 10 registers and 17 pairs of twins at Larkfield.
 
 A register that passes with no hint gives you the pass for this stage, and any failed register cancels it. Twins and changes to the school's rules do neither. A register that passes with a hint says Passed, and counts in "Registers passed", but it's only practice: it neither gives the pass nor cancels it. When only the pass is lacking, the red pen and the card both say so.
 
@@ -28,6 +28,16 @@ A register that passes with no hint gives you the pass for this stage, and any f
 Overlook a missing child, on a register or on twins, and the red pen suspects "A missing child can't wait", whatever else you wrote on that line. The one exception is when another mistaken rule that it names explains the missed alarm, and so takes the blame. A suspected rule loses its star, and is listed under "Confusions that remain". After a register that casts suspicion on this one, its twins come first. On those twins, No call for the missing child confirms the confusion just as Call home does. You earn the star back in the usual way.
 
 A Confused rule stays Confused, and listed, until both of its twins are right with no hint. A Suspected rule stays Suspected, and listed, until its twins confirm the confusion or earn the star. For any other rule, twins that do neither give "Not yet", which isn't listed. There are two exceptions: a learned rule keeps its star if both twins are right with a hint, and overlooking a child on the missing child's own twins makes that rule Suspected.
+
+### The sign-out book
+
+The book appears only at stage 5, where every register has at least two children with an entry, and one of those also has a slip, a note or a trip. An entry has the time out, a reason, the adult who signed, and perhaps a time back. The folder shows it among other children's, with a card that names two contacts. A family name proves nothing. A child signs out after arriving and before the last bell, and is never out during their trip.
+
+- **The marks.** Trips come first, then the book, then slips and rolls. The book settles each period that starts at or after the time out, up to and including the one that the child returns for. The time back settles its period as a late slip would, and the book's other periods are absences. Those are E if a contact signed and the school accepts the reason, and otherwise U unless a note excuses them.
+- **The call.** A contact's signature accounts for the child in the book's periods, even if the reason is refused, and for no later absence. Both times count as the office seeing the child. If someone off the card signed, it's Alarm while the child isn't back, and at least Call home once they are.
+- **The mistakes.** Every school drills "The book beats the roll", "Back in means back in class" and "Only a contact may collect". The mistakes about the grace, the register closing and reasons apply to the book too.
+
+A course that was saved before there was a book keeps its stars, stage, pass and open round. The three new rules start Untested, and being ready needs stage 5's stars and pass.
 
 ## The rules that it keeps
 
