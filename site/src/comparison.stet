@@ -38,6 +38,17 @@ fn describe(fact: Fact, papers: Papers) -> Text {
     } else {
       "not counted"
     }
+    :sign_out | :time_out =>
+      papers.sign_out.map(entry => "signed out at {clock_time(entry.out)}") else "not signed out"
+    :sign_out_reason =>
+      papers.sign_out.map(entry => "signed out for {entry.reason.label}") else "not signed out"
+    :signed_by => if papers.left_with_non_contact() {
+      "signed out by someone who isn't on the contact card"
+    } else {
+      "signed out by a contact"
+    }
+    :time_back => papers.sign_out?.back.map(back => "signed back in at {clock_time(back)}")
+      else "not signed back in"
   }
 }
 

@@ -1,5 +1,5 @@
 import ./calendar { at }
-import ./helpers { noted, rolls }
+import ./helpers { noted, rolls, signed_out }
 import ./papers { Trip }
 import ./school { larkfield }
 
@@ -18,6 +18,23 @@ test "each fact is described as the papers have it" {
   ]
   expect [Fact.slip, :note, :head_count].map(fact => describe(fact, rolls("//////")))
     == ["no late slip", "no note", "not counted"]
+}
+
+test "each part of an entry in the book is described" {
+  facts = [Fact.sign_out, :time_out, :sign_out_reason, :signed_by, :time_back]
+  expect facts.map(
+    fact => describe(fact, signed_out("//////", at(9, 42), :doctor, :carer, at(11, 5)))
+  )
+    == [
+      "signed out at 9:42",
+      "signed out at 9:42",
+      "signed out for the doctor",
+      "signed out by a contact",
+      "signed back in at 11:05",
+    ]
+  expect facts[3..].map(fact => describe(fact, signed_out("//////", at(9, 42), :doctor, :namesake)))
+    == ["signed out by someone who isn't on the contact card", "not signed back in"]
+  expect describe(:sign_out, rolls("//////")) == "not signed out"
 }
 
 test "a half day's bar stops at its own side of lunch" {

@@ -1,9 +1,9 @@
 // Short ways to write papers and markings in the tests of the rules.
 import random
-import ./calendar { Day, Hours, at }
+import ./calendar { Day, Hours, Minute, at }
 import ./cast { Pupil }
 import ./marking { Call, Code, Marking }
-import ./papers { Note, Papers, Span }
+import ./papers { Adult, Note, Papers, SignOut, Span }
 import ./round { Case, Kind, Round, Spot }
 import ./school { Reason, School, larkfield, max_periods, min_periods, room_to_be_late }
 
@@ -16,6 +16,10 @@ pub fn rolls(marks: Str) -> Papers {
 
 pub fn noted(marks: Str, span: Span, reason: Reason = :dentist, days_after: Int = 0) -> Papers {
   Papers { ..rolls(marks), note: Note { reason, span, received: monday + days_after } }
+}
+
+pub fn signed_out(marks: Str, out: Minute, reason: Reason = :dentist, signed_by: Adult = :parent, back: Minute? = none) -> Papers {
+  Papers { ..rolls(marks), sign_out: SignOut { out, reason, signed_by, back } }
 }
 
 // A marking as its letters, such as "ULPPPP C".

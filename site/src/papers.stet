@@ -14,6 +14,21 @@ pub Note is Json
 pub data Trip { hours: Hours, is_counted: Bool }
 pub Trip is Json
 
+// Who signed a child out. The contact card names a parent and a carer. Of the two who aren't on it,
+// the namesake has the child's family name.
+pub table Adult | is_contact: Bool {
+  parent        | true
+  carer         | true
+  namesake      | false
+  neighbor      | false
+}
+
+pub Adult is Json
+
+// A child's entry in the sign-out book.
+pub data SignOut { out: Minute, reason: Reason, signed_by: Adult, back: Minute? = none }
+pub SignOut is Json
+
 pub data Papers {
   day: Day,
   // For each period, whether its teacher ticked the child on the roll.
@@ -22,6 +37,7 @@ pub data Papers {
   slip: Minute? = none,
   note: Note? = none,
   trip: Trip? = none,
+  sign_out: SignOut? = none,
 }
 
 pub Papers is Json
@@ -35,4 +51,19 @@ pub fn Span.covers(self, school: School, period: Int) -> Bool {
     :afternoon => period >= school.morning_periods
     :between(hours) => hours.overlaps(school.bells[period])
   }
+}
+
+// The book's periods start at or after the time out, and end with the one that the child returns for.
+pub fn SignOut.settles(self, school: School, period: Int) -> Bool {
+  is_over = period > 0 and @back is some(back) and back < school.bells[period - 1].to
+  @out <= school.bells[period].from and not is_over
+}
+
+// Someone who isn't on the contact card signed the child out.
+pub fn Papers.left_with_non_contact(self) -> Bool {
+  @sign_out is some(entry) and not entry.signed_by.is_contact
+}
+
+pub fn Papers.is_still_with_non_contact(self) -> Bool {
+  @left_with_non_contact() and @sign_out?.back is none
 }

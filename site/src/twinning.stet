@@ -20,7 +20,7 @@ spec fn code_in(period: Int, school: School, papers: Papers) -> Code {
 }
 
 spec fn prove_the_same(school: School, a: Papers, b: Papers) -> Bool {
-  a.slip == b.slip and every period in 0..school.periods() {
+  a.slip == b.slip and a.sign_out == b.sign_out and every period in 0..school.periods() {
     finding(school, a, period) == finding(school, b, period)
   }
 }

@@ -6,7 +6,8 @@ import ./papers { Papers }
 import ./scenes { Pair }
 import ./school { School }
 
-// One thing that the papers say. `note` and `trip` are whether there's such a paper at all.
+// One thing that the papers say. `note`, `trip` and `sign_out` are whether there's such a paper at
+// all.
 pub type Fact =
   | day
   | roll(period: Int)
@@ -18,8 +19,14 @@ pub type Fact =
   | trip
   | trip_hours
   | head_count
+  | sign_out
+  | time_out
+  | sign_out_reason
+  | signed_by
+  | time_back
 
-// A note's details can only be compared if both have a note, and the same goes for a trip's.
+// A note's details can only be compared if both have a note, and the same goes for a trip's and an
+// entry's.
 pub spec fn disagree_on(fact: Fact, a: Papers, b: Papers) -> Bool {
   match fact {
     :day => a.day != b.day
@@ -32,6 +39,11 @@ pub spec fn disagree_on(fact: Fact, a: Papers, b: Papers) -> Bool {
     :trip => (a.trip is none) != (b.trip is none)
     :trip_hours => a.trip is some(x) and b.trip is some(y) and x.hours != y.hours
     :head_count => a.trip is some(x) and b.trip is some(y) and x.is_counted != y.is_counted
+    :sign_out => (a.sign_out is none) != (b.sign_out is none)
+    :time_out => a.sign_out is some(x) and b.sign_out is some(y) and x.out != y.out
+    :sign_out_reason => a.sign_out is some(x) and b.sign_out is some(y) and x.reason != y.reason
+    :signed_by => a.sign_out is some(x) and b.sign_out is some(y) and x.signed_by != y.signed_by
+    :time_back => a.sign_out is some(x) and b.sign_out is some(y) and x.back != y.back
   }
 }
 
@@ -53,6 +65,12 @@ pub proof fn facts_cover_the_papers(a: Papers, b: Papers) {
     or found.has(:note_span)
     or found.has(:note_received)
   prove a.trip == b.trip or found.has(:trip) or found.has(:trip_hours) or found.has(:head_count)
+  prove a.sign_out == b.sign_out
+    or found.has(:sign_out)
+    or found.has(:time_out)
+    or found.has(:sign_out_reason)
+    or found.has(:signed_by)
+    or found.has(:time_back)
 }
 
 spec fn has_no_repeats(facts: [Fact]) -> Bool {
@@ -92,6 +110,15 @@ pub fn differences(a: Papers, b: Papers) -> List<Fact> {
     if first.is_counted != second.is_counted { found.push(:head_count) }
   } else if a.trip != b.trip {
     found.push(:trip)
+  }
+
+  if a.sign_out is some(first) and b.sign_out is some(second) {
+    if first.out != second.out { found.push(:time_out) }
+    if first.reason != second.reason { found.push(:sign_out_reason) }
+    if first.signed_by != second.signed_by { found.push(:signed_by) }
+    if first.back != second.back { found.push(:time_back) }
+  } else if a.sign_out != b.sign_out {
+    found.push(:sign_out)
   }
 
   found

@@ -1,5 +1,5 @@
-import ./calendar { Today }
-import ./helpers { noted, random_school, rolls, sprawling_school }
+import ./calendar { Today, at }
+import ./helpers { noted, random_school, rolls, signed_out, sprawling_school }
 import ./school { larkfield }
 
 test "each fact that differs is listed" {
@@ -7,6 +7,13 @@ test "each fact that differs is listed" {
   expect differences(rolls("/x////"), noted("/////x", :morning)) == [:roll(1), :roll(5), :note]
   expect differences(noted("xxxxxx", :morning), noted("xxxxxx", :all_day, :illness, 1))
     == [:note_reason, :note_span, :note_received]
+}
+
+test "having an entry in the book is one fact, and so is each of its four parts" {
+  papers = signed_out("//////", at(9, 42))
+  expect differences(papers, rolls("//////")) == [:sign_out]
+  expect differences(papers, signed_out("//////", at(9, 43), :doctor, :carer, at(11, 0)))
+    == [:time_out, :sign_out_reason, :signed_by, :time_back]
 }
 
 test "cases that differ in two facts aren't twins" {
