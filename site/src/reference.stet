@@ -53,13 +53,23 @@ view Clauses(school: School) {
       "Mark T if a trip overlaps the period, and the child was counted onto the coach."
     </li>
     <li>
+      <b>"The sign-out book. "</b>
+      "Whatever the rolls say, it settles each period that starts at or after the time out, up to and including the one that the child returns for. "
+      "The time back settles that one just as a late slip would, and the others are absences."
+    </li>
+    <li>
       <b>"Late slips. "</b>
       "Whatever the rolls say, the stamp settles the period that the child arrived for, and any period before it is an absence. "
       "Count from the bell. Up to {minutes(school.grace)} is P, up to {minutes(school.closes_after)} is L, and any later is an absence."
     </li>
     <li><b>"Rolls. "</b> "A tick is P, and a cross is an absence."</li>
   </ol>
-  <h3>"An absence is E if all of these hold, and otherwise U"</h3>
+  <h3>"An absence that the book settles is E, with no note, if both of these hold"</h3>
+  <ul>
+    <li>"The adult who signed is on the child's contact card. A family name proves nothing."</li>
+    <li>"The book's reason is {accepted_reasons(school)}."</li>
+  </ul>
+  <h3>"Failing that, any absence is E if all of these hold, and otherwise U"</h3>
   <ul>
     <li>
       "A note covers any part of the period. The morning is every period before lunch, and the afternoon is the rest."
@@ -73,14 +83,17 @@ view Clauses(school: School) {
   <ol>
     <li>
       <b>"Alarm. "</b>
-      "There's an absence that no note covers, not even a refused one, and no teacher, trip leader or office stamp has seen the child since."
+      "Someone who isn't on the card signed the child out, and they haven't signed back in, whatever any note or tick says. "
+      "Or there's an absence that no note covers, not even a refused one, and no teacher, trip leader or office stamp has seen the child since. "
+      "Both of the book's times count as stamps. A contact's signature covers the book's periods, even if its reason is refused, but no later absence."
     </li>
     <li>
       <b>"Call home. "</b> if school.calls_about_lates {
-        "The line has a U or an L."
+        "The line has a U or an L, "
       } else {
-        "The line has a U."
+        "The line has a U, "
       }
+      "or someone who isn't on the card signed the child out."
     </li>
     <li><b>"No call. "</b> "Everyone else."</li>
   </ol>

@@ -94,7 +94,7 @@ view Policy(edit draft: Draft) {
       "Call home about lateness"
     </label>
     <fieldset>
-      <legend>"Besides medical reasons, a note can excuse"</legend>
+      <legend>"Besides medical reasons, a note or a sign-out can excuse"</legend>
       for reason in Reason.all if not reason.is_medical {
         <label>
           <input type="checkbox" checked={edit @draft.accepts[Int(reason)]}/>{reason.label}

@@ -35,15 +35,15 @@ table code_caption(code: Code) -> Str {
   :present   => "in on time"
   :late      => "in, but late"
   :trip      => "out with staff"
-  :excused   => "good note"
-  :unexcused => "no good note"
+  :excused   => "good note or sign-out"
+  :unexcused => "no good excuse"
 }
 
 fn call_caption(school: School, call: Call) -> Text {
   match call {
     :no_call => "nothing to raise"
-    :home => if school.calls_about_lates { "any U or L" } else { "any U" }
-    :alarm => "no adult knows where"
+    :home => if school.calls_about_lates { "any U or L, or back from a non-contact" } else { "any U, or back from a non-contact" }
+    :alarm => "missing, or out with a non-contact"
   }
 }
 
