@@ -1,5 +1,13 @@
 // The sign-out book, as the page shows it.
-import test_tabs { css, open_tab }
+import json
+import test_tabs { BrowserTab, css, open_tab }
+import ./calendar { Hours, at }
+import ./clerk { hand_in, on_card, score, work_round }
+import ./course { Course }
+import ./helpers { noted, rolls, signed_out }
+import ./papers { Papers, Trip }
+import ./round { Case }
+import ./school { larkfield }
 
 with test_tabs
 
@@ -17,4 +25,58 @@ test "the handbook and the stamps' captions cover the book" {
   expect tab.texts(css(".handbook li b"))[..4]
     == ["Trips.", "The sign-out book.", "Late slips.", "Rolls."]
   expect tab.has_text(css("dialog"), "The line has a U, or someone who isn't on the card signed")
+}
+
+// Opens a saved course in which the first register's children have these papers.
+fn open_register(bundles: [Papers]) -> BrowserTab {
+  course = Course(larkfield(), 5)
+  cases = List.filled_by(5, line => Case {
+    ..course.round.cases[line],
+    papers: bundles.get(line) else rolls("//////"),
+  })
+
+  tab = open_tab("/")
+  tab.store(
+    :local,
+    "course",
+    json.encode(course).replace(json.encode(course.round.cases), json.encode(cases)),
+  )
+  tab.reload()
+  tab
+}
+
+test "a folder shows the child's entry among others, in order, with their contact card" {
+  tab = open_register([signed_out("/xx///", at(11, 20), :funeral, :carer, at(13, 45))])
+  expect tab.texts(css(".sign-outs th")) == ["Pupil", "Out", "Reason", "Signed by", "Back"]
+  expect tab.texts(css(".sign-outs td")).chunks(5).map(row => row.join(", ")) == [
+    "Hugo Marsh, 10:26, the dentist, Carla Marsh, 11:30",
+    "Milo Gill, 11:20, a funeral, Mei Costa, 13:45",
+    "Mina Park, 12:02, the doctor, Ben Hale, 13:38",
+    "Leo Stone, 14:10, illness, Dev Stone, —",
+  ]
+  expect tab.texts(css(".contacts li")) == ["Jamal Gill", "Mei Costa"]
+  expect tab.count(css(".nothing-else")) == 0
+  tab.click("Nia Ito")
+  expect tab.count(css(".sign-outs, .contacts")) == 0 and tab.count(css(".nothing-else")) == 1
+}
+
+test "a clerk who reads only the screen gets the book's hardest cases right" {
+  trip = Trip { hours: Hours { from: at(9, 45), to: at(11, 55) }, is_counted: true }
+  note = noted("", :afternoon, :doctor).note
+  tab = open_register([
+    signed_out("/xxxxx", at(9, 42), back: at(10, 50)),
+    signed_out("//////", at(11, 10), back: at(11, 50)),
+    Papers { ..signed_out("////xx", at(13, 0), :doctor, :namesake, at(14, 32)), note },
+    Papers { ..signed_out("x/xxxx", at(11, 58), :illness, :carer), slip: at(9, 0) },
+    Papers { ..signed_out("xxx/xx", at(13, 0), :funeral, :neighbor), slip: at(9, 0), trip },
+  ])
+  work_round(tab)
+  expect score(tab) == "5 of 5 lines right. You need 4. Passed"
+}
+
+test "no call for a child who left off the card fails the register, and leaves a confusion" {
+  tab = open_register([signed_out("//////", at(15, 0), :doctor, :namesake)])
+  hand_in(tab, List<Text>.filled(5, "PDN"))
+  expect score(tab) == "4 of 5 lines right. You need 4. Failed"
+  expect on_card(tab, ".confusions p") == ["May think that {clerk.alarm_belief}."]
 }

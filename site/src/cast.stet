@@ -1,7 +1,10 @@
-// The invented school's people and places. None of this bears on a mark.
+// The invented school's people and places. None of this bears on a mark, but a clerk can only tell
+// a contact by their name.
 import json { Json }
 import random { Rng }
-import ./calendar { Hours }
+import ./calendar { Day, Hours, Minute }
+import ./papers { Adult, SignOut }
+import ./school { Reason, School }
 
 pub data Pupil { given: Text, family: Text }
 pub Pupil is Json
@@ -61,4 +64,68 @@ pub fn trip_list(pupil: Pupil, is_counted: Bool) -> List<(Pupil, Bool)> {
     (Pupil { given: "Ivy", family: "Singh" }, true),
     (pupil, is_counted),
   ].sorted_by(row => row.0.family[..])
+}
+
+// Notes from home are signed with a J, so that initial mustn't tell a parent from a namesake.
+const relatives: List<Text> = names("Jamal Julia Joseph Jenny Javier Joyce Jacob")
+
+const other_adults: List<Text> = [
+  "Ruth Adler", "Omar Burke", "Mei Costa", "Paul Dunn", "Asha Ford", "Ivan Grant",
+]
+
+// Twins have the same adults. A name that's on one family's card is off another's.
+pub fn adult_name(pupil: Pupil, adult: Adult) -> Text {
+  pick = pupil.family.bytes.sum(byte => Int(byte)) + if adult.is_contact { 0 } else { 1 }
+  match adult {
+    :parent | :namesake => "{relatives[pick % relatives.size]} {pupil.family}"
+    :carer | :neighbor => other_adults[pick % other_adults.size]
+  }
+}
+
+pub fn contact_card(pupil: Pupil) -> List<Text> {
+  Adult.all.filter(adult => adult.is_contact).map(adult => adult_name(pupil, adult))
+}
+
+pub data BookLine {
+  pupil: Text,
+  out: Minute,
+  reason: Reason,
+  signed_by: Text,
+  back: Minute? = none,
+}
+
+// The day's page of the sign-out book, in order of time out. The others on it are from another
+// class.
+pub fn book_page(school: School, day: Day, pupil: Pupil, entry: SignOut) -> List<BookLine> {
+  (start, step) = (school.hours().from, school.hours().length() / 12)
+  first = start + step * (1 + day % 3)
+  [
+    BookLine {
+      pupil: "Hugo Marsh",
+      out: first,
+      reason: :dentist,
+      signed_by: "Carla Marsh",
+      back: first + 2 * step,
+    },
+    BookLine {
+      pupil: "Mina Park",
+      out: first + 3 * step,
+      reason: :doctor,
+      signed_by: "Ben Hale",
+      back: first + 6 * step,
+    },
+    BookLine {
+      pupil: "Leo Stone",
+      out: first + 7 * step,
+      reason: :illness,
+      signed_by: "Dev Stone",
+    },
+    BookLine {
+      pupil: pupil.full_name(),
+      out: entry.out,
+      reason: entry.reason,
+      signed_by: adult_name(pupil, entry.signed_by),
+      back: entry.back,
+    },
+  ].sorted_by(line => line.out)
 }

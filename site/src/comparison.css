@@ -5,6 +5,9 @@ mark { padding: 0 .2rem; background: #fde98f; color: inherit; }
 .track { position: relative; height: 2.8rem; }
 .track span { position: absolute; text-align: center; }
 .paper { top: .25rem; border-radius: 3px; background: var(--ink); color: #fff; font-size: .65rem; line-height: .85rem; }
+.out { background: #6d2429; }
+.stacked { height: 3.8rem; }
+.stacked .out { top: 1.25rem; }
 .pin { top: .25rem; bottom: 0; padding-left: .2rem; border-left: 2px solid #57318c; color: #57318c; font-size: .7rem; line-height: .8rem; }
 .period { bottom: 0; border-radius: 3px; font: 700 .95rem/1.5rem var(--font-heading); }
 .present { background: #d3e7d4; }

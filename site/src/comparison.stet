@@ -56,12 +56,16 @@ view Timeline(school: School, papers: Papers) {
   marking = right_marking(school, papers)
 
   <div class="timeline">
-    <div class="track">
+    <div class="track" class.stacked={papers.sign_out is not none and papers.note is not none}>
       if papers.note is some(note) {
         <Bar school={school} hours={hours_of(school, note.span)} class="paper">"note"</Bar>
       }
       if papers.trip is some(trip) {
         <Bar school={school} hours={trip.hours} class="paper">"trip"</Bar>
+      }
+      if papers.sign_out is some(entry) {
+        hours = Hours { from: entry.out, to: entry.back else school.hours().to }
+        <Bar school={school} hours={hours} class="paper out">"out"</Bar>
       }
       for period, code in marking.codes key period {
         <Bar school={school} hours={school.bells[period]} class="period {code.name}">

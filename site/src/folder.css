@@ -113,6 +113,15 @@ h3 { font: 700 .72rem var(--font-sans); letter-spacing: .12em; text-transform: u
 
 .trip .hand { font-size: .95rem; white-space: nowrap; }
 
+.sign-outs { flex: 1 1 100%; grid-template-columns: minmax(0, 1fr); min-width: 0; border-left: 6px solid #28425f; background: var(--paper); }
+.sign-outs :global(:is(th, td)) { height: auto; padding: .3rem .4rem; border-color: var(--rule); background: none; white-space: normal; }
+.sign-outs :global(th) { color: var(--faint); font-size: .7rem; }
+.sign-outs :global(td) { color: var(--ink); font: italic 1rem/1.15 var(--font-hand); }
+
+.contacts { border-top: 4px solid var(--margin); background: #fffef9; font: .85rem var(--font-typed); rotate: 1deg; }
+.contacts ul { margin: 0; padding: 0; list-style: none; }
+.contacts li { margin: 0; padding: .2rem 0; border-top: 1px solid #d5e2ee; font-size: 1rem; font-weight: 700; }
+
 /* On a phone the rolls keep to one row, so that the stamps and the papers fit on a screen together. */
 @media (max-width: 500px) {
   .contents { gap: .7rem; padding: .7rem .5rem 1rem; }
@@ -123,4 +132,7 @@ h3 { font: 700 .72rem var(--font-sans); letter-spacing: .12em; text-transform: u
   .tick { font-size: 1.3rem; }
   .seen { font-size: .8rem; }
   .hand { font-size: 1.05rem; }
+  .sign-outs { padding-inline: .4rem; }
+  .sign-outs :global(:is(th, td)) { padding-inline: .2rem; }
+  .sign-outs :global(td) { font-size: .9rem; }
 }

@@ -1,7 +1,9 @@
 // Draws one child's papers. Every fact that a mark depends on has to be legible here.
+import fields
+import extra/data_table
 import ./calendar { Day, Minute, clock_time, date_of }
 import ./cast { Pupil }
-import ./papers { Note, Span, Trip }
+import ./papers { Note, SignOut, Span, Trip }
 import ./round { Case }
 import ./school { Reason, School }
 
@@ -17,7 +19,10 @@ pub view Folder(school: School, case: Case, period: Int? = none) {
         if case.papers.slip is some(stamp) { <LateSlip pupil={pupil} stamp={stamp}/> }
         if case.papers.note is some(note) { <ParentNote pupil={pupil} day={day} note={note}/> }
         if case.papers.trip is some(trip) { <TripList pupil={pupil} trip={trip}/> }
-        if case.papers.slip is none and case.papers.note is none and case.papers.trip is none {
+        if case.papers.sign_out is some(entry) {
+          <SignOutBook school={school} day={day} pupil={pupil} entry={entry}/>
+          <ContactCard pupil={pupil}/>
+        } else if not case.papers.has_slip_note_or_trip() {
           <p class="nothing-else">"No slip, note or trip list for {pupil.given}."</p>
         }
       </div>
@@ -106,6 +111,42 @@ view TripList(pupil: Pupil, trip: Trip) {
           </span>
         </li>
       }
+    </ul>
+  </article>
+}
+
+data BookRow { pupil: Text, out: Text, reason: Text, signed_by: Text, back: Text }
+BookRow is fields.Fields
+
+view SignOutBook(school: School, day: Day, pupil: Pupil, entry: SignOut) {
+  live columns = [
+    data_table.column("pupil", "Pupil", sortable: false),
+    data_table.column("out", "Out", sortable: false),
+    data_table.column("reason", "Reason", sortable: false),
+    data_table.column("signed_by", "Signed by", sortable: false),
+    data_table.column("back", "Back", sortable: false),
+  ]
+  live rows = cast.book_page(school, day, pupil, entry).map(line => BookRow {
+    pupil: line.pupil,
+    out: clock_time(line.out),
+    reason: line.reason.label,
+    signed_by: line.signed_by,
+    back: line.back.map(back => clock_time(back)) else "—",
+  })
+  live table = data_table.table(@rows, row => row.pupil, @columns)
+
+  <article class="sign-outs">
+    <h3>"Sign-out book"</h3>
+    <data_table.Table table={@table} label="Sign-out book" cards={false}/>
+  </article>
+}
+
+view ContactCard(pupil: Pupil) {
+  <article class="contacts">
+    <h3>"Contact card"</h3>
+    <p>"May collect {pupil.full_name()}:"</p>
+    <ul>
+      for name in cast.contact_card(pupil) { <li>{name}</li> }
     </ul>
   </article>
 }

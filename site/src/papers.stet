@@ -44,6 +44,10 @@ pub Papers is Json
 
 pub fn Papers.fit(self, school: School) -> Bool { @ticks.size == school.periods() }
 
+pub fn Papers.has_slip_note_or_trip(self) -> Bool {
+  @slip is not none or @note is not none or @trip is not none
+}
+
 pub fn Span.covers(self, school: School, period: Int) -> Bool {
   match self {
     :all_day => true

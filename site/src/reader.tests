@@ -11,15 +11,29 @@ pub data Policy {
   calls_about_lates: Bool = false,
 }
 
-data Period { from: Int, to: Int, is_ticked: Bool, is_morning: Bool }
+// `follows` is when the period before this one ended.
+data Period { follows: Int, from: Int, to: Int, is_ticked: Bool, is_morning: Bool }
+
+data Entry { out: Int, back: Int?, is_by_contact: Bool, has_good_reason: Bool }
+
+const end_of_day = 24 * 60
 
 // The open folder's answer, such as "ULPPPP C".
 pub fn read_folder(tab: BrowserTab, policy: Policy) -> Text {
   var arrival = text_of(tab, ".slip time").map(time => minutes(time))
   (trip, span) = (counted_trip(tab), text_of(tab, ".note .span") else "")
   is_note_good = not span.is_empty() and has_good_note(tab, policy)
-  var codes = "", is_lost = false
+  entry = own_entry(tab, policy)
+  var codes = "", is_lost = false, has_left = false, is_out = false
   for period in periods(tab) {
+    // From the time out, the child is waited for just as a latecomer is.
+    if entry is some(it) and not has_left and it.out <= period.from {
+      (has_left, is_lost) = (true, false)
+      if (it.back else end_of_day) >= period.follows {
+        (is_out, arrival) = (true, it.back else end_of_day)
+      }
+    }
+
     var code = if period.is_ticked and arrival is none { "P" } else { "U" }
     var is_stamped = false
     if arrival is some(time) and time < period.to {
@@ -37,11 +51,20 @@ pub fn read_folder(tab: BrowserTab, policy: Policy) -> Text {
 
     if trip is some(hours) and touches(hours, period) { code = "T" }
     is_noted = is_covered(span, period)
-    if code != "U" or is_stamped { is_lost = false } else if not is_noted { is_lost = true }
-    codes.add(if code == "U" and is_noted and is_note_good { "E" } else { code })
+    is_with_contact = is_out and entry?.is_by_contact == true
+    if code != "U" or is_stamped { is_lost = false } else if not is_noted and not is_with_contact { is_lost = true }
+    is_excused = (is_noted and is_note_good) or (is_with_contact and entry?.has_good_reason == true)
+    codes.add(if code == "U" and is_excused { "E" } else { code })
+    if is_stamped { is_out = false }
   }
 
-  needs_call = codes.contains("U") or (policy.calls_about_lates and codes.contains("L"))
+  var needs_call = codes.contains("U") or (policy.calls_about_lates and codes.contains("L"))
+  if entry is some(it) {
+    // They left during the last period, so the office has seen them since any cross.
+    if not has_left { is_lost = false }
+    if not it.is_by_contact { (needs_call, is_lost) = (true, is_lost or it.back is none) }
+  }
+
   codes + if is_lost { " A" } else if needs_call { " C" } else { " N" }
 }
 
@@ -67,7 +90,8 @@ fn periods(tab: BrowserTab) -> List<Period> {
   before_lunch = bells.size - tab.count(css(".lunch ~ .roll"))
   List.filled_by(bells.size, i => {
     (from, to) = range(bells[i])
-    Period { from, to, is_ticked: seen[i] == "here", is_morning: i < before_lunch }
+    follows = if i == 0 { 0 } else { range(bells[i - 1]).1 }
+    Period { follows, from, to, is_ticked: seen[i] == "here", is_morning: i < before_lunch }
   })
 }
 
@@ -75,6 +99,21 @@ fn counted_trip(tab: BrowserTab) -> (Int, Int)? {
   name = try text_of(tab, ".folder h2")
   if not tab.texts(css(".folder .trip li")).has("{name} ✓ on coach") { return none }
   range(try text_of(tab, ".trip time"))
+}
+
+// This child's line of the sign-out book, which calls a cold an illness.
+fn own_entry(tab: BrowserTab, policy: Policy) -> Entry? {
+  cells = tab.texts(css(".sign-outs td"))
+  if cells.is_empty() { return none }
+  name = try text_of(tab, ".folder h2")
+  at = cells.find(name) else panic("this child isn't in the book")
+  (out, reason, signed_by, back) = (cells[at + 1], cells[at + 2], cells[at + 3], cells[at + 4])
+  Entry {
+    out: minutes(out),
+    back: if back == "—" { none } else { minutes(back) },
+    is_by_contact: tab.texts(css(".contacts li")).has(signed_by),
+    has_good_reason: reason == "illness" or policy.good_reasons.any(word => reason.contains(word)),
+  }
 }
 
 fn is_covered(span: Str, period: Period) -> Bool {
