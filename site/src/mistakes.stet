@@ -1,8 +1,8 @@
 // The mistaken rules that a beginner might hold, and how someone who held each would mark a case.
 import json { Json }
-import ./calendar { Day, Hours, noon, with_weekends }
+import ./calendar { Day, Hours, Minute, noon, with_weekends }
 import ./marking { Marking, right_marking }
-import ./papers { Note, Papers, Span }
+import ./papers { Note, Papers, SignOut, Span }
 import ./school { Reason, School }
 
 // The course adds a kind of paperwork at each stage.
@@ -112,13 +112,15 @@ pub fn mistaken_marking(mistake: Mistake, school: School, papers: Papers) -> Mar
   claim never panics
 
   var marking = right_marking(school, misread(mistake, school, papers))
-  is_back = marking.codes[school.periods() - 1].was_seen
+  is_back = marking.codes[school.periods() - 1].was_seen and not papers.is_still_with_non_contact()
   if mistake == :missing_can_wait and marking.call == :alarm { marking.call = :home }
   if mistake == :back_means_fine and is_back and marking.codes.has(:unexcused) {
     marking.call = :no_call
   }
 
-  is_only_late = marking.codes.has(:late) and not marking.codes.has(:unexcused)
+  is_only_late = marking.codes.has(:late)
+    and not marking.codes.has(:unexcused)
+    and not papers.left_with_non_contact()
   if mistake == :late_needs_no_call and is_only_late { marking.call = :no_call }
 
   marking
@@ -134,13 +136,16 @@ pub fn misread(mistake: Mistake, school: School, papers: Papers) -> Papers {
     :roll_beats_slip => seen.slip = none
     :roll_beats_trip => seen.trip = none
     :list_is_head_count => if edit seen.trip is some(trip) { trip.is_counted = true }
-    :any_slip_is_late | :register_never_closes => misread_stamp(mistake, school, edit seen)
+    :any_slip_is_late | :register_never_closes => if papers.slip is some(stamp) {
+      seen.slip = misread_stamp(mistake, school, stamp)
+    }
     :note_beats_roll => if papers.note is some(note) {
       misread_rolls(school, note, edit seen.ticks)
     }
     else => if edit seen.note is some(note) { misread_note(mistake, school, papers, edit note) }
   }
 
+  if edit seen.sign_out is some(entry) { misread_entry(mistake, school, edit entry) }
   seen
 }
 
@@ -156,13 +161,22 @@ fn misread_rolls(school: School, note: Note, edit ticks: List<Bool>) {
   }
 }
 
-fn misread_stamp(mistake: Mistake, school: School, edit papers: Papers) {
-  stamp = papers.slip else return
-  bell = school.bells.first_where(hours => stamp < hours.to) else return
-  papers.slip = if mistake == :any_slip_is_late {
+fn misread_stamp(mistake: Mistake, school: School, stamp: Minute) -> Minute {
+  bell = school.bells.first_where(hours => stamp < hours.to) else return stamp
+  if mistake == :any_slip_is_late {
     max(stamp, bell.from + school.grace + 1)
   } else {
     min(stamp, bell.from + school.closes_after)
+  }
+}
+
+fn misread_entry(mistake: Mistake, school: School, edit entry: SignOut) {
+  match mistake {
+    :any_slip_is_late | :register_never_closes => if entry.back is some(back) {
+      entry.back = misread_stamp(mistake, school, back)
+    }
+    :any_reason_will_do => entry.reason = :illness
+    else => {}
   }
 }
 

@@ -1,5 +1,5 @@
 import ./calendar { at }
-import ./helpers { letters, noted, rolls, strict_school }
+import ./helpers { letters, noted, rolls, signed_out, strict_school }
 import ./papers { Trip }
 import ./school { larkfield }
 
@@ -51,6 +51,29 @@ test "mistakes about notes" {
   expect compared(:any_reason_will_do, holiday) == "UUUUUU C -> EEEEEE N"
   expect compared(:deadline_ignored, overdue) == "UUUUUU C -> EEEEEE N"
   expect compared(:weekends_count, from_friday) == "EEEEEE N -> UUUUUU C"
+}
+
+test "the mistakes about the grace, the register closing and reasons apply to the book too" {
+  (mistake, reason, back, expected) = each(
+    (Mistake.any_slip_is_late, Reason.dentist, at(11, 5), "PEPPPP N -> PELPPP N"),
+    (Mistake.register_never_closes, Reason.dentist, at(11, 26), "PEEPPP N -> PELPPP N"),
+    (Mistake.any_reason_will_do, Reason.birthday, at(11, 5), "PUPPPP C -> PEPPPP N"),
+    (Mistake.roll_beats_slip, Reason.dentist, at(11, 6), "PELPPP N -> PELPPP N"),
+  )
+  expect compared(mistake, signed_out("/xx///", at(9, 42), reason, back: back)) == expected
+}
+
+test "a time back that settles no period can't be misread into one" {
+  mistake = each(Mistake.any_slip_is_late, Mistake.register_never_closes)
+  (out, back) = each((at(11, 1), at(11, 3)), (at(11, 40), at(11, 50)))
+  expect compared(mistake, signed_out("//////", out, back: back)) == "PPPPPP N -> PPPPPP N"
+}
+
+test "the mistakes about coming back and lateness don't excuse leaving with someone off the card" {
+  gone = signed_out("x/////", at(15, 0), signed_by: :neighbor)
+  expect compared(:back_means_fine, gone) == "UPPPPP A -> UPPPPP A"
+  expect compared(:late_needs_no_call, Papers { ..gone, slip: at(9, 0) }, strict_school())
+    == "LPPPPP A -> LPPPPP A"
 }
 
 test "no mistake troubles a child who was in all day" {
