@@ -27,7 +27,7 @@ test "the handbook and the stamps' captions cover the book" {
   expect tab.has_text(css("dialog"), "The line has a U, or someone who isn't on the card signed")
 }
 
-// Opens a saved course in which the first register's children have these papers.
+// Opens a course that's saved at stage 5, on a register whose first children have these papers.
 fn open_register(bundles: [Papers]) -> BrowserTab {
   course = Course(larkfield(), 5)
   cases = List.filled_by(5, line => Case {
@@ -36,11 +36,8 @@ fn open_register(bundles: [Papers]) -> BrowserTab {
   })
 
   tab = open_tab("/")
-  tab.store(
-    :local,
-    "course",
-    json.encode(course).replace(json.encode(course.round.cases), json.encode(cases)),
-  )
+  saved = json.encode(course).replace(json.encode(course.round.cases), json.encode(cases))
+  tab.store(:local, "course", saved.replace(`"stage":"basics"`, `"stage":"sign_outs"`))
   tab.reload()
   tab
 }
@@ -78,5 +75,5 @@ test "no call for a child who left off the card fails the register, and leaves a
   tab = open_register([signed_out("//////", at(15, 0), :doctor, :namesake)])
   hand_in(tab, List<Text>.filled(5, "PDN"))
   expect score(tab) == "4 of 5 lines right. You need 4. Failed"
-  expect on_card(tab, ".confusions p") == ["May think that {clerk.alarm_belief}."]
+  expect on_card(tab, ".confusions p") == ["May think that any adult may sign a child out."]
 }

@@ -3,7 +3,7 @@ h1 { color: #fffaf0; font-size: clamp(1.5rem, 4vw, 1.9rem); }
 .stage { color: var(--brass); }
 .instruction { flex-basis: 100%; color: #cfe0d5; }
 .stars { display: grid; color: #cfe0d5; text-align: right; text-decoration: none; }
-.stars span { display: flex; gap: .15rem; }
+.stars span { display: flex; flex-wrap: wrap; gap: .15rem; }
 .stars small { color: inherit; }
 i { width: 1.25rem; border-radius: 50%; color: #ffffff38; font: 700 1.25rem/1.25rem var(--font-sans); text-align: center; }
 .learned { color: #ffd24d; }
@@ -13,4 +13,10 @@ i { width: 1.25rem; border-radius: 50%; color: #ffffff38; font: 700 1.25rem/1.25
 @media (max-width: 900px) {
   .stars { margin: .3rem 0; }
   .stars small { display: none; }
+}
+
+@media (max-width: 500px) {
+  .stars span { gap: 0; }
+  i { width: 1.15rem; font-size: 1.15rem; line-height: 1.15rem; }
+  .suspected, .confirmed { font-size: .8rem; }
 }

@@ -1,13 +1,14 @@
 // The desk's heading, which says what this round asks for and how far the clerk has come.
 import ./course { Course }
 import ./lessons
-import ./mistakes { Stage, syllabus }
+import ./mistakes { Stage, last_stage, syllabus }
 
 table introduction(stage: Stage) -> Str {
   :basics    => "The papers disagree. Read each child's folder, mark every period, and decide whose family needs a call. Press a stamp, or type its letter."
   :trips     => "The coaches are out, and the late slips are cutting it fine. Check the head counts, and count the minutes."
   :half_days => "Parents have started writing “morning” and “afternoon” in place of times."
   :belated   => "Old notes are turning up in coat pockets, so some lines are for earlier days. Check the dates, and the reasons."
+  :sign_outs => "Children are leaving during the day. Find their line in the sign-out book, and check who signed against their contact card."
 }
 
 fn instruction(progress: Course) -> Text {
@@ -51,7 +52,7 @@ pub view Briefing(progress: Course) {
 
 // A gold star for each rule that's learned, and a mark against each one that's in doubt.
 view Stars(progress: Course) {
-  rules = syllabus(progress.round.school, :belated)
+  rules = syllabus(progress.round.school, last_stage)
 
   <a class="stars" href="/report" aria-label="Your progress">
     <span aria-hidden="true">

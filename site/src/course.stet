@@ -9,7 +9,7 @@ import ./diagnosis {
 }
 import ./inventor { Inventor }
 import ./marking { Call, Code, is_missing }
-import ./mistakes { Mistake, Stage, syllabus }
+import ./mistakes { Mistake, Stage, last_stage, syllabus }
 import ./round { Kind, Round, Spot, is_filled_in, is_handing_in, is_marking, is_untouched }
 import ./school { School }
 
@@ -167,7 +167,7 @@ pub fn Course.has_cleared_stage(self) -> Bool {
 // The stage that the next register will move up to, if this one is cleared.
 pub fn Course.promotion(self) -> Stage? {
   claim if has_confusion(self) { result is none }
-  claim (result is not none) == (has_mastered_stage(self) and @stage != :belated)
+  claim (result is not none) == (has_mastered_stage(self) and @stage != last_stage)
   claim if result is some(next) { Int(next) == Int(@stage) + 1 }
 
   if @has_cleared_stage() { Stage.all.get(Int(@stage) + 1) } else { none }
@@ -175,7 +175,7 @@ pub fn Course.promotion(self) -> Stage? {
 
 pub fn Course.is_complete(self) -> Bool {
   claim if has_confusion(self) { not result }
-  claim result == (has_mastered_stage(self) and @stage == :belated)
+  claim result == (has_mastered_stage(self) and @stage == last_stage)
 
   // Nobody is called ready with a rule unlearned, if it matters at their school.
   claim every mistake: Mistake {
@@ -184,7 +184,7 @@ pub fn Course.is_complete(self) -> Bool {
 
   claim if result and @round.school.calls_about_lates { @card.has_learned(:late_needs_no_call) }
 
-  @stage == :belated and @has_cleared_stage()
+  @stage == last_stage and @has_cleared_stage()
 }
 
 // Nothing has changed but what's written on a round that's still open.

@@ -24,20 +24,20 @@ fn sit(edit course: Course, belief: Mistake? = none) {
   course.hand_in()
 }
 
-test "a perfect clerk finishes in eight registers and fourteen pairs of twins" {
+test "a perfect clerk finishes in ten registers and seventeen pairs of twins" {
   var course = Course(larkfield(), 1)
-  for seed in 0..22 {
+  for seed in 0..27 {
     expect not course.is_complete()
     course.deal_next(seed)
     sit(edit course)
   }
 
-  expect course.is_complete() and course.registers().size == 8
+  expect course.is_complete() and course.registers().size == 10
 }
 
 test "the course can be finished at any school, and goes on afterward" (seed: u16) {
   var course = Course(each(random_school(seed), sprawling_school(seed)), seed)
-  for step in 0..26 {
+  for step in 0..31 {
     course.deal_next(step + seed)
     sit(edit course)
   }
@@ -46,10 +46,10 @@ test "the course can be finished at any school, and goes on afterward" (seed: u1
 }
 
 test "a mistaken rule is found, holds the clerk back, and returns until it's unlearned" {
-  (school, belief) = (each(larkfield(), strict_school()), Mistake.all[each(0..15)])
+  (school, belief) = (each(larkfield(), strict_school()), Mistake.all[each(0..18)])
   if not belief.matters_at(school) { return }
   var course = Course(school, 1)
-  for seed in 0..50 {
+  for seed in 0..55 {
     course.deal_next(seed)
     if course.round.kind == :register and course.card.standing(belief) == :confirmed {
       expect course.round.cases.any(case => is_trap_for(belief, school, case.papers))
@@ -60,7 +60,7 @@ test "a mistaken rule is found, holds the clerk back, and returns until it's unl
 
   expect Mistake.all.filter(it => course.card.standing(it) == :confirmed) == [belief]
   expect Int(course.stage) <= Int(belief.stage) and not course.is_complete()
-  for seed in 50..80 {
+  for seed in 55..90 {
     course.deal_next(seed)
     sit(edit course)
   }
@@ -136,7 +136,7 @@ test "handing in twice counts once, and an open round can't be skipped" {
 
 test "changing a rule reopens just what was learned about it" {
   var course = Course(larkfield(), 1)
-  for seed in 0..22 {
+  for seed in 0..27 {
     course.deal_next(seed)
     sit(edit course)
   }
@@ -155,13 +155,13 @@ test "each setting reopens its own rules" {
     (School { ..larkfield(), also_accepts: [:funeral] }, "any_reason_will_do"),
     (School { ..larkfield(), also_accepts: [:festival, :funeral] }, ""),
   )
-  var course = having_cleared(larkfield(), :belated)
+  var course = having_cleared(larkfield(), last_stage)
   course.change_school(school, 1)
   expect course.unlearned().map(it => it.name).join(" ") == reopened
 }
 
 test "a confusion is off the list for as long as its rule can't matter at the school" {
-  var course = having_cleared(larkfield(), :belated)
+  var course = having_cleared(larkfield(), last_stage)
   course.practice(:any_reason_will_do, 1)
   sit(edit course, :any_reason_will_do)
   expect course.confusions() == [:any_reason_will_do]

@@ -108,12 +108,13 @@ pub fn deal_register(edit make: Inventor, stage: Stage, wanted: [Mistake]) -> Ro
 }
 
 // After the first stage, a case may also have a late slip or a trip where its day has room for one.
+// An entry in the book takes up that room.
 fn with_another_paper(edit make: Inventor, stage: Stage, papers: Papers) -> Papers {
   require papers.fit(make.school)
   claim never panics
   claim result.fit(make.school)
 
-  if stage == :basics or make.rng.chance(0.4) { return papers }
+  if stage == :basics or papers.sign_out is not none or make.rng.chance(0.4) { return papers }
 
   last = make.last_period()
   var busier = papers

@@ -20,7 +20,7 @@ test "a register has a trap for each wanted mistake, and no papers from later st
     if stage == :basics { expect case.papers.trip is none }
     note = case.papers.note else continue
     if stage is :basics | :trips { expect note.span is not :morning | :afternoon }
-    if stage != :belated { expect note.received == case.papers.day }
+    if Int(stage) < Int(Stage.belated) { expect note.received == case.papers.day }
   }
 }
 

@@ -1,6 +1,7 @@
 // Works out which mistaken rules would explain a clerk's errors.
 import ./marking { Code, Marking }
 import ./mistakes { Mistake, Stage, mistaken_marking, syllabus }
+import ./papers { Papers }
 import ./round { Entry, Round, Spot }
 import ./twins { is_trap_for }
 
@@ -29,17 +30,28 @@ fn telling_columns(right: Marking, mistaken: Marking) -> List<Int> {
 
 // One box in several that happens to match is more likely a slip of the pen. And a wrong call, by
 // itself, only points to a rule about calls, and only if the clerk saw something to call about.
-fn is_convincing(mistake: Mistake, entry: Entry, telling: [Int], followed: [Int]) -> Bool {
+fn is_convincing(
+  mistake: Mistake,
+  papers: Papers,
+  entry: Entry,
+  telling: [Int],
+  followed: [Int],
+) -> Bool {
   is_just_the_call = followed == [entry.codes.size]
   if is_just_the_call {
-    return telling.size == 1 and saw_cause_to_call(mistake, entry)
+    return telling.size == 1 and saw_cause_to_call(mistake, papers, entry)
   }
 
   followed.size * 2 >= telling.size
 }
 
-// Whether the clerk's own codes call for the call that this mistaken rule is about.
-fn saw_cause_to_call(mistake: Mistake, entry: Entry) -> Bool {
+// Whether the clerk's own codes call for the call that this mistaken rule is about. A signature
+// from off the card calls for one whatever the codes are.
+fn saw_cause_to_call(mistake: Mistake, papers: Papers, entry: Entry) -> Bool {
+  if papers.left_with_non_contact() and mistake is :any_adult_will_do | :missing_can_wait {
+    return true
+  }
+
   saw_absence = entry.codes.has(Code.unexcused)
   if mistake != :late_needs_no_call { return saw_absence }
   entry.codes.has(Code.late) and not saw_absence
@@ -55,7 +67,7 @@ fn weigh(round: Round, mistake: Mistake) -> Suspicion {
     followed = telling.filter(column => agrees(round.entries[line], mistaken, column))
     suspicion.against += telling.size - followed.size
 
-    if is_convincing(mistake, round.entries[line], telling, followed) {
+    if is_convincing(mistake, case.papers, round.entries[line], telling, followed) {
       suspicion.explains += followed.map(column => Spot { line, column })
     }
   }

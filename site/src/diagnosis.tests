@@ -1,10 +1,11 @@
 import ./calendar { Hours, at }
 import ./dealer { deal_register, deal_twins }
 import ./helpers {
-  answered, letters, noted, random_school, rolls, sprawling_school, strict_school, write_line,
+  answered, letters, noted, random_school, rolls, signed_out, sprawling_school, strict_school,
+  write_line,
 }
 import ./inventor { Inventor }
-import ./papers { Papers }
+import ./mistakes { last_stage }
 import ./school { larkfield }
 
 fn dentist() -> Papers {
@@ -12,7 +13,7 @@ fn dentist() -> Papers {
 }
 
 fn suspects(bundles: [Papers], lines: [Str]) -> List<Mistake> {
-  suspicions(answered(bundles, lines), :belated).map(it => it.mistake)
+  suspicions(answered(bundles, lines), last_stage).map(it => it.mistake)
 }
 
 fn marked_by_believer(take round: Round, mistake: Mistake) -> Round {
@@ -45,7 +46,7 @@ test "a missed call is blamed on lateness only if the clerk wrote an L and no U"
   )
   papers = Papers { ..rolls(marks), slip: at(9, 0) }
   round = answered([papers], [written], school: strict_school())
-  expect suspicions(round, :belated).map(it => it.mistake.name).join(" ") == expected
+  expect suspicions(round, last_stage).map(it => it.mistake.name).join(" ") == expected
 }
 
 test "different errors on the same papers point to different rules" {
@@ -58,13 +59,21 @@ test "different errors on the same papers point to different rules" {
     == [:note_covers_day, :register_never_closes]
 }
 
+test "a missed call for a child who left off the card is blamed on the rule that leads to it" {
+  gone = signed_out("//////", at(15, 0), signed_by: :namesake)
+  expect suspects([gone], ["PPPPPP N"]) == [:any_adult_will_do]
+  expect suspects([gone], ["PPPPPP C"]) == [:missing_can_wait]
+  returned = signed_out("//////", at(11, 10), signed_by: :neighbor, back: at(11, 50))
+  expect suspects([returned], ["PPPPPP N"]) == [:any_adult_will_do]
+}
+
 test "a clerk who holds just one mistaken rule is suspected of that one" {
-  (school, mistake) = (each(larkfield(), strict_school()), Mistake.all[each(0..15)])
+  (school, mistake) = (each(larkfield(), strict_school()), Mistake.all[each(0..18)])
   if not mistake.matters_at(school) { return }
   for seed in 0..25 {
     var make = Inventor(school, 20, seed)
-    round = marked_by_believer(deal_register(edit make, :belated, [mistake]), mistake)
-    expect suspicions(round, :belated).map(it => it.mistake) == [mistake]
+    round = marked_by_believer(deal_register(edit make, last_stage, [mistake]), mistake)
+    expect suspicions(round, last_stage).map(it => it.mistake) == [mistake]
   }
 }
 
@@ -72,7 +81,7 @@ test "at any school, twins confirm their rule for its believer, and for no other
   seed: Int,
 ) {
   var make = Inventor(each(larkfield(), random_school(seed), sprawling_school(seed)), 20, seed)
-  for tested in syllabus(make.school, :belated) {
+  for tested in syllabus(make.school, last_stage) {
     round = deal_twins(edit make, tested, [])
     expect Mistake.all.filter(it => verdict(marked_by_believer(round, it), tested) == :confirmed)
       == [tested]

@@ -133,6 +133,7 @@ view SignOutBook(school: School, day: Day, pupil: Pupil, entry: SignOut) {
     signed_by: line.signed_by,
     back: line.back.map(back => clock_time(back)) else "—",
   })
+
   live table = data_table.table(@rows, row => row.pupil, @columns)
 
   <article class="sign-outs">

@@ -17,12 +17,10 @@ spec fn is_on_trip(school: School, papers: Papers, period: Int) -> Bool {
 
 // The period starts at or after the time out, and the child didn't return for an earlier one.
 spec fn is_in_book(school: School, papers: Papers, period: Int) -> Bool {
-  papers.sign_out is some(entry)
-    and school.bells[period].from >= entry.out
-    and match entry.back {
-      some(back) => period == 0 or school.bells[period - 1].to <= back
-      none => true
-    }
+  papers.sign_out is some(entry) and school.bells[period].from >= entry.out and match entry.back {
+    some(back) => period == 0 or school.bells[period - 1].to <= back
+    none => true
+  }
 }
 
 spec fn is_signed_by_contact(papers: Papers) -> Bool {
@@ -55,7 +53,8 @@ spec fn arrives_within(school: School, papers: Papers, period: Int, minutes: Int
     and stamp <= school.bells[period].from + minutes
 }
 
-// A tick only stands once the period that the slip settles is over, and never in the book's periods.
+// A tick only stands once the period that the slip settles is over, and never in the book's
+// periods.
 spec fn has_standing_tick(school: School, papers: Papers, period: Int) -> Bool {
   papers.ticks[period] and not is_in_book(school, papers, period) and match papers.slip {
     some(stamp) => period > 0 and stamp < school.bells[period - 1].to
@@ -184,8 +183,8 @@ pub proof fn nobody_is_taken_quietly(school: School, papers: Papers) {
 }
 
 // The opposite harm is an alarm that's raised so often that nobody heeds it. There's none for a
-// child whom the last period's teacher ticked, or who's out on a trip then, unless they're still out
-// with someone off the card.
+// child whom the last period's teacher ticked, or who's out on a trip then, unless they're still
+// out with someone off the card.
 pub proof fn no_alarm_for_a_child_in_sight(school: School, papers: Papers) {
   spec last = school.bells.size - 1
 

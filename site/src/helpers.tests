@@ -18,7 +18,13 @@ pub fn noted(marks: Str, span: Span, reason: Reason = :dentist, days_after: Int 
   Papers { ..rolls(marks), note: Note { reason, span, received: monday + days_after } }
 }
 
-pub fn signed_out(marks: Str, out: Minute, reason: Reason = :dentist, signed_by: Adult = :parent, back: Minute? = none) -> Papers {
+pub fn signed_out(
+  marks: Str,
+  out: Minute,
+  reason: Reason = :dentist,
+  signed_by: Adult = :parent,
+  back: Minute? = none,
+) -> Papers {
   Papers { ..rolls(marks), sign_out: SignOut { out, reason, signed_by, back } }
 }
 

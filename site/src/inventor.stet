@@ -1,7 +1,7 @@
 // The parts that cases are invented from, each chosen at random to suit a school's bells.
 import random { Rng }
 import ./calendar { Hours, Minute, Today }
-import ./papers { Note, Papers, Span, Trip }
+import ./papers { Adult, Note, Papers, SignOut, Span, Trip }
 import ./school { Reason, School }
 
 pub data Inventor { school: School, today: Today, rng: Rng }
@@ -62,4 +62,25 @@ fn Inventor.round_minute(edit self, low: Int, high: Int) -> Minute {
 pub fn Inventor.late_stamp(edit self, period: Int) -> Minute {
   bell = @school.bells[period]
   bell.from + @rng.between(@school.grace + 1, min(@school.closes_after, bell.length() - 1))
+}
+
+// A stamp that's in the gap before a period, or within its grace. The period isn't the first.
+pub fn Inventor.timely_stamp(edit self, period: Int) -> Minute {
+  @rng.between(@school.bells[period - 1].to, @school.bells[period].from + @school.grace)
+}
+
+// A contact signs the child out for a good reason, so that `first` is the book's first period. It's
+// in the second half of the period before that, or in the gap between them.
+pub fn Inventor.sign_out(edit self, first: Int) -> SignOut {
+  before = @school.bells[first - 1]
+  SignOut {
+    out: @round_minute(before.from + before.length() / 2, @school.bells[first].from),
+    reason: @medical_reason(),
+    signed_by: @one_of([Adult.parent, :carer]),
+  }
+}
+
+// A note about the same reason as an entry in the book, for just the time that the child is out.
+pub fn Inventor.note_about(self, entry: SignOut) -> Note {
+  @note(entry.reason, :between(Hours { from: entry.out, to: entry.back else @school.hours().to }))
 }

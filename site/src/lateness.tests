@@ -36,16 +36,16 @@ test "switching the call on takes ready away, until its twins are learned" {
   finish_course(tab)
   flip_setting(tab)
   expect on_card(tab, ".confusions p") != [ready]
-  expect (standing(tab, late_rule), on_card(tab, ".stats dd")[0]) == ("Untested", "14 of 15")
+  expect (standing(tab, late_rule), on_card(tab, ".stats dd")[0]) == ("Untested", "17 of 18")
 
   practice(tab, late_rule)
   work_round(tab, calling)
   expect tab.has_text(css(".lesson"), "{late_rule}.") and tab.is_visible(css(".farewell"))
-  expect on_card(tab, ".stats dd")[0] == "15 of 15" and on_card(tab, ".confusions p") == [ready]
+  expect on_card(tab, ".stats dd")[0] == "18 of 18" and on_card(tab, ".confusions p") == [ready]
 
   flip_setting(tab)
   expect standing(tab, late_rule) == "Not at this school"
-  expect on_card(tab, ".stats dd")[0] == "14 of 14" and on_card(tab, ".confusions p") == [ready]
+  expect on_card(tab, ".stats dd")[0] == "17 of 17" and on_card(tab, ".confusions p") == [ready]
   flip_setting(tab)
   expect standing(tab, late_rule) == "Untested" and on_card(tab, ".confusions p") != [ready]
 }
@@ -63,5 +63,5 @@ test "a clerk who never calls about a late child is suspected of just that, and 
   expect score(tab) == "1 of 2 lines right. You need 2. Failed"
   expect standing(tab, late_rule) == "Confused"
   expect on_card(tab, ".confusions p") == ["Thinks that {late_belief}."]
-  expect on_card(tab, ".stats dd")[0] == "14 of 15"
+  expect on_card(tab, ".stats dd")[0] == "17 of 18"
 }

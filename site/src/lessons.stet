@@ -20,6 +20,9 @@ pub table title(mistake: Mistake) -> Str {
   :deadline_ignored      => "Notes have a deadline"
   :weekends_count        => "Only school days count"
   :any_reason_will_do    => "Not every reason excuses"
+  :roll_beats_book       => "The book beats the roll"
+  :out_for_the_day       => "Back in means back in class"
+  :any_adult_will_do     => "Only a contact may collect"
 }
 
 // Each of these finishes the sentence "You think that…".
@@ -39,13 +42,16 @@ pub table belief(mistake: Mistake) -> Str {
   :deadline_ignored      => "a note counts however late it comes"
   :weekends_count        => "weekends count toward a note's deadline"
   :any_reason_will_do    => "any reason from a parent is good enough"
+  :roll_beats_book       => "a teacher's tick outranks the sign-out book"
+  :out_for_the_day       => "signing out excuses the rest of the day"
+  :any_adult_will_do     => "any adult may sign a child out"
 }
 
 pub fn lesson(mistake: Mistake, school: School) -> Text {
   match mistake {
     :note_covers_day => "An hour at the dentist isn't a day off. Hold the note's hours against the bells, and excuse only the periods that they touch."
     :roll_beats_slip => "A roll can't tell you when a child walked in, and the office stamp can. Find the period that the stamp falls in, and mark that one from the slip."
-    :missing_can_wait => "Read the rolls from the right. If there's a gap that no note speaks for, and no adult has seen the child since, stop and raise the alarm."
+    :missing_can_wait => "Read the rolls from the right. If there's a gap that no paper speaks for, and no adult has seen the child since, stop and raise the alarm."
     :back_means_fine => "We know that they're safe now, but not where they were. Any U on the line means that the family hears from us."
     :any_slip_is_late => "The office stamps everyone who comes past the desk. Count from the bell: up to {minutes(school.grace)} is still present."
     :register_never_closes => "Late has a limit. More than {minutes(school.closes_after)} after the bell, the period is an absence, slip or no slip."
@@ -58,6 +64,9 @@ pub fn lesson(mistake: Mistake, school: School) -> Text {
     :deadline_ignored => "Read the office's stamp before you read the note. After {school_days(school.note_days)} it excuses nothing, however good the reason."
     :weekends_count => "Nobody can hand in a note on a Sunday. From Friday to Monday is one school day, and a family has {school.note_days}."
     :any_reason_will_do => "A note tells us where they were, but it only excuses {accepted_reasons(school)}. For anything else, it's U and a call."
+    :roll_beats_book => "Teachers tick from habit, but we watched this child leave. Every period that starts at or after the time out is the book's, up to the one that they return for. Time that one as you would a late slip."
+    :out_for_the_day => "An entry ends with the period that the child returns for. After that they should be in class, so a cross needs an explanation of its own. If nobody has seen them since, raise the alarm."
+    :any_adult_will_do => "Hold the signature against the contact card, and never go by the family name. Anyone else's excuses nothing. Raise the alarm if the child is still out, and call home even if they're back."
   }
 }
 

@@ -1,7 +1,7 @@
 // The mistaken rules that a beginner might hold, and how someone who held each would mark a case.
 import json { Json }
 import ./calendar { Day, Hours, Minute, noon, with_weekends }
-import ./marking { Marking, right_marking }
+import ./marking { Code, Marking, finding, is_missing, ordinary_call, right_marking }
 import ./papers { Note, Papers, SignOut, Span }
 import ./school { Reason, School }
 
@@ -11,9 +11,12 @@ pub table Stage | title: Str {
   trips         | "Bells and trips"
   half_days     | "Half days"
   belated       | "Belated notes"
+  sign_outs     | "Comings and goings"
 }
 
 pub Stage is Json
+
+pub const last_stage = Stage.sign_outs
 
 pub table Mistake       | stage: Stage {
   note_covers_day       | :basics
@@ -31,6 +34,9 @@ pub table Mistake       | stage: Stage {
   deadline_ignored      | :belated
   weekends_count        | :belated
   any_reason_will_do    | :belated
+  roll_beats_book       | :sign_outs
+  out_for_the_day       | :sign_outs
+  any_adult_will_do     | :sign_outs
 }
 
 pub Mistake is Json
@@ -111,6 +117,11 @@ pub fn mistaken_marking(mistake: Mistake, school: School, papers: Papers) -> Mar
   require can_misread(mistake, school, papers)
   claim never panics
 
+  if papers.sign_out is some(entry) {
+    if mistake == :roll_beats_book { return trusting_ticks(school, papers, entry) }
+    if mistake == :out_for_the_day { return as_if_still_out(school, papers, entry) }
+  }
+
   var marking = right_marking(school, misread(mistake, school, papers))
   is_back = marking.codes[school.periods() - 1].was_seen and not papers.is_still_with_non_contact()
   if mistake == :missing_can_wait and marking.call == :alarm { marking.call = :home }
@@ -124,6 +135,40 @@ pub fn mistaken_marking(mistake: Mistake, school: School, papers: Papers) -> Mar
   if mistake == :late_needs_no_call and is_only_late { marking.call = :no_call }
 
   marking
+}
+
+// A tick in one of the book's periods is P, unless a trip comes first.
+fn trusting_ticks(school: School, papers: Papers, entry: SignOut) -> Marking {
+  require papers.fit(school)
+
+  codes = List.filled_by(school.periods(), period => {
+    code = finding(school, papers, period).code
+    if papers.ticks[period] and entry.settles(school, period) and code != :trip {
+      Code.present
+    } else {
+      code
+    }
+  })
+
+  Marking {
+    call: if is_missing(school, papers) { :alarm } else { ordinary_call(school, papers, codes) },
+    codes,
+  }
+}
+
+// Each absence is marked as if the child had never signed back in, so a contact accounts for them
+// all.
+fn as_if_still_out(school: School, papers: Papers, entry: SignOut) -> Marking {
+  require papers.fit(school)
+
+  still_out = Papers { ..papers, sign_out: SignOut { ..entry, back: none } }
+  codes = List.filled_by(school.periods(), period => {
+    code = finding(school, papers, period).code
+    if code.was_seen { code } else { finding(school, still_out, period).code }
+  })
+
+  is_alarm = papers.left_with_non_contact() and is_missing(school, papers)
+  Marking { call: if is_alarm { :alarm } else { ordinary_call(school, papers, codes) }, codes }
 }
 
 // Most mistakes amount to applying the right rules to papers that say something else.
@@ -176,6 +221,7 @@ fn misread_entry(mistake: Mistake, school: School, edit entry: SignOut) {
       entry.back = misread_stamp(mistake, school, back)
     }
     :any_reason_will_do => entry.reason = :illness
+    :any_adult_will_do if not entry.signed_by.is_contact => entry.signed_by = :parent
     else => {}
   }
 }

@@ -76,8 +76,38 @@ test "the mistakes about coming back and lateness don't excuse leaving with some
     == "LPPPPP A -> LPPPPP A"
 }
 
+test "whoever trusts a tick over the book marks P, and calls as their own line asks" {
+  (papers, expected) = each(
+    (signed_out("////xx", at(12, 0)), "PPPEEE N -> PPPPEE N"),
+    (signed_out("//////", at(14, 0), :birthday), "PPPPPU C -> PPPPPP N"),
+    (signed_out("//////", at(14, 0), signed_by: :neighbor), "PPPPPU A -> PPPPPP A"),
+    (signed_out("///xxx", at(9, 42), back: at(11, 6)), "PELUUU A -> PPPUUU A"),
+  )
+  expect compared(:roll_beats_book, papers) == expected
+}
+
+test "whoever lets signing out excuse the rest of the day treats later absences as the book's" {
+  (papers, expected) = each(
+    (signed_out("/xxxxx", at(9, 42), back: at(10, 50)), "PEPUUU A -> PEPEEE N"),
+    (signed_out("xxx/x/", at(9, 42), back: at(11, 6)), "UELPUP C -> UELPEP C"),
+    (signed_out("/xxxxx", at(9, 42), :birthday, back: at(10, 50)), "PUPUUU A -> PUPUUU C"),
+    (signed_out("/xxxxx", at(9, 42), :doctor, :neighbor, at(10, 50)), "PUPUUU A -> PUPUUU A"),
+    (signed_out("///x//", at(11, 10), back: at(11, 50)), "PPPUPP C -> PPPEPP N"),
+  )
+  expect compared(:out_for_the_day, papers) == expected
+}
+
+test "whoever lets any adult sign a child out marks as if a contact had" {
+  (papers, expected) = each(
+    (signed_out("////xx", at(13, 0), :doctor, :namesake), "PPPPUU A -> PPPPEE N"),
+    (signed_out("////xx", at(13, 0), :birthday, :neighbor), "PPPPUU A -> PPPPUU C"),
+    (signed_out("////xx", at(13, 0), :doctor, :neighbor, at(14, 32)), "PPPPUP C -> PPPPEP N"),
+  )
+  expect compared(:any_adult_will_do, papers) == expected
+}
+
 test "no mistake troubles a child who was in all day" {
-  expect compared(Mistake.all[each(0..15)], rolls("//////")) == "PPPPPP N -> PPPPPP N"
+  expect compared(Mistake.all[each(0..18)], rolls("//////")) == "PPPPPP N -> PPPPPP N"
 }
 
 test "a school's rules can make a mistake harmless" {

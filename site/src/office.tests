@@ -36,7 +36,7 @@ test "progress that an earlier page saved keeps its star, its marks and its hint
   expect written(tab, 1) == "L"
   clerk.hand_in(tab, ["PPPPP N", "UPPPPP C"])
   expect tab.has_text(css(".finding"), "Both right, but with a hint")
-  expect tab.texts(css(".stars small")) == ["1 of 14 rules learned"]
+  expect tab.texts(css(".stars small")) == ["1 of 17 rules learned"]
 }
 
 test "an earlier save keeps its stage and pass, and the call about lateness starts Untested" {
@@ -47,7 +47,7 @@ test "an earlier save keeps its stage and pass, and the call about lateness star
   )
   expect standing(tab, "A late mark means a call") == "Untested"
   expect tab.texts(css(".stage, .stars small"))
-    == ["Stage 2 of 4 · Bells and trips", "1 of 15 rules learned"]
+    == ["Stage 2 of 5 · Bells and trips", "1 of 18 rules learned"]
   tab.press("p")
   expect tab.stored(:local, "course")?.contains(`"has_passed_register":true`) == true
 }
@@ -65,7 +65,7 @@ test "a save with twins for a rule that the clerk hasn't reached is set aside" {
   field = each(`"twins":`, `"due":[`)
   edited = earlier_save.join("").replace(field + `"roll_beats_slip"`, field + `"weekends_count"`)
   tab = open_with(edited)
-  expect tab.texts(css(".stars small")) == ["0 of 14 rules learned"]
+  expect tab.texts(css(".stars small")) == ["0 of 17 rules learned"]
   tab.press("e")
   expect written(tab, 1) == "E" and tab.stored(:local, "course.unread") == edited
 }
@@ -78,7 +78,7 @@ test "a save whose round couldn't have been dealt is set aside" {
     (`true],"slip":537`, `false],"slip":537`),
   )
   tab = open_with(earlier_save.join("").replace(was, now))
-  expect tab.texts(css(".stars small")) == ["0 of 14 rules learned"]
+  expect tab.texts(css(".stars small")) == ["0 of 17 rules learned"]
 }
 
 const unread_notice =
@@ -135,7 +135,7 @@ test "a hint that's taken in another tab counts, even if its box is then erased"
 
   work_round(tab)
   expect tab.has_text(css(".finding"), "Both right, but with a hint")
-  expect other.texts(css(".stars small")) == ["0 of 14 rules learned"]
+  expect other.texts(css(".stars small")) == ["0 of 17 rules learned"]
 }
 
 test "a hint counts even if the browser had no room to save it" {
@@ -171,7 +171,7 @@ test "a hint on twins isn't shown while a reload would forget it" {
   tab.reload()
   work_round(tab)
   expect tab.texts(css(".stars small"))
-    == ["{if has_seen_hint { 0 } else { 1 }} of 14 rules learned"]
+    == ["{if has_seen_hint { 0 } else { 1 }} of 17 rules learned"]
 }
 
 test "a hint on a register isn't shown while a reload would forget it" {
@@ -221,7 +221,7 @@ test "whatever befalls the browser, twins whose hint was seen earn no star" (
   suffer(edit tabs, later)
   work_round(tabs.0)
   expect tabs.0.has_text(css(".finding"), "Both right, but with a hint")
-  expect tabs.0.texts(css(".stars small")) == ["0 of 14 rules learned"]
+  expect tabs.0.texts(css(".stars small")) == ["0 of 17 rules learned"]
 }
 
 test "whatever befalls the browser, a saved register whose hint was seen is only practice" (
@@ -249,7 +249,7 @@ test "starting over keeps the school's rules" {
   tab = open_with(earlier_save.join("").replace(`"grace":5`, `"grace":9`))
   for control in ["Report card", "Start over", "Wipe it"] { tab.click(control) }
 
-  expect tab.texts(css(".stars small")) == ["0 of 14 rules learned"]
+  expect tab.texts(css(".stars small")) == ["0 of 17 rules learned"]
   expect tab.texts(css(".desk-card b")) == ["9 minutes", "25 minutes", "3 school days"]
 }
 

@@ -115,14 +115,14 @@ test "a clerk who was ready overlooks a child, and then owes both the star and a
   while not overlook_one(tab) { tab.click("Next register") }
 
   for _ in 0..2 {
-    expect tab.texts(css(".stars small")) == ["13 of 14 rules learned"]
+    expect tab.texts(css(".stars small")) == ["16 of 17 rules learned"]
     expect not tab.has_text(css(".remarks"), "The register is yours")
     expect on_card(tab, ".confusions p") == ["May think that {alarm_belief}."]
     tab.reload()
   }
 
   expect work_next_twins(tab) == alarm_rule
-  expect tab.texts(css(".stars small")) == ["14 of 14 rules learned"]
+  expect tab.texts(css(".stars small")) == ["17 of 17 rules learned"]
   expect not tab.has_text(css(".remarks"), "The register is yours")
   expect on_card(tab, ".confusions p")
     == ["None, but you still have to pass a register without a hint."]

@@ -57,7 +57,8 @@ pub fn Span.covers(self, school: School, period: Int) -> Bool {
   }
 }
 
-// The book's periods start at or after the time out, and end with the one that the child returns for.
+// The book's periods start at or after the time out, and end with the one that the child returns
+// for.
 pub fn SignOut.settles(self, school: School, period: Int) -> Bool {
   is_over = period > 0 and @back is some(back) and back < school.bells[period - 1].to
   @out <= school.bells[period].from and not is_over

@@ -35,22 +35,22 @@ test "a clerk who fails a register isn't ready until they pass one without a hin
   finish_course(tab)
   botch_round(tab)
   for _ in 0..2 {
-    expect score(tab) == no_marks and on_card(tab, ".stats dd")[0] == "14 of 14"
+    expect score(tab) == no_marks and on_card(tab, ".stats dd")[0] == "17 of 17"
     expect outlook(tab) == owing_a_pass
     tab.reload()
   }
 
   for (takes_hint, is_right, passed, expected) in [
-    (true, true, "9 of 10", owing_a_pass),
-    (false, true, "10 of 11", ready),
-    (true, true, "11 of 12", ready),
-    (true, false, "11 of 13", owing_a_pass),
+    (true, true, "11 of 12", owing_a_pass),
+    (false, true, "12 of 13", ready),
+    (true, true, "13 of 14", ready),
+    (true, false, "13 of 15", owing_a_pass),
   ] {
     tab.click("Next register")
     if takes_hint { tab.click("Hint") }
     if is_right { work_round(tab) } else { botch_round(tab) }
     expect score(tab) == if is_right { full_marks } else { no_marks }
-    expect on_card(tab, ".stats dd")[..2] == ["14 of 14", passed]
+    expect on_card(tab, ".stats dd")[..2] == ["17 of 17", passed]
     expect outlook(tab) == expected
   }
 }
@@ -63,12 +63,12 @@ test "a failed register holds a clerk at the first stage, even with all of its s
   botch_round(tab)
   expect outlook(tab) == ["None that I can name, but there's more of the course to go."]
   work_rounds(tab, 2)
-  expect tab.texts(css(".stars small, .next")) == ["4 of 14 rules learned", "Next register"]
+  expect tab.texts(css(".stars small, .next")) == ["4 of 17 rules learned", "Next register"]
   expect outlook(tab) == owing_a_pass
 
   work_rounds(tab, 1)
   expect tab.texts(css(".stage, .next"))
-    == ["Stage 1 of 4 · Slips and notes", "Move up: Bells and trips"]
+    == ["Stage 1 of 5 · Slips and notes", "Move up: Bells and trips"]
   expect outlook(tab) == ["None that I can name, but there's more of the course to go."]
 }
 

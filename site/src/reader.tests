@@ -52,7 +52,12 @@ pub fn read_folder(tab: BrowserTab, policy: Policy) -> Text {
     if trip is some(hours) and touches(hours, period) { code = "T" }
     is_noted = is_covered(span, period)
     is_with_contact = is_out and entry?.is_by_contact == true
-    if code != "U" or is_stamped { is_lost = false } else if not is_noted and not is_with_contact { is_lost = true }
+    if code != "U" or is_stamped {
+      is_lost = false
+    } else if not is_noted and not is_with_contact {
+      is_lost = true
+    }
+
     is_excused = (is_noted and is_note_good) or (is_with_contact and entry?.has_good_reason == true)
     codes.add(if code == "U" and is_excused { "E" } else { code })
     if is_stamped { is_out = false }

@@ -54,15 +54,15 @@ test "a clerk who reads only the screen gets every case right, and finishes the 
   set_time_limit(5m)
   tab = open_tab("/")
   var stages = Set<Text>()
-  for round in 1..=22 {
+  for round in 1..=27 {
     stages.add(tab.texts(css(".stage"))[0])
     work_round(tab)
     expect tab.texts(css("ins")) == [] and tab.is_visible("Passed")
-    expect tab.is_visible(css(".farewell")) == (round == 22)
+    expect tab.is_visible(css(".farewell")) == (round == 27)
     tab.click(css(".next"))
   }
 
-  expect stages.size == 4 and stages.has("Stage 4 of 4 · Belated notes")
+  expect stages.size == 5 and stages.has("Stage 5 of 5 · Comings and goings")
 }
 
 test "a hint keeps twins from counting, and a reload doesn't wash it off" {

@@ -6,7 +6,7 @@ import widgets/dialog
 import ./course { Course }
 import ./frame { Frame }
 import ./lessons
-import ./mistakes { Mistake, syllabus }
+import ./mistakes { Mistake, last_stage, syllabus }
 import ./office
 
 pub view Report() at "/report" in Frame {
@@ -60,7 +60,7 @@ action practice(mistake: Mistake) {
 
 view Figures(progress: Course) {
   (history, registers) = (progress.history, progress.registers())
-  rules = syllabus(progress.round.school, :belated)
+  rules = syllabus(progress.round.school, last_stage)
   missing = history.sum(it => it.missing)
 
   <dl class="stats">

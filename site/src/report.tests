@@ -8,8 +8,8 @@ fn figures(tab: BrowserTab) -> List<Text> { tab.texts(css(".stats dd")) }
 
 test "a new clerk's card is blank, and only the first stage can be practiced" {
   tab = open_tab("/report")
-  expect figures(tab) == ["0 of 14", "None yet", "None yet", "None yet"]
-  var standings = List<Text>.filled(4, "Untested") + List<Text>.filled(10, "Still to come")
+  expect figures(tab) == ["0 of 17", "None yet", "None yet", "None yet"]
+  var standings = List<Text>.filled(4, "Untested") + List<Text>.filled(13, "Still to come")
   standings.insert(8, "Not at this school")
   expect tab.texts(css(".standing")) == standings
   expect tab.count(css("td button")) == 4
@@ -19,12 +19,12 @@ test "the card follows suspicion, confirmation and learning" {
   tab = open_tab("/")
   hand_in(tab, ["EEEEEP N", "EEEEEE N", "PUUUUU A", "UPPPPP C", "PPPUUP C"])
   tab.click("Report card")
-  expect figures(tab) == ["0 of 14", "0 of 1", "3 of 5", "1 of 2"]
+  expect figures(tab) == ["0 of 17", "0 of 1", "3 of 5", "1 of 2"]
 
   // Just one of these twins is missing.
   tab.click("Practice: A missing child can't wait")
   work_round(tab)
-  expect tab.texts(css(".stars small")) == ["1 of 14 rules learned"]
+  expect tab.texts(css(".stars small")) == ["1 of 17 rules learned"]
   tab.click("Report card")
   tab.click("Practice: Coming back doesn't cancel the call")
   for _ in 0..2 {
@@ -34,7 +34,7 @@ test "the card follows suspicion, confirmation and learning" {
   tab.click("Hand in")
   expect tab.texts(css(".stars i"))[..4] == ["?", "?", "★", "!"]
   tab.click("Report card")
-  expect figures(tab) == ["1 of 14", "0 of 1", "6 of 9", "2 of 3"]
+  expect figures(tab) == ["1 of 17", "0 of 1", "6 of 9", "2 of 3"]
   expect tab.texts(css("[data-standing]")) == ["Suspected", "Suspected", "Learned", "Confused"]
   expect tab.texts(css(".confusions p")) == [
     "Thinks that a child who turns up again needs no call.",

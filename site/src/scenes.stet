@@ -3,10 +3,11 @@
 import ./calendar { Day, Hours, days_in_week }
 import ./inventor { Inventor }
 import ./mistakes { Mistake, noon_misleads, split_at_noon }
-import ./papers { Note, Papers, Span }
+import ./papers { Adult, Note, Papers, SignOut, Span }
 import ./school { Reason, School }
 import ./twinning {
   missed_end, misled_period, shown_by_alarm, shown_by_call_home, shown_by_code, shown_by_late_call,
+  shown_by_later_absence, shown_by_signer, shown_by_tick,
 }
 import ./twins { are_twins }
 
@@ -34,6 +35,9 @@ pub fn propose(edit make: Inventor, mistake: Mistake) -> Pair {
     :deadline_ignored => overdue_note(edit make)
     :weekends_count => note_after_weekend(edit make)
     :any_reason_will_do => day_off(edit make)
+    :roll_beats_book => ticked_from_habit(edit make)
+    :out_for_the_day => never_reached_class(edit make)
+    :any_adult_will_do => collected(edit make)
   }
 }
 
@@ -344,4 +348,93 @@ fn belated_notes(edit make: Inventor, day: Day, taken: Int) -> (Papers, Papers) 
   note = Note { reason, span, received: day + make.school.note_days }
   in_time = Papers { ..make.away_with(note), day }
   (in_time, Papers { ..in_time, note: Note { ..note, received: day + taken } })
+}
+
+// Both twins are ticked in one period, but the book has only the trap out then.
+fn ticked_from_habit(edit make: Inventor) -> Pair {
+  claim never panics
+  claim are_twins(:roll_beats_book, make.school, result)
+
+  end = make.last_period()
+  if make.rng.chance(0.4) {
+    period = make.rng.between(2, end - 1)
+    entry = make.sign_out(period - 1)
+    rolls = make.away(period - 1, period - 1)
+    pair = Pair {
+      plain: Papers { ..rolls, sign_out: SignOut { ..entry, back: make.timely_stamp(period) } },
+      trap: Papers { ..rolls, sign_out: SignOut { ..entry, back: make.timely_stamp(period + 1) } },
+    }
+
+    proof shown_by_tick(make.school, pair, :time_back, period)
+    return pair
+  }
+
+  period = make.rng.between(1, end)
+  entry = make.sign_out(period)
+  bell = make.school.bells[period]
+  after_the_bell = bell.from + make.rng.between(1, min(10, bell.length() - 1))
+  rolls = make.away(period + 1, end)
+  pair = Pair {
+    plain: Papers { ..rolls, sign_out: SignOut { ..entry, out: after_the_bell } },
+    trap: Papers { ..rolls, sign_out: entry },
+  }
+
+  proof shown_by_tick(make.school, pair, :time_out, period)
+  pair
+}
+
+// The trap signs back in and then misses a period. The plain twin stays out, or else goes to class.
+fn never_reached_class(edit make: Inventor) -> Pair {
+  claim never panics
+  claim are_twins(:out_for_the_day, make.school, result)
+
+  end = make.last_period()
+  first = make.rng.between(1, end - 2)
+  returns_for = make.rng.between(first + 1, end - 1)
+  entry = make.sign_out(first)
+  returned = SignOut { ..entry, back: make.timely_stamp(returns_for) }
+  if make.rng.chance(0.5) {
+    rolls = make.away(first, end)
+    pair = Pair {
+      plain: Papers { ..rolls, sign_out: entry },
+      trap: Papers { ..rolls, sign_out: returned },
+    }
+
+    proof shown_by_later_absence(make.school, pair, :time_back, end)
+    return pair
+  }
+
+  skipped = make.rng.between(returns_for + 1, end)
+  plain = Papers { ..make.away(first, returns_for - 1), sign_out: returned }
+  var trap = plain
+  trap.ticks[skipped] = false
+  pair = Pair { plain, trap }
+  proof shown_by_later_absence(make.school, pair, :roll(skipped), skipped)
+  pair
+}
+
+// The plain twin needs no call. A note, or leaving in the last period, gives the trap the same
+// codes.
+fn collected(edit make: Inventor) -> Pair {
+  claim never panics
+  claim are_twins(:any_adult_will_do, make.school, result)
+
+  end = make.last_period()
+  first = make.rng.between(1, end)
+  var entry = make.sign_out(first), plain = make.away(first, end)
+  if first < end and make.rng.chance(0.4) {
+    returns_for = make.rng.between(first + 1, end)
+    entry.back = make.timely_stamp(returns_for)
+    plain = make.away(first, returns_for - 1)
+  } else if first == end and make.rng.chance(0.5) {
+    entry.out = make.rng.between(make.school.bells[end].from + 1, make.school.bells[end].to - 1)
+    plain = make.in_all_day()
+  }
+
+  if make.rng.chance(0.3) { plain.note = make.note_about(entry) }
+  plain.sign_out = entry
+  signed_by = make.one_of([Adult.namesake, :namesake, :neighbor])
+  pair = Pair { trap: Papers { ..plain, sign_out: SignOut { ..entry, signed_by } }, plain }
+  proof shown_by_signer(make.school, pair)
+  pair
 }

@@ -32,7 +32,7 @@ test "under a clerk's own rules, the whole course can still be proved from the s
   expect tab.has_text(css(".desk-card"), "the doctor, a religious festival or a wedding.")
 
   good_reasons: List<Text> = ["cold", "dentist", "doctor", "festival", "wedding"]
-  for _ in 0..24 {
+  for _ in 0..29 {
     work_round(tab, Policy {
       grace: 10,
       closes_after: 15,
@@ -45,7 +45,7 @@ test "under a clerk's own rules, the whole course can still be proved from the s
     tab.click(css(".next"))
   }
 
-  expect tab.texts(css(".stars small")) == ["15 of 15 rules learned"]
+  expect tab.texts(css(".stars small")) == ["18 of 18 rules learned"]
 }
 
 test "rules that don't make sense are explained, and can't be saved" {
@@ -76,7 +76,7 @@ test "removing periods keeps an afternoon, and a rule that can't arise leaves th
   expect tab.is_disabled("Remove the last") and tab.value("Lunch comes after period") == "3"
   tab.click("Save rules")
   tab.click("Report card")
-  expect tab.is_visible("0 of 13") and tab.texts(css(".standing"))[10] == "Not at this school"
+  expect tab.is_visible("0 of 16") and tab.texts(css(".standing"))[10] == "Not at this school"
 }
 
 test "saving asks before it clears a half-marked round" {

@@ -42,7 +42,11 @@ table code_caption(code: Code) -> Str {
 fn call_caption(school: School, call: Call) -> Text {
   match call {
     :no_call => "nothing to raise"
-    :home => if school.calls_about_lates { "any U or L, or back from a non-contact" } else { "any U, or back from a non-contact" }
+    :home => if school.calls_about_lates {
+      "any U or L, or back from a non-contact"
+    } else {
+      "any U, or back from a non-contact"
+    }
     :alarm => "missing, or out with a non-contact"
   }
 }

@@ -33,6 +33,7 @@ proof fn are_marked_alike(school: School, a: Papers, b: Papers) {
 // Misreading changes nothing for the plain twin, and changes this period's code for the trap.
 pub proof fn shown_by_code(mistake: Mistake, school: School, pair: Pair, fact: Fact, period: Int) {
   require mistake is not :missing_can_wait | :back_means_fine | :late_needs_no_call
+  require mistake is not :roll_beats_book | :out_for_the_day
   require can_misread(mistake, school, pair.plain) and can_misread(mistake, school, pair.trap)
   require differ_only_in(fact, school, pair)
   require 0 <= period < school.periods()
@@ -80,6 +81,53 @@ pub proof fn shown_by_late_call(school: School, pair: Pair, fact: Fact, period: 
   one_difference_is_one_fact(pair.plain, pair.trap, fact)
   prove not right_marking(school, pair.plain).codes.has(:late)
   prove not right_marking(school, pair.trap).codes.has(:unexcused)
+}
+
+// Just the trap has a tick that the book overrules, in this period.
+pub proof fn shown_by_tick(school: School, pair: Pair, fact: Fact, period: Int) {
+  require differ_only_in(fact, school, pair)
+  require 0 <= period < school.periods()
+  require pair.trap.sign_out is some(entry) and entry.settles(school, period)
+  require pair.trap.ticks[period] and code_in(period, school, pair.trap) == :excused
+  require every other in 0..school.periods() {
+    not pair.plain.ticks[other] or code_in(other, school, pair.plain) == :present
+  }
+
+  claim are_twins(:roll_beats_book, school, pair)
+
+  one_difference_is_one_fact(pair.plain, pair.trap, fact)
+}
+
+// Just the trap has an absence after signing back in, in this period.
+pub proof fn shown_by_later_absence(school: School, pair: Pair, fact: Fact, period: Int) {
+  require differ_only_in(fact, school, pair)
+  require 0 <= period < school.periods()
+  require pair.trap.sign_out is some(entry)
+    and entry.out <= school.bells[period].from
+    and entry.signed_by.is_contact
+    and school.accepts(entry.reason)
+  require code_in(period, school, pair.trap) == :unexcused
+  require pair.plain.sign_out is some(entry) and entry.signed_by.is_contact
+  require every other in 0..school.periods() {
+    finding(school, pair.plain, other) is :ticked | :stamped_on_time | :signed_out
+  }
+
+  claim are_twins(:out_for_the_day, school, pair)
+
+  one_difference_is_one_fact(pair.plain, pair.trap, fact)
+}
+
+// Just the trap left with someone off the card, and there's nothing else to call about.
+pub proof fn shown_by_signer(school: School, pair: Pair) {
+  require differ_only_in(:signed_by, school, pair)
+  require pair.trap.left_with_non_contact() and not pair.plain.left_with_non_contact()
+  require every period in 0..school.periods() {
+    code_in(period, school, pair.plain) is :present | :excused
+  }
+
+  claim are_twins(:any_adult_will_do, school, pair)
+
+  one_difference_is_one_fact(pair.plain, pair.trap, :signed_by)
 }
 
 // The dealer may put either twin first.
