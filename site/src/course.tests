@@ -362,3 +362,36 @@ test "whatever a clerk does, the cursor stays in the register and the course rea
     expect json.try_decode<Course>(json.encode(course)) == course
   }
 }
+
+// Whether the clerk's own rule gets some line wrong in a way that no other mistaken rule does.
+fn has_telling_line(round: Round, belief: Mistake) -> Bool {
+  round.cases.any(case => {
+    written = mistaken_marking(belief, round.school, case.papers)
+    is_trap_for(belief, round.school, case.papers)
+      and Mistake.all.all(
+        it => it == belief or mistaken_marking(it, round.school, case.papers) != written
+      )
+  })
+}
+
+test "at any school, each of the book's mistakes is suspected, confirmed alone, and unlearned" (
+  seed: u16,
+) {
+  cleared =
+    having_cleared(each(larkfield(), random_school(seed), sprawling_school(seed)), last_stage)
+  for belief in [Mistake.roll_beats_book, :out_for_the_day, :any_adult_will_do] {
+    var course = Course { ..cleared, seed }
+    while course.round.kind != :register or not has_telling_line(course.round, belief) {
+      course.open_register(cleared.round.school, course.seed + 1)
+    }
+
+    sit(edit course, belief)
+    expect course.confusions() == [belief] and course.card.standing(belief) == :suspected
+    course.deal_next(course.seed + 1)
+    sit(edit course, belief)
+    expect course.confusions() == [belief] and course.card.standing(belief) == :confirmed
+    course.practice(belief, course.seed + 1)
+    sit(edit course)
+    expect course.unlearned().is_empty()
+  }
+}

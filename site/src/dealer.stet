@@ -2,9 +2,10 @@
 import ./cast
 import ./inventor { Inventor }
 import ./mistakes { Mistake, Stage, syllabus }
-import ./papers { Papers }
+import ./papers { Adult, Papers }
 import ./round { Case, Round, is_untouched }
 import ./scenes { Pair }
+import ./school { Reason }
 import ./twinning { either_way_round }
 import ./twins { are_twins, is_trap_for }
 
@@ -82,6 +83,14 @@ pub fn deal_register(edit make: Inventor, stage: Stage, wanted: [Mistake]) -> Ro
     bundles.push(if is_trap_for(mistake, make.school, busier) { busier } else { trap })
   }
 
+  if stage == :sign_outs {
+    bundles.push(busy_errand(edit make))
+    if bundles.count(papers => papers.sign_out is not none) < 2 {
+      first = make.rng.between(1, make.last_period())
+      bundles.push(errand(edit make, first))
+    }
+  }
+
   var revision = syllabus(make.school, stage)
   make.rng.shuffle(edit revision)
   revision.sort_by(mistake => aimed_at.has(mistake))
@@ -130,4 +139,49 @@ fn with_another_paper(edit make: Inventor, stage: Stage, papers: Papers) -> Pape
   }
 
   busier
+}
+
+// Any adult signs the child out for any reason, and they may come back at any time. So this can
+// show up the mistakes about the grace, the register closing and reasons. The book starts at
+// `first`.
+fn errand(edit make: Inventor, first: Int) -> Papers {
+  end = make.last_period()
+  var entry = make.sign_out(first), papers = make.away(first, end)
+  if make.rng.chance(0.5) { entry.reason = make.one_of(Reason.all) }
+  if make.rng.chance(0.25) { entry.signed_by = make.one_of([Adult.namesake, :neighbor]) }
+  if first < end and make.rng.chance(0.7) {
+    period = make.rng.between(first + 1, end)
+    bell = make.school.bells[period]
+    entry.back = match make.rng.below(3) {
+      0 => make.timely_stamp(period)
+      1 => make.late_stamp(period)
+      else => make.rng.between(
+        bell.from + min(make.school.closes_after + 1, bell.length() - 1),
+        bell.to - 1,
+      )
+    }
+
+    papers = make.away(first, period)
+  }
+
+  Papers { ..papers, sign_out: entry }
+}
+
+// The same, with a slip or a trip that's over before the child leaves, or else with a note.
+fn busy_errand(edit make: Inventor) -> Papers {
+  first = make.rng.between(2, make.last_period())
+  var papers = errand(edit make, first)
+  match make.rng.below(3) {
+    0 => {
+      papers.ticks[0] = false
+      papers.slip = make.late_stamp(0)
+    }
+    1 => {
+      papers.ticks[first - 2] = false
+      papers.trip = make.trip(first - 2, first - 2, true)
+    }
+    else => papers.note = papers.sign_out.map(entry => make.note_about(entry))
+  }
+
+  papers
 }
