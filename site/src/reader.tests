@@ -2,6 +2,9 @@
 // code with the page, so it tests that the papers shown are enough to prove the page's answer.
 import test_tabs { BrowserTab, css }
 
+// The mistakes about the sign-out book that this clerk can be told to make.
+pub type Belief = trusts_ticks | excuses_rest_of_day | trusts_any_adult
+
 // The defaults are Larkfield's rules, as its handbook states them.
 pub data Policy {
   grace: Int = 5,
@@ -9,6 +12,7 @@ pub data Policy {
   note_days: Int = 3,
   good_reasons: List<Text> = ["cold", "dentist", "doctor", "funeral", "festival"],
   calls_about_lates: Bool = false,
+  belief: Belief? = none,
 }
 
 // `follows` is when the period before this one ended.
@@ -49,9 +53,11 @@ pub fn read_folder(tab: BrowserTab, policy: Policy) -> Text {
       (arrival, is_stamped) = (none, true)
     }
 
+    if is_out and period.is_ticked and policy.belief == Belief.trusts_ticks { code = "P" }
     if trip is some(hours) and touches(hours, period) { code = "T" }
     is_noted = is_covered(span, period)
-    is_with_contact = is_out and entry?.is_by_contact == true
+    is_covered_by_book = is_out or (has_left and policy.belief == Belief.excuses_rest_of_day)
+    is_with_contact = is_covered_by_book and entry?.is_by_contact == true
     if code != "U" or is_stamped {
       is_lost = false
     } else if not is_noted and not is_with_contact {
@@ -116,7 +122,7 @@ fn own_entry(tab: BrowserTab, policy: Policy) -> Entry? {
   Entry {
     out: minutes(out),
     back: if back == "—" { none } else { minutes(back) },
-    is_by_contact: tab.texts(css(".contacts li")).has(signed_by),
+    is_by_contact: tab.texts(css(".contacts li")).has(signed_by) or policy.belief == Belief.trusts_any_adult,
     has_good_reason: reason == "illness" or policy.good_reasons.any(word => reason.contains(word)),
   }
 }
