@@ -18,6 +18,7 @@
   --ink: #1c3587;
   --red-pen: #bd1a1f;
   --faint: #655f54;
+  --spine: 10px solid #6d2429;
   --paper-shadow: 0 1px 2px #0004, 0 3px 8px #0002;
 }
 

@@ -1,8 +1,8 @@
 // The sign-out book, as the page shows it.
 import json
-import test_tabs { BrowserTab, css, open_tab }
+import test_tabs { BoundingBox, BrowserTab, css, open_tab, wait }
 import ./calendar { Hours, at }
-import ./clerk { hand_in, on_card, score, work_round }
+import ./clerk { hand_in, on_card, score, work_round, written }
 import ./course { Course }
 import ./helpers { noted, rolls, signed_out }
 import ./papers { Papers, Trip }
@@ -14,11 +14,11 @@ with test_tabs
 test "the handbook and the stamps' captions cover the book" {
   tab = open_tab("/")
   expect tab.texts(css(".stamps small"))[3..] == [
-    "good note or sign-out",
+    "good note or book entry",
     "no good excuse",
     "nothing to raise",
-    "any U, or back from a non-contact",
-    "missing, or out with a non-contact",
+    "any U, or left with a non-contact",
+    "missing, or still with a non-contact",
   ]
 
   tab.click("Open the handbook")
@@ -76,4 +76,60 @@ test "no call for a child who left off the card fails the register, and leaves a
   hand_in(tab, List<Text>.filled(5, "PDN"))
   expect score(tab) == "4 of 5 lines right. You need 4. Failed"
   expect on_card(tab, ".confusions p") == ["May think that any adult may sign a child out."]
+}
+
+fn bottom(box: BoundingBox) -> F64 { box.y + box.height }
+
+// Scrolls a paper to just under the chosen line, and checks what's on a screen of 390 by 800.
+fn expect_in_view(tab: BrowserTab, paper: Str) {
+  tab.scroll_by(css(".stamps"), 0.0, tab.bounding_box(paper).y - 90.0)
+  wait(1s)
+  (line, shown, stamps) = (
+    tab.bounding_box(css("tr.current")),
+    tab.bounding_box(paper),
+    tab.bounding_boxes(css(".stamps button")),
+  )
+  expect line.y >= 0.0
+    and bottom(line) <= shown.y
+    and bottom(shown) <= tab.bounding_box(css(".tray")).y
+  expect shown.x >= 0.0 and shown.x + shown.width <= 390.0
+  expect stamps.size == 8 and stamps.all(stamp => bottom(stamp) <= 800.0)
+  expect not tab.overflows_horizontally(css("html"))
+}
+
+// How far down a paper and the stamps are. It's in whole pixels, since a hint rewords the heading
+// and the browser makes up for that only to within a fraction of one.
+fn places(tab: BrowserTab, paper: Str) -> (F64, F64) {
+  (tab.bounding_box(paper).y.round(), tab.bounding_box(css(".stamps")).y.round())
+}
+
+test "on a phone, the chosen line and the stamps stay in view while each paper is read" {
+  (name, line) = each(("Milo Gill", 1), ("Hana Okafor", 5))
+  trip = Trip { hours: Hours { from: at(9, 45), to: at(11, 55) }, is_counted: true }
+  entered = signed_out("xxx/xx", at(13, 0), :festival, :namesake, at(14, 50))
+  thickest = Papers { ..entered, slip: at(9, 0), trip, note: noted("", :afternoon).note }
+  tab = open_register(List.filled(5, thickest))
+  tab.resize(390, 800)
+  tab.click(name)
+  wait(1s)
+  for i, selector in [".rolls", ".slip", ".note", ".folder .trip", ".sign-outs", ".contacts"] {
+    paper = css(selector)
+    expect_in_view(tab, paper)
+    before = places(tab, paper)
+    tab.click("Hint")
+    expect places(tab, paper) == before
+    if i % 2 == 0 { tab.click("Excused") } else { tab.press("e") }
+    expect places(tab, paper) == before
+  }
+
+  expect written(tab, line) == "E E E E E E"
+  expect not tab.overflows_horizontally(css(".sign-outs div:has(> table)"))
+}
+
+test "on a phone, a notice doesn't cover the stamps" {
+  tab = open_tab("/")
+  tab.resize(390, 800)
+  tab.click("Hand in")
+  wait(1s)
+  expect not tab.bounding_box(css(".toast")).overlaps(tab.bounding_box(css(".tray")))
 }

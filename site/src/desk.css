@@ -8,7 +8,7 @@
 }
 
 .book {
-  border-left: 10px solid #6d2429;
+  border-left: var(--spine);
   border-radius: 5px;
   background: var(--paper);
   box-shadow: 2px 2px 0 #e4dcc5, 4px 4px 0 #cfc6ab, 0 10px 22px #0006;
@@ -33,6 +33,20 @@
 @media (max-width: 900px) {
   .desk { grid-template-columns: minmax(0, 1fr); grid-template-rows: none; }
   .papers { grid-row: auto; grid-column: auto; }
+}
+
+/* Where the papers come below the register, they scroll between the chosen line and the stamps.
+   Something sticky can't leave its parent's box, so the book gives up its own. See register.css too. */
+@media screen and (max-width: 900px) and (min-height: 500px) {
+  .marking { display: flex; flex-direction: column; align-items: stretch; gap: 0; }
+  .marking .book { display: contents; }
+  .marking .book > header { margin-top: 1.1rem; border-left: var(--spine); border-radius: 5px 5px 0 0; background: var(--paper); }
+  .marking .papers { margin-block: 1.1rem; }
+  .tray { position: sticky; z-index: 1; bottom: 0; order: 1; display: grid; border-radius: 8px 8px 0 0; background: var(--paper); box-shadow: 0 -2px 10px #0007; }
+  .tools { padding-block: .5rem; }
+  /* A hint goes above the stamps, so that they don't move under a finger as it comes and goes. */
+  .tray [role=status] { order: -1; }
+  .hint, .held-back { margin-block: .7rem 0; font-size: .95rem; line-height: 1.25; }
 }
 
 @media (max-width: 500px) {

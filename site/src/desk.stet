@@ -55,7 +55,7 @@ view Sitting(progress: Course) {
     Window.focus(if is_just_filled { "hand-in" } else { register.box_id(@cursor) })
   }
 
-  <main id="desk" class="desk" tabindex="-1" autofocus on.keydown={press(event)}>
+  <main id="desk" class="desk" class.marking={not @round.is_handed_in} tabindex="-1" autofocus on.keydown={press(event)}>
     <Briefing progress={progress}/>
     <section class="book">
       <header>
@@ -63,16 +63,18 @@ view Sitting(progress: Course) {
       </header>
       <Register round={@round} cursor={@cursor} on.point={@cursor = value}/>
       if not @round.is_handed_in {
-        <Stamps round={@round} cursor={@cursor} on.write={write(value)}/>
-        <Tools round={@round} cursor={@cursor} on.write={write(value)} on.hand_in={hand_in()}/>
-        <div role="status">
-          if evidence.hint(@round, office.stored_round, @cursor) is some(words) {
-            <p class="hint">{words}</p>
-          } else if @round.hints.has(@cursor) {
-            <p class="held-back">
-              "A hint has to be saved first. Make some room in this browser's storage, and ask again."
-            </p>
-          }
+        <div class="tray">
+          <Stamps round={@round} cursor={@cursor} on.write={write(value)}/>
+          <Tools round={@round} cursor={@cursor} on.write={write(value)} on.hand_in={hand_in()}/>
+          <div role="status">
+            if evidence.hint(@round, office.stored_round, @cursor) is some(words) {
+              <p class="hint">{words}</p>
+            } else if @round.hints.has(@cursor) {
+              <p class="held-back">
+                "A hint has to be saved first. Make some room in this browser's storage, and ask again."
+              </p>
+            }
+          </div>
         </div>
       }
     </section>

@@ -18,6 +18,12 @@ nav a:hover { background: #ffffff1a; }
 nav a[aria-current] { background: var(--brass); color: #21342b; font-weight: 600; }
 a:focus-visible { outline-color: #fff; }
 
+/* On a phone the stamps are along the very bottom, and a notice mustn't cover them. */
+@media screen and (max-width: 900px) and (min-height: 500px) {
+  .office:has(:global(.tray)) { padding-bottom: 0; }
+  .office:has(:global(.tray)) .notices { margin-bottom: 11.5rem; }
+}
+
 @media print {
   header { display: none; }
 }

@@ -32,7 +32,7 @@ pub view Frame(children: view()) {
     </header>
     children()
     <dialog.ConfirmDialog/>
-    <toasts.ToastList/>
+    <toasts.ToastList class="notices"/>
     <tooltips.Tooltips/>
   </div>
 }

@@ -1,11 +1,11 @@
-.page { overflow-x: auto; }
+.page { --chosen: #fdf0b8; overflow-x: auto; }
 table { width: 100%; border-collapse: collapse; }
 th, td { padding: 0; border: 1px solid var(--rule); text-align: center; vertical-align: middle; }
 td { min-width: 1.9rem; }
 tr > :first-child { width: 27%; border-right: 3px double var(--margin); border-left: 0; text-align: left; }
 tr > .call { width: 18%; border-right: 0; border-left: 3px double var(--margin); }
 .after-lunch { border-left: 3px solid var(--rule); }
-tr.current { background: #fdf0b8; }
+tr.current { background: var(--chosen); }
 
 thead th {
   padding: .3rem 0;
@@ -45,6 +45,19 @@ ins { background: none; color: var(--red-pen); text-decoration: none; rotate: -5
 .right .pupil::after { content: " ✓"; color: var(--red-pen); }
 
 @keyframes write { from { opacity: 0; scale: 1.6; } }
+
+/* The rows become the desk's own, so that the headings and the chosen line stay above the papers. */
+@media screen and (max-width: 900px) and (min-height: 500px) {
+  .marking { --headings: 1.7rem; }
+  .marking, .marking :is(table, thead, tbody) { display: contents; }
+  .marking tr { display: flex; border-left: var(--spine); background: var(--paper); }
+  .marking :is(th, td) { display: grid; flex: 1 0 1.25rem; align-content: center; min-width: 0; border-top-width: 0; border-right-width: 0; }
+  .marking tr > :first-child { flex: 0 1 27%; border-right-width: 3px; }
+  .marking tr > .call { flex: 0 1 18%; }
+  .marking thead tr { position: sticky; z-index: 1; top: 0; height: var(--headings); border-top: 1px solid var(--rule); }
+  .marking thead th { height: auto; padding-block: 0; }
+  .marking tr.current { position: sticky; z-index: 1; top: var(--headings); background: var(--chosen); }
+}
 
 @media (max-width: 500px) {
   td { min-width: 1.25rem; }

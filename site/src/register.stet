@@ -3,7 +3,7 @@ import ./calendar { date_of }
 import ./round { Round, Spot }
 
 pub view Register(round: Round, cursor: Spot, on.point: Spot) {
-  <div class="page">
+  <div class="page" class.marking={not round.is_handed_in}>
     <table aria-label="Register">
       <thead>
         <tr>

@@ -35,7 +35,7 @@ table code_caption(code: Code) -> Str {
   :present   => "in on time"
   :late      => "in, but late"
   :trip      => "out with staff"
-  :excused   => "good note or sign-out"
+  :excused   => "good note or book entry"
   :unexcused => "no good excuse"
 }
 
@@ -43,11 +43,11 @@ fn call_caption(school: School, call: Call) -> Text {
   match call {
     :no_call => "nothing to raise"
     :home => if school.calls_about_lates {
-      "any U or L, or back from a non-contact"
+      "any U or L, or left with a non-contact"
     } else {
-      "any U, or back from a non-contact"
+      "any U, or left with a non-contact"
     }
-    :alarm => "missing, or out with a non-contact"
+    :alarm => "missing, or still with a non-contact"
   }
 }
 
