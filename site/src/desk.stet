@@ -55,7 +55,14 @@ view Sitting(progress: Course) {
     Window.focus(if is_just_filled { "hand-in" } else { register.box_id(@cursor) })
   }
 
-  <main id="desk" class="desk" class.marking={not @round.is_handed_in} tabindex="-1" autofocus on.keydown={press(event)}>
+  <main
+    id="desk"
+    class="desk"
+    class.marking={not @round.is_handed_in}
+    tabindex="-1"
+    autofocus
+    on.keydown={press(event)}
+  >
     <Briefing progress={progress}/>
     <section class="book">
       <header>

@@ -122,7 +122,8 @@ fn own_entry(tab: BrowserTab, policy: Policy) -> Entry? {
   Entry {
     out: minutes(out),
     back: if back == "—" { none } else { minutes(back) },
-    is_by_contact: tab.texts(css(".contacts li")).has(signed_by) or policy.belief == Belief.trusts_any_adult,
+    is_by_contact: tab.texts(css(".contacts li")).has(signed_by)
+      or policy.belief == Belief.trusts_any_adult,
     has_good_reason: reason == "illness" or policy.good_reasons.any(word => reason.contains(word)),
   }
 }

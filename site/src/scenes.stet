@@ -435,6 +435,6 @@ fn collected(edit make: Inventor) -> Pair {
   plain.sign_out = entry
   signed_by = make.one_of([Adult.namesake, :namesake, :neighbor])
   pair = Pair { trap: Papers { ..plain, sign_out: SignOut { ..entry, signed_by } }, plain }
-  proof shown_by_signer(make.school, pair)
+  proof shown_by_signer(make.school, pair, signed_by)
   pair
 }

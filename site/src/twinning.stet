@@ -1,8 +1,8 @@
 // The lemmas by which each scene proves that its pair are twins. A scene names the one fact that
 // differs, and a period in which that shows.
 import ./marking { Code, finding, is_lost_from, is_missing, right_marking }
-import ./mistakes { Mistake, can_misread, misread, noon_misleads, split_at_noon }
-import ./papers { Papers, Span }
+import ./mistakes { Mistake, can_misread, misread, mistaken_marking, noon_misleads, split_at_noon }
+import ./papers { Adult, Papers, SignOut, Span }
 import ./scenes { Pair }
 import ./school { School }
 import ./twins {
@@ -60,7 +60,7 @@ pub proof fn shown_by_call_home(school: School, pair: Pair, fact: Fact, period: 
   require differ_only_in(fact, school, pair)
   require 0 <= period < school.periods()
   require code_in(period, school, pair.trap) == :unexcused
-  require code_in(school.periods() - 1, school, pair.trap).was_seen
+  require code_in(school.periods() - 1, school, pair.trap).was_seen and pair.trap.sign_out is none
   require every other in 0..school.periods() { code_in(other, school, pair.plain) != :unexcused }
   claim are_twins(:back_means_fine, school, pair)
 
@@ -73,7 +73,7 @@ pub proof fn shown_by_call_home(school: School, pair: Pair, fact: Fact, period: 
 pub proof fn shown_by_late_call(school: School, pair: Pair, fact: Fact, period: Int) {
   require school.calls_about_lates and differ_only_in(fact, school, pair)
   require 0 <= period < school.periods()
-  require code_in(period, school, pair.trap) == :late
+  require code_in(period, school, pair.trap) == :late and pair.trap.sign_out is none
   require every other in 0..school.periods() { code_in(other, school, pair.trap) != :unexcused }
   require every other in 0..school.periods() { code_in(other, school, pair.plain) != :late }
   claim are_twins(:late_needs_no_call, school, pair)
@@ -88,7 +88,8 @@ pub proof fn shown_by_tick(school: School, pair: Pair, fact: Fact, period: Int) 
   require differ_only_in(fact, school, pair)
   require 0 <= period < school.periods()
   require pair.trap.sign_out is some(entry) and entry.settles(school, period)
-  require pair.trap.ticks[period] and code_in(period, school, pair.trap) == :excused
+  require pair.plain.ticks[period] and pair.trap.ticks[period]
+  require code_in(period, school, pair.trap) == :excused
   require every other in 0..school.periods() {
     not pair.plain.ticks[other] or code_in(other, school, pair.plain) == :present
   }
@@ -96,6 +97,11 @@ pub proof fn shown_by_tick(school: School, pair: Pair, fact: Fact, period: Int) 
   claim are_twins(:roll_beats_book, school, pair)
 
   one_difference_is_one_fact(pair.plain, pair.trap, fact)
+  prove right_marking(school, pair.plain).codes[period] == :present
+  prove right_marking(school, pair.trap).codes[period] == :excused
+  prove mistaken_marking(:roll_beats_book, school, pair.trap).codes[period] == :present
+  prove mistaken_marking(:roll_beats_book, school, pair.plain).codes
+    == right_marking(school, pair.plain).codes
 }
 
 // Just the trap has an absence after signing back in, in this period.
@@ -118,9 +124,12 @@ pub proof fn shown_by_later_absence(school: School, pair: Pair, fact: Fact, peri
 }
 
 // Just the trap left with someone off the card, and there's nothing else to call about.
-pub proof fn shown_by_signer(school: School, pair: Pair) {
+pub proof fn shown_by_signer(school: School, pair: Pair, signed_by: Adult) {
   require differ_only_in(:signed_by, school, pair)
-  require pair.trap.left_with_non_contact() and not pair.plain.left_with_non_contact()
+  require pair.plain.sign_out is some(entry)
+    and entry.signed_by.is_contact
+    and identical(pair.trap, Papers { ..pair.plain, sign_out: SignOut { ..entry, signed_by } })
+  require not signed_by.is_contact
   require every period in 0..school.periods() {
     code_in(period, school, pair.plain) is :present | :excused
   }
@@ -128,6 +137,24 @@ pub proof fn shown_by_signer(school: School, pair: Pair) {
   claim are_twins(:any_adult_will_do, school, pair)
 
   one_difference_is_one_fact(pair.plain, pair.trap, :signed_by)
+  spec believed = misread(:any_adult_will_do, school, pair.trap)
+  prove believed.ticks == pair.plain.ticks
+    and believed.note == pair.plain.note
+    and believed.day == pair.plain.day
+  prove believed.sign_out is some(a)
+    and pair.plain.sign_out is some(b)
+    and a.out == b.out
+    and a.back == b.back
+    and a.reason == b.reason
+    and a.signed_by.is_contact
+  prove every period in 0..school.periods() {
+    finding(school, believed, period) == finding(school, pair.plain, period)
+  }
+
+  prove not is_missing(school, believed) and not is_missing(school, pair.plain)
+  prove right_marking(school, believed).call != right_marking(school, pair.trap).call
+  prove right_marking(school, pair.plain).call == :no_call
+  prove misread(:any_adult_will_do, school, pair.plain) == pair.plain
 }
 
 // The dealer may put either twin first.
