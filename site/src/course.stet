@@ -2,7 +2,7 @@
 import json { Json }
 import ./calendar { Today }
 import ./card { Card, earns, keeps_confusions, learns_nothing }
-import ./dealer { deal_register, deal_twins, has_twins_for }
+import ./dealer { deal_register, deal_twins, has_twins_for, suits }
 import ./diagnosis {
   Suspicion, blame_falls_somewhere, blame_missed_alarms, blames_every_missed_alarm, suspicions,
   verdict,
@@ -73,6 +73,11 @@ pub type Course {
         old @has_passed_register and @stage == old @stage
       }
   }
+  // The book comes to the desk only at stage 5, and only for a day that's possible.
+  claim every pub method {
+    @round.cases == old @round.cases
+      or every case in @round.cases { suits(@stage, @round.school, case.papers) }
+  }
   // The stage changes only by one step up, and only once that's been earned.
   claim every pub method {
     @stage == old @stage or (has_mastered_stage(old self) and Int(@stage) == Int(old @stage) + 1)
@@ -99,6 +104,7 @@ pub fn Course.new(school: School, seed: Int) -> Course {
   claim every mistake: Mistake { not result.card.has_learned(mistake) }
   claim result.stage == :basics and not result.has_passed_register and result.history.is_empty()
   claim result.round.school == school
+  claim every case in result.round.cases { case.papers.sign_out is none }
   claim never panics
 
   var make = Inventor(school, day_after(0), seed)

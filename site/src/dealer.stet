@@ -2,10 +2,10 @@
 import ./cast
 import ./inventor { Inventor }
 import ./mistakes { Mistake, Stage, syllabus }
-import ./papers { Adult, Papers }
+import ./papers { Adult, Papers, is_possible_day }
 import ./round { Case, Round, is_untouched }
-import ./scenes { Pair }
-import ./school { Reason }
+import ./scenes { Pair, keeps_to_book }
+import ./school { Reason, School }
 import ./twinning { either_way_round }
 import ./twins { are_twins, is_trap_for }
 
@@ -24,11 +24,18 @@ pub spec fn has_twins_for(mistake: Mistake, round: Round) -> Bool {
     or are_twins(mistake, round.school, Pair { plain: second.papers, trap: first.papers })
 }
 
+// The papers may be dealt at this stage. Only stage 5 has the book, and only for a possible day.
+pub spec fn suits(stage: Stage, school: School, papers: Papers) -> Bool {
+  papers.fit(school)
+    and (papers.sign_out is none or (stage == :sign_outs and is_possible_day(school, papers)))
+}
+
 // `seen` are the cases on the desk, whose answers the clerk may have just been shown.
 pub fn deal_twins(edit make: Inventor, mistake: Mistake, seen: [Case]) -> Round {
   proved require mistake.matters_at(make.school)
   claim result.kind == :twins(mistake) and result.school == old make.school and is_untouched(result)
   claim has_twins_for(mistake, result)
+  claim every case in result.cases { suits(mistake.stage, result.school, case.papers) }
   claim never panics
 
   pair = fresh_pair(edit make, mistake, seen.map(case => case.papers))
@@ -51,11 +58,13 @@ pub fn deal_twins(edit make: Inventor, mistake: Mistake, seen: [Case]) -> Round 
 fn fresh_pair(edit make: Inventor, mistake: Mistake, seen: [Papers]) -> Pair {
   proved require mistake.matters_at(make.school)
   claim make.school == old make.school and are_twins(mistake, make.school, result)
+  claim keeps_to_book(mistake, make.school, result)
   claim never panics
 
   var pair = twins.invent(edit make, mistake)
   for _ in 0..most_redraws {
     invariant make.school == old make.school and are_twins(mistake, make.school, pair)
+    invariant keeps_to_book(mistake, make.school, pair)
 
     if not seen.has(pair.trap) and not seen.has(pair.plain) { break }
     other = twins.invent(edit make, mistake)
@@ -65,18 +74,38 @@ fn fresh_pair(edit make: Inventor, mistake: Mistake, seen: [Papers]) -> Pair {
   pair
 }
 
+spec fn is_busy_entry(papers: Papers) -> Bool {
+  papers.sign_out is not none
+    and (papers.slip is not none or papers.note is not none or papers.trip is not none)
+}
+
+spec fn fills_the_book(bundles: [Papers]) -> Bool {
+  bundles.count(papers => papers.sign_out is not none) >= 2
+    and any papers in bundles { is_busy_entry(papers) }
+}
+
 // The first few of the `wanted` mistakes each get a case that would show them up.
 pub fn deal_register(edit make: Inventor, stage: Stage, wanted: [Mistake]) -> Round {
-  proved require every mistake in wanted { mistake.matters_at(make.school) }
+  proved require every mistake in wanted {
+    mistake.matters_at(make.school) and mistake.is_open_at(stage)
+  }
+
   claim result.kind == :register and result.school == old make.school and is_untouched(result)
   claim result.cases.size == 5
+  claim every case in result.cases { suits(stage, result.school, case.papers) }
   claim never panics
+
+  // At stage 5, two children have an entry in the book, and one of them has another paper too.
+  claim if stage == :sign_outs {
+    result.cases.count(case => case.papers.sign_out is not none) >= 2
+      and any case in result.cases { is_busy_entry(case.papers) }
+  }
 
   aimed_at = wanted[..min(wanted.size, most_traps)]
   var bundles = List<Papers>()
   for mistake in aimed_at {
     invariant make.school == old make.school
-    invariant every papers in bundles { papers.fit(make.school) }
+    invariant every papers in bundles { suits(stage, make.school, papers) }
 
     trap = twins.invent(edit make, mistake).trap
     busier = with_another_paper(edit make, stage, trap)
@@ -96,7 +125,8 @@ pub fn deal_register(edit make: Inventor, stage: Stage, wanted: [Mistake]) -> Ro
   revision.sort_by(mistake => aimed_at.has(mistake))
   for mistake in revision[..min(revision.size, register_lines - bundles.size)] {
     invariant make.school == old make.school
-    invariant every papers in bundles { papers.fit(make.school) }
+    invariant every papers in bundles { suits(stage, make.school, papers) }
+    invariant if stage == :sign_outs { fills_the_book(bundles) }
 
     pair = twins.invent(edit make, mistake)
     is_trap = not aimed_at.has(mistake) and make.rng.chance(0.5)
@@ -105,14 +135,19 @@ pub fn deal_register(edit make: Inventor, stage: Stage, wanted: [Mistake]) -> Ro
 
   while bundles.size < register_lines {
     invariant make.school == old make.school
-    invariant every papers in bundles { papers.fit(make.school) }
+    invariant every papers in bundles { suits(stage, make.school, papers) }
+    invariant if stage == :sign_outs { fills_the_book(bundles) }
 
     bundles.push(make.in_all_day())
   }
 
   make.rng.shuffle(edit bundles)
+  prove if stage == :sign_outs { fills_the_book(bundles) }
   pupils = cast.classmates(edit make.rng, register_lines)
   cases = List.filled_by(register_lines, i => Case { pupil: pupils[i], papers: bundles[i] })
+  prove cases.map(case => case.papers) == bundles
+  prove cases.count(case => case.papers.sign_out is not none)
+    == bundles.count(papers => papers.sign_out is not none)
   Round(make.school, make.today, :register, cases)
 }
 
@@ -122,6 +157,7 @@ fn with_another_paper(edit make: Inventor, stage: Stage, papers: Papers) -> Pape
   require papers.fit(make.school)
   claim never panics
   claim result.fit(make.school)
+  claim if papers.sign_out is none { result.sign_out is none } else { identical(result, papers) }
 
   if stage == :basics or papers.sign_out is not none or make.rng.chance(0.4) { return papers }
 
@@ -145,6 +181,10 @@ fn with_another_paper(edit make: Inventor, stage: Stage, papers: Papers) -> Pape
 // show up the mistakes about the grace, the register closing and reasons. The book starts at
 // `first`.
 fn errand(edit make: Inventor, first: Int) -> Papers {
+  require 1 <= first < make.school.periods()
+  claim never panics
+  claim result.sign_out is not none and suits(:sign_outs, make.school, result)
+
   end = make.last_period()
   var entry = make.sign_out(first), papers = make.away(first, end)
   if make.rng.chance(0.5) { entry.reason = make.one_of(Reason.all) }
@@ -169,6 +209,9 @@ fn errand(edit make: Inventor, first: Int) -> Papers {
 
 // The same, with a slip or a trip that's over before the child leaves, or else with a note.
 fn busy_errand(edit make: Inventor) -> Papers {
+  claim never panics
+  claim is_busy_entry(result) and suits(:sign_outs, make.school, result)
+
   first = make.rng.between(2, make.last_period())
   var papers = errand(edit make, first)
   match make.rng.below(3) {

@@ -72,3 +72,22 @@ pub fn Papers.left_with_non_contact(self) -> Bool {
 pub fn Papers.is_still_with_non_contact(self) -> Bool {
   @left_with_non_contact() and @sign_out?.back is none
 }
+
+// The child signs out after arriving and before the last bell, and isn't out during their trip.
+pub spec fn is_possible_day(school: School, papers: Papers) -> Bool {
+  entry = papers.sign_out else return true
+  last_bell = school.bells[school.bells.size - 1].to
+  has_arrived = match papers.slip {
+    some(stamp) => stamp < entry.out
+    none => any period in 0..papers.ticks.size {
+      papers.ticks[period] and school.bells[period].from < entry.out
+    }
+  }
+
+  has_arrived
+    and entry.out < last_bell
+    and not (entry.back is some(back) and (back <= entry.out or back >= last_bell))
+    and not (papers.trip is some(trip)
+      and entry.out < trip.hours.to
+      and trip.hours.from < (entry.back else last_bell))
+}

@@ -183,6 +183,15 @@ pub fn Round.passes(self) -> Bool {
     if is_missing(@school, @cases[line].papers) and @entries[line].call != :alarm { not result }
   }
 
+  // That goes for any child who left with someone off their contact card, and isn't back.
+  claim every line, case in @cases {
+    if case.papers.sign_out is some(entry)
+        and entry.signed_by is :namesake | :neighbor
+        and entry.back is none {
+      @entries[line].call == :alarm or not result
+    }
+  }
+
   claim if every line in 0..@cases.size { @is_right(line) } { result }
 
   // Otherwise the pass mark decides, and it's four lines in five.

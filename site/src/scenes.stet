@@ -3,7 +3,7 @@
 import ./calendar { Day, Hours, days_in_week }
 import ./inventor { Inventor }
 import ./mistakes { Mistake, noon_misleads, split_at_noon }
-import ./papers { Adult, Note, Papers, SignOut, Span }
+import ./papers { Adult, Note, Papers, SignOut, Span, is_possible_day }
 import ./school { Reason, School }
 import ./twinning {
   missed_end, misled_period, shown_by_alarm, shown_by_call_home, shown_by_code, shown_by_late_call,
@@ -14,10 +14,20 @@ import ./twins { are_twins }
 // The mistaken rule happens to get `plain` right, and gets `trap` wrong.
 pub data Pair { plain: Papers, trap: Papers }
 
+// Only the book's own rules have twins with an entry, and then both have had a possible day.
+pub spec fn keeps_to_book(mistake: Mistake, school: School, pair: Pair) -> Bool {
+  if mistake.stage == :sign_outs {
+    is_possible_day(school, pair.plain) and is_possible_day(school, pair.trap)
+  } else {
+    pair.plain.sign_out is none and pair.trap.sign_out is none
+  }
+}
+
 pub fn propose(edit make: Inventor, mistake: Mistake) -> Pair {
   proved require mistake.matters_at(make.school)
   claim never panics
   claim are_twins(mistake, make.school, result)
+  claim keeps_to_book(mistake, make.school, result)
 
   match mistake {
     :note_covers_day => overstayed_appointment(edit make)

@@ -3,7 +3,7 @@ import ./inventor { Inventor }
 import ./marking { right_marking }
 import ./mistakes { Mistake, can_misread, mistaken_marking }
 import ./papers { Papers }
-import ./scenes { Pair }
+import ./scenes { Pair, keeps_to_book }
 import ./school { School }
 
 // One thing that the papers say. `note`, `trip` and `sign_out` are whether there's such a paper at
@@ -163,6 +163,7 @@ pub fn invent(edit make: Inventor, mistake: Mistake) -> Pair {
   proved require mistake.matters_at(make.school)
   claim never panics
   claim are_twins(mistake, make.school, result)
+  claim keeps_to_book(mistake, make.school, result)
 
   pair = scenes.propose(edit make, mistake)
   if not are_twins(mistake, make.school, pair) { panic("these twins don't test their rule") }
