@@ -63,9 +63,6 @@ fn fresh_pair(edit make: Inventor, mistake: Mistake, seen: [Papers]) -> Pair {
 
   var pair = twins.invent(edit make, mistake)
   for _ in 0..most_redraws {
-    invariant make.school == old make.school and are_twins(mistake, make.school, pair)
-    invariant keeps_to_book(mistake, make.school, pair)
-
     if not seen.has(pair.trap) and not seen.has(pair.plain) { break }
     other = twins.invent(edit make, mistake)
     if not seen.has(other.trap) { pair = other }

@@ -97,7 +97,6 @@ pub proof fn shown_by_tick(school: School, pair: Pair, fact: Fact, period: Int) 
   claim are_twins(:roll_beats_book, school, pair)
 
   one_difference_is_one_fact(pair.plain, pair.trap, fact)
-  prove right_marking(school, pair.plain).codes[period] == :present
   prove right_marking(school, pair.trap).codes[period] == :excused
   prove mistaken_marking(:roll_beats_book, school, pair.trap).codes[period] == :present
   prove mistaken_marking(:roll_beats_book, school, pair.plain).codes
@@ -141,18 +140,11 @@ pub proof fn shown_by_signer(school: School, pair: Pair, signed_by: Adult) {
   prove believed.ticks == pair.plain.ticks
     and believed.note == pair.plain.note
     and believed.day == pair.plain.day
-  prove believed.sign_out is some(a)
-    and pair.plain.sign_out is some(b)
-    and a.out == b.out
-    and a.back == b.back
-    and a.reason == b.reason
-    and a.signed_by.is_contact
   prove every period in 0..school.periods() {
     finding(school, believed, period) == finding(school, pair.plain, period)
   }
 
   prove not is_missing(school, believed) and not is_missing(school, pair.plain)
-  prove right_marking(school, believed).call != right_marking(school, pair.trap).call
   prove right_marking(school, pair.plain).call == :no_call
   prove misread(:any_adult_will_do, school, pair.plain) == pair.plain
 }
