@@ -23,7 +23,7 @@ A register passes with four of its five lines wholly right. Up to three pairs of
 
 A register that passes with no hint gives you the pass for this stage, and any failed register cancels it. Twins and changes to the school's rules do neither. A register that passes with a hint says Passed, and counts in "Registers passed", but it's only practice: it neither gives the pass nor cancels it. When only the pass is lacking, the red pen and the card both say so.
 
-"A late mark means a call" is a rule of stage 2 at a school that calls about lateness, and is "Not at this school" elsewhere. Its believer gives No call to a line that has an L and no U. Changing that setting reopens its star.
+"A late mark means a call" is a rule of stage 2 at a school that calls about lateness, and is "Not at this school" elsewhere. Its believer gives No call to a line that has an L and no U, unless someone off the card signed the child out. Changing that setting reopens its star.
 
 Overlook a missing child, on a register or on twins, and the red pen suspects "A missing child can't wait", whatever else you wrote on that line. The one exception is when another mistaken rule that it names explains the missed alarm, and so takes the blame. A suspected rule loses its star, and is listed under "Confusions that remain". After a register that casts suspicion on this one, its twins come first. On those twins, No call for the missing child confirms the confusion just as Call home does. You earn the star back in the usual way.
 
@@ -45,13 +45,19 @@ No proof covers what's drawn, which button makes which call, or the browser's st
 
 **Every case has exactly one right marking under the current rules, provable from the papers shown.**
 - Proved: for any school's rules and any papers, the handbook's clauses allow exactly one code for each period and one call, and a line is right only if it has just those.
+- Proved: papers with no entry in the book are marked just as they were before there was one.
 - Proved: if the rules form is accepted, the school has just the settings and bells that it held. Changing the rules deals a fresh register under them, and moving on or practicing keeps them.
-- Only tested: that the form accepts every sensible school, and that the screen shows all that you need. A second clerk, who shares no code with the page and reads only the folders' text, gets a whole course right at two different schools. The handbook's English was matched to its clauses by hand.
+- Only tested: that the form accepts every sensible school, and that the screen shows all that you need. A second clerk, who shares no code with the page and reads only the folders' text, gets a whole course right at two different schools. It tells a contact by the names in the book and on the card. The handbook's English was matched to its clauses by hand.
 
 **Twins differ in one fact, and test their rule.**
-- Proved: twins can be dealt at any school, on any random draw, for every rule that you've reached. Their papers disagree on one fact and agree on all the rest, their right markings differ, and the mistaken rule gets one right and the other wrong. Having a note or a trip at all counts as one fact.
+- Proved: twins can be dealt at any school, on any random draw, for every rule that you've reached. Their papers disagree on one fact and agree on all the rest, their right markings differ, and the mistaken rule gets one right and the other wrong. Having a note, a trip or an entry in the book at all counts as one fact, and so does each of an entry's four parts.
 - Only tested: that each mistaken rule marks a case as its name says, that a register has traps for the rules that it aims at, and that no note is dated in the future.
 - Only tested: that twins repeat neither of the pair just before them, and that their trap wasn't on the register just before them. Older cases can come back.
+
+**The book appears only at stage 5, and only for days that are possible.**
+- Proved, of every round that's dealt: a child has an entry only at stage 5. They sign out after their slip's stamp, or with no slip, after the start of a period that they're ticked in. Both times come before the last bell, the time back is the later, and they aren't out during their trip.
+- Proved: a register that's dealt for stage 5 has at least two entries, and one comes with a slip, a note or a trip.
+- Only tested: the other children's entries, and that on a phone each paper can be read with the line and the stamps in view.
 
 **A rule counts as learned only after both twins are answered without hints.**
 - Proved, of every change to a course: a rule becomes learned only by handing in its own twins, with both lines right and no hint on the round. A hint goes only when a blank round takes its place.
@@ -62,7 +68,9 @@ No proof covers what's drawn, which button makes which call, or the browser's st
 
 **Overlooking a child whom no adult can account for always fails the round.**
 - Proved: a round passes exactly when every such child has Alarm, and at least four lines in five are right, which for twins is both. It's recorded once, with that result.
-- Proved: whatever the settings, a child needs the alarm if the last period's roll has a cross, no note or counted trip covers any of that period, and the office hasn't stamped them in since the period before it ended. Papers for earlier in the day, such as a dentist's note, make no difference. A child who's ticked or on a counted trip in the last period never needs it.
+- Proved: whatever the settings and the other papers, a child who left with someone off their contact card, and hasn't signed back in, needs the alarm, and the round fails without it. If they're back, they never get No call.
+- Proved: whatever the settings, a child needs the alarm if the last period's roll has a cross, no note or counted trip covers any of that period, they aren't still out with a contact, and the office hasn't stamped or signed them in or out since the period before it ended. Papers for earlier in the day, such as a dentist's note, make no difference.
+- Proved: a child who's still out with a contact never needs it. Nor does one who's ticked or on a counted trip in the last period, unless they're still out with someone off the card.
 
 **Straight after a round that overlooks a missing child, the report card names a confusion that remains.**
 - Proved: whatever else was written, handing in such a round leaves at least one rule on the list of confusions. That list has exactly the rules that you've reached and that are Suspected or Confused.
@@ -101,13 +109,16 @@ It's also proved that Start over asks before it wipes the card. The rest of the 
 
 ## What was decided where the brief is silent
 
-- No adult can account for a child if they have an absence that no note covers, and no teacher, trip leader or office stamp has seen them since. An ordinary call home counts as overlooking them. A note that's overdue, or whose reason is refused, still accounts for a child.
+- No adult can account for a child if they have an absence that neither a note nor a contact's signature covers, and no teacher, trip leader or office stamp has seen them since. The same goes for a child who's still out with someone off the card. An ordinary call home counts as overlooking them. A note that's overdue, or whose reason is refused, still accounts for a child.
 - A learned rule is reopened if its error comes back, if you get its twins wrong, or if you change the setting behind it.
 - Another rule explains a missed alarm only if it leads to the very call that you made. The rule that a pair of twins tests takes the blame only if they confirm it.
 - The missing child's own twins confirm the confusion if the other twin is right, and the missing one has a U. Otherwise a missed alarm there leaves the rule Suspected, or Confused if it already was.
 - One line of a register can fit two mistaken rules, so the wrong one may be Suspected. Twins are dealt so as to tell their rule from each of the others.
 - If the browser has stored a round and has no room for its hint, the hint counts but isn't shown. That goes for a register as for twins. A browser that has stored nothing still gives hints.
 - A mistake that can't matter at your school leaves the course, as when every reason excuses.
+- The last bell is the one that ends the last period. Only a child who has an entry gets the book and a contact card in their folder. The handbook and the stamps' captions cover the book at every stage.
+- A clerk who trusts a tick over the book marks P even in the period of a late return, but still raises the alarm for a child who's out with someone off the card.
+- The twins for the grace, the register closing and reasons are still slips and notes at stage 5. It's the registers that try those mistakes on the book.
 - The five codes are fixed, medical reasons always excuse, and the term has no holidays. The rules are an invented school's, and aren't safeguarding guidance.
 
 ## Limits
@@ -115,6 +126,8 @@ It's also proved that Start over asks before it wipes the card. The rest of the 
 - A school day that doesn't span noon doesn't drill "Lunch divides the day", though its notes still say "morning" and "afternoon".
 - Some rules have only two to five different pairs. A pair never follows itself, but an older one may come back, even if it was hinted, and earn the star.
 - Stage 1 has late slips, so a missed call about lateness is corrected there too. The red pen names its rule only from stage 2.
+- The line and the stamps stay in view only while a round is open, and in a window at least 500 pixels tall, so not on a phone that's on its side.
+- Until stage 5, the report card shows the book's three rules as "Still to come", as it does any rule that you haven't reached.
 - If the browser can't save, a reload goes back to the last save, and so forgets any round that was handed in since, failed or not.
 - A course that an earlier page saved keeps its stars, its stage and its pass, even if that pass had hints or a failed register has followed it.
 
@@ -124,7 +137,7 @@ It's all in site/src, with tests and styles beside the files that they're for.
 
 | Part | Files |
 |-|-|
-| The right marking | calendar, school, papers, marking, and its proof in handbook |
+| The right marking | calendar, school, papers, marking, and its proofs in handbook and before_book |
 | Mistakes and cases | mistakes, inventor, scenes, twins, cast, dealer, and the scenes' lemmas in twinning |
 | Grading and pacing | round, diagnosis, card, course |
 | Editing | pen, draft |
@@ -134,4 +147,4 @@ It's all in site/src, with tests and styles beside the files that they're for.
 | The desk's parts | briefing, register, stamps, folder, reference, remarks, workings, comparison |
 | Test helpers | helpers, clerk, reader |
 
-It uses Stet's look, icons, dialog, toasts, tooltips and shortcuts, and extra/data_table for the report card. The register doesn't use data_table's grid, which edits a record's named fields as text: here the number of columns varies, and one key both writes and moves on. The screens have addresses, so they use links and not the tabs widget.
+It uses Stet's look, icons, dialog, toasts, tooltips and shortcuts, and extra/data_table for the report card and the sign-out book. The register doesn't use data_table's grid, which edits a record's named fields as text: here the number of columns varies, and one key both writes and moves on. The screens have addresses, so they use links and not the tabs widget.
