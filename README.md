@@ -21,13 +21,23 @@ If your save can't be read, a notice says that your progress and the school's ru
 
 A register passes with four of its five lines wholly right. Up to three pairs of twins follow it, for your suspected mistakes first and then as spot checks. With every star so far and a standing pass, you move up a stage: slips and notes, bells and trips, half days, belated notes, and comings and goings. With both at the last stage, you're ready. With no errors, that takes 10 registers and 17 pairs of twins at Larkfield.
 
-A register that passes with no hint gives you the pass for this stage, and any failed register cancels it. Twins and changes to the school's rules do neither. A register that passes with a hint says Passed, and counts in "Registers passed", but it's only practice: it neither gives the pass nor cancels it. When only the pass is lacking, the red pen and the card both say so.
+A register that passes on its first try with no hint gives you the pass for this stage, and any failed register cancels it. Twins and changes to the school's rules do neither. A register that passes with a hint says Passed, and counts in "Registers passed", but it's only practice: it neither gives the pass nor cancels it. When only the pass is lacking, the red pen and the card both say so.
 
 "A late mark means a call" is a rule of stage 2 at a school that calls about lateness, and is "Not at this school" elsewhere. Its believer gives No call to a line that has an L and no U, unless someone off the card signed the child out. Changing that setting reopens its star.
 
 Overlook a missing child, on a register or on twins, and the red pen suspects "A missing child can't wait", whatever else you wrote on that line. The one exception is when another mistaken rule that it names explains the missed alarm, and so takes the blame. A suspected rule loses its star, and is listed under "Confusions that remain". After a register that casts suspicion on this one, its twins come first. On those twins, No call for the missing child confirms the confusion just as Call home does. You earn the star back in the usual way.
 
-A Confused rule stays Confused, and listed, until both of its twins are right with no hint. A Suspected rule stays Suspected, and listed, until its twins confirm the confusion or earn the star. For any other rule, twins that do neither give "Not yet", which isn't listed. There are two exceptions: a learned rule keeps its star if both twins are right with a hint, and overlooking a child on the missing child's own twins makes that rule Suspected.
+A Confused rule stays Confused, and listed, until both of its twins are right on a first try with no hint. A Suspected rule stays Suspected, and listed, until its twins confirm the confusion or earn the star. For any other rule, twins that do neither give "Not yet", which isn't listed. There are two exceptions: a learned rule keeps its star if both twins are right with a hint, and overlooking a child on the missing child's own twins makes that rule Suspected.
+
+### Trying a round again
+
+A register or a pair of twins that comes back with a wrong line, passed or failed, has "Try it again" beside the button that moves on. It opens the same round, with the same children, papers and date. The lines that were right keep their marks, which you may still change, and the wrong ones are blank, call and all. The red pen, the corrections and the workings are put away, and above the register it says "Second try", then "Third try", and after that "Another try". You mark it and hand it in as usual, and can try again for as long as a line is wrong. A reload keeps the try.
+
+You've seen the answers by then, so another try is only practice, like a round with a hint.
+- **It earns nothing.** It gives no star and no pass, and takes no confusion off the card. The card's totals count each round once, by its first try.
+- **Its errors still count.** They can make a rule Suspected or Confused, and a register that fails on another try cancels the pass.
+
+A course that was saved before this opens as it did, and offers the button if it was left on a marked round with a wrong line.
 
 ### The sign-out book
 
@@ -119,6 +129,9 @@ It's also proved that Start over asks before it wipes the card. The rest of the 
 - The last bell is the one that ends the last period. Only a child who has an entry gets the book and a contact card in their folder. The handbook and the stamps' captions cover the book at every stage.
 - A clerk who trusts a tick over the book marks P even in the period of a late return, but still raises the alarm for a child who's out with someone off the card.
 - The twins for the grace, the register closing and reasons are still slips and notes at stage 5. It's the registers that try those mistakes on the book.
+- The request for "Try it again" doesn't say what another try counts for. The rules above decide it: corrections give away more than any hint, so it can't earn a star or a pass, and an overlooked child or a failed register counts on any try.
+- Another try keeps the round's hints. It has to be handed in before you move on, as any open round does.
+- The twins that are due after a register stay as they are, unless another try of it raises a suspicion. Then that rule's twins come after those of the rules already in doubt, and before any spot check. There are still at most three pairs, with the missing child's first.
 - The five codes are fixed, medical reasons always excuse, and the term has no holidays. The rules are an invented school's, and aren't safeguarding guidance.
 
 ## Limits
