@@ -43,6 +43,8 @@ pub type Round {
   pub readonly entries: List<Entry>,
   pub readonly hints: List<Spot> = [],
   pub readonly is_handed_in: Bool = false,
+  // How often the round has been opened again after its corrections were shown.
+  pub readonly retries: Size = 0,
 }
   claim is_fair_deal(@school, @kind, @cases)
   claim @entries.size == @cases.size
@@ -58,11 +60,16 @@ pub fn is_fair_deal(school: School, kind: Kind, cases: [Case]) -> Bool {
       or (cases.size == 2 and differences(cases[0].papers, cases[1].papers).size == 1))
 }
 
-// Nothing has been written on the round, and no hint has been taken.
+spec fn is_blank_line(entry: Entry) -> Bool {
+  entry.call is none and every code in entry.codes { code is none }
+}
+
+// It's the round's first try, nothing has been written on it, and no hint has been taken.
 pub spec fn is_untouched(round: Round) -> Bool {
-  not round.is_handed_in and round.hints.is_empty() and every entry in round.entries {
-    entry.call is none and every code in entry.codes { code is none }
-  }
+  not round.is_handed_in
+    and round.retries == 0
+    and round.hints.is_empty()
+    and every entry in round.entries { is_blank_line(entry) }
 }
 
 pub fn Round.new(school: School, today: Today, kind: Kind, take cases: List<Case>) -> Round {
@@ -70,9 +77,10 @@ pub fn Round.new(school: School, today: Today, kind: Kind, take cases: List<Case
   claim result.school == school and result.kind == kind and not result.is_handed_in
   claim result.cases == cases and is_untouched(result)
 
-  blank = Entry { codes: List.filled(school.periods(), none) }
-  Round { school, today, kind, entries: List.filled(cases.size, blank), cases }
+  Round { school, today, kind, entries: List.filled(cases.size, blank_entry(school)), cases }
 }
+
+fn blank_entry(school: School) -> Entry { Entry { codes: List.filled(school.periods(), none) } }
 
 // Only the entries differ, and not even those if the round has been handed in.
 pub spec fn is_marking(before: Round, after: Round) -> Bool {
@@ -173,6 +181,40 @@ pub fn Round.right_lines(self) -> Int {
   claim result == range_list(0, @cases.size).count(line => @is_right(line))
 
   @lines().count(line => @is_right(line))
+}
+
+pub fn Round.can_try_again(self) -> Bool {
+  claim result == (@is_handed_in and any line in 0..@cases.size { not @is_right(line) })
+
+  @is_handed_in and @lines().any(line => not @is_right(line))
+}
+
+// The same round is open again, for one more try. Its wrong lines are blank, and no others are.
+pub spec fn is_trying_again(before: Round, after: Round) -> Bool {
+  identical(after, Round {
+    ..before,
+    entries: after.entries,
+    retries: after.retries,
+    is_handed_in: false,
+  })
+    and after.retries == before.retries + 1
+    and every line, entry in after.entries {
+      if before.is_right(line) { entry == before.entries[line] } else { is_blank_line(entry) }
+    }
+}
+
+pub fn Round.try_again(edit self) {
+  claim if old @can_try_again() {
+    is_trying_again(old self, self)
+  } else {
+    identical(self, old self)
+  }
+
+  if not @can_try_again() { return }
+  @entries =
+    @lines().map(line => if @is_right(line) { @entries[line] } else { blank_entry(@school) })
+  @is_handed_in = false
+  @retries += 1
 }
 
 pub fn Round.passes(self) -> Bool {
