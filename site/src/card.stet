@@ -2,7 +2,7 @@
 import json { Json }
 import ./diagnosis { Verdict, verdict }
 import ./mistakes { Mistake }
-import ./round { Round }
+import ./round { Round, is_unaided }
 
 // These are in the order in which they need attention.
 pub table Standing | label: Str {
@@ -32,10 +32,10 @@ pub fn Card.is_in_doubt(self, mistake: Mistake) -> Bool {
   @standing(mistake) is :confirmed | :suspected
 }
 
-// Both of this rule's twins were marked right in every box, without a hint.
+// Both of this rule's twins were marked right in every box, on the first try and without a hint.
 pub spec fn earns(round: Round, mistake: Mistake) -> Bool {
   round.kind == :twins(mistake)
-    and round.hints.is_empty()
+    and is_unaided(round)
     and round.is_right(0)
     and round.is_right(1)
 }

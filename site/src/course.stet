@@ -10,7 +10,10 @@ import ./diagnosis {
 import ./inventor { Inventor }
 import ./marking { Call, Code, is_missing }
 import ./mistakes { Mistake, Stage, last_stage, syllabus }
-import ./round { Kind, Round, Spot, is_filled_in, is_handing_in, is_marking, is_untouched }
+import ./round {
+  Kind, Round, Spot, is_filled_in, is_handing_in, is_marking, is_trying_again, is_unaided,
+  is_untouched,
+}
 import ./school { School }
 
 // After a register, up to three suspicions are tested. If there are fewer than two, spot checks of
@@ -46,7 +49,7 @@ pub type Course {
   // could confirm a confusion that the card doesn't list, or never be dealt.
   claim is_on_syllabus(@round, @stage)
   claim every mistake in @due { syllabus(@round.school, @stage).has(mistake) }
-  // A star comes only from handing in that rule's twins, both right and with no hint.
+  // A star comes only from handing in that rule's twins, both right, first try and no hint.
   claim every pub method {
     every mistake: Mistake {
       if @card.has_learned(mistake) and not old @card.has_learned(mistake) {
@@ -62,13 +65,13 @@ pub type Course {
   }
   // The seed changes only when a blank round is dealt, so a new one means that the round has gone.
   claim every pub method { @seed == old @seed or is_untouched(@round) }
-  // A register that passes with no hint gives the pass, and one that fails cancels it. Nothing else
-  // touches it, but it doesn't carry over to the next stage.
+  // A register that passes on its first try with no hint gives the pass, and one that fails on any
+  // try cancels it. Nothing else touches it, but it doesn't carry over to the next stage.
   claim every pub method {
     is_register_in = is_handing_in(old @round, @round) and @round.kind == :register
     @has_passed_register
       == if is_register_in {
-        @round.passes() and (@round.hints.is_empty() or old @has_passed_register)
+        @round.passes() and (is_unaided(@round) or old @has_passed_register)
       } else {
         old @has_passed_register and @stage == old @stage
       }
@@ -82,9 +85,9 @@ pub type Course {
   claim every pub method {
     @stage == old @stage or (has_mastered_stage(old self) and Int(@stage) == Int(old @stage) + 1)
   }
-  // The record is never rewritten, and grows only by the round that's being handed in.
+  // The record is never rewritten, and grows only by a round that's handed in for the first time.
   claim every pub method {
-    if is_handing_in(old @round, @round) {
+    if is_handing_in(old @round, @round) and @round.retries == 0 {
       @history == old @history + [outcome_of(@round)]
     } else {
       @history == old @history
@@ -249,7 +252,7 @@ pub fn Course.hand_in(edit self) {
     @card.has_learned(tested)
       == (@round.is_right(0)
         and @round.is_right(1)
-        and (@round.hints.is_empty() or old @card.has_learned(tested)))
+        and (is_unaided(@round) or old @card.has_learned(tested)))
   }
 
   // Whoever trains the clerk never loses sight of a confusion that's still to be put right.
@@ -264,10 +267,13 @@ pub fn Course.hand_in(edit self) {
   }
 
   // While there's a rule to learn, every register is followed by one to three pairs of twins.
+  // Another try sees to that again, unless it leaves the card and those twins just as they were.
   claim if is_handing_in(old @round, @round) and @round.kind == :register {
-    @due.size <= 3 and every mistake in syllabus(@round.school, @stage) {
-      @card.has_learned(mistake) or not @due.is_empty()
-    }
+    is_as_before = @round.retries > 0 and identical(@card, old @card) and @due == old @due
+    is_as_before
+      or (@due.size <= 3 and every mistake in syllabus(@round.school, @stage) {
+        @card.has_learned(mistake) or not @due.is_empty()
+      })
   }
 
   // Twins that are handed in are no longer due, so they can't hold up the next register.
@@ -289,15 +295,17 @@ pub fn Course.hand_in(edit self) {
     @promotion() is none and not @is_complete()
   }
 
-  // A full round is recorded once, as it stands.
+  // A full round is handed in as it stands, and is recorded once, by its first try.
   claim if old @round.is_handed_in or not is_filled_in(old @round) {
     identical(self, old self)
   } else {
-    is_handing_in(old @round, @round) and @history == old @history + [outcome_of(@round)]
+    is_handing_in(old @round, @round)
+      and @history
+        == if @round.retries == 0 { old @history + [outcome_of(@round)] } else { old @history }
   }
 
   if not @round.hand_in() { return }
-  @history.push(outcome_of(@round))
+  if @round.retries == 0 { @history.push(outcome_of(@round)) }
   hunches = @hunches()
   proof blame_falls_somewhere(@round, hunches)
   suspects = hunches.map(it => it.mistake)
@@ -327,11 +335,17 @@ pub fn Course.hand_in(edit self) {
     :register => {
       if not @round.passes() {
         @has_passed_register = false
-      } else if @round.hints.is_empty() {
+      } else if not @round.is_practice() {
         @has_passed_register = true
       }
 
-      @due = @twins_to_follow(suspects)
+      if @round.retries == 0 {
+        @due = @twins_to_follow(suspects)
+      } else if not suspects.is_empty() {
+        // Copying a correction doesn't clear a suspicion, so the earlier ones keep their place.
+        earlier = @due.filter(mistake => @card.is_in_doubt(mistake))
+        @due = @twins_to_follow(earlier + suspects.filter(mistake => not earlier.has(mistake)))
+      }
     }
   }
 }
@@ -371,6 +385,18 @@ fn Course.twins_to_follow(self, take suspects: List<Mistake>) -> List<Mistake> {
   }
 
   due
+}
+
+// Opens the round again, if it has come back with a wrong line.
+pub fn Course.try_again(edit self) {
+  claim identical(self, Course { ..old self, round: @round })
+  claim if old @round.can_try_again() {
+    is_trying_again(old @round, @round)
+  } else {
+    identical(self, old self)
+  }
+
+  @round.try_again()
 }
 
 // Moves on from a round that's been handed in.

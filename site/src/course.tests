@@ -327,6 +327,7 @@ type Deed =
   | hand_in
   | mark_well
   | mark_carelessly
+  | try_again
   | move_on
   | practice(Mistake)
   | change_school(seed: u16)
@@ -350,6 +351,7 @@ test "whatever a clerk does, the cursor stays in the register and the course rea
       :hand_in => course.hand_in()
       :mark_well => sit(edit course)
       :mark_carelessly => sit_carelessly(edit course, edit rng)
+      :try_again => course.try_again()
       :move_on => course.deal_next(dealt_by + 1)
       :practice(mistake) => course.practice(mistake, dealt_by + 1)
       :change_school(other) => course.change_school(sprawling_school(other), dealt_by + 1)
@@ -394,4 +396,60 @@ test "at any school, each of the book's mistakes is suspected, confirmed alone, 
     sit(edit course)
     expect course.unlearned().is_empty()
   }
+}
+
+test "copying the corrections changes nothing but the round, however often it's tried" (
+  seed: u16,
+  stage: Stage,
+) {
+  var course = Course { ..Course(random_school(seed), seed), stage }, rng = random.new(seed)
+  for _ in 0..6 {
+    sit_carelessly(edit course, edit rng)
+    first = copy course
+    for _ in 0..rng.below(3) {
+      course.try_again()
+      sit_carelessly(edit course, edit rng)
+    }
+
+    marked = copy course
+    course.try_again()
+    sit(edit course)
+    expect course.round.right_lines() == first.round.cases.size
+    expect Course { ..course, round: marked.round } == marked
+    expect course.history == first.history and course.round.cases == first.round.cases
+    expect Mistake.all.all(it => first.card.has_learned(it) or not course.card.has_learned(it))
+    expect first.has_passed_register or not course.has_passed_register
+    expect course.due.size <= 3 and Set.of(course.due).size == course.due.size
+    course.deal_next(course.seed + 1)
+  }
+}
+
+test "another try of a register brings the twins for a new suspect, and keeps an earlier one's" {
+  (first, second, due) = each(
+    (Mistake.note_covers_day, Mistake.note_covers_day, "note_covers_day roll_beats_slip"),
+    (Mistake.note_covers_day, Mistake.back_means_fine, "note_covers_day back_means_fine"),
+    (Mistake.back_means_fine, Mistake.roll_beats_slip, "back_means_fine roll_beats_slip"),
+    (Mistake.back_means_fine, Mistake.missing_can_wait, "missing_can_wait back_means_fine"),
+    (Mistake.missing_can_wait, Mistake.back_means_fine, "missing_can_wait back_means_fine"),
+  )
+  var course = Course(larkfield(), 5)
+  sit(edit course, first)
+  course.try_again()
+  sit(edit course, second)
+  expect course.due.map(it => it.name).join(" ") == due
+  expect Set.of(course.confusions()) == Set.of([first, second])
+}
+
+test "overlooking a child on another try cancels the pass, though the first try's record stands" {
+  var course = having_cleared(larkfield(), :basics)
+  course.round = answered(List.filled(4, rolls("//////")) + [rolls("////xx")], [
+    "PPPPPP N", "PPPPPP N", "PPPPPP N", "PPPPPP N", "TPPPUU A",
+  ])
+  course.hand_in()
+  expect course.promotion() == Stage.trips
+  record = copy course.history
+  course.try_again()
+  sit(edit course, :missing_can_wait)
+  expect not course.round.passes() and not course.has_passed_register and course.history == record
+  expect course.confusions() == [:missing_can_wait] and course.due == [:missing_can_wait]
 }

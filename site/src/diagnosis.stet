@@ -2,7 +2,7 @@
 import ./marking { Code, Marking }
 import ./mistakes { Mistake, Stage, mistaken_marking, syllabus }
 import ./papers { Papers }
-import ./round { Entry, Round, Spot }
+import ./round { Entry, Round, Spot, is_unaided }
 import ./twins { is_trap_for }
 
 // `explains` are the wrong boxes in which the clerk wrote just what the mistaken rule would.
@@ -171,8 +171,8 @@ pub type Verdict = learned | helped | confirmed | muddled
 pub fn verdict(round: Round, mistake: Mistake) -> Verdict {
   require round.kind == :twins(mistake)
   spec are_both_right = round.is_right(0) and round.is_right(1)
-  claim (result == :learned) == (are_both_right and round.hints.is_empty())
-  claim (result == :helped) == (are_both_right and not round.hints.is_empty())
+  claim (result == :learned) == (are_both_right and is_unaided(round))
+  claim (result == :helped) == (are_both_right and not is_unaided(round))
 
   // A clerk who marks both twins by one mistaken rule is never told that they hold another.
   claim every held: Mistake {
@@ -180,7 +180,7 @@ pub fn verdict(round: Round, mistake: Mistake) -> Verdict {
   }
 
   if round.is_right(0) and round.is_right(1) {
-    return if round.hints.is_empty() { :learned } else { :helped }
+    return if round.is_practice() { :helped } else { :learned }
   }
 
   plain = if is_trap_for(mistake, round.school, round.cases[0].papers) { 1 } else { 0 }

@@ -82,6 +82,9 @@ pub fn Round.new(school: School, today: Today, kind: Kind, take cases: List<Case
 
 fn blank_entry(school: School) -> Entry { Entry { codes: List.filled(school.periods(), none) } }
 
+// The clerk has had no hint on the round, and had never seen its corrections.
+pub spec fn is_unaided(round: Round) -> Bool { round.hints.is_empty() and round.retries == 0 }
+
 // Only the entries differ, and not even those if the round has been handed in.
 pub spec fn is_marking(before: Round, after: Round) -> Bool {
   identical(
@@ -115,6 +118,9 @@ pub fn Round.take_hint(edit self, spot: Spot) {
 
   if not @is_handed_in and not @hints.has(spot) { @hints.push(spot) }
 }
+
+// A clerk who has had a hint, or has seen the corrections, can't earn a star or the pass with it.
+pub fn Round.is_practice(self) -> Bool { not @hints.is_empty() or @retries > 0 }
 
 pub fn Round.is_blank(self, spot: Spot) -> Bool {
   entry = @entries[spot.line]
