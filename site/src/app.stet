@@ -21,6 +21,7 @@ claim never uses Storage.set except [
   office.write,
   office.take_hint,
   office.hand_in,
+  office.try_again,
   office.deal_next,
   office.practice,
   office.change_school,
@@ -35,6 +36,9 @@ claim never uses Card.unlearn except [office.change_school]
 // Only the clerk's pen writes in the register.
 claim never uses Round.write_code except [office.write]
 claim never uses Round.write_call except [office.write]
+
+// Only asking for another try opens a marked round again.
+claim never uses Round.try_again except [office.try_again]
 
 // Only asking for a hint counts as one. Marking, hints and handing in never deal a round, which is
 // the only way to lose a hint.

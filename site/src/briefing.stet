@@ -17,6 +17,10 @@ fn instruction(progress: Course) -> Text {
     return "It's back from the head clerk. Choose a name to see what their papers prove."
   }
 
+  if round.retries > 0 {
+    return "You've seen the corrections, so this try is only practice. Errors still count against you."
+  }
+
   if round.kind == :register {
     if round.hints.is_empty() { return introduction(progress.stage) }
     return "You've asked for a hint, so this register is only practice. Failing it still counts against you."

@@ -25,6 +25,7 @@
 
 .book h2 { font-size: 1.2rem; overflow-wrap: anywhere; }
 .today { color: var(--ink); font: italic 1.1rem var(--font-hand); }
+.try { margin-right: auto; padding: 0 .6rem; border-radius: 1rem; background: var(--ink); color: var(--paper); font-size: .85rem; }
 .tools { display: flex; flex-wrap: wrap; align-items: center; gap: .3rem; padding: .8rem var(--gutter); }
 .blanks { margin: 0 .4rem 0 auto; color: var(--faint); font-size: .8rem; }
 .hint, .held-back { margin: 0 var(--gutter) 1rem; padding: .6rem .8rem; background: #fdf08f; box-shadow: var(--paper-shadow); font: italic 1.05rem var(--font-hand); rotate: -.6deg; }

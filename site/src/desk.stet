@@ -19,7 +19,14 @@ import ./workings { Workings }
 
 pub view Desk() at "/" in Frame {
   <title>"Marking the Morning Register"</title>
-  <Sitting key={office.progress.seed} progress={office.progress}/>
+  <Sitting key={(office.progress.seed, office.progress.round.retries)} progress={office.progress}/>
+}
+
+table try_label(retries: Size) -> Str? {
+  0    => none
+  1    => "Second try"
+  2    => "Third try"
+  else => "Another try"
 }
 
 view Sitting(progress: Course) {
@@ -36,6 +43,11 @@ view Sitting(progress: Course) {
     line = marked.lines().first_where(it => not marked.is_right(it)) else 0
     @cursor = pen.first_blank(marked, 0) else Spot { line, column: 0 }
     if marked.blanks() > 0 { toasts.show("Fill in every box before you hand it in.") }
+  }
+
+  fn try_again() {
+    office.try_again()
+    Window.scroll_to("office")
   }
 
   fn move_on() {
@@ -66,7 +78,9 @@ view Sitting(progress: Course) {
     <Briefing progress={progress}/>
     <section class="book">
       <header>
-        <h2>"{@round.school.name}, Class 7B"</h2><span class="today">{date_of(@round.today)}</span>
+        <h2>"{@round.school.name}, Class 7B"</h2>
+        if try_label(@round.retries) is some(label) { <strong class="try">{label}</strong> }
+        <span class="today">{date_of(@round.today)}</span>
       </header>
       <Register round={@round} cursor={@cursor} on.point={@cursor = value}/>
       if not @round.is_handed_in {
@@ -86,7 +100,7 @@ view Sitting(progress: Course) {
       }
     </section>
     if @round.is_handed_in {
-      <Remarks progress={progress} on.next={move_on()}/>
+      <Remarks progress={progress} on.next={move_on()} on.try_again={try_again()}/>
     }
     <div class="papers">
       <Folder

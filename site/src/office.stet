@@ -38,7 +38,7 @@ pub live stored_round = @stored.found?.round
 
 // A frozen tab misses what another saves. Returns whether the round that it showed has gone.
 pub fn catch_up() -> Bool {
-  // A stamp, a hint and Hand in are skipped when this is true, so it mustn't be at any other time.
+  // The desk's controls are skipped when this is true, so it mustn't be at any other time.
   claim result == (@progress.seed != old @progress.seed)
 
   shown = @progress.seed
@@ -67,6 +67,13 @@ pub fn hand_in() {
 
   if catch_up() { return }
   @saved.change(it => it.hand_in())
+}
+
+pub fn try_again() {
+  claim catch_up returned true or Course.try_again called
+
+  if catch_up() { return }
+  @saved.change(it => it.try_again())
 }
 
 pub fn deal_next() {

@@ -80,3 +80,17 @@ test "the desk says that a register with a hint is only practice" {
   if is_right { work_round(tab) } else { botch_round(tab) }
   expect tab.has_text(css(".remarks"), "only practice") == (takes_hint and is_right)
 }
+
+test "putting a failed register right on another try doesn't give the pass" {
+  tab = open_tab("/")
+  botch_round(tab)
+  work_rounds(tab, 2)
+  tab.click("Next register")
+  botch_round(tab)
+  tab.click("Try it again")
+  work_round(tab)
+  expect score(tab) == full_marks
+  work_rounds(tab, 2)
+  expect tab.texts(css(".stars small, .next")) == ["4 of 17 rules learned", "Next register"]
+  expect outlook(tab) == owing_a_pass
+}

@@ -9,6 +9,7 @@
 }
 
 header, footer { display: flex; flex-wrap: wrap; align-items: center; justify-content: space-between; gap: .5rem; }
+footer > button:last-of-type { margin-right: auto; }
 p, .signature { color: var(--red-pen); font: italic 1.1rem/1.35 var(--font-hand); }
 .score { font-size: 1.3rem; font-weight: 700; }
 u { font-weight: 700; text-decoration-thickness: 1px; text-underline-offset: 3px; }

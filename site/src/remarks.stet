@@ -7,7 +7,7 @@ import ./lessons
 import ./mistakes { Mistake }
 import ./round { Round, pass_percent }
 
-pub view Remarks(progress: Course, on.next) {
+pub view Remarks(progress: Course, on.next, on.try_again) {
   <section class="remarks" aria-label="Red pen" tabindex="-1" autofocus>
     <Result round={progress.round}/>
     <Hunches progress={progress}/>
@@ -28,6 +28,9 @@ pub view Remarks(progress: Course, on.next) {
       <button class="primary next" on.click={on.next()}>
         {next_label(progress)}<Icon name={icons.arrow_right}/>
       </button>
+      if progress.round.can_try_again() {
+        <button on.click={on.try_again()}>"Try it again"</button>
+      }
       <span class="signature">"Mrs Pell, head clerk"</span>
     </footer>
   </section>
@@ -57,8 +60,12 @@ view Result(round: Round) {
       "No adult can account for {overlooked.join(" or ")}, and you didn't raise the alarm. That alone fails the round."
     </p>
   }
-  if round.kind == :register and round.passes() and not round.hints.is_empty() {
-    <p>"You had a hint, so this register is only practice."</p>
+  if round.kind == :register and round.passes() {
+    if round.retries > 0 {
+      <p>"You'd seen the corrections, so this try is only practice."</p>
+    } else if not round.hints.is_empty() {
+      <p>"You had a hint, so this register is only practice."</p>
+    }
   }
 }
 
@@ -95,6 +102,9 @@ view Lesson(round: Round, mistake: Mistake) {
   <p class="finding">
     match verdict(round, mistake) {
       :learned => "Both right, and no hints. I'm marking this rule as learned."
+      :helped
+        if round.retries
+          > 0 => "Both right, but you'd seen the corrections, so this pair doesn't count toward learning the rule."
       :helped => "Both right, but with a hint, so this pair doesn't count toward learning the rule."
       :confirmed => "So you do think that {lessons.belief(mistake)}. It will come round again."
       :muddled => "These errors don't settle the rule that I was testing. It will come round again."

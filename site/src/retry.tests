@@ -1,0 +1,146 @@
+// Trying a round again.
+import test_tabs { BrowserTab, css, open_tab }
+import ./clerk {
+  first_answers, first_answers_but, hand_in, on_card, practice, score, standing, type_lines,
+  work_round, written,
+}
+
+with test_tabs
+
+fn after_slip_on_nia() -> BrowserTab {
+  tab = open_tab("/")
+  hand_in(tab, first_answers_but(1, "TEUUUU A"))
+  tab
+}
+
+fn buttons(tab: BrowserTab) -> List<Text> { tab.texts(css(".remarks button")) }
+
+// The try's label, if there is one, and how much is left to write.
+fn status(tab: BrowserTab) -> List<Text> { tab.texts(css(".try, .blanks")) }
+
+// The register's date, and each child's whole folder.
+fn paperwork(tab: BrowserTab) -> List<Text> {
+  var found = tab.texts(css(".today"))
+  for name in tab.texts(css(".pupil")) {
+    tab.click(css(".pupil", text: name))
+    found += tab.texts(css(".folder"))
+  }
+
+  found
+}
+
+const red_ink = [".workings", "ins", ".wrong", "tr.right", ".remarks"]
+
+test "a second try has the same papers, with just the wrong line blank and no red ink" {
+  tab = after_slip_on_nia()
+  expect score(tab) == "4 of 5 lines right. You need 4. Passed"
+  expect buttons(tab) == ["Next: twin cases", "Try it again"]
+  expect tab.texts(css(".remarks .primary")) == ["Next: twin cases"]
+  expect tab.count(css(".try")) == 0 and red_ink.all(it => tab.count(css(it)) > 0)
+  before = paperwork(tab)
+
+  tab.click("Try it again")
+  expect status(tab) == ["Second try", "7 boxes to go"]
+  expect tab.attribute(css(".cursor"), "aria-label") == "Nia, period 1: blank"
+  expect [1, 2, 3, 4, 5].map(line => written(tab, line)) == [
+    "E E E E E P No call",
+    "",
+    "P U U U U U Alarm",
+    "L P P P P P No call",
+    "P P P U U P Call home",
+  ]
+  expect red_ink.all(it => tab.count(css(it)) == 0)
+  expect before.size == 6 and paperwork(tab) == before
+}
+
+test "a try survives a reload, is handed in as usual, and twins can be tried again and again" {
+  tab = after_slip_on_nia()
+  tab.click("Try it again")
+  type_lines(tab, ["EE"])
+  tab.reload()
+  expect status(tab) == ["Second try", "5 boxes to go"] and written(tab, 2) == "E E"
+  tab.click("Hand in")
+  expect tab.is_visible("Fill in every box before you hand it in.")
+
+  hand_in(tab, ["UUUU A"])
+  expect score(tab) == "5 of 5 lines right. You need 4. Passed"
+  expect buttons(tab) == ["Next: twin cases"]
+  tab.click("Next: twin cases")
+  expect status(tab) == ["14 boxes to go"]
+
+  twins = paperwork(tab)
+  tab.click(css("#box-0-0"))
+  for label in ["Second try", "Third try", "Another try", "Another try"] {
+    hand_in(tab, ["TTTTTT A", "TTTTTT A"])
+    expect paperwork(tab) == twins
+    tab.click("Try it again")
+    expect status(tab) == [label, "14 boxes to go"]
+  }
+}
+
+test "a round that's wholly right offers no other try, before or after it's handed in" {
+  tab = open_tab("/")
+  type_lines(tab, first_answers)
+  expect not tab.is_visible("Try it again")
+  tab.click("Hand in")
+  expect buttons(tab) == ["Next: twin cases"]
+}
+
+test "a line that was right can be changed, and is then the one that the next try blanks" {
+  tab = after_slip_on_nia()
+  tab.click("Try it again")
+  type_lines(tab, ["EEUDA"])
+  tab.click("Otto, period 1: L")
+  tab.click("Trip")
+  tab.click("Hand in")
+  expect tab.texts(css("ins")) == ["L"]
+  tab.click("Try it again")
+  expect (written(tab, 2), written(tab, 4)) == ("E E U U U U Alarm", "")
+  expect tab.attribute(css(".cursor"), "aria-label") == "Otto, period 1: blank"
+}
+
+test "another try gives hints, and keeps those that were asked for" {
+  tab = open_tab("/")
+  tab.press("h")
+  hand_in(tab, first_answers_but(1, "TEUUUU A"))
+  tab.click("Try it again")
+  expect tab.count(css(".hint")) == 0
+  tab.press("h")
+  expect tab.texts(css(".hint")) == ["Not in class. The note about the dentist covers this time."]
+  tab.click("Milo Gill")
+  expect tab.texts(css(".hint")) == ["Not in class. The note about the doctor covers this time."]
+}
+
+test "twins that are put right on another try earn no star, even after a reload" {
+  tab = open_tab("/")
+  practice(tab, clerk.note_rule)
+  hand_in(tab, ["TDA", "TDA"])
+  tab.click("Try it again")
+  tab.reload()
+  expect tab.has_text(css(".instruction"), "this try is only practice")
+  work_round(tab)
+  expect tab.has_text(css(".finding"), "Both right, but you'd seen the corrections")
+  expect standing(tab, clerk.note_rule) == "Not yet"
+}
+
+test "putting a missed alarm right leaves the register failed on the card, and its twins due" {
+  tab = open_tab("/")
+  hand_in(tab, first_answers_but(2, "PUUUUU C"))
+  tab.click("Try it again")
+  hand_in(tab, ["PUUUUU A"])
+  expect score(tab) == "5 of 5 lines right. You need 4. Passed"
+  expect tab.is_visible("You'd seen the corrections, so this try is only practice.")
+  expect on_card(tab, ".stats dd") == ["0 of 17", "0 of 1", "4 of 5", "1 of 2"]
+  expect on_card(tab, ".confusions p") == ["May think that {clerk.alarm_belief}."]
+  tab.click("Next: twin cases")
+  work_round(tab)
+  expect standing(tab, clerk.alarm_rule) == "Learned"
+}
+
+test "overlooking a child on another try fails it, and the card names the confusion" {
+  tab = after_slip_on_nia()
+  tab.click("Try it again")
+  hand_in(tab, ["EEUUUU C"])
+  expect score(tab) == "4 of 5 lines right. You need 4. Failed"
+  expect on_card(tab, ".confusions p") == ["May think that {clerk.alarm_belief}."]
+}
