@@ -48,6 +48,9 @@ view Sitting(progress: Course) {
   fn try_again() {
     office.try_again()
     Window.scroll_to("office")
+    blank = pen.first_blank(office.progress.round, 0) else return
+    Window.focus(register.box_id(blank))
+    Window.scroll_into_view(register.line_id(blank.line))
   }
 
   fn move_on() {

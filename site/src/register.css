@@ -54,6 +54,8 @@ ins { background: none; color: var(--red-pen); text-decoration: none; rotate: -5
   .marking :is(th, td) { display: grid; flex: 1 0 1.25rem; align-content: center; min-width: 0; border-top-width: 0; border-right-width: 0; }
   .marking tr > :first-child { flex: 0 1 27%; border-right-width: 3px; }
   .marking tr > .call { flex: 0 1 18%; }
+  /* A line that's scrolled to has to clear the stamps. */
+  .marking tbody tr { scroll-margin-bottom: 13rem; }
   .marking thead tr { position: sticky; z-index: 1; top: 0; height: var(--headings); border-top: 1px solid var(--rule); }
   .marking thead th { height: auto; padding-block: 0; }
   .marking tr.current { position: sticky; z-index: 1; top: var(--headings); background: var(--chosen); }

@@ -19,6 +19,7 @@ pub view Register(round: Round, cursor: Spot, on.point: Spot) {
       <tbody>
         for line, case in round.cases key line {
           <tr
+            id="line-{line}"
             class.current={line == cursor.line}
             class.right={round.is_handed_in and round.is_right(line)}
           >
@@ -47,6 +48,8 @@ pub view Register(round: Round, cursor: Spot, on.point: Spot) {
     </table>
   </div>
 }
+
+pub fn line_id(line: Int) -> Text { "line-{line}" }
 
 pub fn box_id(spot: Spot) -> Text { "box-{spot.line}-{spot.column}" }
 

@@ -1,5 +1,5 @@
 // Trying a round again.
-import test_tabs { BrowserTab, css, open_tab }
+import test_tabs { BrowserTab, css, open_tab, wait }
 import ./clerk {
   first_answers, first_answers_but, hand_in, on_card, practice, score, standing, type_lines,
   work_round, written,
@@ -42,6 +42,7 @@ test "a second try has the same papers, with just the wrong line blank and no re
   tab.click("Try it again")
   expect status(tab) == ["Second try", "7 boxes to go"]
   expect tab.attribute(css(".cursor"), "aria-label") == "Nia, period 1: blank"
+  expect tab.is_focused("Nia, period 1: blank")
   expect [1, 2, 3, 4, 5].map(line => written(tab, line)) == [
     "E E E E E P No call",
     "",
@@ -143,4 +144,29 @@ test "overlooking a child on another try fails it, and the card names the confus
   hand_in(tab, ["EEUUUU C"])
   expect score(tab) == "4 of 5 lines right. You need 4. Failed"
   expect on_card(tab, ".confusions p") == ["May think that {clerk.alarm_belief}."]
+}
+
+test "on a phone both buttons fit, and then the label, the blank line and the stamps are in view" {
+  set_time_limit(5m)
+  (width, height, line, answer) = each(
+    (390, 800, 1, "TEUUUU A"),
+    (390, 800, 4, "TPPUUP C"),
+    (360, 640, 4, "TPPUUP C"),
+    (360, 500, 4, "TPPUUP C"),
+  )
+  tab = open_tab("/")
+  tab.resize(width, height)
+  hand_in(tab, first_answers_but(line, answer))
+  (next, again) = (tab.bounding_box("Next: twin cases"), tab.bounding_box("Try it again"))
+  expect 0.0 <= next.x and next.x + next.width <= again.x and again.x + again.width <= F64(width)
+  expect not tab.overflows_horizontally(css("html"))
+
+  tab.click("Try it again")
+  wait(1s)
+  (blank, tray) = (tab.bounding_box(css("tr.current")), tab.bounding_box(css(".tray")))
+  expect written(tab, line + 1) == "" and tab.count(css("tr.current .mark")) == 0
+  expect tab.bounding_box(css(".try")).y >= 0.0
+  expect blank.y >= 0.0 and blank.y + blank.height <= tray.y
+  expect (tray.y + tray.height).round() <= F64(height)
+  expect not tab.overflows_horizontally(css("html"))
 }
