@@ -259,6 +259,7 @@ const ways_to_save: List<(Text, Text)> = [
   ("/", "Hint"),
   ("/", "Hand in"),
   ("/", "Next: twin cases"),
+  ("/", "Try it again"),
   ("/report", "Practice: A late slip beats the roll"),
   ("/report", "Start over, Wipe it"),
   ("/rules", "Add a period, Save rules"),
@@ -269,6 +270,7 @@ fn about_to_save(address: Str, controls: Str) -> BrowserTab {
   tab = open_tab("/")
   tab.click("Hint")
   if controls.starts_with("Next") { work_round(tab) }
+  if controls.starts_with("Try") { clerk.botch_round(tab) }
   tab.visit(address)
   tab
 }
