@@ -117,6 +117,9 @@ pub fn Course.new(school: School, seed: Int) -> Course {
 // Each register is the next school day's, and the term starts over when it runs out.
 fn day_after(registers: Size) -> Today { 20 + registers % 50 }
 
+// Tells one try at a round from any other.
+pub fn Course.sitting(self) -> (Int, Int) { (@seed, @round.retries) }
+
 pub fn Course.registers(self) -> List<Outcome> { @history.filter(it => it.kind == :register) }
 
 // The rules that are still to be learned at this stage, with the most troubled first.
@@ -216,7 +219,7 @@ pub fn Course.write_call(edit self, line: Int, call: Call?) {
 
 pub fn Course.take_hint(edit self, spot: Spot) {
   claim identical(@card, old @card) and (@round.is_handed_in or @round.hints.has(spot))
-  claim @round.entries == old @round.entries
+  claim @round.entries == old @round.entries and @sitting() == old @sitting()
 
   @round.take_hint(spot)
 }

@@ -19,7 +19,7 @@ import ./workings { Workings }
 
 pub view Desk() at "/" in Frame {
   <title>"Marking the Morning Register"</title>
-  <Sitting key={(office.progress.seed, office.progress.round.retries)} progress={office.progress}/>
+  <Sitting key={office.progress.sitting()} progress={office.progress}/>
 }
 
 table try_label(retries: Size) -> Str? {

@@ -36,15 +36,15 @@ live stored = storage.slot("course", first_course())
 
 pub live stored_round = @stored.found?.round
 
-// A frozen tab misses what another saves. Returns whether the round that it showed has gone.
+// A frozen tab misses what another saves. Returns whether the try that it showed has gone.
 pub fn catch_up() -> Bool {
   // The desk's controls are skipped when this is true, so it mustn't be at any other time.
-  claim result == (@progress.seed != old @progress.seed)
+  claim result == (@progress.seed != old @progress.seed or @progress.round.retries != old @progress.round.retries)
 
-  shown = @progress.seed
+  shown = @progress.sitting()
   @saved.read_again()
   @stored.read_again()
-  @progress.seed != shown
+  @progress.sitting() != shown
 }
 
 // Returns where the cursor goes next.

@@ -236,3 +236,22 @@ test "a frozen tab's buttons don't wipe a try that it has missed, or reopen a ne
   expect tab.stored(:local, "course") == newer
   expect written(tab, 2) == written(elsewhere, 2) and status(tab) == status(elsewhere)
 }
+
+test "a stamp in a frozen tab doesn't change a kept line on a try that it hasn't shown" {
+  elsewhere = open_tab("/", browser: "elsewhere")
+  hand_in(elsewhere, first_answers_but(1, "TEUUUU A"))
+  elsewhere.click("Try it again")
+  tab = open_tab("/")
+  tab.click("Idris Lam")
+  tab.store(:local, "course", elsewhere.stored(:local, "course"), is_heard: false)
+  tab.click("No call")
+  expect written(tab, 3) == "P U U U U U Alarm" and status(tab) == ["Second try", "7 boxes to go"]
+}
+
+test "a try that the browser had no room to save still takes marks" {
+  tab = after_slip_on_nia()
+  tab.set_storage_full(true)
+  tab.click("Try it again")
+  hand_in(tab, ["EEUUUU A"])
+  expect score(tab) == "5 of 5 lines right. You need 4. Passed"
+}
