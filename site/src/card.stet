@@ -34,10 +34,7 @@ pub fn Card.is_in_doubt(self, mistake: Mistake) -> Bool {
 
 // Both of this rule's twins were marked right in every box, on the first try and without a hint.
 pub spec fn earns(round: Round, mistake: Mistake) -> Bool {
-  round.kind == :twins(mistake)
-    and is_unaided(round)
-    and round.is_right(0)
-    and round.is_right(1)
+  round.kind == :twins(mistake) and is_unaided(round) and round.is_right(0) and round.is_right(1)
 }
 
 pub spec fn learns_nothing(before: Card, after: Card) -> Bool {

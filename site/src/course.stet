@@ -57,6 +57,32 @@ pub type Course {
       }
     }
   }
+  // Copying the red pen's corrections never brings a clerk closer to being called ready, and never
+  // takes a confusion off their card or improves its totals.
+  claim every pub method {
+    if @round.retries > 0 {
+      learns_nothing(old @card, @card)
+        and (old @has_passed_register or not @has_passed_register)
+        and (@stage, @history) == old (@stage, @history)
+        and every mistake: Mistake {
+          if old @card.is_in_doubt(mistake) { @card.is_in_doubt(mistake) }
+        }
+    }
+  }
+  // A round whose corrections have been shown is never open as a first try, unless a blank round
+  // has taken its place.
+  claim every pub method {
+    if old @round.is_handed_in or old @round.retries > 0 {
+      @round.is_handed_in or @round.retries > 0 or is_untouched(@round)
+    }
+  }
+  // On any later try, the school, the date, the children and their papers are those of the first.
+  claim every pub method {
+    if @round.retries > 0 {
+      (@round.school, @round.today, @round.kind, @round.cases)
+        == old (@round.school, @round.today, @round.kind, @round.cases)
+    }
+  }
   // A confusion ends only with its star.
   claim every pub method { keeps_confusions(old @card, @card) }
   // A hint goes only when the round does, along with all that's written on it.

@@ -39,7 +39,9 @@ pub live stored_round = @stored.found?.round
 // A frozen tab misses what another saves. Returns whether the try that it showed has gone.
 pub fn catch_up() -> Bool {
   // The desk's controls are skipped when this is true, so it mustn't be at any other time.
-  claim result == (@progress.seed != old @progress.seed or @progress.round.retries != old @progress.round.retries)
+  claim result
+    == (@progress.seed != old @progress.seed
+      or @progress.round.retries != old @progress.round.retries)
 
   shown = @progress.sitting()
   @saved.read_again()
