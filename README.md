@@ -70,14 +70,14 @@ No proof covers what's drawn, which button makes which call, or the browser's st
 - Only tested: the other children's entries, and that on a phone each paper can be read with the line and the stamps in view.
 
 **A rule counts as learned only after both twins are answered without hints.**
-- Proved, of every change to a course: a rule becomes learned only by handing in its own twins, with both lines right and no hint on the round. A hint goes only when a blank round takes its place.
+- Proved, of every change to a course: a rule becomes learned only by handing in its own twins, with both lines right on the first try and no hint on the round. A hint goes only when a blank round takes its place.
 - Proved: such twins always earn the star, and an error on either always costs it. Stamps, Ditto and Erase change nothing but the marks on an open round. A hint has no words until the round has recorded it, nor while the stored round has the same cases and no hint.
-- Checked by the compiler, for every screen: only office.stet's seven calls save your progress. Of those, only handing in, changing the rules and Start over reach the code that writes the card. Only a hint and the red pen's workings use the words that explain a mark.
+- Checked by the compiler, for every screen: only office.stet's eight calls save your progress. Of those, only handing in, changing the rules and Start over reach the code that writes the card. Only a hint and the red pen's workings use the words that explain a mark.
 - Checked as it runs: the workings aren't drawn before the round is handed in.
 - Only tested: reading the stored round, that a hint you've seen on a stored round survives any mix of reloads, a second tab and full storage, and that no correction shows early.
 
 **Overlooking a child whom no adult can account for always fails the round.**
-- Proved: a round passes exactly when every such child has Alarm, and at least four lines in five are right, which for twins is both. It's recorded once, with that result.
+- Proved: a round passes exactly when every such child has Alarm, and at least four lines in five are right, which for twins is both. It's recorded once, with its first try's result.
 - Proved: whatever the settings and the other papers, a child who left with someone off their contact card, and hasn't signed back in, needs the alarm, and the round fails without it. If they're back, they never get No call.
 - Proved: whatever the settings, a child needs the alarm if the last period's roll has a cross, no note or counted trip covers any of that period, they aren't still out with a contact, and the office hasn't stamped or signed them in or out since the period before it ended. Papers for earlier in the day, such as a dentist's note, make no difference.
 - Proved: a child who's still out with a contact never needs it. Nor does one who's ticked or on a counted trip in the last period, unless they're still out with someone off the card.
@@ -94,7 +94,7 @@ No proof covers what's drawn, which button makes which call, or the browser's st
 - Only tested: that they do confirm it for a clerk who holds it, at any school, the rest of that judgment, which twins give "Not yet", and the card's words.
 
 **After you fail a register, you're neither moved up nor called ready until you pass one without a hint.**
-- Proved, of every change to a course: handing in a register that fails cancels the pass, and handing in one that passes with no hint gives it. Moving up leaves it behind, and nothing else touches it.
+- Proved, of every change to a course: handing in a register that fails on any try cancels the pass, and handing in one that passes on its first try with no hint gives it. Moving up leaves it behind, and nothing else touches it.
 - Proved: moving up and completing the course both need the pass.
 - Only tested: what the desk and the card say about it.
 
@@ -109,10 +109,16 @@ No proof covers what's drawn, which button makes which call, or the browser's st
 - Proved: the course isn't complete there without its star, which comes only from its twins, as every star does. Switching the setting on or off takes the star away.
 - Only tested: that a clerk who skips just those calls is suspected of this rule and no other.
 
+**Another try has exactly the children and papers of the first. Starting one blanks the wrong lines, and no others.**
+- Proved: a round opens again exactly when you ask for that and it has been handed in with a wrong line. Each wrong line is then blank, call and all, and each right one is as it was. Nothing else in the course changes but the count of tries.
+- Proved, of every change to a course: a later try has the first's school, date, children and papers, in the same order.
+- Proved, of every change to a course: on a later try, no star or pass is gained, no confusion is cleared, and the stage and the record stay as they are. A marked round is never open as a first try again, unless a blank round takes its place.
+- Only tested: when the button shows, the labels, the cursor, the phone's layout, that a reload keeps the try, and which twins are due after it.
+
 **Saved progress keeps these rules too.**
 - Checked each time that it's read: the school's rules make sense, the papers and the marks fit its bells, twins differ in one fact, and any twins on the desk or due are for a rule that you've reached. The page is proved to keep all of that. A save that breaks it, or can't be read, is set aside under "course.unread" when the page next saves, and the course starts afresh.
 - Only tested: that the page then says so, that whatever the page saves reads back the same, that an earlier page's save still opens, and that a stale tab doesn't touch newer rules or a newer round without asking.
-- Proved: a stamp, a hint or Hand in is skipped only if reading the save again finds another round's seed, and marks, hints and handing in never change a seed. Saving rules is refused only if the saved rules aren't those that it was asked to replace. It's only tested that the form names the rules that it opened with.
+- Proved: a stamp, a hint, Hand in or Try it again is skipped only if reading the save again finds another round's seed or another try, and marks, hints and handing in never change either. Saving rules is refused only if the saved rules aren't those that it was asked to replace. It's only tested that the form names the rules that it opened with.
 - Not checked: that a save's stars and record were earned. Anyone can edit their own browser's storage.
 
 It's also proved that Start over asks before it wipes the card. The rest of the diagnosis and the pacing, the wording and the report card's totals are only tested.
@@ -131,7 +137,7 @@ It's also proved that Start over asks before it wipes the card. The rest of the 
 - The twins for the grace, the register closing and reasons are still slips and notes at stage 5. It's the registers that try those mistakes on the book.
 - The request for "Try it again" doesn't say what another try counts for. The rules above decide it: corrections give away more than any hint, so it can't earn a star or a pass, and an overlooked child or a failed register counts on any try.
 - Another try keeps the round's hints. It has to be handed in before you move on, as any open round does.
-- The twins that are due after a register stay as they are, unless another try of it raises a suspicion. Then that rule's twins come after those of the rules already in doubt, and before any spot check. There are still at most three pairs, with the missing child's first.
+- The twins that are due after a register stay as they are, unless another try of it raises a suspicion. Then that rule's twins come after those of the rules already in doubt, and before any spot check. There are still at most three pairs, and the missing child's come first if that rule is in doubt.
 - The five codes are fixed, medical reasons always excuse, and the term has no holidays. The rules are an invented school's, and aren't safeguarding guidance.
 
 ## Limits
@@ -142,6 +148,7 @@ It's also proved that Start over asks before it wipes the card. The rest of the 
 - The line and the stamps stay in view only while a round is open, and in a window at least 500 pixels tall, so not on a phone that's on its side.
 - Until stage 5, the report card shows the book's three rules as "Still to come", as it does any rule that you haven't reached.
 - If the browser can't save, a reload goes back to the last save, and so forgets any round that was handed in since, failed or not.
+- A page from before "Try it again" takes a saved try for a first one, so going back to it lets that one round count.
 - A course that an earlier page saved keeps its stars, its stage and its pass, even if that pass had hints or a failed register has followed it.
 
 ## The code
