@@ -51,7 +51,11 @@ A course that was saved before there was a book keeps its stars, stage, pass and
 
 ## The rules that it keeps
 
-No proof covers what's drawn, which button makes which call, or the browser's storage. Dealing and scoring a round are proved never to panic. Elsewhere the proofs are about calls that return, and it's only tested that the pen, the diagnosis and the rules form do. The claims about the whole page are in app.stet, and assume Stet's model of a page.
+These gaps apply to every rule below.
+- No proof covers what's drawn, or which button does what. The claims about the whole page are in app.stet, and assume Stet's model of a page.
+- The proofs don't cover the browser's storage. If a hand-in can't be saved, a reload forgets it. That round can then be open as a first try again, and earn a star or the pass though you've seen its corrections.
+- A hint or a correction counts only against its own round. If the same papers are dealt again later, they count as new.
+- Dealing a round and counting its score are proved never to crash. That's only tested for writing marks, the diagnosis on handing in, and the rules form.
 
 **Every case has exactly one right marking under the current rules, provable from the papers shown.**
 - Proved: for any school's rules and any papers, the handbook's clauses allow exactly one code for each period and one call, and a line is right only if it has just those.
@@ -60,7 +64,7 @@ No proof covers what's drawn, which button makes which call, or the browser's st
 - Only tested: that the form accepts every sensible school, and that the screen shows all that you need. A second clerk, who shares no code with the page and reads only the folders' text, gets a whole course right at two different schools. It tells a contact by the names in the book and on the card. The handbook's English was matched to its clauses by hand.
 
 **Twins differ in one fact, and test their rule.**
-- Proved: twins can be dealt at any school, on any random draw, for every rule that you've reached. Their papers disagree on one fact and agree on all the rest, their right markings differ, and the mistaken rule gets one right and the other wrong. Having a note, a trip or an entry in the book at all counts as one fact, and so does each of an entry's four parts.
+- Proved: twins can be dealt at any school, on any random draw, for every rule that you've reached. Their papers disagree on one fact and agree on all the rest, their right markings differ, and the mistaken rule gets one right and the other wrong. A fact is one detail, such as a tick, a time or who signed, or else a whole paper that only one twin has.
 - Only tested: that each mistaken rule marks a case as its name says, that a register has traps for the rules that it aims at, and that no note is dated in the future.
 - Only tested: that twins repeat neither of the pair just before them, and that their trap wasn't on the register just before them. Older cases can come back.
 
@@ -70,8 +74,8 @@ No proof covers what's drawn, which button makes which call, or the browser's st
 - Only tested: the other children's entries, and that on a phone each paper can be read with the line and the stamps in view.
 
 **A rule counts as learned only after both twins are answered without hints.**
-- Proved, of every change to a course: a rule becomes learned only by handing in its own twins, with both lines right on the first try and no hint on the round. A hint goes only when a blank round takes its place.
-- Proved: such twins always earn the star, and an error on either always costs it. Stamps, Ditto and Erase change nothing but the marks on an open round. A hint has no words until the round has recorded it, nor while the stored round has the same cases and no hint.
+- Proved, of every change to a course: a rule becomes learned only by handing in its own twins, with both lines right on the first try and no hint on the round. A hint stays on record until a blank round is dealt.
+- Proved: such twins always earn the star, and an error on either always costs it. Stamps, Ditto and Erase change nothing but the marks on an open round. A hint isn't shown until it's on record, nor while the browser's saved copy of that round has no hint.
 - Checked by the compiler, for every screen: only office.stet's eight calls save your progress. Of those, only handing in, changing the rules and Start over reach the code that writes the card. Only a hint and the red pen's workings use the words that explain a mark.
 - Checked as it runs: the workings aren't drawn before the round is handed in.
 - Only tested: reading the stored round, that a hint you've seen on a stored round survives any mix of reloads, a second tab and full storage, and that no correction shows early.
@@ -79,7 +83,7 @@ No proof covers what's drawn, which button makes which call, or the browser's st
 **Overlooking a child whom no adult can account for always fails the round.**
 - Proved: a round passes exactly when every such child has Alarm, and at least four lines in five are right, which for twins is both. It's recorded once, with its first try's result.
 - Proved: whatever the settings and the other papers, a child who left with someone off their contact card, and hasn't signed back in, needs the alarm, and the round fails without it. If they're back, they never get No call.
-- Proved: whatever the settings, a child needs the alarm if the last period's roll has a cross, no note or counted trip covers any of that period, they aren't still out with a contact, and the office hasn't stamped or signed them in or out since the period before it ended. Papers for earlier in the day, such as a dentist's note, make no difference.
+- Proved: whatever the settings, a child with a cross in the last period needs the alarm if nothing accounts for them. Only four things can: a note for some of that period, a trip then that counted them, being still out with a contact, or passing the office after the period before it ended. Papers for earlier in the day, such as a dentist's note, make no difference.
 - Proved: a child who's still out with a contact never needs it. Nor does one who's ticked or on a counted trip in the last period, unless they're still out with someone off the card.
 
 **Straight after a round that overlooks a missing child, the report card names a confusion that remains.**
@@ -100,10 +104,10 @@ No proof covers what's drawn, which button makes which call, or the browser's st
 
 **While a confusion remains, you're neither moved up a stage nor called ready.**
 - Proved: once no twins are due, the next round moves you up one stage exactly when you hold the pass at this one and have learned every rule so far. The course is complete exactly when that's true of the last stage.
-- Proved: while there's a rule to learn, one to three pairs of twins follow each register, and there's always a next round. A rule leaves your course only if no papers at your school could show up its mistake, as the page models it. That model has nobody divide the day at noon unless noon falls within it.
-- Proved: changing the rules takes the star from each rule that's found to have changed, and alters no other standing.
-- Proved: under the same bells, any change of settings that alters a right marking is found to have changed some rule.
-- Only tested: that it's the right rule, and that "The register is yours" and "Ready for the real register" show only when the course is complete.
+- Proved: while there's a rule to learn, handing in a register makes one to three pairs of twins due, and moving on deals them before the next register. There's always a next round. Saving the school's rules drops the twins that are due, but keeps their confusions.
+- Proved: a rule leaves your course only if no papers at your school could show up its mistake. The page assumes that nobody divides the day at noon unless the school day spans noon.
+- Proved: saving the school's rules takes the star from each rule that the page counts as changed, and alters no other standing. If the bells stay the same, any new setting that alters a right marking counts as changing some rule.
+- Only tested: that it picks the right rule, and that "The register is yours" and "Ready for the real register" show only when the course is complete.
 
 **At a school that calls about lateness, you're never called ready until you've learned that rule from its twins.**
 - Proved: the course isn't complete there without its star, which comes only from its twins, as every star does. Switching the setting on or off takes the star away.
@@ -118,7 +122,7 @@ No proof covers what's drawn, which button makes which call, or the browser's st
 **Saved progress keeps these rules too.**
 - Checked each time that it's read: the school's rules make sense, the papers and the marks fit its bells, twins differ in one fact, and any twins on the desk or due are for a rule that you've reached. The page is proved to keep all of that. A save that breaks it, or can't be read, is set aside under "course.unread" when the page next saves, and the course starts afresh.
 - Only tested: that the page then says so, that whatever the page saves reads back the same, that an earlier page's save still opens, and that a stale tab doesn't touch newer rules or a newer round without asking.
-- Proved: a stamp, a hint, Hand in or Try it again is skipped only if reading the save again finds another round's seed or another try, and marks, hints and handing in never change either. Saving rules is refused only if the saved rules aren't those that it was asked to replace. It's only tested that the form names the rules that it opened with.
+- Proved: a stamp, a hint, Hand in or Try it again is ignored only if the save turns out to be on another round or try, as when a second tab has moved on. Saving rules is refused only if the saved rules aren't the ones being replaced. It's only tested that those are the rules that the form opened with.
 - Not checked: that a save's stars and record were earned. Anyone can edit their own browser's storage.
 
 It's also proved that Start over asks before it wipes the card. The rest of the diagnosis and the pacing, the wording and the report card's totals are only tested.
