@@ -1,0 +1,89 @@
+// What the page does when the browser can't save.
+import test_tabs { BrowserTab, css, open_tab }
+import ./clerk {
+  alarm_rule, first_answers, first_answers_but, hand_in, on_card, practice, score, standing,
+  type_lines, written,
+}
+import ./reader { Policy, read_folder }
+
+with test_tabs
+
+const refusal = "Your hand-in couldn't be saved, so it hasn't been marked. Make room in this browser's storage, and hand in again. If there's room already, reload the page."
+
+// All that's on the desk, and where the cursor is.
+fn desk(tab: BrowserTab) -> List<Text> {
+  tab.texts(css(".stars, .instruction, .book table, .blanks, .remarks, .papers"))
+    + [tab.attribute(css(".cursor"), "aria-label") else ""]
+}
+
+fn expect_refusal(tab: BrowserTab) {
+  before = desk(tab)
+  tab.click("Hand in")
+  expect score(tab) == "" and tab.is_visible(refusal)
+  expect desk(tab) == before
+}
+
+test "a stored register whose hand-in can't be saved stays open, and is marked once there's room" {
+  tab = open_tab("/")
+  type_lines(tab, first_answers_but(2, "PUUUUU C"))
+  tab.set_storage_full(true)
+  expect_refusal(tab)
+  expect on_card(tab, ".stats dd") == ["0 of 17", "None yet", "None yet", "None yet"]
+  expect on_card(tab, ".confusions p") == ["Too soon to say. Hand in a register, and we'll see."]
+
+  tab.reload()
+  expect tab.is_visible("0 boxes to go") and written(tab, 3) == "P U U U U U Call home"
+  expect_refusal(tab)
+  tab.set_storage_full(false)
+  tab.click("Hand in")
+  expect score(tab) == "4 of 5 lines right. You need 4. Failed" and not tab.is_visible(refusal)
+  expect standing(tab, alarm_rule) == "Suspected"
+  tab.reload()
+  expect score(tab) == "4 of 5 lines right. You need 4. Failed"
+}
+
+test "twins that are right are refused in the same words, and keep marks that weren't saved" {
+  tab = open_tab("/")
+  practice(tab, alarm_rule)
+  tab.set_storage_full(each(false, true))
+  for _ in 0..2 { type_lines(tab, [read_folder(tab, Policy {})]) }
+
+  tab.set_storage_full(true)
+  expect_refusal(tab)
+  expect tab.texts(css(".stars small")) == ["0 of 17 rules learned"]
+  tab.set_storage_full(false)
+  tab.click("Hand in")
+  expect on_card(tab, ".stats dd")[..3] == ["1 of 17", "None yet", "2 of 2"]
+}
+
+test "another try that's stored is refused too, so a reload can't forget its errors" {
+  tab = open_tab("/")
+  hand_in(tab, first_answers_but(1, "TEUUUU A"))
+  tab.click("Try it again")
+  tab.set_storage_full(true)
+  type_lines(tab, [each("EEUUUU A", "EEUUUU C")])
+  expect_refusal(tab)
+  expect tab.texts(css(".try")) == ["Second try"]
+}
+
+// To the page, a browser that blocks site data is one that's both empty and full.
+test "a round that the browser never stored is marked, and the course goes on" {
+  tab = open_tab("/")
+  tab.set_storage_full(true)
+  hand_in(tab, first_answers)
+  expect score(tab) == "5 of 5 lines right. You need 4. Passed"
+  tab.click("Next: twin cases")
+  clerk.work_round(tab)
+  expect tab.texts(css(".stars small")) == ["1 of 17 rules learned"]
+}
+
+test "so is a round that was dealt over the one that the browser holds" {
+  tab = open_tab("/")
+  tab.press("h")
+  tab.set_storage_full(true)
+  tab.click("School rules")
+  for control in ["Add a period", "Save rules"] { tab.click(control) }
+
+  hand_in(tab, List<Text>.filled(5, "TDA"))
+  expect score(tab) == "0 of 5 lines right. You need 4. Failed"
+}
