@@ -236,6 +236,25 @@ test "whatever befalls the browser, a saved register whose hint was seen is only
   expect tabs.0.has_text(css(".instruction"), "this register is only practice")
 }
 
+test "whatever befalls the browser, stored twins whose result was seen never reopen as a first try" (
+  earlier: Mishaps,
+  later: Mishaps,
+) {
+  set_time_limit(5m)
+  var tabs = twins_in_two_tabs()
+  suffer(edit tabs, earlier)
+  clerk.hand_in(tabs.0, ["TDA", "TDA"])
+  if tabs.0.count(css(".remarks")) == 0 {
+    // Only a save that has failed may hold the result back.
+    expect earlier.has(:fill_storage) and tabs.0.is_visible("0 boxes to go")
+    return
+  }
+
+  suffer(edit tabs, later)
+  tabs.0.reload()
+  expect clerk.score(tabs.0) == "0 of 2 lines right. You need 2. Failed"
+}
+
 test "nothing on the desk gives a mark away before the round is handed in" {
   tab = open_tab("/")
   answers = [".workings", "ins", ".wrong", "tr.right", ".remarks"]
