@@ -17,6 +17,8 @@ A host should serve it at the top of a site, and answer /report and /rules with 
 - **Report card.** It shows where you stand on eighteen mistaken rules, of which Larkfield has seventeen, and lets you practice any that you've reached.
 - **School rules.** Set the bells (4 to 10 periods), lunch, the grace, when a register closes, the deadline for notes, the reasons that excuse, and whether lateness gets a call. If another tab has saved rules since you opened the form, saving asks before it replaces them.
 
+If the browser holds a round as open and has no room for its hand-in, the hand-in is refused, right or wrong, on any try. The round stays open with its marks, nothing shows of the result, and the desk says to make room and hand in again. A round that the browser never stored is marked as usual.
+
 If your save can't be read, a notice says that your progress and the school's rules couldn't be read, and that the course has started afresh. It stays up until you dismiss it or reload, and comes back on a reload only if nothing has been saved since. A tab that already has your course open just keeps it.
 
 A register passes with four of its five lines wholly right. Up to three pairs of twins follow it, for your suspected mistakes first and then as spot checks. With every star so far and a standing pass, you move up a stage: slips and notes, bells and trips, half days, belated notes, and comings and goings. With both at the last stage, you're ready. With no errors, that takes 10 registers and 17 pairs of twins at Larkfield.
@@ -53,7 +55,7 @@ A course that was saved before there was a book keeps its stars, stage, pass and
 
 These gaps apply to every rule below.
 - No proof covers what's drawn, or which button does what. The claims about the whole page are in app.stet, and assume Stet's model of a page.
-- The proofs don't cover the browser's storage. If a hand-in can't be saved, a reload forgets it. That round can then be open as a first try again, and earn a star or the pass though you've seen its corrections.
+- The proofs don't cover the browser's storage.
 - A hint or a correction counts only against its own round. If the same papers are dealt again later, they count as new.
 - Dealing a round and counting its score are proved never to crash. That's only tested for writing marks, the diagnosis on handing in, and the rules form.
 
@@ -119,6 +121,9 @@ These gaps apply to every rule below.
 - Proved, of every change to a course: on a later try, no star or pass is gained, no confusion is cleared, and the stage and the record stay as they are. A marked round is never open as a first try again, unless a blank round takes its place.
 - Only tested: when the button shows, the labels, the cursor, the phone's layout, that a reload keeps the try, and which twins are due after it.
 
+**Once you've seen the result of a round that the browser has stored, no reload opens it as a first try.**
+- Only tested, on mixes of reloads, a second tab and full storage. It's also only tested that a refused hand-in leaves the marks, the cursor and the card as they were: the page hands the round in, and undoes that before anything is drawn.
+
 **Saved progress keeps these rules too.**
 - Checked each time that it's read: the school's rules make sense, the papers and the marks fit its bells, twins differ in one fact, and any twins on the desk or due are for a rule that you've reached. The page is proved to keep all of that. A save that breaks it, or can't be read, is set aside under "course.unread" when the page next saves, and the course starts afresh.
 - Only tested: that the page then says so, that whatever the page saves reads back the same, that an earlier page's save still opens, and that a stale tab doesn't touch newer rules or a newer round without asking.
@@ -151,7 +156,8 @@ It's also proved that Start over asks before it wipes the card. The rest of the 
 - Stage 1 has late slips, so a missed call about lateness is corrected there too. The red pen names its rule only from stage 2.
 - The line and the stamps stay in view only while a round is open, and in a window at least 500 pixels tall, so not on a phone that's on its side.
 - Until stage 5, the report card shows the book's three rules as "Still to come", as it does any rule that you haven't reached.
-- If the browser can't save, a reload goes back to the last save, and so forgets any round that was handed in since, failed or not.
+- If the browser can't save, a reload goes back to the last save, and so forgets any round that was dealt since, failed or not. With nothing saved, that brings back the first register.
+- A tab that has changes which it couldn't save stops following other tabs. If one of those then saves, the first can't save again until it's reloaded, which loses those changes.
 - A page from before "Try it again" takes a saved try for a first one, so going back to it lets that one round count.
 - A course that an earlier page saved keeps its stars, its stage and its pass, even if that pass had hints or a failed register has followed it.
 

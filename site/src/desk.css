@@ -28,7 +28,7 @@
 .try { margin-right: auto; padding: 0 .6rem; border-radius: 1rem; background: var(--ink); color: var(--paper); font-size: .85rem; }
 .tools { display: flex; flex-wrap: wrap; align-items: center; gap: .3rem; padding: .8rem var(--gutter); }
 .blanks { margin: 0 .4rem 0 auto; color: var(--faint); font-size: .8rem; }
-.hint, .held-back { margin: 0 var(--gutter) 1rem; padding: .6rem .8rem; background: #fdf08f; box-shadow: var(--paper-shadow); font: italic 1.05rem var(--font-hand); rotate: -.6deg; }
+.hint, .held-back, .refused { margin: 0 var(--gutter) 1rem; padding: .6rem .8rem; background: #fdf08f; box-shadow: var(--paper-shadow); font: italic 1.05rem var(--font-hand); rotate: -.6deg; }
 .papers { display: grid; grid-row: 2 / span 2; grid-column: 2; grid-template-columns: minmax(0, 1fr); gap: 1.1rem; }
 
 @media (max-width: 900px) {
@@ -47,7 +47,7 @@
   .tools { padding-block: .5rem; }
   /* A hint goes above the stamps, so that they don't move under a finger as it comes and goes. */
   .tray [role=status] { order: -1; }
-  .hint, .held-back { margin-block: .7rem 0; font-size: .95rem; line-height: 1.25; }
+  .hint, .held-back, .refused { margin-block: .7rem 0; font-size: .95rem; line-height: 1.25; }
 }
 
 @media (max-width: 500px) {

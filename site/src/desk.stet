@@ -33,12 +33,15 @@ view Sitting(progress: Course) {
   live round = progress.round
   var cursor = pen.first_blank(progress.round, 0) else Spot { line: 0, column: 0 }
   var listener = shortcuts.Listener()
+  var is_refused = false
 
   fn write(stroke: Stroke) { @cursor = office.write(@cursor, stroke) }
 
-  // This goes to the first blank box if there is one, and otherwise to the first wrong line.
+  // This goes to the first blank box if there is one, and otherwise to the first wrong line. After
+  // a refusal the cursor stays put, or it would give that line away.
   fn hand_in() {
-    office.hand_in()
+    @is_refused = office.hand_in()
+    if @is_refused { return }
     marked = office.progress.round
     line = marked.lines().first_where(it => not marked.is_right(it)) else 0
     @cursor = pen.first_blank(marked, 0) else Spot { line, column: 0 }
@@ -96,6 +99,11 @@ view Sitting(progress: Course) {
             } else if @round.hints.has(@cursor) {
               <p class="held-back">
                 "A hint has to be saved first. Make some room in this browser's storage, and ask again."
+              </p>
+            }
+            if @is_refused {
+              <p class="refused">
+                "Your hand-in couldn't be saved, so it hasn't been marked. Make room in this browser's storage, and hand in again. If there's room already, reload the page."
               </p>
             }
           </div>

@@ -5,7 +5,7 @@ import widgets/toasts
 import ./course { Course }
 import ./mistakes { Mistake }
 import ./pen { Stroke }
-import ./round { Spot }
+import ./round { Round, Spot }
 import ./school { School, larkfield }
 
 // Everyone starts with the same register, which was picked for its good mix of cases.
@@ -64,11 +64,24 @@ pub fn take_hint(spot: Spot) {
   @saved.change(it => it.take_hint(spot))
 }
 
-pub fn hand_in() {
+// Returns whether it was refused. That's when it can't be saved, and a reload would open the round
+// again for a clerk who had seen its result.
+pub fn hand_in() -> Bool {
   claim catch_up returned true or Course.hand_in called
 
-  if catch_up() { return }
+  if catch_up() { return false }
+  before = copy @progress
   @saved.change(it => it.hand_in())
+  is_refused =
+    @saved.has_failed and @progress.round.is_handed_in and is_open_copy(@stored_round, before.round)
+
+  // This undoes it before anything is drawn. Unlike `set`, `change` can't erase another tab's save.
+  if is_refused { @saved.change(it => it = copy before) }
+  is_refused
+}
+
+fn is_open_copy(other: Round?, round: Round) -> Bool {
+  other is some(it) and it.cases == round.cases and not it.is_handed_in
 }
 
 pub fn try_again() {

@@ -66,6 +66,28 @@ test "another try that's stored is refused too, so a reload can't forget its err
   expect tab.texts(css(".try")) == ["Second try"]
 }
 
+// A tab that has marks which it couldn't save no longer hears other tabs.
+test "a refused hand-in doesn't undo what another tab has saved since" {
+  (tab, other) = (open_tab("/"), open_tab("/"))
+  tab.press("h")
+  tab.set_storage_full(true)
+  type_lines(tab, first_answers)
+  tab.set_storage_full(false)
+  other.press("t")
+  expect_refusal(tab)
+  tab.reload()
+  expect written(tab, 1) == "T" and written(other, 1) == "T"
+}
+
+test "with storage full, a round that has a blank box is just sent back to be filled in" {
+  tab = open_tab("/")
+  tab.press("e")
+  tab.set_storage_full(true)
+  tab.press("e")
+  tab.click("Hand in")
+  expect tab.is_visible("Fill in every box before you hand it in.") and not tab.is_visible(refusal)
+}
+
 // To the page, a browser that blocks site data is one that's both empty and full.
 test "a round that the browser never stored is marked, and the course goes on" {
   tab = open_tab("/")
