@@ -132,8 +132,8 @@ fn is_covered(span: Str, period: Period) -> Bool {
   match span {
     "" => false
     "all day" => true
-    "all morning" => period.is_morning
-    "all afternoon" => not period.is_morning
+    "all morning" | "until lunch" => period.is_morning
+    "all afternoon" | "after lunch" => not period.is_morning
     else => touches(range(span.replace("from ", "").replace(" to ", "–")), period)
   }
 }
