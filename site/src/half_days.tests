@@ -1,7 +1,10 @@
 // The words for a half day, which depend on whether the school's day spans noon.
+import json
 import test_tabs { BrowserTab, css, open_tab }
 import ./calendar { at, clock_time }
 import ./clerk { type_lines }
+import ./course { Course }
+import ./helpers { random_school }
 import ./reader { Policy, read_folder }
 
 with test_tabs
@@ -85,4 +88,23 @@ test "notes, the introduction and the handbook say morning and afternoon only if
   tab.click("Close")
   clerk.hand_in(tab, ["LPPEEE N", "TDA", "TDA", "TDA", "TDA"])
   expect tab.count(css("tbody tr:nth-child(1).right")) == 1
+}
+
+test "at any school, no screen speaks of a morning or an afternoon unless the day has both" {
+  seed = each(0..20)
+  school = random_school(seed)
+  saved = json.encode(Course(school, seed)).replace(`"stage":"basics"`, `"stage":"half_days"`)
+  tab = open_tab("/")
+  tab.store(:local, "course", saved)
+  tab.click("Open the handbook")
+  var shown = words_in(tab, "main, .handbook")
+  tab.click("Close")
+  clerk.practice(tab, "Half a day is only half")
+  clerk.hand_in(tab, ["TDA", "TDA"])
+  shown += words_in(tab, "main")
+
+  has_both =
+    school.bells.any(it => it.from < at(12, 0)) and school.bells.any(it => it.to > at(12, 0))
+  expect shown.any(it => it is "morning" | "afternoon") == has_both
+  expect shown.any(it => it is "until lunch" | "after lunch") != has_both
 }
