@@ -27,6 +27,8 @@ A register that passes on its first try with no hint gives you the pass for this
 
 "A late mark means a call" is a rule of stage 2 at a school that calls about lateness, and is "Not at this school" elsewhere. Its believer gives No call to a line that has an L and no U, unless someone off the card signed the child out. Changing that setting reopens its star.
 
+A half day is one side of lunch, and its note says "all morning" or "all afternoon". Where the last bell is at or before 12:00, or the first is at or after it, the notes, the handbook and stage 3's introduction say "until lunch" and "after lunch" instead.
+
 Overlook a missing child, on a register or on twins, and the red pen suspects "A missing child can't wait", whatever else you wrote on that line. The one exception is when another mistaken rule that it names explains the missed alarm, and so takes the blame. A suspected rule loses its star, and is listed under "Confusions that remain". After a register that casts suspicion on this one, its twins come first. On those twins, No call for the missing child confirms the confusion just as Call home does. You earn the star back in the usual way.
 
 A Confused rule stays Confused, and listed, until both of its twins are right on a first try with no hint. A Suspected rule stays Suspected, and listed, until its twins confirm the confusion or earn the star. For any other rule, twins that do neither give "Not yet", which isn't listed. There are two exceptions: a learned rule keeps its star if both twins are right with a hint, and overlooking a child on the missing child's own twins makes that rule Suspected.
@@ -63,7 +65,8 @@ These gaps apply to every rule below.
 - Proved: for any school's rules and any papers, the handbook's clauses allow exactly one code for each period and one call, and a line is right only if it has just those.
 - Proved: papers with no entry in the book are marked just as they were before there was one.
 - Proved: if the rules form is accepted, the school has just the settings and bells that it held. Changing the rules deals a fresh register under them, and moving on or practicing keeps them.
-- Only tested: that the form accepts every sensible school, and that the screen shows all that you need. A second clerk, who shares no code with the page and reads only the folders' text, gets a whole course right at two different schools. It tells a contact by the names in the book and on the card. The handbook's English was matched to its clauses by hand.
+- Only tested: that the form accepts every sensible school, and that the screen shows all that you need. A second clerk, who shares no code with the page and reads only the folders' text, gets a whole course right at three different schools. It tells a contact by the names in the book and on the card. The handbook's English was matched to its clauses by hand.
+- Only tested: that a half day is called "morning" or "afternoon" only where the school day spans noon.
 
 **Twins differ in one fact, and test their rule.**
 - Proved: twins can be dealt at any school, on any random draw, for every rule that you've reached. Their papers disagree on one fact and agree on all the rest, their right markings differ, and the mistaken rule gets one right and the other wrong. A fact is one detail, such as a tick, a time or who signed, or else a whole paper that only one twin has.
@@ -151,7 +154,7 @@ It's also proved that Start over asks before it wipes the card. The rest of the 
 
 ## Limits
 
-- A school day that doesn't span noon doesn't drill "Lunch divides the day", though its notes still say "morning" and "afternoon".
+- A school day that doesn't span noon doesn't drill "Lunch divides the day".
 - Some rules have only two to five different pairs. A pair never follows itself, but an older one may come back, even if it was hinted, and earn the star.
 - Stage 1 has late slips, so a missed call about lateness is corrected there too. The red pen names its rule only from stage 2.
 - The line and the stamps stay in view only while a round is open, and in a window at least 500 pixels tall, so not on a phone that's on its side.

@@ -3,12 +3,13 @@ import ./course { Course }
 import ./lessons
 import ./mistakes { Stage, last_stage, syllabus }
 
-table introduction(stage: Stage) -> Str {
-  :basics    => "The papers disagree. Read each child's folder, mark every period, and decide whose family needs a call. Press a stamp, or type its letter."
-  :trips     => "The coaches are out, and the late slips are cutting it fine. Check the head counts, and count the minutes."
-  :half_days => "Parents have started writing “morning” and “afternoon” in place of times."
-  :belated   => "Old notes are turning up in coat pockets, so some lines are for earlier days. Check the dates, and the reasons."
-  :sign_outs => "Children are leaving during the day. Find their line in the sign-out book, and check who signed against their contact card."
+table introduction(stage: Stage, spans_noon: Bool) -> Str {
+  :basics    | _     => "The papers disagree. Read each child's folder, mark every period, and decide whose family needs a call. Press a stamp, or type its letter."
+  :trips     | _     => "The coaches are out, and the late slips are cutting it fine. Check the head counts, and count the minutes."
+  :half_days | true  => "Parents have started writing “morning” and “afternoon” in place of times."
+  :half_days | false => "Parents have started writing “until lunch” and “after lunch” in place of times."
+  :belated   | _     => "Old notes are turning up in coat pockets, so some lines are for earlier days. Check the dates, and the reasons."
+  :sign_outs | _     => "Children are leaving during the day. Find their line in the sign-out book, and check who signed against their contact card."
 }
 
 fn instruction(progress: Course) -> Text {
@@ -22,7 +23,10 @@ fn instruction(progress: Course) -> Text {
   }
 
   if round.kind == :register {
-    if round.hints.is_empty() { return introduction(progress.stage) }
+    if round.hints.is_empty() {
+      return introduction(progress.stage, round.school.spans_noon())
+    }
+
     return "You've asked for a hint, so this register is only practice. Failing it still counts against you."
   }
 

@@ -14,21 +14,23 @@ pub view Comparison(round: Round) {
     <figcaption>"The one fact"</figcaption>
     for line, case in round.cases key line {
       <div class="twin">
-        <p class="fact"><b>"{case.pupil.given}: "</b><mark>{describe(fact, case.papers)}</mark></p>
+        <p class="fact">
+          <b>"{case.pupil.given}: "</b><mark>{describe(round.school, fact, case.papers)}</mark>
+        </p>
         <Timeline school={round.school} papers={case.papers}/>
       </div>
     }
   </figure>
 }
 
-fn describe(fact: Fact, papers: Papers) -> Text {
+fn describe(school: School, fact: Fact, papers: Papers) -> Text {
   match fact {
     :day => "the papers are for {date_of(papers.day)}"
     :roll(period) =>
       "{if papers.ticks[period] { "here" } else { "not here" }} in period {period + 1}"
     :slip => papers.slip.map(stamp => "stamped in at {clock_time(stamp)}") else "no late slip"
     :note | :note_span =>
-      papers.note.map(note => "the note says “{span_words(note.span)}”") else "no note"
+      papers.note.map(note => "the note says “{span_words(school, note.span)}”") else "no note"
     :note_reason => papers.note.map(note => "away for {note.reason.label}") else "no note"
     :note_received =>
       papers.note.map(note => "the note came on {date_of(note.received)}") else "no note"

@@ -17,7 +17,9 @@ pub view Folder(school: School, case: Case, period: Int? = none) {
       <Rolls school={school} ticks={case.papers.ticks} current={period}/>
       <div class="loose">
         if case.papers.slip is some(stamp) { <LateSlip pupil={pupil} stamp={stamp}/> }
-        if case.papers.note is some(note) { <ParentNote pupil={pupil} day={day} note={note}/> }
+        if case.papers.note is some(note) {
+          <ParentNote school={school} pupil={pupil} day={day} note={note}/>
+        }
         if case.papers.trip is some(trip) { <TripList pupil={pupil} trip={trip}/> }
         if case.papers.sign_out is some(entry) {
           <SignOutBook school={school} day={day} pupil={pupil} entry={entry}/>
@@ -68,16 +70,16 @@ table because(reason: Reason) -> Str {
   :birthday => "for a birthday outing"
 }
 
-pub fn span_words(span: Span) -> Text {
+pub fn span_words(school: School, span: Span) -> Text {
   match span {
     :all_day => "all day"
-    :morning => "all morning"
-    :afternoon => "all afternoon"
+    :morning => if school.spans_noon() { "all morning" } else { "until lunch" }
+    :afternoon => if school.spans_noon() { "all afternoon" } else { "after lunch" }
     :between(hours) => "from {clock_time(hours.from)} to {clock_time(hours.to)}"
   }
 }
 
-view ParentNote(pupil: Pupil, day: Day, note: Note) {
+view ParentNote(school: School, pupil: Pupil, day: Day, note: Note) {
   is_belated = note.received > day
 
   <article class="note">
@@ -88,7 +90,7 @@ view ParentNote(pupil: Pupil, day: Day, note: Note) {
       } else {
         "Today {pupil.given} will be away "
       }
-      <span class="span">{span_words(note.span)}</span>
+      <span class="span">{span_words(school, note.span)}</span>
       " "
       <span class="reason">{because(note.reason)}</span>
       if is_belated { ". This has been in a coat pocket!" } else { ". Many thanks," }

@@ -90,8 +90,8 @@ pub fn syllabus(school: School, stage: Stage) -> List<Mistake> {
 
 // A half day, as it's read by someone who divides the day at twelve o'clock.
 pub fn split_at_noon(school: School, span: Span) -> Span {
+  if not school.spans_noon() { return span }
   day = school.hours()
-  if not (day.from < noon < day.to) { return span }
   match span {
     :morning => :between(Hours { from: day.from, to: noon })
     :afternoon => :between(Hours { from: noon, to: day.to })

@@ -72,7 +72,12 @@ view Clauses(school: School) {
   <h3>"Failing that, any absence is E if all of these hold, and otherwise U"</h3>
   <ul>
     <li>
-      "A note covers any part of the period. The morning is every period before lunch, and the afternoon is the rest."
+      "A note covers any part of the period. "
+      if school.spans_noon() {
+        "The morning is every period before lunch, and the afternoon is the rest."
+      } else {
+        "The words “until lunch” mean every period before lunch, and “after lunch” the rest."
+      }
     </li>
     <li>"Its reason is {accepted_reasons(school)}."</li>
     <li>

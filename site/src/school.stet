@@ -1,6 +1,6 @@
 // The bell times and the rules that a clerk can change to match their own school.
 import json { Json }
-import ./calendar { Hours, at }
+import ./calendar { Hours, at, noon }
 
 pub const min_periods = 4
 pub const max_periods = 10
@@ -74,6 +74,9 @@ pub fn School.periods(self) -> Size { @bells.size }
 pub fn School.hours(self) -> Hours {
   Hours { from: @bells[0].from, to: @bells[@bells.size - 1].to }
 }
+
+// A day that doesn't is all morning or all afternoon, so its halves need other names.
+pub fn School.spans_noon(self) -> Bool { @hours().from < noon < @hours().to }
 
 pub fn School.lunch(self) -> Hours {
   Hours { from: @bells[@morning_periods - 1].to, to: @bells[@morning_periods].from }
