@@ -453,3 +453,55 @@ test "overlooking a child on another try cancels the pass, though the first try'
   expect not course.round.passes() and not course.has_passed_register and course.history == record
   expect course.confusions() == [:missing_can_wait] and course.due == [:missing_can_wait]
 }
+
+// The missing child's rule is Suspected, and those that come before it on the card are Confused.
+fn doubting_missing_child() -> Course {
+  var course = Course(larkfield(), 5)
+  course.card.suspect(:missing_can_wait)
+  for belief in [Mistake.note_covers_day, :roll_beats_slip] {
+    course.practice(belief, 2)
+    sit(edit course, belief)
+  }
+
+  course.round = Course(larkfield(), 5).round
+  course
+}
+
+test "the missing child's twins go ahead of those that a register makes due, up to three pairs" {
+  (lines, others) = each(
+    (
+      ["EEEEEP N", "EEUUUU A", "PUUUUU A", "LPPPPP N", "PPPUUP C"],
+      "note_covers_day roll_beats_slip",
+    ),
+    (
+      ["EEEEEP N", "EEUUUU A", "PUUUUU A", "LPPPPP N", "PPPUUP N"],
+      "back_means_fine note_covers_day",
+    ),
+    (
+      ["EEEEEP N", "EEEEEE N", "PUUUUU A", "UPPPPP C", "PPPUUP N"],
+      "note_covers_day roll_beats_slip",
+    ),
+  )
+  var course = doubting_missing_child()
+  course.round = answered(course.round.cases.map(case => case.papers), lines)
+  course.hand_in()
+  expect course.due.map(it => it.name).join(" ") == "missing_can_wait {others}"
+
+  course.try_again()
+  sit(edit course)
+  expect course.due.map(it => it.name).join(" ") == "missing_can_wait {others}"
+}
+
+test "they do so too after a register that an earlier page marked, and left them out of" {
+  var course = doubting_missing_child()
+  sit(edit course, :back_means_fine)
+  course.due = [:back_means_fine, :roll_beats_slip, :note_covers_day]
+  if each(false, true) {
+    course.try_again()
+    sit(edit course)
+  }
+
+  course.deal_next(3)
+  expect course.round.kind == :twins(:missing_can_wait)
+  expect course.due == [:missing_can_wait, :back_means_fine, :roll_beats_slip]
+}

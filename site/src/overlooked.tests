@@ -145,3 +145,42 @@ test "a child who's overlooked on another rule's twins costs the star" {
   expect score(tab) == "1 of 2 lines right. You need 2. Failed"
   expect standing(tab, alarm_rule) == "Suspected"
 }
+
+// Raises every alarm, but takes a slip for an absence, and doesn't call about a child who's back.
+fn work_with_two_other_mistakes(tab: BrowserTab, lines: Int) {
+  for _ in 0..lines {
+    answer = read_folder(tab, Policy {})
+    type_lines(tab, [
+      if answer.contains("L") {
+        answer.replace("L", "U").replace("N", "C")
+      } else {
+        answer.replace("C", "N")
+      },
+    ])
+  }
+
+  tab.click("Hand in")
+}
+
+test "while that rule is in doubt, its twins come first after a register that raised every alarm" {
+  tab = open_tab("/")
+  practice(tab, alarm_rule)
+  hand_in(tab, ["TTTTTT N", "TTTTTT N"])
+  expect standing(tab, alarm_rule) == "Suspected"
+  tab.click("Next register")
+  work_with_two_other_mistakes(tab, 5)
+  if each(false, true) {
+    wrong_lines = 5 - tab.count(css("tr.right"))
+    tab.click("Try it again")
+    work_with_two_other_mistakes(tab, wrong_lines)
+  }
+
+  expect tab.texts(css(".overlooked, .hunch u"))
+    == ["a child who turns up again needs no call", "the teacher's roll outranks a late slip"]
+  for rule in [alarm_rule, "Coming back doesn't cancel the call", "A late slip beats the roll"] {
+    expect work_next_twins(tab) == rule
+  }
+
+  tab.click("Next register")
+  expect tab.count(css(".pupil")) == 5
+}
