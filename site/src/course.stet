@@ -102,6 +102,13 @@ pub type Course {
         old @has_passed_register and @stage == old @stage
       }
   }
+  // Once a register is handed in, on any try, no twins are due before the missing child's while
+  // that rule is in doubt.
+  claim every pub method {
+    if is_handing_in(old @round, @round) and owes_missing_child(self) {
+      @due.first() == :missing_can_wait
+    }
+  }
   // The book comes to the desk only at stage 5, and only for a day that's possible.
   claim every pub method {
     @round.cases == old @round.cases
@@ -127,6 +134,13 @@ spec fn is_on_syllabus(round: Round, stage: Stage) -> Bool {
     :register => true
     :twins(tested) => syllabus(round.school, stage).has(tested)
   }
+}
+
+// A marked register is on the desk, and the missing child's rule is Suspected or Confused.
+spec fn owes_missing_child(course: Course) -> Bool {
+  course.round.kind == :register
+    and course.round.is_handed_in
+    and course.card.standing(:missing_can_wait) is :suspected | :confirmed
 }
 
 pub fn Course.new(school: School, seed: Int) -> Course {
@@ -432,6 +446,7 @@ pub fn Course.try_again(edit self) {
 pub fn Course.deal_next(edit self, seed: Int) {
   claim identical(@card, old @card)
   claim if has_confusion(old self) { @stage == old @stage }
+  claim if owes_missing_child(old self) { @round.kind == :twins(:missing_can_wait) }
 
   // Once no twins are due, a clerk who has earned it moves up, and owes the new stage a register.
   claim if old @round.is_handed_in and old @due.is_empty() and old @promotion() is some(next) {
