@@ -29,7 +29,7 @@ A register that passes on its first try with no hint gives you the pass for this
 
 A half day is one side of lunch, and its note says "all morning" or "all afternoon". Where the last bell is at or before 12:00, or the first is at or after it, the notes, the handbook and stage 3's introduction say "until lunch" and "after lunch" instead.
 
-Overlook a missing child, on a register or on twins, and the red pen suspects "A missing child can't wait", whatever else you wrote on that line. The one exception is when another mistaken rule that it names explains the missed alarm, and so takes the blame. A suspected rule loses its star, and is listed under "Confusions that remain". After a register that casts suspicion on this one, its twins come first. On those twins, No call for the missing child confirms the confusion just as Call home does. You earn the star back in the usual way.
+Overlook a missing child, on a register or on twins, and the red pen suspects "A missing child can't wait", whatever else you wrote on that line. The one exception is when another mistaken rule that it names explains the missed alarm, and so takes the blame. A suspected rule loses its star, and is listed under "Confusions that remain". While this one is Suspected or Confused, its twins come first after every register, on any try. The others keep their order, with three pairs at most. On those twins, No call for the missing child confirms the confusion just as Call home does. You earn the star back in the usual way.
 
 A Confused rule stays Confused, and listed, until both of its twins are right on a first try with no hint. A Suspected rule stays Suspected, and listed, until its twins confirm the confusion or earn the star. For any other rule, twins that do neither give "Not yet", which isn't listed. There are two exceptions: a learned rule keeps its star if both twins are right with a hint, and overlooking a child on the missing child's own twins makes that rule Suspected.
 
@@ -93,7 +93,11 @@ These gaps apply to every rule below.
 
 **Straight after a round that overlooks a missing child, the report card names a confusion that remains.**
 - Proved: whatever else was written, handing in such a round leaves at least one rule on the list of confusions. That list has exactly the rules that you've reached and that are Suspected or Confused.
-- Only tested: which rule gets the blame, the order in which twins reach the desk, and that the card shows the list.
+- Only tested: which rule gets the blame, and that the card shows the list.
+
+**While the missing child's rule is in doubt, its twins follow every register first.**
+- Proved: if that rule is Suspected or Confused once a register is handed in, on any try, its twins are the first that are due. Moving on from a marked register deals them, even if an earlier page marked it. You can still practice another rule or save the school's rules instead.
+- Only tested: the order of the other twins.
 
 **A confusion stays on the report card until its rule is learned.**
 - Proved: handing in a round takes a rule off "Confusions that remain" only by earning its star.
@@ -122,7 +126,7 @@ These gaps apply to every rule below.
 - Proved: a round opens again exactly when you ask for that and it has been handed in with a wrong line. Each wrong line is then blank, call and all, and each right one is as it was. Nothing else in the course changes but the count of tries.
 - Proved, of every change to a course: a later try has the first's school, date, children and papers, in the same order.
 - Proved, of every change to a course: on a later try, no star or pass is gained, no confusion is cleared, and the stage and the record stay as they are. A marked round is never open as a first try again, unless a blank round takes its place.
-- Only tested: when the button shows, the labels, the cursor, the phone's layout, that a reload keeps the try, and which twins are due after it.
+- Only tested: when the button shows, the labels, the cursor, the phone's layout, that a reload keeps the try, and which other twins are due after it.
 
 **Once you've seen the result of a round that the browser has stored, no reload opens it as a first try.**
 - Only tested, on mixes of reloads, a second tab and full storage. It's also only tested that a refused hand-in leaves the marks, the cursor and the card as they were: the page hands the round in, and undoes that before anything is drawn.
@@ -149,7 +153,8 @@ It's also proved that Start over asks before it wipes the card. The rest of the 
 - The twins for the grace, the register closing and reasons are still slips and notes at stage 5. It's the registers that try those mistakes on the book.
 - The request for "Try it again" doesn't say what another try counts for. The rules above decide it: corrections give away more than any hint, so it can't earn a star or a pass, and an overlooked child or a failed register counts on any try.
 - Another try keeps the round's hints. It has to be handed in before you move on, as any open round does.
-- The twins that are due after a register stay as they are, unless another try of it raises a suspicion. Then that rule's twins come after those of the rules already in doubt, and before any spot check. There are still at most three pairs, and the missing child's come first if that rule is in doubt.
+- The twins that are due after a register stay as they are, unless another try of it raises a suspicion. Then that rule's twins come after those of the rules already in doubt, and before any spot check. There are still at most three pairs.
+- The missing child's twins go in front of those that would have been due anyway, and push one out only if that would make four.
 - The five codes are fixed, medical reasons always excuse, and the term has no holidays. The rules are an invented school's, and aren't safeguarding guidance.
 
 ## Limits

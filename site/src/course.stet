@@ -389,6 +389,8 @@ pub fn Course.hand_in(edit self) {
         earlier = @due.filter(mistake => @card.is_in_doubt(mistake))
         @due = @twins_to_follow(earlier + suspects.filter(mistake => not earlier.has(mistake)))
       }
+
+      @due = @missing_child_first()
     }
   }
 }
@@ -417,16 +419,24 @@ fn outcome_of(round: Round) -> Outcome {
 fn Course.twins_to_follow(self, take suspects: List<Mistake>) -> List<Mistake> {
   claim result.size <= 3
   claim every mistake in result { suspects.has(mistake) or @unlearned().has(mistake) }
-  claim if suspects.has(:missing_can_wait) { result.first() == :missing_can_wait }
   claim if not @unlearned().is_empty() { not result.is_empty() }
 
   var due = suspects
-  due.sort_by(mistake => mistake != :missing_can_wait)  // The worst error is tested first.
   due.truncate(most_suspects)
   for mistake in @unlearned() {
     if due.size < least_twins and not due.has(mistake) { due.push(mistake) }
   }
 
+  due
+}
+
+// The twins that are due, with the worst error's in front if it's in doubt, whichever round cast
+// that doubt.
+fn Course.missing_child_first(self) -> List<Mistake> {
+  if not @card.is_in_doubt(:missing_can_wait) { return @due }
+  var due = @due.filter(mistake => mistake != :missing_can_wait)
+  due.insert(0, :missing_can_wait)
+  due.truncate(most_suspects)
   due
 }
 
@@ -457,7 +467,8 @@ pub fn Course.deal_next(edit self, seed: Int) {
 
   // There's always a next round: the first twins that are due, or else a register.
   claim never panics
-  claim @round.school == old @round.school and @due == old @due
+  claim @round.school == old @round.school
+  claim @due == if owes_missing_child(old self) { old @missing_child_first() } else { old @due }
   claim if old @round.is_handed_in {
     is_untouched(@round) and match @due.first() {
       some(mistake) => @round.kind == :twins(mistake) and has_twins_for(mistake, @round)
@@ -468,6 +479,9 @@ pub fn Course.deal_next(edit self, seed: Int) {
   }
 
   if not @round.is_handed_in { return }
+
+  // An earlier page may have marked this register, and left those twins out.
+  if @round.kind == :register { @due = @missing_child_first() }
   if @due.first() is some(mistake) { return @practice(mistake, seed) }
   if @promotion() is some(next) { (@stage, @has_passed_register) = (next, false) }
   @open_register(@round.school, seed)
