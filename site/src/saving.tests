@@ -109,3 +109,36 @@ test "so is a round that was dealt over the one that the browser holds" {
   hand_in(tab, List<Text>.filled(5, "TDA"))
   expect score(tab) == "0 of 5 lines right. You need 4. Failed"
 }
+
+const rules_lost =
+  "Your rules couldn't be saved, so a reload will lose them. Here's a fresh register under them."
+
+fn save_grace(tab: BrowserTab, grace: Int) {
+  tab.click("School rules")
+  tab.type("Minutes of grace after a bell", "{grace}")
+  tab.click("Save rules")
+  if tab.is_visible("Clear it") { tab.click("Clear it") }
+}
+
+fn grace_on_desk(tab: BrowserTab) -> Text { tab.texts(css(".desk-card b"))[0] }
+
+test "rules that can't be saved still apply, and the page says so each time, and never Saved" {
+  tab = open_tab("/")
+  if each(false, true) { tab.press("h") }
+  tab.set_storage_full(true)
+  tab.press("e")
+  tab.click("Dismiss")
+  for grace in [10, 11] {
+    save_grace(tab, grace)
+    expect grace_on_desk(tab) == "{grace} minutes"
+    expect not tab.screen().contains("Saved") and tab.is_visible(rules_lost)
+    tab.click(css(".toast button[aria-label=Dismiss]"))
+    expect not tab.is_visible(rules_lost)
+  }
+
+  tab.set_storage_full(false)
+  save_grace(tab, 12)
+  expect tab.screen().contains("Saved") and not tab.is_visible(rules_lost)
+  tab.reload()
+  expect grace_on_desk(tab) == "12 minutes"
+}
