@@ -1,6 +1,7 @@
 // A drill for a new attendance clerk. Each screen has its own file, and README.md has a map.
 import calls { CallError }
 import widgets/dialog
+import widgets/toasts
 import ./card { Card }
 import ./course { Course }
 import ./desk
@@ -15,6 +16,9 @@ import ./workings
 // A report card is never wiped without asking.
 claim before office.start_over() { dialog.confirm returned true }
 claim never uses Course.new except [office.start_over, office.first_course]
+
+// Nothing is announced as a success unless the browser has taken it.
+claim before toasts.show(_, kind, _) { kind != :success or office.is_saved returned true }
 
 // Nothing is saved but by way of these.
 claim never uses Storage.set except [

@@ -36,6 +36,9 @@ live stored = storage.slot("course", first_course())
 
 pub live stored_round = @stored.found?.round
 
+// Whether the browser took the latest change.
+pub fn is_saved() -> Bool { not @saved.has_failed }
+
 // A frozen tab misses what another saves. Returns whether the try that it showed has gone.
 pub fn catch_up() -> Bool {
   // The desk's controls are skipped when this is true, so it mustn't be at any other time.

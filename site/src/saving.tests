@@ -142,3 +142,18 @@ test "rules that can't be saved still apply, and the page says so each time, and
   tab.reload()
   expect grace_on_desk(tab) == "12 minutes"
 }
+
+test "the page says Saved exactly when a reload keeps the rules, and otherwise that it won't" {
+  (tab, other) = (open_tab("/"), open_tab("/"))
+  if each(false, true) { tab.press("h") }
+  tab.set_storage_full(each(false, true))
+  tab.press("e")
+  tab.set_storage_full(each(false, true))
+  if each(false, true) { other.press("t") }
+
+  save_grace(tab, 10)
+  said = (tab.screen().contains("Saved"), tab.is_visible(rules_lost))
+  tab.reload()
+  is_kept = grace_on_desk(tab) == "10 minutes"
+  expect said == (is_kept, not is_kept)
+}
