@@ -15,7 +15,7 @@ A host should serve it at the top of a site, and answer /report and /rules with 
 
 - **Desk.** Read a child's folder, and mark each period **P**resent, **L**ate, **T**rip, **E**xcused or **U**nexcused. Then choose **N**o call, **C**all home or **A**larm. Press a stamp or type its letter. D repeats a code along the line, H gives a hint, the arrows move and Backspace erases. The handbook has every rule, and doesn't count as a hint. On a phone, the chosen child's line stays at the top of the screen and the stamps at the bottom, while the papers scroll between them.
 - **Report card.** It shows where you stand on eighteen mistaken rules, of which Larkfield has seventeen, and lets you practice any that you've reached.
-- **School rules.** Set the bells (4 to 10 periods), lunch, the grace, when a register closes, the deadline for notes, the reasons that excuse, and whether lateness gets a call. If another tab has saved rules since you opened the form, saving asks before it replaces them.
+- **School rules.** Set the bells (4 to 10 periods), lunch, the grace, when a register closes, the deadline for notes, the reasons that excuse, and whether lateness gets a call. If another tab has saved rules since you opened the form, saving asks before it replaces them. If the browser can't save the rules, they still apply in that tab, and a notice says each time that a reload will lose them. It stays up until you dismiss it, or a later change is saved and the rules with it.
 
 If the browser holds a round as open and has no room for its hand-in, the hand-in is refused, right or wrong, on any try. The round stays open with its marks, nothing shows of the result, and the desk says to make room and hand in again. A round that the browser never stored is marked as usual.
 
@@ -135,6 +135,7 @@ These gaps apply to every rule below.
 - Checked each time that it's read: the school's rules make sense, the papers and the marks fit its bells, twins differ in one fact, and any twins on the desk or due are for a rule that you've reached. The page is proved to keep all of that. A save that breaks it, or can't be read, is set aside under "course.unread" when the page next saves, and the course starts afresh.
 - Only tested: that the page then says so, that whatever the page saves reads back the same, that an earlier page's save still opens, and that a stale tab doesn't touch newer rules or a newer round without asking.
 - Proved: a stamp, a hint, Hand in or Try it again is ignored only if the save turns out to be on another round or try, as when a second tab has moved on. Saving rules is refused only if the saved rules aren't the ones being replaced. It's only tested that those are the rules that the form opened with.
+- Proved: the page says "Saved" only after it has asked whether the browser took the latest change, and been told so. It's only tested that a reload then keeps the rules, and that the page warns you otherwise.
 - Not checked: that a save's stars and record were earned. Anyone can edit their own browser's storage.
 
 It's also proved that Start over asks before it wipes the card. The rest of the diagnosis and the pacing, the wording and the report card's totals are only tested.

@@ -1,5 +1,5 @@
 // What the page does when the browser can't save.
-import test_tabs { BrowserTab, css, open_tab }
+import test_tabs { BrowserTab, css, open_tab, wait }
 import ./clerk {
   alarm_rule, first_answers, first_answers_but, hand_in, on_card, practice, score, standing,
   type_lines, written,
@@ -141,6 +141,21 @@ test "rules that can't be saved still apply, and the page says so each time, and
   expect tab.screen().contains("Saved") and not tab.is_visible(rules_lost)
   tab.reload()
   expect grace_on_desk(tab) == "12 minutes"
+}
+
+test "that warning shows once, and stays until a later change is saved and the rules with it" {
+  tab = open_tab("/")
+  tab.set_storage_full(true)
+  for grace in [10, 11] { save_grace(tab, grace) }
+
+  tab.press("e")
+  wait(1h)
+  expect tab.count(css(".toast", showing: rules_lost)) == 1
+  tab.set_storage_full(false)
+  tab.press("e")
+  expect not tab.is_visible(rules_lost)
+  tab.reload()
+  expect grace_on_desk(tab) == "11 minutes"
 }
 
 test "the page says Saved exactly when a reload keeps the rules, and otherwise that it won't" {

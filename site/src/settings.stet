@@ -40,7 +40,12 @@ pub view Settings() at "/rules" in Frame {
       }
     }
 
-    toasts.show("Saved. Here's a fresh register under your rules.", kind: :success)
+    if office.is_saved() {
+      toasts.show("Saved. Here's a fresh register under your rules.", kind: :success)
+    } else {
+      warn_of_unsaved_rules()
+    }
+
     router.push("/")
   }
 
@@ -68,6 +73,22 @@ pub view Settings() at "/rules" in Frame {
       </footer>
     </form>
   </main>
+}
+
+// Only a toast that has a button can be taken down again.
+action warn_of_unsaved_rules() {
+  restart if running
+
+  words =
+    "Your rules couldn't be saved, so a reload will lose them. Here's a fresh register under them."
+  _ = await toasts.show_with_button(words, "OK", kind: :warning, duration: 0s)
+}
+
+// The next save that works includes the rules.
+task withdraw_warning {
+  run while office.is_saved()
+
+  warn_of_unsaved_rules.stop()
 }
 
 fn problem_with(draft: Draft) -> Text? {
