@@ -216,9 +216,8 @@ test "a try that one tab starts opens in another, with the cursor in the first b
   expect status(other) == ["Second try", "6 boxes to go"] and written(tab, 2) == "E"
 }
 
-test "a frozen tab's buttons don't wipe a try that it has missed, or reopen a newer round" {
-  (control, has_moved_on) =
-    each(("Try it again", false), ("Next: twin cases", false), ("Try it again", true))
+test "a frozen tab's buttons don't wipe a try that it has missed, or touch a newer round" {
+  (control, has_moved_on) = (each("Try it again", "Next: twin cases"), each(false, true))
   elsewhere = open_tab("/", browser: "elsewhere")
   hand_in(elsewhere, first_answers_but(1, "TEUUUU A"))
   if has_moved_on {
