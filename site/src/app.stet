@@ -17,6 +17,14 @@ import ./workings
 claim before office.start_over() { dialog.confirm returned true }
 claim never uses Course.new except [office.start_over, office.first_course]
 
+// Nor is a round that has marks on it and hasn't been handed in.
+claim before Course.change_school(course, _, _) { may_clear(course.round) }
+claim before Course.practice(course, _, _) { may_clear(course.round) }
+
+spec fn may_clear(round: Round) -> Bool {
+  not round.is_under_way() or dialog.confirm("Clear the round on your desk?") returned true
+}
+
 // Nothing is announced as a success unless the browser has taken it.
 claim before toasts.show(_, kind, _) { kind != :success or office.is_saved returned true }
 

@@ -359,6 +359,39 @@ test "a frozen tab doesn't touch a round that it hasn't shown, without asking" {
   expect tab.is_visible(if address == "/" { "0 boxes to go" } else { "Clear it" })
 }
 
+test "whichever question is open, a yes doesn't clear marks that were made after it was asked" {
+  (address, controls) = each(
+    ("/report", ["Practice: A late slip beats the roll"]),
+    ("/rules", ["Add a period", "Save rules"]),
+    ("/rules", ["Add a period", "Save rules", "Clear it"]),
+  )
+  (tab, elsewhere) = (open_tab(address), open_tab("/rules", browser: "elsewhere"))
+  has_newer_rules = controls.has("Clear it")
+  if has_newer_rules {
+    elsewhere.type("School name", "Oakhill")
+    elsewhere.click("Save rules")
+  }
+
+  elsewhere.visit("/")
+  elsewhere.press("e")
+  tab.store(:local, "course", elsewhere.stored(:local, "course"))
+  for control in controls { tab.click(control) }
+
+  // The newer mark is on the same round, or on another.
+  if each(false, true) {
+    clerk.practice(elsewhere, clerk.note_rule)
+    elsewhere.click("Clear it")
+  }
+
+  elsewhere.press("e")
+  newer = elsewhere.stored(:local, "course")
+  tab.store(:local, "course", newer, is_heard: each(true, false))
+  tab.click(if has_newer_rules { "Replace them" } else { "Clear it" })
+  expect tab.stored(:local, "course") == newer and tab.is_visible("Clear the round on your desk?")
+  tab.click("Clear it")
+  expect tab.address() == "/" and written(tab, 1) == ""
+}
+
 test "a frozen tab that has only missed marks on its own round still writes there" {
   tab = open_tab("/")
   tab.press("e")
