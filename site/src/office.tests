@@ -169,6 +169,7 @@ test "a hint on twins isn't shown while a reload would forget it" {
   tab.press("h")
   has_seen_hint = tab.count(css(".hint")) > 0
   tab.reload()
+  tab.set_storage_full(false)
   work_round(tab)
   expect tab.texts(css(".stars small"))
     == ["{if has_seen_hint { 0 } else { 1 }} of 17 rules learned"]
@@ -220,6 +221,18 @@ test "whatever befalls the browser, twins whose hint was seen earn no star" (
   if not sees_hint_after(edit tabs, earlier) { return }
   suffer(edit tabs, later)
   work_round(tabs.0)
+  if tabs.0.count(css(".refused")) > 0 {
+    // This does as the refusal says. A reload may lose the marks, but mustn't lose the hint.
+    expect (earlier + later).has(:fill_storage)
+    tabs.0.set_storage_full(false)
+    tabs.0.click("Hand in")
+  }
+
+  if tabs.0.count(css(".refused")) > 0 {
+    tabs.0.reload()
+    work_round(tabs.0)
+  }
+
   expect tabs.0.has_text(css(".finding"), "Both right, but with a hint")
   expect tabs.0.texts(css(".stars small")) == ["0 of 17 rules learned"]
 }
