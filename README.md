@@ -131,10 +131,15 @@ These gaps apply to every rule below.
 **Once you've seen the result of a round that the browser has stored, no reload opens it as a first try.**
 - Only tested, on mixes of reloads, a second tab and full storage. It's also only tested that a refused hand-in leaves the marks, the cursor and the card as they were: the page hands the round in, and undoes that before anything is drawn.
 
+**No tab throws away newer work without asking.**
+- Proved: saving the rules and Practice replace an open round that has marks only with your consent to that round as it stands, and consent comes only from a yes to "Clear the round on your desk?". So if another tab marks it while a question is open, you're asked afresh.
+- Proved: saving rules is refused exactly when that consent is lacking, or the saved rules aren't the ones being replaced. Practice is refused only for lack of that consent.
+- Proved: a stamp, a hint, Hand in, Try it again or moving on is ignored only if the save turns out to be on another round or try, as when a second tab has moved on.
+- Only tested: that they are ignored then, which rounds count as having marks, that the round you consent to is the one on the desk when you were asked, and that the rules being replaced are those that the form opened with.
+
 **Saved progress keeps these rules too.**
 - Checked each time that it's read: the school's rules make sense, the papers and the marks fit its bells, twins differ in one fact, and any twins on the desk or due are for a rule that you've reached. The page is proved to keep all of that. A save that breaks it, or can't be read, is set aside under "course.unread" when the page next saves, and the course starts afresh.
-- Only tested: that the page then says so, that whatever the page saves reads back the same, that an earlier page's save still opens, and that a stale tab doesn't touch newer rules or a newer round without asking.
-- Proved: a stamp, a hint, Hand in or Try it again is ignored only if the save turns out to be on another round or try, as when a second tab has moved on. Saving rules is refused only if the saved rules aren't the ones being replaced. It's only tested that those are the rules that the form opened with.
+- Only tested: that the page then says so, that whatever the page saves reads back the same, and that an earlier page's save still opens.
 - Proved: the page says "Saved" only after it has asked whether the browser took the latest change, and been told so. It's only tested that a reload then keeps the rules, and that the page warns you otherwise.
 - Not checked: that a save's stars and record were earned. Anyone can edit their own browser's storage.
 
@@ -156,6 +161,7 @@ It's also proved that Start over asks before it wipes the card. The rest of the 
 - Another try keeps the round's hints. It has to be handed in before you move on, as any open round does.
 - The twins that are due after a register stay as they are, unless another try of it raises a suspicion. Then that rule's twins come after those of the rules already in doubt, and before any spot check. There are still at most three pairs.
 - The missing child's twins go in front of those that would have been due anyway, and push one out only if that would make four.
+- Saving the rules and Practice don't ask before they replace a round that's been handed in, whichever tab did that, since its result is on the card. Start over asks once, and its yes covers whatever the course holds by then.
 - The five codes are fixed, medical reasons always excuse, and the term has no holidays. The rules are an invented school's, and aren't safeguarding guidance.
 
 ## Limits
@@ -181,7 +187,7 @@ It's all in site/src, with tests and styles beside the files that they're for.
 | Grading and pacing | round, diagnosis, card, course |
 | Editing | pen, draft |
 | Words | evidence, lessons |
-| What's saved | office |
+| What's saved | office, consent |
 | Screens | app, frame, desk, report, settings |
 | The desk's parts | briefing, register, stamps, folder, reference, remarks, workings, comparison |
 | Test helpers | helpers, clerk, reader |

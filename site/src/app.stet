@@ -3,6 +3,7 @@ import calls { CallError }
 import widgets/dialog
 import widgets/toasts
 import ./card { Card }
+import ./consent { Consent }
 import ./course { Course }
 import ./desk
 import ./evidence
@@ -17,12 +18,16 @@ import ./workings
 claim before office.start_over() { dialog.confirm returned true }
 claim never uses Course.new except [office.start_over, office.first_course]
 
-// Nor is a round that has marks on it and hasn't been handed in.
+// Nor is a round that has marks on it and hasn't been handed in, and a yes is only for that round.
 claim before Course.change_school(course, _, _) { may_clear(course.round) }
 claim before Course.practice(course, _, _) { may_clear(course.round) }
 
+claim before Consent.give(_, _) {
+  dialog.confirm("Clear the round on your desk?") returned true
+}
+
 spec fn may_clear(round: Round) -> Bool {
-  not round.is_under_way() or dialog.confirm("Clear the round on your desk?") returned true
+  not round.is_under_way() or Consent.covers(_, round) returned true
 }
 
 // Nothing is announced as a success unless the browser has taken it.

@@ -2,6 +2,7 @@
 // Each claims which call it makes on the saved course, and that call's claims say what may change.
 import storage
 import widgets/toasts
+import ./consent { Consent }
 import ./course { Course }
 import ./mistakes { Mistake }
 import ./pen { Stroke }
@@ -40,7 +41,7 @@ pub live stored_round = @stored.found?.round
 pub fn is_saved() -> Bool { not @saved.has_failed }
 
 // A frozen tab misses what another saves. Returns whether the try that it showed has gone.
-pub fn catch_up() -> Bool {
+fn catch_up() -> Bool {
   // The desk's controls are skipped when this is true, so it mustn't be at any other time.
   claim result
     == (@progress.seed != old @progress.seed
@@ -95,33 +96,52 @@ pub fn try_again() {
 }
 
 pub fn deal_next() {
-  claim Course.deal_next called
+  claim catch_up returned true or Course.deal_next called
 
+  if catch_up() { return }
   seed = fresh_seed()
   @saved.change(it => it.deal_next(seed))
 }
 
-pub fn practice(mistake: Mistake) {
-  claim Course.practice(_, mistake, _) called
+// Returns false, and changes nothing, if the desk has marks that `consent` doesn't cover.
+pub fn practice(mistake: Mistake, consent: Consent) -> Bool {
+  claim if result { Course.practice(_, mistake, _) called }
+  claim result or replace_round(_, mistake, consent, _) returned false
 
   seed = fresh_seed()
-  @saved.change(it => it.practice(mistake, seed))
+  @saved.change(it => replace_round(edit it, mistake, consent, seed))
 }
 
-// Returns false, and changes nothing, if another tab has saved other rules than `replaced`.
-pub fn change_school(school: School, replaced: School) -> Bool {
+fn replace_round(edit course: Course, mistake: Mistake, consent: Consent, seed: Int) -> Bool {
+  claim result == consent.covers(old course.round)
+  claim result or identical(course, old course)
+
+  if not consent.covers(course.round) { return false }
+  course.practice(mistake, seed)
+  true
+}
+
+// Returns false, and changes nothing, if another tab has saved other rules than `replaced`, or the
+// desk has marks that `consent` doesn't cover.
+pub fn change_school(school: School, replaced: School, consent: Consent) -> Bool {
   claim if result { Course.change_school(_, school, _) called }
-  claim result or replace_school(_, school, replaced, _) returned false
+  claim result or replace_school(_, school, replaced, consent, _) returned false
 
   seed = fresh_seed()
-  @saved.change(it => replace_school(edit it, school, replaced, seed))
+  @saved.change(it => replace_school(edit it, school, replaced, consent, seed))
 }
 
-fn replace_school(edit course: Course, school: School, replaced: School, seed: Int) -> Bool {
-  claim result == (old course.round.school == replaced)
+fn replace_school(
+  edit course: Course,
+  school: School,
+  replaced: School,
+  consent: Consent,
+  seed: Int,
+) -> Bool {
+  claim result == (old course.round.school == replaced and consent.covers(old course.round))
   claim if result { course.round.school == school } else { identical(course, old course) }
 
-  if course.round.school != replaced { return false }
+  if course.round.school != replaced or not consent.covers(course.round) { return false }
   course.change_school(school, seed)
   true
 }

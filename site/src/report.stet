@@ -3,6 +3,7 @@ import fields
 import router
 import extra/data_table
 import widgets/dialog
+import ./consent { Consent }
 import ./course { Course }
 import ./frame { Frame }
 import ./lessons
@@ -46,15 +47,12 @@ action start_over() {
 action practice(mistake: Mistake) {
   skip if running
 
-  _ = office.catch_up()
-  if office.progress.round.is_under_way() {
+  var consent = Consent()
+  while not office.practice(mistake, consent) {
     detail = "The marks that you've made on it will be lost."
-    if not await dialog.confirm("Clear the round on your desk?", detail, accept: "Clear it") {
-      return
-    }
+    if not await consent.ask(office.progress.round, detail) { return }
   }
 
-  office.practice(mistake)
   router.push("/")
 }
 

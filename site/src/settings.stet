@@ -2,6 +2,7 @@
 import router
 import widgets/dialog
 import widgets/toasts
+import ./consent { Consent }
 import ./draft { Draft }
 import ./frame { Frame }
 import ./office
@@ -23,20 +24,19 @@ pub view Settings() at "/rules" in Frame {
     skip if running
 
     school = @draft.to_school() catch _ { return }
-    _ = office.catch_up()
-    if office.progress.round.is_under_way() {
-      detail = "It was dealt under the old rules, so you'll get a fresh one."
-      if not await dialog.confirm("Clear the round on your desk?", detail, accept: "Clear it") {
-        return
-      }
-    }
 
-    var replaced = @opened_with
-    while not office.change_school(school, replaced) {
-      replaced = office.rules
-      detail = "They were saved in another tab, after you opened this form."
-      if not await dialog.confirm("Replace the newer rules?", detail, accept: "Replace them") {
-        return
+    // Another tab can save while either question is open, so each answer is followed by a new look.
+    var replaced = @opened_with, consent = Consent()
+    while not office.change_school(school, replaced, consent) {
+      if not consent.covers(office.progress.round) {
+        detail = "It was dealt under the old rules, so you'll get a fresh one."
+        if not await consent.ask(office.progress.round, detail) { return }
+      } else {
+        replaced = office.rules
+        detail = "They were saved in another tab, after you opened this form."
+        if not await dialog.confirm("Replace the newer rules?", detail, accept: "Replace them") {
+          return
+        }
       }
     }
 
