@@ -170,6 +170,9 @@ It's also proved that Start over asks before it wipes the card. The rest of the 
 - Some rules have only two to five different pairs. A pair never follows itself, but an older one may come back, even if it was hinted, and earn the star.
 - Stage 1 has late slips, so a missed call about lateness is corrected there too. The red pen names its rule only from stage 2.
 - The line and the stamps stay in view only while a round is open, and in a window at least 500 pixels tall, so not on a phone that's on its side.
+- Ten periods can overflow a narrow window.
+- In high contrast, every star looks earned.
+- A period has to outlast the grace by five minutes.
 - Until stage 5, the report card shows the book's three rules as "Still to come", as it does any rule that you haven't reached.
 - If the browser can't save, a reload goes back to the last save, and so forgets any round that was dealt since, failed or not. With nothing saved, that brings back the first register.
 - A tab that has changes which it couldn't save stops following other tabs. If one of those then saves, the first can't save again until it's reloaded, which loses those changes.
