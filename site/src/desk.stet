@@ -41,7 +41,7 @@ view Sitting(progress: Course) {
   // a refusal the cursor stays put, or it would give that line away.
   fn hand_in() {
     @is_refused = office.hand_in()
-    if @is_refused { return }
+    if @is_refused { return Window.scroll_into_view("refusal") }
     marked = office.progress.round
     line = marked.lines().first_where(it => not marked.is_right(it)) else 0
     @cursor = pen.first_blank(marked, 0) else Spot { line, column: 0 }
@@ -102,7 +102,7 @@ view Sitting(progress: Course) {
               </p>
             }
             if @is_refused {
-              <p class="refused">
+              <p id="refusal" class="refused">
                 "Your hand-in couldn't be saved, so it hasn't been marked. Make room in this browser's storage, and hand in again. If there's room already, reload the page."
               </p>
             }

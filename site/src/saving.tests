@@ -66,6 +66,19 @@ test "another try that's stored is refused too, so a reload can't forget its err
   expect tab.texts(css(".try")) == ["Second try"]
 }
 
+test "the refusal comes into view, even in a short window" {
+  set_time_limit(5m)
+  (width, height) = each((1280, 640), (390, 800), (844, 390))
+  tab = open_tab("/")
+  tab.resize(width, height)
+  type_lines(tab, first_answers)
+  tab.set_storage_full(true)
+  tab.click("Hand in")
+  wait(1s)
+  box = tab.bounding_box(css(".refused"))
+  expect box.y >= 0.0 and (box.y + box.height).round() <= F64(height)
+}
+
 // A tab that has marks which it couldn't save no longer hears other tabs.
 test "a refused hand-in doesn't undo what another tab has saved since" {
   (tab, other) = (open_tab("/"), open_tab("/"))
