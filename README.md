@@ -140,7 +140,7 @@ These gaps apply to every rule below.
 **Saved progress keeps these rules too.**
 - Checked each time that it's read: the school's rules make sense, the papers and the marks fit its bells, twins differ in one fact, and any twins on the desk or due are for a rule that you've reached. The page is proved to keep all of that. A save that breaks it, or can't be read, is set aside under "course.unread" when the page next saves, and the course starts afresh.
 - Only tested: that the page then says so, that whatever the page saves reads back the same, and that an earlier page's save still opens.
-- Proved: the page says "Saved" only after it has asked whether the browser took the latest change, and been told so. It's only tested that a reload then keeps the rules, and that the page warns you otherwise.
+- Proved: the page shows a notice of success only after it has asked whether the browser took the latest change, and been told so. It's only tested that the rules form says "Saved" exactly when a reload keeps the rules, and warns you otherwise.
 - Not checked: that a save's stars and record were earned. Anyone can edit their own browser's storage.
 
 It's also proved that Start over asks before it wipes the card. The rest of the diagnosis and the pacing, the wording and the report card's totals are only tested.
