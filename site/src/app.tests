@@ -1,5 +1,5 @@
 import test_tabs { css, open_tab }
-import ./clerk { first_answers, first_answers_but, hand_in, type_lines, written }
+import ./clerk { first_answers, first_answers_but, hand_in, type_lines, work_round, written }
 
 with test_tabs
 
@@ -41,6 +41,21 @@ test "keys write, move and erase, and ditto leaves written boxes alone" {
   for key in ["a", "backspace", "backspace"] { tab.press(key) }
   expect written(tab, 1) == "P P U P P"
   expect tab.is_focused("Milo, period 6: blank")
+}
+
+test "a code does nothing in the call's box, and a call goes there from any box of its line" {
+  tab = open_tab("/")
+  tab.click("Nia, family: blank")
+  type_lines(tab, ["PD"])
+  expect written(tab, 2) == "" and tab.is_focused("Nia, family: blank")
+  expect tab.is_visible("35 boxes to go")
+
+  tab.click("Hana, period 4: blank")
+  tab.press("c")
+  expect tab.is_visible("Hana, family: Call home") and tab.is_focused("Hana, period 1: blank")
+  type_lines(tab, ["PDC"])
+  expect written(tab, 5) == "P P P P P P Call home" and tab.is_focused("Milo, period 1: blank")
+  expect tab.is_visible("28 boxes to go")
 }
 
 test "every letter works as a capital too, as it's printed on its stamp" {
@@ -148,6 +163,24 @@ test "whatever is clicked, if the desk is still showing then a key writes in the
   if tab.address() != "/" { return }
   tab.press("e")
   expect tab.is_visible("Nia, period 3: E")
+}
+
+test "each register is the next school day's, twins share its date, and the term starts over" {
+  set_time_limit(5m)
+  tab = open_tab("/")
+  var dates = List<Text>()
+  while dates.size < 51 {
+    today = tab.texts(css(".today"))[0]
+    if tab.count(css(".pupil")) == 5 { dates.push(today) } else { expect dates.last() == today }
+    work_round(tab)
+    tab.click(css(".next"))
+  }
+
+  expect dates[..6] == [
+    "Monday 5 Oct", "Tuesday 6 Oct", "Wednesday 7 Oct", "Thursday 8 Oct", "Friday 9 Oct",
+    "Monday 12 Oct",
+  ]
+  expect dates[49..] == ["Friday 11 Dec", "Monday 5 Oct"]
 }
 
 test "a double click on Hand in doesn't skip the red pen, and the next round starts at the top" {

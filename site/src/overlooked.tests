@@ -39,6 +39,14 @@ fn after_whole_course() -> BrowserTab {
   tab
 }
 
+test "the red pen names every child who was overlooked" {
+  tab = open_tab("/")
+  hand_in(tab, ["EEEEEP N", "EEUUUU C", "PUUUUU C", "LPPPPP N", "PPPUUP C"])
+  expect tab.texts(css(".overlooked")) == [
+    "No adult can account for Nia Ito or Idris Lam, and you didn't raise the alarm. That alone fails the round.",
+  ]
+}
+
 test "no call for two missing children is a pattern" {
   tab = open_tab("/")
   hand_in(tab, ["EEEEEP N", "EEUUUU N", "PUUUUU N", "LPPPPP N", "PPPUUP C"])

@@ -1,5 +1,5 @@
 import test_tabs { css, open_tab }
-import ./clerk { type_lines, work_round, written }
+import ./clerk { standing, type_lines, work_round, written }
 import ./reader { Policy }
 
 with test_tabs
@@ -67,6 +67,19 @@ test "rules that don't make sense are explained, and can't be saved" {
   expect tab.is_visible(problem) and tab.is_disabled("Save rules")
   tab.click("Use Larkfield's rules")
   expect not tab.is_visible(problem)
+}
+
+test "the register closes after 1 to 120 minutes, and a school's name is trimmed" {
+  tab = open_tab("/rules")
+  tab.type("Minutes until the register closes", each("0", "121"))
+  expect tab.is_visible("The register has to close after 1 to 120 minutes.")
+  tab.type("Minutes until the register closes", "120")
+  tab.type("School name", "  Oakhill  ")
+  tab.click("Save rules")
+  expect tab.texts(css(".stars small, .book h2")) == ["0 of 16 rules learned", "Oakhill, Class 7B"]
+  expect standing(tab, "The register closes") == "Not at this school"
+  tab.click("School rules")
+  expect tab.value("School name") == "Oakhill"
 }
 
 test "removing periods keeps an afternoon, and a rule that can't arise leaves the course" {
