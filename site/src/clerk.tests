@@ -33,19 +33,32 @@ pub fn first_answers_but(line: Int, answer: Str) -> List<Text> {
 
 // Marks every line by reading its folder, and hands the round in.
 pub fn work_round(tab: BrowserTab, policy: Policy = Policy {}) {
-  for _ in 0..tab.count(css(".pupil")) { type_lines(tab, [read_folder(tab, policy)]) }
-
-  tab.click("Hand in")
+  _ = work_round_but(tab, answer => answer, policy)
 }
 
-// The same, but for a stray L in period 6 of every line, which fits no mistaken rule.
-pub fn botch_round(tab: BrowserTab) {
-  for _ in 0..tab.count(css(".pupil")) {
-    answer = read_folder(tab, Policy {})
-    type_lines(tab, ["{answer[..5]}L{answer[6..]}"])
+// The same, but it writes what `alter` makes of each answer, and returns whether that changed any.
+// On another try, `lines` is how many are blank.
+pub fn work_round_but(
+  tab: BrowserTab,
+  alter: fn(Str) -> Text,
+  policy: Policy = Policy {},
+  lines: Int? = none,
+) -> Bool {
+  var has_altered = false
+  for _ in 0..(lines else tab.count(css(".pupil"))) {
+    answer = read_folder(tab, policy)
+    altered = alter(answer)
+    type_lines(tab, [altered])
+    if altered != answer { has_altered = true }
   }
 
   tab.click("Hand in")
+  has_altered
+}
+
+// Puts a stray L in period 6 of every line, which fits no mistaken rule.
+pub fn botch_round(tab: BrowserTab) {
+  _ = work_round_but(tab, answer => "{answer[..5]}L{answer[6..]}")
 }
 
 // Gets every round right until the course is complete, and moves on to the next register.

@@ -1,6 +1,6 @@
 // The call about lateness, at a school that makes it.
 import test_tabs { BrowserTab, css, open_tab }
-import ./clerk { finish_course, on_card, practice, score, standing, type_lines, work_round }
+import ./clerk { finish_course, on_card, practice, score, standing, work_round, work_round_but }
 import ./reader { Policy, read_folder }
 
 with test_tabs
@@ -17,17 +17,10 @@ fn flip_setting(tab: BrowserTab) {
 
 // Hands in a round that's right, but for No call on each line that has an L and no U. Returns false
 // if there was no such line.
-fn spare_latecomers(tab: BrowserTab) -> Bool {
-  var has_spared = false
-  for _ in 0..tab.count(css(".pupil")) {
-    answer = read_folder(tab, calling)
-    is_only_late = answer.contains("L") and not answer.contains("U")
-    type_lines(tab, [if is_only_late { answer.replace("C", "N") } else { answer }])
-    if is_only_late { has_spared = true }
-  }
+fn spare_latecomers(tab: BrowserTab) -> Bool { work_round_but(tab, without_late_call, calling) }
 
-  tab.click("Hand in")
-  has_spared
+fn without_late_call(answer: Str) -> Text {
+  if answer.contains("L") and not answer.contains("U") { answer.replace("C", "N") } else { answer }
 }
 
 test "switching the call on takes ready away, until its twins are learned" {

@@ -2,7 +2,7 @@
 import test_tabs { BrowserTab, css, open_tab }
 import ./clerk {
   alarm_belief, alarm_rule, first_answers_but, hand_in, note_belief, note_rule, on_card, practice,
-  score, standing, type_lines, work_round,
+  score, standing, work_round, work_round_but,
 }
 import ./reader { Policy, read_folder }
 
@@ -22,15 +22,11 @@ fn work_next_twins(tab: BrowserTab) -> Text {
 // Hands in a round that's right, but for No call on its first missing child. Returns false if
 // nobody was missing.
 fn overlook_one(tab: BrowserTab) -> Bool {
-  var has_overlooked = false
-  for _ in 0..tab.count(css(".pupil")) {
-    answer = read_folder(tab, Policy {})
-    type_lines(tab, [if has_overlooked { answer } else { answer.replace("A", "N") }])
-    if answer.ends_with("A") { has_overlooked = true }
-  }
-
-  tab.click("Hand in")
-  has_overlooked
+  var missing = 0
+  work_round_but(tab, answer => {
+    if answer.ends_with("A") { missing += 1 }
+    if missing == 1 { answer.replace("A", "N") } else { answer }
+  })
 }
 
 fn after_whole_course() -> BrowserTab {
@@ -155,19 +151,12 @@ test "a child who's overlooked on another rule's twins costs the star" {
 }
 
 // Raises every alarm, but takes a slip for an absence, and doesn't call about a child who's back.
-fn work_with_two_other_mistakes(tab: BrowserTab, lines: Int) {
-  for _ in 0..lines {
-    answer = read_folder(tab, Policy {})
-    type_lines(tab, [
-      if answer.contains("L") {
-        answer.replace("L", "U").replace("N", "C")
-      } else {
-        answer.replace("C", "N")
-      },
-    ])
+fn with_two_other_mistakes(answer: Str) -> Text {
+  if answer.contains("L") {
+    answer.replace("L", "U").replace("N", "C")
+  } else {
+    answer.replace("C", "N")
   }
-
-  tab.click("Hand in")
 }
 
 test "while that rule is in doubt, its twins come first after a register that raised every alarm" {
@@ -176,11 +165,11 @@ test "while that rule is in doubt, its twins come first after a register that ra
   hand_in(tab, ["TTTTTT N", "TTTTTT N"])
   expect standing(tab, alarm_rule) == "Suspected"
   tab.click("Next register")
-  work_with_two_other_mistakes(tab, 5)
+  expect work_round_but(tab, with_two_other_mistakes)
   if each(false, true) {
     wrong_lines = 5 - tab.count(css("tr.right"))
     tab.click("Try it again")
-    work_with_two_other_mistakes(tab, wrong_lines)
+    expect work_round_but(tab, with_two_other_mistakes, lines: wrong_lines)
   }
 
   expect tab.texts(css(".overlooked, .hunch u"))

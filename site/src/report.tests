@@ -1,5 +1,5 @@
 import test_tabs { BrowserTab, css, open_tab }
-import ./clerk { first_answers_but, hand_in, type_lines, work_round, written }
+import ./clerk { first_answers_but, hand_in, work_round, work_round_but, written }
 import ./reader { Policy, read_folder }
 
 with test_tabs
@@ -27,11 +27,7 @@ test "the card follows suspicion, confirmation and learning" {
   expect tab.texts(css(".stars small")) == ["1 of 17 rules learned"]
   tab.click("Report card")
   tab.click("Practice: Coming back doesn't cancel the call")
-  for _ in 0..2 {
-    type_lines(tab, [read_folder(tab, Policy {}).replace("C", "N")])
-  }
-
-  tab.click("Hand in")
+  expect work_round_but(tab, answer => answer.replace("C", "N"))
   expect tab.texts(css(".stars i"))[..4] == ["?", "?", "★", "!"]
   tab.click("Report card")
   expect figures(tab) == ["1 of 17", "0 of 1", "6 of 9", "2 of 3"]
