@@ -2,7 +2,7 @@
 import json
 import test_tabs { BoundingBox, BrowserTab, css, open_tab, wait }
 import ./calendar { Hours, at }
-import ./clerk { hand_in, on_card, score, work_round, written }
+import ./clerk { confusions, hand_in, score, work_round, written }
 import ./course { Course }
 import ./helpers { noted, rolls, signed_out }
 import ./papers { Papers, Trip }
@@ -75,7 +75,7 @@ test "no call for a child who left off the card fails the register, and leaves a
   tab = open_register([signed_out("//////", at(15, 0), :doctor, :namesake)])
   hand_in(tab, List<Text>.filled(5, "PDN"))
   expect score(tab) == "4 of 5 lines right. You need 4. Failed"
-  expect on_card(tab, ".confusions p") == ["May think that any adult may sign a child out."]
+  expect confusions(tab) == ["May think that any adult may sign a child out."]
 }
 
 fn bottom(box: BoundingBox) -> F64 { box.y + box.height }

@@ -1,5 +1,5 @@
 // Helpers for the page tests, which work the desk as a person would.
-import test_tabs { BrowserTab, css }
+import test_tabs { BrowserTab, css, open_tab }
 import ./reader { Policy, read_folder }
 
 // The right answers for the first register, worked out by hand from its papers.
@@ -9,6 +9,15 @@ pub const alarm_rule = "A missing child can't wait"
 pub const alarm_belief = "a child nobody can account for needs no alarm"
 pub const note_rule = "A note covers only its hours"
 pub const note_belief = "a note for an appointment excuses the whole day"
+
+// What the report card says when it lists no confusion.
+pub const too_soon = "Too soon to say. Hand in a register, and we'll see."
+pub const none_named = "None that I can name, but there's more of the course to go."
+pub const none_but_pass = "None, but you still have to pass a register without a hint."
+pub const none_at_all = "None at all. Ready for the real register."
+
+// What's on the desk only once a round has been handed in.
+pub const red_ink = [".workings", "ins", ".wrong", "tr.right", ".remarks"]
 
 pub fn type_lines(tab: BrowserTab, lines: [Text]) {
   for letter in lines.join("").replace(" ", "").lower_ascii().chars { tab.press("{letter}") }
@@ -29,6 +38,23 @@ pub fn first_answers_but(line: Int, answer: Str) -> List<Text> {
   var lines = first_answers
   lines[line] = answer
   lines
+}
+
+// A fresh course, whose first register is right but for Nia's line.
+fn after_marking_nia(answer: Str) -> BrowserTab {
+  tab = open_tab("/")
+  hand_in(tab, first_answers_but(1, answer))
+  tab
+}
+
+// A stray T fits no mistaken rule, and the register passes.
+pub fn after_slip_on_nia() -> BrowserTab { after_marking_nia("TEUUUU A") }
+
+// Letting her dentist excuse the whole day fails the register, and casts doubt on the note's rule.
+pub fn after_dentist_error() -> BrowserTab {
+  tab = after_marking_nia("EEEEEE N")
+  expect standing(tab, note_rule) == "Suspected"
+  tab
 }
 
 // Marks every line by reading its folder, and hands the round in.
@@ -80,6 +106,9 @@ pub fn on_card(tab: BrowserTab, selector: Str) -> List<Text> {
   tab.click("Desk")
   found
 }
+
+// What the card says under "Confusions that remain".
+pub fn confusions(tab: BrowserTab) -> List<Text> { on_card(tab, ".confusions p") }
 
 pub fn standing(tab: BrowserTab, rule: Str) -> Text {
   row = on_card(tab, "td .rule").find_where(it => it == rule) else panic("no such rule")

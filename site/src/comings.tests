@@ -1,7 +1,9 @@
 // Stage 5, from the end of the old course to being ready.
 import test_tabs { BrowserTab, css, open_tab }
-import ./clerk { finish_course, on_card, practice, standing, type_lines, work_round }
-import ./reader { Belief, Policy, read_folder }
+import ./clerk {
+  confusions, finish_course, none_at_all, none_named, on_card, practice, standing, work_round,
+}
+import ./reader { Belief, Policy }
 
 with test_tabs
 
@@ -36,12 +38,10 @@ fn open_finished_save() -> BrowserTab {
   tab
 }
 
-const not_ready = "None that I can name, but there's more of the course to go."
-
 fn expect_offer_of_stage_five(tab: BrowserTab) {
   expect tab.texts(css(".stars small, .next"))
     == ["14 of 17 rules learned", "Move up: Comings and goings"]
-  expect tab.count(css(".farewell")) == 0 and on_card(tab, ".confusions p") == [not_ready]
+  expect tab.count(css(".farewell")) == 0 and confusions(tab) == [none_named]
 }
 
 // How many of the round's folders have the book.
@@ -71,7 +71,7 @@ test "the book comes after 8 registers and 14 pairs, and takes 2 and 3 more to l
 
   expect sizes[..22].count(it => it == 5) == 8 and sizes[22..] == [5, 2, 2, 5, 2]
   expect tab.texts(css(".stars small")) == ["17 of 17 rules learned"]
-  expect on_card(tab, ".confusions p") == ["None at all. Ready for the real register."]
+  expect confusions(tab) == [none_at_all]
 }
 
 test "a course that was finished before the book keeps all that it had, and has a stage to go" {
@@ -106,12 +106,12 @@ test "each of the book's mistakes is suspected, confirmed by its twins, and then
   finish_course(tab)
   while not work_as_believer(tab, belief) { tab.click("Next register") }
 
-  expect on_card(tab, ".confusions p") == ["May think that {words}."]
+  expect confusions(tab) == ["May think that {words}."]
   tab.click("Next: twin cases")
   expect work_as_believer(tab, belief)
   expect tab.has_text(css(".lesson"), "{rule}.") and tab.texts(css(".track .out")).size == 2
   expect standing(tab, rule) == "Confused"
-  expect on_card(tab, ".confusions p") == ["Thinks that {words}."]
+  expect confusions(tab) == ["Thinks that {words}."]
 
   practice(tab, rule)
   work_round(tab)

@@ -1,16 +1,12 @@
 // How long a rule stays under "Confusions that remain".
-import test_tabs { BrowserTab, css, open_tab }
+import test_tabs { BrowserTab, open_tab }
 import ./clerk {
-  alarm_belief, alarm_rule, first_answers_but, hand_in, note_belief, note_rule, on_card, practice,
-  score, standing,
+  after_dentist_error, alarm_belief, alarm_rule, confusions, hand_in, none_named, note_belief,
+  note_rule, practice, score, standing, too_soon,
 }
 import ./reader { Policy, read_folder }
 
 with test_tabs
-
-fn confusions(tab: BrowserTab) -> List<Text> { on_card(tab, ".confusions p") }
-
-const none_named = "None that I can name, but there's more of the course to go."
 
 // Puts a fresh pair of twins on the desk, and returns their right answers.
 fn fresh_pair(tab: BrowserTab, rule: Str) -> List<Text> {
@@ -45,15 +41,8 @@ fn fail_with_stray_trips(tab: BrowserTab) {
   expect score(tab) == "0 of 2 lines right. You need 2. Failed"
 }
 
-fn suspected_over_notes() -> BrowserTab {
-  tab = open_tab("/")
-  hand_in(tab, first_answers_but(1, "EEEEEE N"))
-  expect standing(tab, note_rule) == "Suspected"
-  tab
-}
-
 fn confused_over_notes() -> BrowserTab {
-  tab = suspected_over_notes()
+  tab = after_dentist_error()
   hand_in(tab, as_if_noted_all_day(fresh_pair(tab, note_rule)))
   expect standing(tab, note_rule) == "Confused"
   tab
@@ -82,14 +71,14 @@ test "a confusion outlasts hinted twins and a reload, and ends with the star" {
 }
 
 test "a suspicion outlasts hinted twins" {
-  tab = suspected_over_notes()
+  tab = after_dentist_error()
   pass_with_hint(tab, note_rule)
   expect standing(tab, note_rule) == "Suspected"
   expect confusions(tab) == ["May think that {note_belief}."]
 }
 
 test "a suspicion outlasts stray errors, until twins confirm it" {
-  tab = suspected_over_notes()
+  tab = after_dentist_error()
   fail_with_stray_trips(tab)
   expect standing(tab, note_rule) == "Suspected"
   expect confusions(tab) == ["May think that {note_belief}."]
@@ -136,5 +125,5 @@ test "starting over wipes a confusion" {
   for control in ["Report card", "Start over", "Wipe it"] { tab.click(control) }
 
   expect standing(tab, note_rule) == "Untested"
-  expect confusions(tab) == ["Too soon to say. Hand in a register, and we'll see."]
+  expect confusions(tab) == [too_soon]
 }

@@ -2,7 +2,7 @@
 import json
 import test_tabs { BrowserTab, css, open_tab }
 import ./calendar { at, clock_time }
-import ./clerk { type_lines }
+import ./clerk { hand_in, practice, type_lines }
 import ./course { Course }
 import ./helpers { random_school }
 import ./reader { Policy, read_folder }
@@ -86,7 +86,7 @@ test "notes, the introduction and the handbook say morning and afternoon only if
   names = words.map(it => it.replace("all ", ""))
   expect words_in(tab, ".instruction") == names and words_in(tab, ".handbook") == names
   tab.click("Close")
-  clerk.hand_in(tab, ["LPPEEE N", "TDA", "TDA", "TDA", "TDA"])
+  hand_in(tab, ["LPPEEE N", "TDA", "TDA", "TDA", "TDA"])
   expect tab.count(css("tbody tr:nth-child(1).right")) == 1
 }
 
@@ -99,8 +99,8 @@ test "at any school, no screen speaks of a morning or an afternoon unless the da
   tab.click("Open the handbook")
   var shown = words_in(tab, "main, .handbook")
   tab.click("Close")
-  clerk.practice(tab, "Half a day is only half")
-  clerk.hand_in(tab, ["TDA", "TDA"])
+  practice(tab, "Half a day is only half")
+  hand_in(tab, ["TDA", "TDA"])
   shown += words_in(tab, "main")
 
   has_both =

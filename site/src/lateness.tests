@@ -1,13 +1,15 @@
 // The call about lateness, at a school that makes it.
 import test_tabs { BrowserTab, css, open_tab }
-import ./clerk { finish_course, on_card, practice, score, standing, work_round, work_round_but }
-import ./reader { Policy, read_folder }
+import ./clerk {
+  confusions, finish_course, none_at_all, on_card, practice, score, standing, work_round,
+  work_round_but,
+}
+import ./reader { Policy }
 
 with test_tabs
 
 const late_rule = "A late mark means a call"
 const late_belief = "a child who's only late needs no call"
-const ready = "None at all. Ready for the real register."
 
 const calling = Policy { calls_about_lates: true }
 
@@ -28,19 +30,19 @@ test "switching the call on takes ready away, until its twins are learned" {
   tab = open_tab("/")
   finish_course(tab)
   flip_setting(tab)
-  expect on_card(tab, ".confusions p") != [ready]
+  expect confusions(tab) != [none_at_all]
   expect (standing(tab, late_rule), on_card(tab, ".stats dd")[0]) == ("Untested", "17 of 18")
 
   practice(tab, late_rule)
   work_round(tab, calling)
   expect tab.has_text(css(".lesson"), "{late_rule}.") and tab.is_visible(css(".farewell"))
-  expect on_card(tab, ".stats dd")[0] == "18 of 18" and on_card(tab, ".confusions p") == [ready]
+  expect on_card(tab, ".stats dd")[0] == "18 of 18" and confusions(tab) == [none_at_all]
 
   flip_setting(tab)
   expect standing(tab, late_rule) == "Not at this school"
-  expect on_card(tab, ".stats dd")[0] == "17 of 17" and on_card(tab, ".confusions p") == [ready]
+  expect on_card(tab, ".stats dd")[0] == "17 of 17" and confusions(tab) == [none_at_all]
   flip_setting(tab)
-  expect standing(tab, late_rule) == "Untested" and on_card(tab, ".confusions p") != [ready]
+  expect standing(tab, late_rule) == "Untested" and confusions(tab) != [none_at_all]
 }
 
 test "a clerk who never calls about a late child is suspected of just that, and twins confirm it" {
@@ -50,11 +52,11 @@ test "a clerk who never calls about a late child is suspected of just that, and 
   finish_course(tab, calling)
   while not spare_latecomers(tab) { tab.click("Next register") }
 
-  expect on_card(tab, ".confusions p") == ["May think that {late_belief}."]
+  expect confusions(tab) == ["May think that {late_belief}."]
   tab.click("Next: twin cases")
   expect spare_latecomers(tab)
   expect score(tab) == "1 of 2 lines right. You need 2. Failed"
   expect standing(tab, late_rule) == "Confused"
-  expect on_card(tab, ".confusions p") == ["Thinks that {late_belief}."]
+  expect confusions(tab) == ["Thinks that {late_belief}."]
   expect on_card(tab, ".stats dd")[0] == "17 of 18"
 }

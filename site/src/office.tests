@@ -1,6 +1,9 @@
 // What the page makes of the progress that it finds saved in the browser.
 import test_tabs { BrowserTab, css, open_tab, wait }
-import ./clerk { first_answers_but, standing, type_lines, work_round, written }
+import ./clerk {
+  botch_round, first_answers, first_answers_but, note_rule, on_card, red_ink, score, standing,
+  type_lines, work_round, written,
+}
 
 with test_tabs
 
@@ -87,7 +90,7 @@ const unread_notice =
 test "a save that can't be read is set aside, with a notice that can be dismissed" {
   tab = open_tab("/")
   expect not tab.is_visible(unread_notice)
-  clerk.hand_in(tab, clerk.first_answers)
+  clerk.hand_in(tab, first_answers)
   whole = tab.stored(:local, "course") else panic("nothing was saved")
   tab.store(:local, "course", whole[..200], is_heard: false)
   tab.reload()
@@ -265,16 +268,15 @@ test "whatever befalls the browser, stored twins whose result was seen never reo
 
   suffer(edit tabs, later)
   tabs.0.reload()
-  expect clerk.score(tabs.0) == "0 of 2 lines right. You need 2. Failed"
+  expect score(tabs.0) == "0 of 2 lines right. You need 2. Failed"
 }
 
 test "nothing on the desk gives a mark away before the round is handed in" {
   tab = open_tab("/")
-  answers = [".workings", "ins", ".wrong", "tr.right", ".remarks"]
   type_lines(tab, first_answers_but(1, "EEEEEE N"))
-  expect answers.all(it => tab.count(css(it)) == 0)
+  expect red_ink.all(it => tab.count(css(it)) == 0)
   tab.click("Hand in")
-  expect answers.all(it => tab.count(css(it)) > 0)
+  expect red_ink.all(it => tab.count(css(it)) > 0)
 }
 
 test "starting over keeps the school's rules" {
@@ -302,7 +304,7 @@ fn about_to_save(address: Str, controls: Str) -> BrowserTab {
   tab = open_tab("/")
   tab.click("Hint")
   if controls.starts_with("Next") { work_round(tab) }
-  if controls.starts_with("Try") { clerk.botch_round(tab) }
+  if controls.starts_with("Try") { botch_round(tab) }
   tab.visit(address)
   tab
 }
@@ -392,7 +394,7 @@ test "whichever question is open, a yes doesn't clear marks that were made after
 
   // The newer mark is on the same round, or on another.
   if each(false, true) {
-    clerk.practice(elsewhere, clerk.note_rule)
+    clerk.practice(elsewhere, note_rule)
     elsewhere.click("Clear it")
   }
 
@@ -428,8 +430,8 @@ test "a tab by itself skips nothing after a hundred rounds, and saves ten period
   tab.click("Hint")
   expect tab.count(css(".hint")) == 1
   clerk.hand_in(tab, first_answers_but(0, "EEEP N"))
-  expect clerk.score(tab) == "5 of 5 lines right. You need 4. Passed"
-  expect clerk.on_card(tab, ".stats dd")[1] == "102 of 102"
+  expect score(tab) == "5 of 5 lines right. You need 4. Passed"
+  expect on_card(tab, ".stats dd")[1] == "102 of 102"
 
   tab.click("School rules")
   for _ in 0..4 { tab.click("Add a period") }

@@ -1,10 +1,10 @@
 // What the desk and the report card say to a clerk who overlooks a missing child.
 import test_tabs { BrowserTab, css, open_tab }
 import ./clerk {
-  alarm_belief, alarm_rule, first_answers_but, hand_in, note_belief, note_rule, on_card, practice,
-  score, standing, work_round, work_round_but,
+  alarm_belief, alarm_rule, confusions, finish_course, first_answers_but, hand_in, none_at_all,
+  none_but_pass, note_belief, note_rule, on_card, practice, score, standing, work_round,
+  work_round_but,
 }
-import ./reader { Policy, read_folder }
 
 with test_tabs
 
@@ -31,7 +31,7 @@ fn overlook_one(tab: BrowserTab) -> Bool {
 
 fn after_whole_course() -> BrowserTab {
   tab = open_tab("/")
-  clerk.finish_course(tab)
+  finish_course(tab)
   tab
 }
 
@@ -50,7 +50,7 @@ test "no call for two missing children is a pattern" {
   expect standing(tab, alarm_rule) == "Suspected"
   expect tab.texts(css(".hunch")) == [hunch("Nia and Idris", alarm_belief)]
   expect tab.texts(css(".plan")) == ["It may have been a one-off. Twin cases will tell me."]
-  expect on_card(tab, ".confusions p") == ["May think that {alarm_belief}."]
+  expect confusions(tab) == ["May think that {alarm_belief}."]
   expect work_next_twins(tab) == alarm_rule
 }
 
@@ -121,20 +121,19 @@ test "a clerk who was ready overlooks a child, and then owes both the star and a
   for _ in 0..2 {
     expect tab.texts(css(".stars small")) == ["16 of 17 rules learned"]
     expect not tab.has_text(css(".remarks"), "The register is yours")
-    expect on_card(tab, ".confusions p") == ["May think that {alarm_belief}."]
+    expect confusions(tab) == ["May think that {alarm_belief}."]
     tab.reload()
   }
 
   expect work_next_twins(tab) == alarm_rule
   expect tab.texts(css(".stars small")) == ["17 of 17 rules learned"]
   expect not tab.has_text(css(".remarks"), "The register is yours")
-  expect on_card(tab, ".confusions p")
-    == ["None, but you still have to pass a register without a hint."]
+  expect confusions(tab) == [none_but_pass]
 
   tab.click("Next register")
   work_round(tab)
   expect tab.has_text(css(".remarks"), "The register is yours")
-  expect on_card(tab, ".confusions p") == ["None at all. Ready for the real register."]
+  expect confusions(tab) == [none_at_all]
 }
 
 test "a child who's overlooked on another rule's twins costs the star" {

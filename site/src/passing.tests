@@ -1,22 +1,23 @@
 // The standing pass, which a clerk needs to move up or to be called ready.
 import test_tabs { BrowserTab, css, open_tab }
-import ./clerk { botch_round, finish_course, on_card, score, work_round }
+import ./clerk {
+  botch_round, confusions, finish_course, none_at_all, none_but_pass, none_named, on_card, score,
+  work_round,
+}
 
 with test_tabs
 
 // What the red pen says of the course as a whole, and then what the card does.
-fn outlook(tab: BrowserTab) -> List<Text> {
-  tab.texts(css(".farewell, .owed")) + on_card(tab, ".confusions p")
-}
+fn outlook(tab: BrowserTab) -> List<Text> { tab.texts(css(".farewell, .owed")) + confusions(tab) }
 
 const ready: List<Text> = [
   "That's every rule learned. The register is yours. Carry on for as long as you like.",
-  "None at all. Ready for the real register.",
+  none_at_all,
 ]
 
 const owing_a_pass: List<Text> = [
   "That's every rule so far, but you still have to pass a register without a hint.",
-  "None, but you still have to pass a register without a hint.",
+  none_but_pass,
 ]
 
 const full_marks = "5 of 5 lines right. You need 4. Passed"
@@ -61,7 +62,7 @@ test "a failed register holds a clerk at the first stage, even with all of its s
   work_rounds(tab, 2)
   tab.click("Next register")
   botch_round(tab)
-  expect outlook(tab) == ["None that I can name, but there's more of the course to go."]
+  expect outlook(tab) == [none_named]
   work_rounds(tab, 2)
   expect tab.texts(css(".stars small, .next")) == ["4 of 17 rules learned", "Next register"]
   expect outlook(tab) == owing_a_pass
@@ -69,7 +70,7 @@ test "a failed register holds a clerk at the first stage, even with all of its s
   work_rounds(tab, 1)
   expect tab.texts(css(".stage, .next"))
     == ["Stage 1 of 5 · Slips and notes", "Move up: Bells and trips"]
-  expect outlook(tab) == ["None that I can name, but there's more of the course to go."]
+  expect outlook(tab) == [none_named]
 }
 
 test "the desk says that a register with a hint is only practice" {

@@ -1,15 +1,8 @@
-import test_tabs { BrowserTab, css, open_tab }
-import ./clerk { first_answers_but, hand_in, type_lines, work_round }
+import test_tabs { css, open_tab }
+import ./clerk { after_dentist_error, first_answers_but, hand_in, type_lines, work_round }
 import ./reader { Policy, read_folder }
 
 with test_tabs
-
-// Lets Nia's dentist excuse her whole day.
-fn after_dentist_error() -> BrowserTab {
-  tab = open_tab("/")
-  hand_in(tab, first_answers_but(1, "EEEEEE N"))
-  tab
-}
 
 test "an error raises a hunch, which twins confirm, and a lesson follows" {
   tab = after_dentist_error()

@@ -1,6 +1,5 @@
 import test_tabs { BrowserTab, css, open_tab }
-import ./clerk { first_answers_but, hand_in, work_round, work_round_but, written }
-import ./reader { Policy, read_folder }
+import ./clerk { after_dentist_error, confusions, hand_in, work_round, work_round_but, written }
 
 with test_tabs
 
@@ -32,7 +31,7 @@ test "the card follows suspicion, confirmation and learning" {
   tab.click("Report card")
   expect figures(tab) == ["1 of 17", "0 of 1", "6 of 9", "2 of 3"]
   expect tab.texts(css("[data-standing]")) == ["Suspected", "Suspected", "Learned", "Confused"]
-  expect tab.texts(css(".confusions p")) == [
+  expect confusions(tab) == [
     "Thinks that a child who turns up again needs no call.",
     "May think that a note for an appointment excuses the whole day.",
     "May think that the teacher's roll outranks a late slip.",
@@ -53,8 +52,7 @@ test "practice asks before it clears a half-marked round" {
 
 test "starting over wipes the card only once it's confirmed" {
   (answer, lines_right) = each(("Cancel", "4 of 5"), ("Wipe it", "None yet"))
-  tab = open_tab("/")
-  hand_in(tab, first_answers_but(1, "EEEEEE N"))
+  tab = after_dentist_error()
   tab.click("Report card")
   tab.click("Start over")
   tab.click(answer)

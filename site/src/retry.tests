@@ -1,17 +1,11 @@
 // Trying a round again.
 import test_tabs { BrowserTab, css, open_tab, wait }
 import ./clerk {
-  first_answers, first_answers_but, hand_in, on_card, practice, score, standing, type_lines,
-  work_round, written,
+  after_slip_on_nia, alarm_belief, alarm_rule, confusions, first_answers, first_answers_but,
+  hand_in, note_rule, on_card, practice, red_ink, score, standing, type_lines, work_round, written,
 }
 
 with test_tabs
-
-fn after_slip_on_nia() -> BrowserTab {
-  tab = open_tab("/")
-  hand_in(tab, first_answers_but(1, "TEUUUU A"))
-  tab
-}
 
 fn buttons(tab: BrowserTab) -> List<Text> { tab.texts(css(".remarks button")) }
 
@@ -28,8 +22,6 @@ fn paperwork(tab: BrowserTab) -> List<Text> {
 
   found
 }
-
-const red_ink = [".workings", "ins", ".wrong", "tr.right", ".remarks"]
 
 test "a second try has the same papers, with just the wrong line blank and no red ink" {
   tab = after_slip_on_nia()
@@ -114,14 +106,14 @@ test "another try gives hints, and keeps those that were asked for" {
 
 test "twins that are put right on another try earn no star, even after a reload" {
   tab = open_tab("/")
-  practice(tab, clerk.note_rule)
+  practice(tab, note_rule)
   hand_in(tab, ["TDA", "TDA"])
   tab.click("Try it again")
   tab.reload()
   expect tab.has_text(css(".instruction"), "this try is only practice")
   work_round(tab)
   expect tab.has_text(css(".finding"), "Both right, but you'd seen the corrections")
-  expect standing(tab, clerk.note_rule) == "Not yet"
+  expect standing(tab, note_rule) == "Not yet"
 }
 
 test "putting a missed alarm right leaves the register failed on the card, and its twins due" {
@@ -132,10 +124,10 @@ test "putting a missed alarm right leaves the register failed on the card, and i
   expect score(tab) == "5 of 5 lines right. You need 4. Passed"
   expect tab.is_visible("You'd seen the corrections, so this try is only practice.")
   expect on_card(tab, ".stats dd") == ["0 of 17", "0 of 1", "4 of 5", "1 of 2"]
-  expect on_card(tab, ".confusions p") == ["May think that {clerk.alarm_belief}."]
+  expect confusions(tab) == ["May think that {alarm_belief}."]
   tab.click("Next: twin cases")
   work_round(tab)
-  expect standing(tab, clerk.alarm_rule) == "Learned"
+  expect standing(tab, alarm_rule) == "Learned"
 }
 
 test "overlooking a child on another try fails it, and the card names the confusion" {
@@ -143,7 +135,7 @@ test "overlooking a child on another try fails it, and the card names the confus
   tab.click("Try it again")
   hand_in(tab, ["EEUUUU C"])
   expect score(tab) == "4 of 5 lines right. You need 4. Failed"
-  expect on_card(tab, ".confusions p") == ["May think that {clerk.alarm_belief}."]
+  expect confusions(tab) == ["May think that {alarm_belief}."]
 }
 
 test "on a phone both buttons fit, and then the label, the blank line and the stamps are in view" {

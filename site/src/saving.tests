@@ -1,8 +1,8 @@
 // What the page does when the browser can't save.
 import test_tabs { BrowserTab, css, open_tab, wait }
 import ./clerk {
-  alarm_rule, first_answers, first_answers_but, hand_in, on_card, practice, score, standing,
-  type_lines, written,
+  alarm_rule, confusions, first_answers, first_answers_but, hand_in, on_card, practice, score,
+  standing, too_soon, type_lines, work_round, written,
 }
 import ./reader { Policy, read_folder }
 
@@ -29,7 +29,7 @@ test "a stored register whose hand-in can't be saved stays open, and is marked o
   tab.set_storage_full(true)
   expect_refusal(tab)
   expect on_card(tab, ".stats dd") == ["0 of 17", "None yet", "None yet", "None yet"]
-  expect on_card(tab, ".confusions p") == ["Too soon to say. Hand in a register, and we'll see."]
+  expect confusions(tab) == [too_soon]
 
   tab.reload()
   expect tab.is_visible("0 boxes to go") and written(tab, 3) == "P U U U U U Call home"
@@ -108,7 +108,7 @@ test "a round that the browser never stored is marked, and the course goes on" {
   hand_in(tab, first_answers)
   expect score(tab) == "5 of 5 lines right. You need 4. Passed"
   tab.click("Next: twin cases")
-  clerk.work_round(tab)
+  work_round(tab)
   expect tab.texts(css(".stars small")) == ["1 of 17 rules learned"]
 }
 

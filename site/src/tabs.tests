@@ -1,5 +1,5 @@
 // One course in two tabs.
-import test_tabs { css, open_tab }
+import test_tabs { open_tab }
 import ./clerk { written }
 
 with test_tabs
