@@ -7,6 +7,7 @@ import ./course { Course }
 import ./helpers { noted, rolls, signed_out }
 import ./papers { Papers, Trip }
 import ./round { Case }
+import ./saves { open_save, save_at }
 import ./school { larkfield }
 
 with test_tabs
@@ -27,19 +28,10 @@ test "the handbook and the stamps' captions cover the book" {
   expect tab.has_text(css("dialog"), "The line has a U, or someone who isn't on the card signed")
 }
 
-// Opens a course that's saved at stage 5, on a register whose first children have these papers.
+// Opens a register at stage 5, whose first children have these papers. The rest were in all day.
 fn open_register(bundles: [Papers]) -> BrowserTab {
-  course = Course(larkfield(), 5)
-  cases = List.filled_by(5, line => Case {
-    ..course.round.cases[line],
-    papers: bundles.get(line) else rolls("//////"),
-  })
-
-  tab = open_tab("/")
-  saved = json.encode(course).replace(json.encode(course.round.cases), json.encode(cases))
-  tab.store(:local, "course", saved.replace(`"stage":"basics"`, `"stage":"sign_outs"`))
-  tab.reload()
-  tab
+  everyone = List.filled_by(5, line => bundles.get(line) else rolls("//////"))
+  open_save(save_at(:sign_outs, Course(larkfield(), 5), everyone))
 }
 
 test "a folder shows the child's entry among others, in order, with their contact card" {

@@ -4,39 +4,9 @@ import ./clerk {
   confusions, finish_course, none_at_all, none_named, on_card, practice, standing, work_round,
 }
 import ./reader { Belief, Policy }
+import ./saves { finished_save, open_save }
 
 with test_tabs
-
-// The page wrote this at "The register is yours", before there was a book. Its record has been cut
-// to the first round.
-const finished_save: List<Text> = [
-  `{"round":{"school":{"name":"Larkfield School","bells":[{"from":530,"to":580},{"from":585,`,
-  `"to":635},{"from":660,"to":715},{"from":720,"to":770},{"from":820,"to":870},{"from":875,`,
-  `"to":925}],"morning_periods":4,"grace":5,"closes_after":25,"note_days":3,`,
-  `"also_accepts":["funeral","festival"],"calls_about_lates":false},"today":27,`,
-  `"kind":{"twins":"any_reason_will_do"},"cases":[{"pupil":{"given":"Gus","family":"Quinn"},`,
-  `"papers":{"day":27,"ticks":[false,false,false,false,false,false],"note":{"reason":"funeral",`,
-  `"span":"all_day","received":27}}},{"pupil":{"given":"Hana","family":"Quinn"},`,
-  `"papers":{"day":27,"ticks":[false,false,false,false,false,false],"note":{"reason":"wedding",`,
-  `"span":"all_day","received":27}}}],"entries":[{"codes":["excused","excused","excused",`,
-  `"excused","excused","excused"],"call":"no_call"},{"codes":["unexcused","unexcused",`,
-  `"unexcused","unexcused","unexcused","unexcused"],"call":"home"}],"hints":[],`,
-  `"is_handed_in":true},"seed":416678007,"card":{"standings":[["note_covers_day","learned"],`,
-  `["roll_beats_slip","learned"],["missing_can_wait","learned"],["back_means_fine","learned"],`,
-  `["any_slip_is_late","learned"],["register_never_closes","learned"],["roll_beats_trip",`,
-  `"learned"],["list_is_head_count","learned"],["half_is_whole","learned"],`,
-  `["half_ends_at_noon","learned"],["note_beats_roll","learned"],["deadline_ignored",`,
-  `"learned"],["weekends_count","learned"],["any_reason_will_do","learned"]]},`,
-  `"stage":"belated","has_passed_register":true,"due":[],"history":[{"kind":"register",`,
-  `"right_lines":5,"lines":5,"missing":2,"overlooked":0,"has_passed":true}]}`,
-]
-
-fn open_finished_save() -> BrowserTab {
-  tab = open_tab("/")
-  tab.store(:local, "course", finished_save.join(""))
-  tab.reload()
-  tab
-}
 
 fn expect_offer_of_stage_five(tab: BrowserTab) {
   expect tab.texts(css(".stars small, .next"))
@@ -75,7 +45,7 @@ test "the book comes after 8 registers and 14 pairs, and takes 2 and 3 more to l
 }
 
 test "a course that was finished before the book keeps all that it had, and has a stage to go" {
-  tab = open_finished_save()
+  tab = open_save(finished_save)
   expect tab.texts(css(".stage, .pupil"))
     == ["Stage 4 of 5 · Belated notes", "Gus Quinn", "Hana Quinn"]
   expect_offer_of_stage_five(tab)
@@ -101,7 +71,7 @@ test "each of the book's mistakes is suspected, confirmed by its twins, and then
     ),
     (Belief.trusts_any_adult, "Only a contact may collect", "any adult may sign a child out"),
   )
-  tab = open_finished_save()
+  tab = open_save(finished_save)
   tab.click("Move up: Comings and goings")
   finish_course(tab)
   while not work_as_believer(tab, belief) { tab.click("Next register") }

@@ -4,8 +4,10 @@ import test_tabs { BrowserTab, css, open_tab }
 import ./calendar { at, clock_time }
 import ./clerk { hand_in, practice, type_lines }
 import ./course { Course }
-import ./helpers { random_school }
+import ./helpers { noted, random_school }
+import ./papers { Papers, Span }
 import ./reader { Policy, read_folder }
+import ./saves { open_save, plant, save_at, save_of }
 
 with test_tabs
 
@@ -52,15 +54,6 @@ test "a whole course at a morning school says until lunch and after lunch, and c
   expect seen == Set.of(["until lunch", "after lunch"])
 }
 
-// Puts the course at stage 3, with these papers in the first folder.
-fn deal_at_half_days(tab: BrowserTab, papers: Str) {
-  saved = tab.stored(:local, "course") else panic("nothing was saved")
-  (head, rest) = saved.cut_text(`"papers":`)
-  tail = rest?.cut_text(`},{"pupil"`).1 else panic("there's only one case")
-  edited = head + `"papers":` + papers + `},{"pupil"` + tail
-  tab.store(:local, "course", edited.replace(`"stage":"basics"`, `"stage":"half_days"`))
-}
-
 test "notes, the introduction and the handbook say morning and afternoon only if the day has both" {
   (first_bell, last_bell, words) = each(
     (at(7, 30), at(11, 55), ["until lunch", "after lunch"]),
@@ -70,15 +63,10 @@ test "notes, the introduction and the handbook say morning and afternoon only if
     (at(11, 59), at(16, 24), ["all morning", "all afternoon"]),
   )
   tab = open_school(first_bell, last_bell)
-  for half, span in ["morning", "afternoon"] {
-    deal_at_half_days(
-      tab,
-      `{"day":20,"ticks":[false,true,true,false,false,false],"slip":`
-        + "{first_bell + 23}"
-        + `,"note":{"reason":"illness","span":"`
-        + span
-        + `","received":20}}`,
-    )
+  course = json.try_decode<Course>(save_of(tab)) else panic("the save can't be read")
+  for half, span in [Span.morning, :afternoon] {
+    papers = Papers { ..noted("x//xxx", span, :illness), slip: first_bell + 23 }
+    plant(tab, save_at(:half_days, course, [papers]))
     expect tab.texts(css(".note .span")) == [words[half]]
   }
 
@@ -93,9 +81,7 @@ test "notes, the introduction and the handbook say morning and afternoon only if
 test "at any school, no screen speaks of a morning or an afternoon unless the day has both" {
   seed = each(0..20)
   school = random_school(seed)
-  saved = json.encode(Course(school, seed)).replace(`"stage":"basics"`, `"stage":"half_days"`)
-  tab = open_tab("/")
-  tab.store(:local, "course", saved)
+  tab = open_save(save_at(:half_days, Course(school, seed)))
   tab.click("Open the handbook")
   var shown = words_in(tab, "main, .handbook")
   tab.click("Close")

@@ -4,38 +4,12 @@ import ./clerk {
   botch_round, first_answers, first_answers_but, note_rule, on_card, red_ink, score, standing,
   type_lines, work_round, written,
 }
+import ./saves { earlier_save, open_save, plant, save_of }
 
 with test_tabs
 
-// The page wrote this before Course had any claims, so it has to stay readable. The clerk has one
-// star, and has had a hint on the twins that they've just begun.
-const earlier_save: List<Text> = [
-  `{"round":{"school":{"name":"Larkfield School","bells":[{"from":530,"to":580},`,
-  `{"from":585,"to":635},{"from":660,"to":715},{"from":720,"to":770},{"from":820,"to":870},`,
-  `{"from":875,"to":925}],"morning_periods":4,"grace":5,"closes_after":25,"note_days":3,`,
-  `"also_accepts":["funeral","festival"],"calls_about_lates":false},"today":20,`,
-  `"kind":{"twins":"roll_beats_slip"},"cases":[{"pupil":{"given":"Hana","family":"Lam"},`,
-  `"papers":{"day":20,"ticks":[false,true,true,true,true,true],"slip":537}},`,
-  `{"pupil":{"given":"Zoe","family":"Lam"},`,
-  `"papers":{"day":20,"ticks":[false,true,true,true,true,true]}}],`,
-  `"entries":[{"codes":["late",null,null,null,null,null]},`,
-  `{"codes":[null,null,null,null,null,null]}],"hints":[{"line":0,"column":0}],`,
-  `"is_handed_in":false},"seed":788639468,"card":{"standings":[["note_covers_day","learned"]]},`,
-  `"stage":"basics","has_passed_register":false,"due":["roll_beats_slip"],"history":[`,
-  `{"kind":"register","right_lines":4,"lines":5,"missing":2,"overlooked":1,"has_passed":false},`,
-  `{"kind":{"twins":"note_covers_day"},"right_lines":2,"lines":2,"missing":1,"overlooked":0,`,
-  `"has_passed":true}]}`,
-]
-
-fn open_with(text: Str) -> BrowserTab {
-  tab = open_tab("/")
-  tab.store(:local, "course", text)
-  tab.reload()
-  tab
-}
-
 test "progress that an earlier page saved keeps its star, its marks and its hint" {
-  tab = open_with(earlier_save.join(""))
+  tab = open_save(earlier_save)
   expect written(tab, 1) == "L"
   clerk.hand_in(tab, ["PPPPP N", "UPPPPP C"])
   expect tab.has_text(css(".finding"), "Both right, but with a hint")
@@ -43,8 +17,8 @@ test "progress that an earlier page saved keeps its star, its marks and its hint
 }
 
 test "an earlier save keeps its stage and pass, and the call about lateness starts Untested" {
-  tab = open_with(
-    earlier_save.join("")
+  tab = open_save(
+    earlier_save
       .replace(`"calls_about_lates":false`, `"calls_about_lates":true`)
       .replace(`"basics","has_passed_register":false`, `"trips","has_passed_register":true`)
   )
@@ -52,12 +26,12 @@ test "an earlier save keeps its stage and pass, and the call about lateness star
   expect tab.texts(css(".stage, .stars small"))
     == ["Stage 2 of 5 · Bells and trips", "1 of 18 rules learned"]
   tab.press("p")
-  expect tab.stored(:local, "course")?.contains(`"has_passed_register":true`) == true
+  expect save_of(tab).contains(`"has_passed_register":true`)
 }
 
 test "a saved Not yet stays so, even after more hinted twins" {
   not_yet = `"standings":[["roll_beats_slip","unsettled"],`
-  tab = open_with(earlier_save.join("").replace(`"standings":[`, not_yet))
+  tab = open_save(earlier_save.replace(`"standings":[`, not_yet))
   expect standing(tab, "A late slip beats the roll") == "Not yet"
   clerk.hand_in(tab, ["PPPPP N", "UPPPPP C"])
   expect tab.has_text(css(".finding"), "Both right, but with a hint")
@@ -66,8 +40,8 @@ test "a saved Not yet stays so, even after more hinted twins" {
 
 test "a save with twins for a rule that the clerk hasn't reached is set aside" {
   field = each(`"twins":`, `"due":[`)
-  edited = earlier_save.join("").replace(field + `"roll_beats_slip"`, field + `"weekends_count"`)
-  tab = open_with(edited)
+  edited = earlier_save.replace(field + `"roll_beats_slip"`, field + `"weekends_count"`)
+  tab = open_save(edited)
   expect tab.texts(css(".stars small")) == ["0 of 17 rules learned"]
   tab.press("e")
   expect written(tab, 1) == "E" and tab.stored(:local, "course.unread") == edited
@@ -80,7 +54,7 @@ test "a save whose round couldn't have been dealt is set aside" {
     (`["late",null,`, `["late",`),
     (`true],"slip":537`, `false],"slip":537`),
   )
-  tab = open_with(earlier_save.join("").replace(was, now))
+  tab = open_save(earlier_save.replace(was, now))
   expect tab.texts(css(".stars small")) == ["0 of 17 rules learned"]
 }
 
@@ -91,8 +65,8 @@ test "a save that can't be read is set aside, with a notice that can be dismisse
   tab = open_tab("/")
   expect not tab.is_visible(unread_notice)
   clerk.hand_in(tab, first_answers)
-  whole = tab.stored(:local, "course") else panic("nothing was saved")
-  tab.store(:local, "course", whole[..200], is_heard: false)
+  whole = save_of(tab)
+  plant(tab, whole[..200], is_heard: false)
   tab.reload()
   expect tab.is_visible("35 boxes to go") and tab.is_visible(unread_notice)
 
@@ -106,12 +80,12 @@ test "a save that can't be read is set aside, with a notice that can be dismisse
 
 test "a tab that has no course yet shows that notice if it hears of a save that it can't read" {
   tab = open_tab("/")
-  tab.store(:local, "course", "\{")
+  plant(tab, "\{")
   expect tab.is_visible(unread_notice)
 }
 
 test "that notice outlasts time, saves, other screens and other toasts, but not a reload" {
-  tab = open_with("\{")
+  tab = open_save("\{")
   tab.press("e")
   for _ in 0..4 { tab.click("Hand in") }
 
@@ -280,7 +254,7 @@ test "nothing on the desk gives a mark away before the round is handed in" {
 }
 
 test "starting over keeps the school's rules" {
-  tab = open_with(earlier_save.join("").replace(`"grace":5`, `"grace":9`))
+  tab = open_save(earlier_save.replace(`"grace":5`, `"grace":9`))
   for control in ["Report card", "Start over", "Wipe it"] { tab.click(control) }
 
   expect tab.texts(css(".stars small")) == ["0 of 17 rules learned"]
@@ -313,9 +287,9 @@ test "however a tab comes upon a save that it can't read, it keeps its course or
   (address, controls) = ways_to_save[each(0..ways_to_save.size)]
   found_by = each("reloading", "hearing", "saving")
   tab = about_to_save(address, controls)
-  tab.store(:local, "course", tab.stored(:local, "course")?.replace(`"grace":5`, `"grace":9`))
+  plant(tab, save_of(tab).replace(`"grace":5`, `"grace":9`))
   if address == "/rules" { tab.reload() }
-  tab.store(:local, "course", "\{", is_heard: found_by == "hearing")
+  plant(tab, "\{", is_heard: found_by == "hearing")
   if found_by == "reloading" { tab.reload() }
   if found_by == "saving" {
     for control in controls.split_text(", ") { tab.click(control) }
@@ -328,12 +302,11 @@ test "however a tab comes upon a save that it can't read, it keeps its course or
   expect tab.stored(:local, "course.unread") == "\{"
 }
 
-// A frozen tab doesn't hear of a save.
 test "nothing that's done in a stale tab loses newer rules without asking" {
   (address, controls) = ways_to_save[each(0..ways_to_save.size)]
   tab = about_to_save(address, controls)
-  newer = tab.stored(:local, "course")?.replace(`"grace":5`, `"grace":9`)
-  tab.store(:local, "course", newer, is_heard: each(true, false))
+  newer = save_of(tab).replace(`"grace":5`, `"grace":9`)
+  plant(tab, newer, is_heard: each(true, false))
   for control in controls.split_text(", ") { tab.click(control) }
 
   expect open_tab("/rules").value("Minutes of grace after a bell") == "9"
@@ -346,7 +319,7 @@ test "nothing that's done in a stale tab loses newer rules without asking" {
 test "a stamp in a frozen tab isn't aimed at a line that's no longer there" {
   tab = open_tab("/")
   tab.click("Hana Okafor")
-  tab.store(:local, "course", earlier_save.join(""), is_heard: false)
+  plant(tab, earlier_save, is_heard: false)
   tab.press("p")
   expect tab.texts(css(".pupil")) == ["Hana Lam", "Zoe Lam"]
 }
@@ -364,13 +337,13 @@ test "a frozen tab doesn't touch a round that it hasn't shown, without asking" {
   elsewhere = open_tab("/", browser: "elsewhere")
   clerk.practice(elsewhere, "A late slip beats the roll")
   type_lines(elsewhere, ["LDN", "UDC"])
-  newer = elsewhere.stored(:local, "course")
+  newer = save_of(elsewhere)
 
   tab = open_tab(address)
-  tab.store(:local, "course", newer, is_heard: false)
+  plant(tab, newer, is_heard: false)
   for control in controls.split_text(", ") { tab.click(control) }
 
-  expect tab.stored(:local, "course") == newer
+  expect save_of(tab) == newer
   expect tab.is_visible(if address == "/" { "0 boxes to go" } else { "Clear it" })
 }
 
@@ -389,7 +362,7 @@ test "whichever question is open, a yes doesn't clear marks that were made after
 
   elsewhere.visit("/")
   elsewhere.press("e")
-  tab.store(:local, "course", elsewhere.stored(:local, "course"))
+  plant(tab, save_of(elsewhere))
   for control in controls { tab.click(control) }
 
   // The newer mark is on the same round, or on another.
@@ -399,10 +372,10 @@ test "whichever question is open, a yes doesn't clear marks that were made after
   }
 
   elsewhere.press("e")
-  newer = elsewhere.stored(:local, "course")
-  tab.store(:local, "course", newer, is_heard: each(true, false))
+  newer = save_of(elsewhere)
+  plant(tab, newer, is_heard: each(true, false))
   tab.click(if has_newer_rules { "Replace them" } else { "Clear it" })
-  expect tab.stored(:local, "course") == newer and tab.is_visible("Clear the round on your desk?")
+  expect save_of(tab) == newer and tab.is_visible("Clear the round on your desk?")
   tab.click("Clear it")
   expect tab.address() == "/" and written(tab, 1) == ""
 }
@@ -410,8 +383,8 @@ test "whichever question is open, a yes doesn't clear marks that were made after
 test "a frozen tab that has only missed marks on its own round still writes there" {
   tab = open_tab("/")
   tab.press("e")
-  newer = tab.stored(:local, "course")?.replace(`["excused",null,null`, `["excused",null,"trip"`)
-  tab.store(:local, "course", newer, is_heard: false)
+  newer = save_of(tab).replace(`["excused",null,null`, `["excused",null,"trip"`)
+  plant(tab, newer, is_heard: false)
   tab.press("u")
   expect written(tab, 1) == "E U T"
 }
@@ -422,7 +395,7 @@ test "a tab by itself skips nothing after a hundred rounds, and saves ten period
   outcome =
     `{"kind":"register","right_lines":5,"lines":5,"missing":0,"overlooked":0,"has_passed":true}`
   record = `"history":[` + List<Text>.filled(101, outcome).join(",")
-  tab.store(:local, "course", tab.stored(:local, "course")?.replace(`"history":[`, record))
+  plant(tab, save_of(tab).replace(`"history":[`, record))
   tab.reload()
 
   tab.press("e")

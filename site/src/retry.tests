@@ -4,6 +4,7 @@ import ./clerk {
   after_slip_on_nia, alarm_belief, alarm_rule, confusions, first_answers, first_answers_but,
   hand_in, note_rule, on_card, practice, red_ink, score, standing, type_lines, work_round, written,
 }
+import ./saves { marked_save, open_save, plant, save_of }
 
 with test_tabs
 
@@ -163,36 +164,8 @@ test "on a phone both buttons fit, and then the label, the blank line and the st
   expect not tab.overflows_horizontally(css("html"))
 }
 
-// The page wrote this before there were other tries, with a T in Nia's first period.
-const marked_save: List<Text> = [
-  `{"round":{"school":{"name":"Larkfield School","bells":[{"from":530,"to":580},{"from":585,`,
-  `"to":635},{"from":660,"to":715},{"from":720,"to":770},{"from":820,"to":870},{"from":875,`,
-  `"to":925}],"morning_periods":4,"grace":5,"closes_after":25,"note_days":3,`,
-  `"also_accepts":["funeral","festival"],"calls_about_lates":false},"today":20,`,
-  `"kind":"register","cases":[{"pupil":{"given":"Milo","family":"Gill"},"papers":{"day":20,`,
-  `"ticks":[false,false,false,false,false,true],"note":{"reason":"doctor",`,
-  `"span":{"between":{"from":540,"to":860}},"received":20}}},{"pupil":{"given":"Nia",`,
-  `"family":"Ito"},"papers":{"day":20,"ticks":[false,false,false,false,false,false],`,
-  `"note":{"reason":"dentist","span":{"between":{"from":535,"to":630}},"received":20}}},`,
-  `{"pupil":{"given":"Idris","family":"Lam"},"papers":{"day":20,"ticks":[true,false,false,false,`,
-  `false,false]}},{"pupil":{"given":"Otto","family":"Novak"},"papers":{"day":20,"ticks":[false,`,
-  `true,true,true,true,true],"slip":541}},{"pupil":{"given":"Hana","family":"Okafor"},`,
-  `"papers":{"day":20,"ticks":[true,true,true,false,false,true]}}],`,
-  `"entries":[{"codes":["excused","excused","excused","excused","excused","present"],`,
-  `"call":"no_call"},{"codes":["trip","excused","unexcused","unexcused","unexcused",`,
-  `"unexcused"],"call":"alarm"},{"codes":["present","unexcused","unexcused","unexcused",`,
-  `"unexcused","unexcused"],"call":"alarm"},{"codes":["late","present","present","present",`,
-  `"present","present"],"call":"no_call"},{"codes":["present","present","present","unexcused",`,
-  `"unexcused","present"],"call":"home"}],"hints":[],"is_handed_in":true},"seed":5,`,
-  `"card":{"standings":[]},"stage":"basics","has_passed_register":true,"due":["note_covers_day",`,
-  `"roll_beats_slip"],"history":[{"kind":"register","right_lines":4,"lines":5,"missing":2,`,
-  `"overlooked":0,"has_passed":true}]}`,
-]
-
 test "an earlier page's save of a marked round offers another try, and keeps its record" {
-  tab = open_tab("/")
-  tab.store(:local, "course", marked_save.join(""))
-  tab.reload()
+  tab = open_save(marked_save)
   expect buttons(tab) == ["Next: twin cases", "Try it again"] and tab.count(css(".try")) == 0
   tab.click("Try it again")
   expect status(tab) == ["Second try", "7 boxes to go"]
@@ -220,11 +193,11 @@ test "a frozen tab's buttons don't wipe a try that it has missed, or touch a new
     type_lines(elsewhere, ["EE"])
   }
 
-  newer = elsewhere.stored(:local, "course")
+  newer = save_of(elsewhere)
   tab = after_slip_on_nia()
-  tab.store(:local, "course", newer, is_heard: false)
+  plant(tab, newer, is_heard: false)
   tab.click(control)
-  expect tab.stored(:local, "course") == newer
+  expect save_of(tab) == newer
   expect written(tab, 2) == written(elsewhere, 2) and status(tab) == status(elsewhere)
 }
 
@@ -234,7 +207,7 @@ test "a stamp in a frozen tab doesn't change a kept line on a try that it hasn't
   elsewhere.click("Try it again")
   tab = open_tab("/")
   tab.click("Idris Lam")
-  tab.store(:local, "course", elsewhere.stored(:local, "course"), is_heard: false)
+  plant(tab, save_of(elsewhere), is_heard: false)
   tab.click("No call")
   expect written(tab, 3) == "P U U U U U Alarm" and status(tab) == ["Second try", "7 boxes to go"]
 }
