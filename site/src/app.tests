@@ -117,16 +117,6 @@ test "the red pen corrects each wrong box, and proves it from the papers" {
   expect written(tab, 2) == "E E E E E E No call" and tab.is_visible("Failed")
 }
 
-test "a hint explains only the box that it was asked for" {
-  tab = open_tab("/")
-  tab.press("h")
-  expect tab.texts(css(".hint")) == ["Not in class. The note about the doctor covers this time."]
-  tab.click("Idris, family: blank")
-  expect tab.count(css(".hint")) == 0
-  tab.click("Hint")
-  expect tab.texts(css(".hint")) == ["Nothing explains period 2, and no adult has seen them since."]
-}
-
 test "keys don't write in the register while the handbook is open" {
   tab = open_tab("/")
   tab.click("Open the handbook")

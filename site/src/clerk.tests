@@ -119,3 +119,10 @@ pub fn practice(tab: BrowserTab, rule: Str) {
   tab.click("Report card")
   tab.click("Practice: {rule}")
 }
+
+// Practices twins in one tab, with the same desk open in another.
+pub fn twins_in_two_tabs() -> (BrowserTab, BrowserTab) {
+  tab = open_tab("/report")
+  tab.click("Practice: A late slip beats the roll")
+  (tab, open_tab("/"))
+}

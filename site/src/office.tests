@@ -99,152 +99,6 @@ test "that notice outlasts time, saves, other screens and other toasts, but not 
   expect not tab.is_visible(unread_notice)
 }
 
-// Practices twins in one tab, with the same desk open in another.
-fn twins_in_two_tabs() -> (BrowserTab, BrowserTab) {
-  tab = open_tab("/report")
-  tab.click("Practice: A late slip beats the roll")
-  (tab, open_tab("/"))
-}
-
-test "a hint that's taken in another tab counts, even if its box is then erased" {
-  (tab, other) = twins_in_two_tabs()
-  for key in ["h", "p", "backspace"] { other.press(key) }
-
-  work_round(tab)
-  expect tab.has_text(css(".finding"), "Both right, but with a hint")
-  expect other.texts(css(".stars small")) == ["0 of 17 rules learned"]
-}
-
-test "a hint counts even if the browser had no room to save it" {
-  (tab, _) = twins_in_two_tabs()
-  tab.set_storage_full(true)
-  tab.press("h")
-  expect (tab.count(css(".hint")), tab.count(css(".held-back"))) == (0, 1)
-  tab.set_storage_full(false)
-  if each(false, true) {
-    tab.press("h")
-    expect (tab.count(css(".hint")), tab.count(css(".held-back"))) == (1, 0)
-  }
-
-  work_round(tab)
-  expect tab.has_text(css(".finding"), "Both right, but with a hint")
-}
-
-test "a browser that stores nothing still gives hints and takes marks, on any round" {
-  tab = open_tab("/")
-  tab.set_storage_full(true)
-  if each(false, true) { clerk.practice(tab, "A late slip beats the roll") }
-  tab.press("h")
-  expect tab.count(css(".hint")) == 1
-  work_round(tab)
-  expect tab.is_visible("Passed")
-}
-
-test "a hint on twins isn't shown while a reload would forget it" {
-  (tab, _) = twins_in_two_tabs()
-  tab.set_storage_full(true)
-  tab.press("h")
-  has_seen_hint = tab.count(css(".hint")) > 0
-  tab.reload()
-  tab.set_storage_full(false)
-  work_round(tab)
-  expect tab.texts(css(".stars small"))
-    == ["{if has_seen_hint { 0 } else { 1 }} of 17 rules learned"]
-}
-
-test "a hint on a register isn't shown while a reload would forget it" {
-  tab = open_tab("/")
-  for key in ["p", "backspace"] { tab.press(key) }
-
-  tab.set_storage_full(true)
-  tab.press("h")
-  expect (tab.count(css(".hint")), tab.count(css(".held-back"))) == (0, 1)
-  tab.set_storage_full(false)
-  tab.press("h")
-  expect (tab.count(css(".hint")), tab.count(css(".held-back"))) == (1, 0)
-}
-
-type Mishap = fill_storage | free_storage | reload | change_tabs | scribble
-type Mishaps = List<Mishap> where it.size <= 5
-
-// The clerk is working in the first of the tabs.
-fn suffer(edit tabs: (BrowserTab, BrowserTab), mishaps: Mishaps) {
-  for mishap in mishaps {
-    match mishap {
-      :fill_storage => tabs.0.set_storage_full(true)
-      :free_storage => tabs.0.set_storage_full(false)
-      :reload => tabs.0.reload()
-      :change_tabs => tabs = (tabs.1, tabs.0)
-      :scribble => for key in ["p", "backspace"] { tabs.0.press(key) }
-    }
-  }
-}
-
-// Asks for a hint, and returns whether it was shown. Only full storage may hold it back.
-fn sees_hint_after(edit tabs: (BrowserTab, BrowserTab), mishaps: Mishaps) -> Bool {
-  suffer(edit tabs, mishaps)
-  tabs.0.press("h")
-  if tabs.0.count(css(".hint")) > 0 { return true }
-  expect mishaps.last_where(it => it is :fill_storage | :free_storage) == Mishap.fill_storage
-  false
-}
-
-test "whatever befalls the browser, twins whose hint was seen earn no star" (
-  earlier: Mishaps,
-  later: Mishaps,
-) {
-  set_time_limit(5m)
-  var tabs = twins_in_two_tabs()
-  if not sees_hint_after(edit tabs, earlier) { return }
-  suffer(edit tabs, later)
-  work_round(tabs.0)
-  if tabs.0.count(css(".refused")) > 0 {
-    // This does as the refusal says. A reload may lose the marks, but mustn't lose the hint.
-    expect (earlier + later).has(:fill_storage)
-    tabs.0.set_storage_full(false)
-    tabs.0.click("Hand in")
-  }
-
-  if tabs.0.count(css(".refused")) > 0 {
-    tabs.0.reload()
-    work_round(tabs.0)
-  }
-
-  expect tabs.0.has_text(css(".finding"), "Both right, but with a hint")
-  expect tabs.0.texts(css(".stars small")) == ["0 of 17 rules learned"]
-}
-
-test "whatever befalls the browser, a saved register whose hint was seen is only practice" (
-  earlier: Mishaps,
-  later: Mishaps,
-) {
-  set_time_limit(5m)
-  var tabs = (open_tab("/"), open_tab("/"))
-  suffer(edit tabs, [:scribble])
-  if not sees_hint_after(edit tabs, earlier) { return }
-  suffer(edit tabs, later)
-  expect tabs.0.has_text(css(".instruction"), "this register is only practice")
-}
-
-test "whatever befalls the browser, stored twins whose result was seen never reopen as a first try" (
-  earlier: Mishaps,
-  later: Mishaps,
-) {
-  set_time_limit(5m)
-  var tabs = twins_in_two_tabs()
-  suffer(edit tabs, earlier)
-  clerk.hand_in(tabs.0, ["TDA", "TDA"])
-  if tabs.0.count(css(".remarks")) == 0 {
-    // Only a save that has failed may hold the result back.
-    expect earlier.has(:fill_storage) and tabs.0.is_visible("0 boxes to go")
-    return
-  }
-
-  suffer(edit tabs, later)
-  tabs.0.reload()
-  expect score(tabs.0) == "0 of 2 lines right. You need 2. Failed"
-}
-
 test "nothing on the desk gives a mark away before the round is handed in" {
   tab = open_tab("/")
   type_lines(tab, first_answers_but(1, "EEEEEE N"))

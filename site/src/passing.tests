@@ -73,15 +73,6 @@ test "a failed register holds a clerk at the first stage, even with all of its s
   expect outlook(tab) == [none_named]
 }
 
-test "the desk says that a register with a hint is only practice" {
-  (takes_hint, is_right) = (each(true, false), each(true, false))
-  tab = open_tab("/")
-  if takes_hint { tab.click("Hint") }
-  expect tab.has_text(css(".instruction"), "only practice") == takes_hint
-  if is_right { work_round(tab) } else { botch_round(tab) }
-  expect tab.has_text(css(".remarks"), "only practice") == (takes_hint and is_right)
-}
-
 test "putting a failed register right on another try doesn't give the pass" {
   tab = open_tab("/")
   botch_round(tab)

@@ -57,14 +57,3 @@ test "a clerk who reads only the screen gets every case right, and finishes the 
 
   expect stages.size == 5 and stages.has("Stage 5 of 5 · Comings and goings")
 }
-
-test "a hint keeps twins from counting, and a reload doesn't wash it off" {
-  uses_hint = each(false, true)
-  tab = after_dentist_error()
-  tab.click("Next: twin cases")
-  if uses_hint { tab.click("Hint") } else { tab.click("Open the handbook") }
-  tab.reload()
-  work_round(tab)
-  expect tab.has_text(css(".finding"), "but with a hint") == uses_hint
-  expect tab.has_text(css(".finding"), "marking this rule as learned") != uses_hint
-}

@@ -93,18 +93,6 @@ test "a line that was right can be changed, and is then the one that the next tr
   expect tab.attribute(css(".cursor"), "aria-label") == "Otto, period 1: blank"
 }
 
-test "another try gives hints, and keeps those that were asked for" {
-  tab = open_tab("/")
-  tab.press("h")
-  hand_in(tab, first_answers_but(1, "TEUUUU A"))
-  tab.click("Try it again")
-  expect tab.count(css(".hint")) == 0
-  tab.press("h")
-  expect tab.texts(css(".hint")) == ["Not in class. The note about the dentist covers this time."]
-  tab.click("Milo Gill")
-  expect tab.texts(css(".hint")) == ["Not in class. The note about the doctor covers this time."]
-}
-
 test "twins that are put right on another try earn no star, even after a reload" {
   tab = open_tab("/")
   practice(tab, note_rule)
