@@ -1,5 +1,7 @@
-import test_tabs { css, open_tab }
-import ./clerk { first_answers, first_answers_but, hand_in, type_lines, work_round, written }
+import test_tabs { css, open_tab, wait }
+import ./clerk {
+  first_answers, first_answers_but, hand_in, red_ink, type_lines, work_round, written,
+}
 
 with test_tabs
 
@@ -67,18 +69,6 @@ test "every letter works as a capital too, as it's printed on its stamp" {
   expect tab.count(css(".hint")) == 1
 }
 
-test "half a register survives a reload, and shows in another tab" {
-  tab = open_tab("/")
-  other = open_tab("/")
-  type_lines(tab, ["EEEEEP N", "EE"])
-  other.click("Otto Novak")
-  other.click("Late")
-  tab.reload()
-  tab.press("u")
-  expect written(tab, 2) == "E E U" and written(tab, 4) == "L"
-  expect written(other, 2) == "E E U"
-}
-
 test "a register with a blank box isn't taken, and the cursor goes to that box" {
   tab = open_tab("/")
   type_lines(tab, first_answers)
@@ -99,6 +89,14 @@ test "one wrong line passes, unless it overlooks a missing child" {
   expect tab.texts(css(".score, .verdict")) == ["4 of 5 lines right. You need 4.", verdict]
   expect tab.has_text(css(".remarks"), "No adult can account for Idris Lam,")
     == (verdict == "Failed")
+}
+
+test "nothing on the desk gives a mark away before the round is handed in" {
+  tab = open_tab("/")
+  type_lines(tab, first_answers_but(1, "EEEEEE N"))
+  expect red_ink.all(it => tab.count(css(it)) == 0)
+  tab.click("Hand in")
+  expect red_ink.all(it => tab.count(css(it)) > 0)
 }
 
 test "the red pen corrects each wrong box, and proves it from the papers" {
@@ -193,6 +191,14 @@ test "every screen fits a phone, even with ten periods" {
     tab.click(control)
     expect not tab.overflows_horizontally(css("html"))
   }
+}
+
+test "on a phone, a notice doesn't cover the stamps" {
+  tab = open_tab("/")
+  tab.resize(390, 800)
+  tab.click("Hand in")
+  wait(1s)
+  expect not tab.bounding_box(css(".toast")).overlaps(tab.bounding_box(css(".tray")))
 }
 
 test "nothing that's clicked or typed at random breaks the page" {

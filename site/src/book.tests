@@ -1,13 +1,17 @@
-// The sign-out book, as the page shows it.
+// Stage 5 on the page: the sign-out book, its three rules, and its papers on a phone.
 import json
 import test_tabs { BoundingBox, BrowserTab, css, open_tab, wait }
 import ./calendar { Hours, at }
-import ./clerk { confusions, hand_in, score, work_round, written }
+import ./clerk {
+  confusions, expect_offer_of_stage_five, finish_course, hand_in, none_at_all, practice, score,
+  standing, work_round, written,
+}
 import ./course { Course }
 import ./helpers { noted, rolls, signed_out }
 import ./papers { Papers, Trip }
+import ./reader { Belief, Policy }
 import ./round { Case }
-import ./saves { open_save, save_at }
+import ./saves { finished_save, open_save, save_at }
 import ./school { larkfield }
 
 with test_tabs
@@ -70,6 +74,70 @@ test "no call for a child who left off the card fails the register, and leaves a
   expect confusions(tab) == ["May think that any adult may sign a child out."]
 }
 
+// How many of the round's folders have the book.
+fn count_books(tab: BrowserTab) -> Int {
+  var books = 0
+  names = tab.texts(css(".pupil"))
+  for name in reverse names {
+    tab.click(name)
+    books += tab.count(css(".sign-outs"))
+  }
+
+  books
+}
+
+test "the book comes after 8 registers and 14 pairs, and takes 2 and 3 more to learn" {
+  set_time_limit(5m)
+  tab = open_tab("/")
+  var sizes = List<Int>()
+  for round in 1..=27 {
+    (lines, books) = (tab.count(css(".pupil")), count_books(tab))
+    sizes.push(lines)
+    expect if round <= 22 { books == 0 } else { books >= 2 }
+    work_round(tab)
+    if round == 22 { expect_offer_of_stage_five(tab) }
+    if round < 27 { tab.click(css(".next")) }
+  }
+
+  expect sizes[..22].count(it => it == 5) == 8 and sizes[22..] == [5, 2, 2, 5, 2]
+  expect tab.texts(css(".stars small")) == ["17 of 17 rules learned"]
+  expect confusions(tab) == [none_at_all]
+}
+
+// Hands in the round as a believer would mark it, and returns whether that got any line wrong.
+fn work_as_believer(tab: BrowserTab, belief: Belief) -> Bool {
+  work_round(tab, Policy { belief })
+  tab.count(css("ins")) > 0
+}
+
+test "each of the book's mistakes is suspected, confirmed by its twins, and then unlearned" {
+  set_time_limit(5m)
+  (belief, rule, words) = each(
+    (Belief.trusts_ticks, "The book beats the roll", "a teacher's tick outranks the sign-out book"),
+    (
+      Belief.excuses_rest_of_day,
+      "Back in means back in class",
+      "signing out excuses the rest of the day",
+    ),
+    (Belief.trusts_any_adult, "Only a contact may collect", "any adult may sign a child out"),
+  )
+  tab = open_save(finished_save)
+  tab.click("Move up: Comings and goings")
+  finish_course(tab)
+  while not work_as_believer(tab, belief) { tab.click("Next register") }
+
+  expect confusions(tab) == ["May think that {words}."]
+  tab.click("Next: twin cases")
+  expect work_as_believer(tab, belief)
+  expect tab.has_text(css(".lesson"), "{rule}.") and tab.texts(css(".track .out")).size == 2
+  expect standing(tab, rule) == "Confused"
+  expect confusions(tab) == ["Thinks that {words}."]
+
+  practice(tab, rule)
+  work_round(tab)
+  expect standing(tab, rule) == "Learned"
+}
+
 fn bottom(box: BoundingBox) -> F64 { box.y + box.height }
 
 // Scrolls a paper to just under the chosen line, and checks what's on a screen of 390 by 800.
@@ -116,12 +184,4 @@ test "on a phone, the chosen line and the stamps stay in view while each paper i
 
   expect written(tab, line) == "E E E E E E"
   expect not tab.overflows_horizontally(css(".sign-outs div:has(> table)"))
-}
-
-test "on a phone, a notice doesn't cover the stamps" {
-  tab = open_tab("/")
-  tab.resize(390, 800)
-  tab.click("Hand in")
-  wait(1s)
-  expect not tab.bounding_box(css(".toast")).overlaps(tab.bounding_box(css(".tray")))
 }

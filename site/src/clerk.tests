@@ -97,6 +97,9 @@ pub fn finish_course(tab: BrowserTab, policy: Policy = Policy {}) {
   }
 }
 
+// The try's label, if there is one, and how much is left to write.
+pub fn status(tab: BrowserTab) -> List<Text> { tab.texts(css(".try, .blanks")) }
+
 pub fn score(tab: BrowserTab) -> Text { tab.texts(css(".score, .verdict")).join(" ") }
 
 // Reads part of the report card, and goes back to the desk.
@@ -125,4 +128,11 @@ pub fn twins_in_two_tabs() -> (BrowserTab, BrowserTab) {
   tab = open_tab("/report")
   tab.click("Practice: A late slip beats the roll")
   (tab, open_tab("/"))
+}
+
+// The first four stages are cleared, and the clerk isn't called ready.
+pub fn expect_offer_of_stage_five(tab: BrowserTab) {
+  expect tab.texts(css(".stars small, .next"))
+    == ["14 of 17 rules learned", "Move up: Comings and goings"]
+  expect tab.count(css(".farewell")) == 0 and confusions(tab) == [none_named]
 }

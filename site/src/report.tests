@@ -1,5 +1,6 @@
 import test_tabs { BrowserTab, css, open_tab }
 import ./clerk { after_dentist_error, confusions, hand_in, work_round, work_round_but, written }
+import ./saves { earlier_save, open_save }
 
 with test_tabs
 
@@ -58,4 +59,12 @@ test "starting over wipes the card only once it's confirmed" {
   tab.click(answer)
   tab.visit("/report")
   expect figures(tab)[2] == lines_right
+}
+
+test "starting over keeps the school's rules" {
+  tab = open_save(earlier_save.replace(`"grace":5`, `"grace":9`))
+  for control in ["Report card", "Start over", "Wipe it"] { tab.click(control) }
+
+  expect tab.texts(css(".stars small")) == ["0 of 17 rules learned"]
+  expect tab.texts(css(".desk-card b")) == ["9 minutes", "25 minutes", "3 school days"]
 }

@@ -2,16 +2,13 @@
 import test_tabs { BrowserTab, css, open_tab, wait }
 import ./clerk {
   after_slip_on_nia, alarm_belief, alarm_rule, confusions, first_answers, first_answers_but,
-  hand_in, note_rule, on_card, practice, red_ink, score, standing, type_lines, work_round, written,
+  hand_in, note_rule, on_card, practice, red_ink, score, standing, status, type_lines, work_round,
+  written,
 }
-import ./saves { marked_save, open_save, plant, save_of }
 
 with test_tabs
 
 fn buttons(tab: BrowserTab) -> List<Text> { tab.texts(css(".remarks button")) }
-
-// The try's label, if there is one, and how much is left to write.
-fn status(tab: BrowserTab) -> List<Text> { tab.texts(css(".try, .blanks")) }
 
 // The register's date, and each child's whole folder.
 fn paperwork(tab: BrowserTab) -> List<Text> {
@@ -150,60 +147,4 @@ test "on a phone both buttons fit, and then the label, the blank line and the st
   expect blank.y >= 0.0 and blank.y + blank.height <= tray.y
   expect (tray.y + tray.height).round() <= F64(height)
   expect not tab.overflows_horizontally(css("html"))
-}
-
-test "an earlier page's save of a marked round offers another try, and keeps its record" {
-  tab = open_save(marked_save)
-  expect buttons(tab) == ["Next: twin cases", "Try it again"] and tab.count(css(".try")) == 0
-  tab.click("Try it again")
-  expect status(tab) == ["Second try", "7 boxes to go"]
-  hand_in(tab, ["EEUUUU A"])
-  expect on_card(tab, ".stats dd") == ["0 of 17", "1 of 1", "4 of 5", "2 of 2"]
-}
-
-test "a try that one tab starts opens in another, with the cursor in the first blank box" {
-  other = open_tab("/")
-  tab = after_slip_on_nia()
-  tab.click("Try it again")
-  other.press("e")
-  expect status(other) == ["Second try", "6 boxes to go"] and written(tab, 2) == "E"
-}
-
-test "a frozen tab's buttons don't wipe a try that it has missed, or touch a newer round" {
-  (control, has_moved_on) = (each("Try it again", "Next: twin cases"), each(false, true))
-  elsewhere = open_tab("/", browser: "elsewhere")
-  hand_in(elsewhere, first_answers_but(1, "TEUUUU A"))
-  if has_moved_on {
-    elsewhere.click("Next: twin cases")
-    hand_in(elsewhere, ["TDA", "TDA"])
-  } else {
-    elsewhere.click("Try it again")
-    type_lines(elsewhere, ["EE"])
-  }
-
-  newer = save_of(elsewhere)
-  tab = after_slip_on_nia()
-  plant(tab, newer, is_heard: false)
-  tab.click(control)
-  expect save_of(tab) == newer
-  expect written(tab, 2) == written(elsewhere, 2) and status(tab) == status(elsewhere)
-}
-
-test "a stamp in a frozen tab doesn't change a kept line on a try that it hasn't shown" {
-  elsewhere = open_tab("/", browser: "elsewhere")
-  hand_in(elsewhere, first_answers_but(1, "TEUUUU A"))
-  elsewhere.click("Try it again")
-  tab = open_tab("/")
-  tab.click("Idris Lam")
-  plant(tab, save_of(elsewhere), is_heard: false)
-  tab.click("No call")
-  expect written(tab, 3) == "P U U U U U Alarm" and status(tab) == ["Second try", "7 boxes to go"]
-}
-
-test "a try that the browser had no room to save still takes marks" {
-  tab = after_slip_on_nia()
-  tab.set_storage_full(true)
-  tab.click("Try it again")
-  hand_in(tab, ["EEUUUU A"])
-  expect score(tab) == "5 of 5 lines right. You need 4. Passed"
 }

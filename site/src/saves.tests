@@ -2,6 +2,7 @@
 // Those have to stay readable, so never bring them up to date.
 import json
 import test_tabs { BrowserTab, open_tab }
+import ./clerk { botch_round, work_round }
 import ./course { Course }
 import ./mistakes { Stage }
 import ./papers { Papers }
@@ -30,6 +31,28 @@ pub fn save_at(stage: Stage, course: Course, bundles: [Papers] = []) -> Text {
   json.encode(course)
     .replace(json.encode(course.round.cases), json.encode(cases))
     .replace(`"stage":"basics"`, `"stage":` + json.encode(stage))
+}
+
+// An address, and the controls there that lead to one of office.stet's calls that save.
+pub const ways_to_save: List<(Text, Text)> = [
+  ("/", "Present"),
+  ("/", "Hint"),
+  ("/", "Hand in"),
+  ("/", "Next: twin cases"),
+  ("/", "Try it again"),
+  ("/report", "Practice: A late slip beats the roll"),
+  ("/report", "Start over, Wipe it"),
+  ("/rules", "Add a period, Save rules"),
+]
+
+// A tab that has saved something, and in which these controls can be pressed.
+pub fn about_to_save(address: Str, controls: Str) -> BrowserTab {
+  tab = open_tab("/")
+  tab.click("Hint")
+  if controls.starts_with("Next") { work_round(tab) }
+  if controls.starts_with("Try") { botch_round(tab) }
+  tab.visit(address)
+  tab
 }
 
 // The page wrote this before Course had any claims. The clerk has one star, and has had a hint on

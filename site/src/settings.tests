@@ -1,5 +1,5 @@
 import test_tabs { css, open_tab }
-import ./clerk { standing, type_lines, work_round, written }
+import ./clerk { standing, work_round, written }
 import ./reader { Policy }
 
 with test_tabs
@@ -104,39 +104,4 @@ test "saving asks before it clears a half-marked round" {
   tab.click("Save rules")
   tab.click("Clear it")
   expect written(desk, 1) == "" and desk.count(css(".roll")) == 7
-}
-
-test "a form that was left open doesn't quietly undo the rules saved in another tab" {
-  (tab, other) = (open_tab("/rules"), open_tab("/rules"))
-  other.click("Add a period")
-  other.click("Save rules")
-  tab.type("School name", "Hill Top")
-  tab.click("Save rules")
-  expect other.count(css(".roll")) == 7
-  (answer, name, periods) = each(("Cancel", "Larkfield School", 7), ("Replace them", "Hill Top", 6))
-  tab.click(answer)
-  expect other.is_visible("{name}, Class 7B") and other.count(css(".roll")) == periods
-}
-
-test "Replace them asks before it clears marks that were made while its question was open" {
-  (tab, other) = (open_tab("/rules"), open_tab("/rules"))
-  other.type("School name", "Oakhill")
-  other.click("Save rules")
-  tab.type("School name", "Elm Road")
-  tab.click("Save rules")
-  type_lines(other, ["PPPPPP N", "PPP"])
-  tab.click("Replace them")
-  expect tab.is_visible("Clear the round on your desk?")
-  if each(false, true) {
-    tab.click("Cancel")
-    expect (written(other, 1), written(other, 2)) == ("P P P P P P No call", "P P P")
-    expect other.is_visible("Oakhill, Class 7B") and tab.value("School name") == "Elm Road"
-    for control in ["Save rules", "Clear it", "Replace them"] { tab.click(control) }
-  } else {
-    tab.click("Clear it")
-  }
-
-  for desk in [tab, other] {
-    expect desk.is_visible("Elm Road, Class 7B") and desk.is_visible("35 boxes to go")
-  }
 }

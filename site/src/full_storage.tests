@@ -1,8 +1,8 @@
 // What the page does when the browser can't save.
 import test_tabs { BrowserTab, css, open_tab, wait }
 import ./clerk {
-  alarm_rule, confusions, first_answers, first_answers_but, hand_in, on_card, practice, score,
-  standing, too_soon, type_lines, work_round, written,
+  after_slip_on_nia, alarm_rule, confusions, first_answers, first_answers_but, hand_in, on_card,
+  practice, score, standing, too_soon, type_lines, work_round, written,
 }
 import ./reader { Policy, read_folder }
 
@@ -64,6 +64,14 @@ test "another try that's stored is refused too, so a reload can't forget its err
   type_lines(tab, [each("EEUUUU A", "EEUUUU C")])
   expect_refusal(tab)
   expect tab.texts(css(".try")) == ["Second try"]
+}
+
+test "a try that the browser had no room to save still takes marks" {
+  tab = after_slip_on_nia()
+  tab.set_storage_full(true)
+  tab.click("Try it again")
+  hand_in(tab, ["EEUUUU A"])
+  expect score(tab) == "5 of 5 lines right. You need 4. Passed"
 }
 
 test "the refusal comes into view, even in a short window" {
