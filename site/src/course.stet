@@ -14,12 +14,8 @@ import ./round {
   Kind, Round, Spot, is_filled_in, is_handing_in, is_marking, is_trying_again, is_unaided,
   is_untouched,
 }
+import ./schedule
 import ./school { School }
-
-// After a register, up to three suspicions are tested. If there are fewer than two, spot checks of
-// rules that aren't learned yet make up the number.
-const most_suspects = 3
-const least_twins = 2
 
 // How a round that was handed in came out.
 pub data Outcome {
@@ -372,8 +368,6 @@ pub fn Course.hand_in(edit self) {
       prove if suspects.first() is some(first) {
         @card.is_in_doubt(first) and syllabus(@round.school, @stage).has(first)
       }
-
-      @due.retain(mistake => mistake != tested)
     }
     :register => {
       if not @round.passes() {
@@ -381,18 +375,10 @@ pub fn Course.hand_in(edit self) {
       } else if not @round.is_practice() {
         @has_passed_register = true
       }
-
-      if @round.retries == 0 {
-        @due = @twins_to_follow(suspects)
-      } else if not suspects.is_empty() {
-        // Copying a correction doesn't clear a suspicion, so the earlier ones keep their place.
-        earlier = @due.filter(mistake => @card.is_in_doubt(mistake))
-        @due = @twins_to_follow(earlier + suspects.filter(mistake => not earlier.has(mistake)))
-      }
-
-      @due = @missing_child_first()
     }
   }
+
+  @due = schedule.after_hand_in(self, suspects)
 }
 
 fn outcome_of(round: Round) -> Outcome {
@@ -414,30 +400,6 @@ fn outcome_of(round: Round) -> Outcome {
     overlooked: round.lines().count(line => round.overlooks(line)),
     has_passed: round.passes(),
   }
-}
-
-fn Course.twins_to_follow(self, take suspects: List<Mistake>) -> List<Mistake> {
-  claim result.size <= 3
-  claim every mistake in result { suspects.has(mistake) or @unlearned().has(mistake) }
-  claim if not @unlearned().is_empty() { not result.is_empty() }
-
-  var due = suspects
-  due.truncate(most_suspects)
-  for mistake in @unlearned() {
-    if due.size < least_twins and not due.has(mistake) { due.push(mistake) }
-  }
-
-  due
-}
-
-// The twins that are due, with the worst error's in front if it's in doubt, whichever round cast
-// that doubt.
-fn Course.missing_child_first(self) -> List<Mistake> {
-  if not @card.is_in_doubt(:missing_can_wait) { return @due }
-  var due = @due.filter(mistake => mistake != :missing_can_wait)
-  due.insert(0, :missing_can_wait)
-  due.truncate(most_suspects)
-  due
 }
 
 // Opens the round again, if it has come back with a wrong line.
@@ -468,7 +430,13 @@ pub fn Course.deal_next(edit self, seed: Int) {
   // There's always a next round: the first twins that are due, or else a register.
   claim never panics
   claim @round.school == old @round.school
-  claim @due == if owes_missing_child(old self) { old @missing_child_first() } else { old @due }
+  claim @due
+    == if owes_missing_child(old self) {
+      schedule.missing_child_first(old @due, @card)
+    } else {
+      old @due
+    }
+
   claim if old @round.is_handed_in {
     is_untouched(@round) and match @due.first() {
       some(mistake) => @round.kind == :twins(mistake) and has_twins_for(mistake, @round)
@@ -480,8 +448,8 @@ pub fn Course.deal_next(edit self, seed: Int) {
 
   if not @round.is_handed_in { return }
 
-  // An earlier page may have marked this register, and left those twins out.
-  if @round.kind == :register { @due = @missing_child_first() }
+  // Handing in has seen to this already, unless it was an earlier page that marked the register.
+  if @round.kind == :register { @due = schedule.missing_child_first(@due, @card) }
   if @due.first() is some(mistake) { return @practice(mistake, seed) }
   if @promotion() is some(next) { (@stage, @has_passed_register) = (next, false) }
   @open_register(@round.school, seed)
