@@ -63,6 +63,23 @@ table standing_after(before: Standing, outcome: Verdict) -> Standing {
   _                        | :helped or :muddled => :unsettled
 }
 
+// Writes up a round that's been handed in, whose errors point to these `suspects`.
+pub fn Card.record(edit self, round: Round, suspects: [Mistake]) {
+  for at, mistake in suspects {
+    invariant learns_nothing(old self, self) and keeps_confusions(old self, self)
+    invariant every earlier in suspects[..at] { @is_in_doubt(earlier) }
+    invariant every other: Mistake {
+      if @standing(other) == :confirmed { old @standing(other) == :confirmed }
+    }
+
+    invariant if at == 0 { identical(self, old self) }
+
+    @suspect(mistake)
+  }
+
+  if round.kind is :twins(tested) { @record_twins(round, tested) }
+}
+
 // This is the only way that a rule becomes learned.
 pub fn Card.record_twins(edit self, round: Round, tested: Mistake) {
   require round.kind == :twins(tested)

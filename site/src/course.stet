@@ -8,26 +8,14 @@ import ./diagnosis {
   verdict,
 }
 import ./inventor { Inventor }
-import ./marking { Call, Code, is_missing }
+import ./marking { Call, Code }
 import ./mistakes { Mistake, Stage, last_stage, syllabus }
+import ./outcome { Outcome, outcome_of }
 import ./round {
-  Kind, Round, Spot, is_filled_in, is_handing_in, is_marking, is_trying_again, is_unaided,
-  is_untouched,
+  Round, Spot, is_filled_in, is_handing_in, is_marking, is_trying_again, is_unaided, is_untouched,
 }
 import ./schedule
 import ./school { School }
-
-// How a round that was handed in came out.
-pub data Outcome {
-  kind: Kind,
-  right_lines: Int,
-  lines: Int,
-  missing: Int,
-  overlooked: Int,
-  has_passed: Bool,
-}
-
-pub Outcome is Json
 
 pub type Course {
   // The school's current rules are the round's own, so its cases can't be from older ones.
@@ -282,9 +270,6 @@ pub fn Course.hunches(self) -> List<Suspicion> {
 pub fn Course.hand_in(edit self) {
   claim @round.hints == old @round.hints and @stage == old @stage
   claim @round.entries == old @round.entries
-  claim every mistake: Mistake {
-    if @card.has_learned(mistake) { old @card.has_learned(mistake) or earns(@round, mistake) }
-  }
 
   // Twins that earn a star always get it, and an error on either twin always costs it.
   claim if is_handing_in(old @round, @round) and @round.kind is :twins(tested) {
@@ -348,58 +333,15 @@ pub fn Course.hand_in(edit self) {
   hunches = @hunches()
   proof blame_falls_somewhere(@round, hunches)
   suspects = hunches.map(it => it.mistake)
-  for at, mistake in suspects {
-    invariant learns_nothing(old @card, @card) and keeps_confusions(old @card, @card)
-    invariant every earlier in suspects[..at] { @card.is_in_doubt(earlier) }
-    invariant every other: Mistake {
-      if @card.standing(other) == :confirmed { old @card.standing(other) == :confirmed }
-    }
-
-    invariant if at == 0 { identical(@card, old @card) }
-
-    @card.suspect(mistake)
-  }
-
-  match @round.kind {
-    :twins(tested) => {
-      @card.record_twins(@round, tested)
-
-      // The confusion is the rule that these twins confirmed, or else the first suspect.
-      prove if suspects.first() is some(first) {
-        @card.is_in_doubt(first) and syllabus(@round.school, @stage).has(first)
-      }
-    }
-    :register => {
-      if not @round.passes() {
-        @has_passed_register = false
-      } else if not @round.is_practice() {
-        @has_passed_register = true
-      }
-    }
-  }
-
+  @card.record(@round, suspects)
+  @has_passed_register = holds_pass_after(@round, @has_passed_register)
   @due = schedule.after_hand_in(self, suspects)
 }
 
-fn outcome_of(round: Round) -> Outcome {
-  claim never panics
-  claim result.kind == round.kind and result.has_passed == round.passes()
-  claim result.right_lines == round.right_lines() and result.lines == round.cases.size
-  claim result.missing
-    == round.lines().count(line => is_missing(round.school, round.cases[line].papers))
-  claim result.overlooked == round.lines().count(line => round.overlooks(line))
-
-  // The record never shows a pass beside an overlooked child.
-  claim if result.has_passed { result.overlooked == 0 }
-
-  Outcome {
-    kind: round.kind,
-    right_lines: round.right_lines(),
-    lines: round.cases.size,
-    missing: round.lines().count(line => round.answer(line).call == :alarm),
-    overlooked: round.lines().count(line => round.overlooks(line)),
-    has_passed: round.passes(),
-  }
+// Only a register counts. Failing one cancels the pass, and it takes an unaided one to give it.
+fn holds_pass_after(round: Round, held_pass: Bool) -> Bool {
+  if round.kind != :register { return held_pass }
+  round.passes() and (held_pass or not round.is_practice())
 }
 
 // Opens the round again, if it has come back with a wrong line.

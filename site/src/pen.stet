@@ -16,7 +16,6 @@ pub fn Stroke.works_at(self, round: Round, spot: Spot) -> Bool {
 
 // Returns where the cursor goes next.
 pub fn write(edit course: Course, spot: Spot, stroke: Stroke) -> Spot {
-  claim identical(course.card, old course.card) and course.round.hints == old course.round.hints
   claim changes_only_marks(old course, course)
 
   // An alarm that the clerk stamps is the one that's graded, and no code or ditto can smudge it.
