@@ -40,7 +40,7 @@ view Sitting(progress: Course) {
   // This goes to the first blank box if there is one, and otherwise to the first wrong line. After
   // a refusal the cursor stays put, or it would give that line away.
   fn hand_in() {
-    @is_refused = office.hand_in()
+    @is_refused = office.hand_in() is not none
     if @is_refused { return Window.scroll_into_view("refusal") }
     marked = office.progress.round
     line = marked.lines().first_where(it => not marked.is_right(it)) else 0
@@ -94,7 +94,7 @@ view Sitting(progress: Course) {
           <Stamps round={@round} cursor={@cursor} on.write={write(value)}/>
           <Tools round={@round} cursor={@cursor} on.write={write(value)} on.hand_in={hand_in()}/>
           <div role="status">
-            if evidence.hint(@round, office.stored_round, @cursor) is some(words) {
+            if evidence.hint(@round, office.held_round, @cursor) is some(words) {
               <p class="hint">{words}</p>
             } else if @round.hints.has(@cursor) {
               <p class="held-back">

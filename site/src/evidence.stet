@@ -2,6 +2,7 @@
 import ./calendar { Minute, clock_time }
 import ./marking { Code, finding, is_lost_from, right_marking }
 import ./papers { Note, Papers, SignOut }
+import ./reload
 import ./round { Round, Spot }
 import ./school { School }
 
@@ -128,23 +129,19 @@ pub fn for_call(school: School, papers: Papers) -> Text {
   }
 }
 
-// `stored` is the round in the browser's storage, which lags behind if the last save failed.
-pub fn hint(round: Round, stored: Round?, spot: Spot) -> Text? {
+// `held` is the round in the browser's storage.
+pub fn hint(round: Round, held: Round?, spot: Spot) -> Text? {
   // A hint has no words until it's recorded, so a reload can't turn it into a star or a pass.
-  claim (result is not none) == (round.hints.has(spot) and not is_unhinted_copy(stored, round))
+  claim (result is not none)
+    == (round.hints.has(spot) and not reload.would_leave_unhinted(round, held))
 
-  if not round.hints.has(spot) or is_unhinted_copy(stored, round) { return none }
+  if not round.hints.has(spot) or reload.would_leave_unhinted(round, held) { return none }
   (school, papers) = (round.school, round.cases[spot.line].papers)
   if spot.column == school.periods() {
     for_call(school, papers)
   } else {
     for_period(school, papers, spot.column)
   }
-}
-
-// Whether `stored` has this round's cases, with no hint on record.
-fn is_unhinted_copy(stored: Round?, round: Round) -> Bool {
-  stored is some(saved) and saved.cases == round.cases and saved.hints.is_empty()
 }
 
 pub fn minutes(count: Int) -> Text { count.with_noun("minute", "minutes") }

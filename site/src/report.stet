@@ -48,7 +48,7 @@ action practice(mistake: Mistake) {
   skip if running
 
   var consent = Consent()
-  while not office.practice(mistake, consent) {
+  while office.practice(mistake, consent) is not none {
     detail = "The marks that you've made on it will be lost."
     if not await consent.ask(office.progress.round, detail) { return }
   }

@@ -27,8 +27,8 @@ pub view Settings() at "/rules" in Frame {
 
     // Another tab can save while either question is open, so each answer is followed by a new look.
     var replaced = @opened_with, consent = Consent()
-    while not office.change_school(school, replaced, consent) {
-      if not consent.covers(office.progress.round) {
+    while office.change_school(school, replaced, consent) is some(refusal) {
+      if refusal == :needs_consent {
         detail = "It was dealt under the old rules, so you'll get a fresh one."
         if not await consent.ask(office.progress.round, detail) { return }
       } else {
