@@ -118,7 +118,7 @@ view Sitting(progress: Course) {
         key={@cursor.line}
         school={@round.school}
         case={@round.cases[@cursor.line]}
-        period={@cursor.column}
+        period={if @round.box_at(@cursor) is :period(period) { period } else { none }}
       />
       if @round.is_handed_in {
         <Workings round={@round} line={@cursor.line}/>

@@ -1,5 +1,5 @@
 // Works out which mistaken rules would explain a clerk's errors.
-import ./marking { Code, Marking }
+import ./marking { Code }
 import ./mistakes { Mistake, Stage, mistaken_marking, syllabus }
 import ./papers { Papers }
 import ./round { Entry, Round, Spot, is_unaided }
@@ -9,36 +9,13 @@ import ./twins { is_trap_for }
 // `against` counts the boxes in which that rule would have gone wrong, and the clerk didn't follow.
 pub data Suspicion { key mistake: Mistake, explains: List<Spot>, against: Int }
 
-fn agrees(entry: Entry, marking: Marking, column: Int) -> Bool {
-  if column == entry.codes.size {
-    entry.call == marking.call
-  } else {
-    entry.codes[column] == marking.codes[column]
-  }
-}
-
-// The columns in which two markings differ.
-fn telling_columns(right: Marking, mistaken: Marking) -> List<Int> {
-  var columns = List<Int>()
-  for period, code in right.codes {
-    if code != mistaken.codes[period] { columns.push(period) }
-  }
-
-  if right.call != mistaken.call { columns.push(right.codes.size) }
-  columns
-}
-
+// `telling` are the boxes of a line that the mistaken rule gets wrong, and `followed` those of them
+// in which the clerk did the same.
 // One box in several that happens to match is more likely a slip of the pen. And a wrong call, by
 // itself, only points to a rule about calls, and only if the clerk saw something to call about.
-fn is_convincing(
-  mistake: Mistake,
-  papers: Papers,
-  entry: Entry,
-  telling: [Int],
-  followed: [Int],
-) -> Bool {
-  is_just_the_call = followed == [entry.codes.size]
-  if is_just_the_call {
+fn is_convincing(round: Round, mistake: Mistake, telling: [Spot], followed: [Spot]) -> Bool {
+  if followed is [only] and round.box_at(only) == :call {
+    (papers, entry) = (round.cases[only.line].papers, round.entries[only.line])
     return telling.size == 1 and saw_cause_to_call(mistake, papers, entry)
   }
 
@@ -62,14 +39,13 @@ fn weigh(round: Round, mistake: Mistake) -> Suspicion {
 
   var suspicion = Suspicion { mistake, explains: [], against: 0 }
   for line, case in round.cases {
-    mistaken = mistaken_marking(mistake, round.school, case.papers)
-    telling = telling_columns(round.answer(line), mistaken)
-    followed = telling.filter(column => agrees(round.entries[line], mistaken, column))
+    (right, mistaken) = (round.answer(line), mistaken_marking(mistake, round.school, case.papers))
+    if mistaken == right { continue }
+    telling = round.spots_on(line)
+      .filter(spot => round.mark_by(mistaken, spot) != round.mark_by(right, spot))
+    followed = telling.filter(spot => round.written_at(spot) == round.mark_by(mistaken, spot))
     suspicion.against += telling.size - followed.size
-
-    if is_convincing(mistake, case.papers, round.entries[line], telling, followed) {
-      suspicion.explains += followed.map(column => Spot { line, column })
-    }
+    if is_convincing(round, mistake, telling, followed) { suspicion.explains += followed }
   }
 
   suspicion
@@ -101,9 +77,7 @@ fn missed_alarms(round: Round) -> List<Spot> {
     result.has(Spot { line, column: round.school.periods() }) == round.overlooks(line)
   }
 
-  round.lines()
-    .filter(line => round.overlooks(line))
-    .map(line => Spot { line, column: round.school.periods() })
+  round.lines().filter(line => round.overlooks(line)).map(line => round.call_spot(line))
 }
 
 // Each overlooked child's call is explained by a hunch, or by the rule that these twins confirm.

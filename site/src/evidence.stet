@@ -137,10 +137,9 @@ pub fn hint(round: Round, held: Round?, spot: Spot) -> Text? {
 
   if not round.hints.has(spot) or reload.would_leave_unhinted(round, held) { return none }
   (school, papers) = (round.school, round.cases[spot.line].papers)
-  if spot.column == school.periods() {
-    for_call(school, papers)
-  } else {
-    for_period(school, papers, spot.column)
+  match round.box_at(spot) {
+    :period(period) => for_period(school, papers, period)
+    :call => for_call(school, papers)
   }
 }
 

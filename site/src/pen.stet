@@ -6,7 +6,7 @@ import ./round { Round, Spot }
 pub type Stroke = code(Code) | call(Call) | ditto | erase
 
 pub fn Stroke.works_at(self, round: Round, spot: Spot) -> Bool {
-  is_period = spot.column < round.school.periods()
+  is_period = round.box_at(spot) != :call
   not round.is_handed_in and match self {
     :code(_) => is_period
     :ditto => is_period and spot.column > 0 and not round.is_blank(moved(round, spot, 0, -1))
@@ -58,31 +58,28 @@ pub fn write(edit course: Course, spot: Spot, stroke: Stroke) -> Spot {
 // Repeats the code that's before the cursor, in each blank period from there on.
 fn ditto(edit course: Course, spot: Spot) -> Spot {
   code = course.round.entries[spot.line].codes[spot.column - 1]
-  periods = course.round.school.periods()
-  for column in spot.column..periods {
+  for column in spot.column..course.round.school.periods() {
     if course.round.is_blank(Spot { ..spot, column }) {
       course.write_code(Spot { ..spot, column }, code)
     }
   }
 
-  Spot { ..spot, column: periods }
+  course.round.call_spot(spot.line)
 }
 
 // As Backspace does, this steps back first if there's nothing here to erase.
 fn erase(edit course: Course, spot: Spot) -> Spot {
-  periods = course.round.school.periods()
   target = if not course.round.is_blank(spot) {
     spot
   } else if spot.column == 0 and spot.line > 0 {
-    Spot { line: spot.line - 1, column: periods }
+    course.round.call_spot(spot.line - 1)
   } else {
     moved(course.round, spot, 0, -1)
   }
 
-  if target.column == periods {
-    course.write_call(target.line, none)
-  } else {
-    course.write_code(target, none)
+  match course.round.box_at(target) {
+    :period(_) => course.write_code(target, none)
+    :call => course.write_call(target.line, none)
   }
 
   target
@@ -92,14 +89,14 @@ fn erase(edit course: Course, spot: Spot) -> Spot {
 pub fn moved(round: Round, spot: Spot, down: Int, across: Int) -> Spot {
   Spot {
     line: (spot.line + down).clamp(0, round.cases.size - 1),
-    column: (spot.column + across).clamp(0, round.school.periods()),
+    column: (spot.column + across).clamp(0, round.columns() - 1),
   }
 }
 
 // Searches from the start of a line, and wraps around to the top.
 pub fn first_blank(round: Round, from_line: Int) -> Spot? {
   for step in 0..round.cases.size {
-    for column in 0..=round.school.periods() {
+    for column in 0..round.columns() {
       spot = Spot { line: (from_line + step) % round.cases.size, column }
       if round.is_blank(spot) { return spot }
     }

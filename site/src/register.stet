@@ -1,6 +1,6 @@
 // Draws the ruled register.
 import ./calendar { date_of }
-import ./round { Round, Spot }
+import ./round { Mark, Round, Spot }
 
 pub view Register(round: Round, cursor: Spot, on.point: Spot) {
   <div class="page" class.marking={not round.is_handed_in}>
@@ -19,7 +19,7 @@ pub view Register(round: Round, cursor: Spot, on.point: Spot) {
       <tbody>
         for line, case in round.cases key line {
           <tr
-            id="line-{line}"
+            id={line_id(line)}
             class.current={line == cursor.line}
             class.right={round.is_handed_in and round.is_right(line)}
           >
@@ -29,17 +29,12 @@ pub view Register(round: Round, cursor: Spot, on.point: Spot) {
               </button>
               if case.papers.day != round.today { <small>"for {date_of(case.papers.day)}"</small> }
             </th>
-            for column in 0..=round.school.periods() {
+            for spot in round.spots_on(line) key spot.column {
               <td
-                class.after-lunch={column == round.school.morning_periods}
-                class.call={column == round.school.periods()}
+                class.after-lunch={spot.column == round.school.morning_periods}
+                class.call={round.box_at(spot) == :call}
               >
-                <MarkBox
-                  round={round}
-                  spot={Spot { line, column }}
-                  cursor={cursor}
-                  on.point={on.point(Spot { line, column })}
-                />
+                <MarkBox round={round} spot={spot} cursor={cursor} on.point={on.point(spot)}/>
               </td>
             }
           </tr>
@@ -49,33 +44,32 @@ pub view Register(round: Round, cursor: Spot, on.point: Spot) {
   </div>
 }
 
-pub fn line_id(line: Int) -> Text { "line-{line}" }
+pub fn line_id(line: Int) -> HtmlName { "line-{line}" }
 
-pub fn box_id(spot: Spot) -> Text { "box-{spot.line}-{spot.column}" }
+pub fn box_id(spot: Spot) -> HtmlName { "box-{spot.line}-{spot.column}" }
+
+fn text_of(mark: Mark) -> Text {
+  match mark {
+    :code(code) => code.letter
+    :call(call) => call.label
+  }
+}
 
 // What the box should have had, if the round has been handed in and the box is wrong.
 fn correction(round: Round, spot: Spot) -> Text? {
   if not round.is_handed_in { return none }
-  (entry, answer) = (round.entries[spot.line], round.answer(spot.line))
-  if answer.codes.get(spot.column) is some(code) {
-    if entry.codes[spot.column] == code { none } else { code.letter }
-  } else if entry.call == answer.call {
-    none
-  } else {
-    answer.call.label
-  }
+  right = round.mark_by(round.answer(spot.line), spot)
+  if round.written_at(spot) == right { none } else { text_of(right) }
 }
 
 view MarkBox(round: Round, spot: Spot, cursor: Spot, on.point) {
-  entry = round.entries[spot.line]
-  is_call = spot.column == round.school.periods()
-  written = if is_call { entry.call?.label } else { entry.codes[spot.column]?.letter }
-  place = if is_call { "family" } else { "period {spot.column + 1}" }
+  written = round.written_at(spot).map(mark => text_of(mark))
+  place = if round.box_at(spot) is :period(period) { "period {period + 1}" } else { "family" }
   corrected = correction(round, spot)
   remark = corrected.map(right => ", should be {right}") else ""
 
   <button
-    id="box-{spot.line}-{spot.column}"
+    id={box_id(spot)}
     class="plain box"
     class.cursor={spot == cursor and not round.is_handed_in}
     class.wrong={corrected is not none}

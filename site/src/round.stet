@@ -17,8 +17,13 @@ pub data Case { pupil: Pupil, papers: Papers }
 // What the clerk has written on one line. A box that's still blank is none.
 pub data Entry { codes: List<Code?>, call: Call? = none }
 
-// A box in the register. The column after the last period is the call's.
+// Where a box is in the register. `Round.box_at` says what it's for.
 pub data Spot { line: Int, column: Int }
+
+pub type BoxKind = period(Int) | call
+
+// What goes in a box.
+pub type Mark = code(Code) | call(Call)
 
 pub Kind is Json
 pub Case is Json
@@ -98,6 +103,36 @@ pub spec fn is_handing_in(before: Round, after: Round) -> Bool {
   not before.is_handed_in and identical(after, Round { ..before, is_handed_in: true })
 }
 
+// A line has a box for each period, and then one for the call. Only these three know that layout.
+pub fn Round.columns(self) -> Int { @school.periods() + 1 }
+
+pub fn Round.call_spot(self, line: Int) -> Spot { Spot { line, column: @school.periods() } }
+
+pub fn Round.box_at(self, spot: Spot) -> BoxKind {
+  if spot.column < @school.periods() { :period(spot.column) } else { :call }
+}
+
+pub fn Round.spots_on(self, line: Int) -> List<Spot> {
+  List.filled_by(@columns(), column => Spot { line, column })
+}
+
+// This is none if the box is blank.
+pub fn Round.written_at(self, spot: Spot) -> Mark? {
+  entry = @entries[spot.line]
+  match @box_at(spot) {
+    :period(period) => Mark.code(try entry.codes[period])
+    :call => Mark.call(try entry.call)
+  }
+}
+
+// What a marking of the spot's line would put in that box.
+pub fn Round.mark_by(self, marking: Marking, spot: Spot) -> Mark {
+  match @box_at(spot) {
+    :period(period) => :code(marking.codes[period])
+    :call => :call(marking.call)
+  }
+}
+
 pub fn Round.write_code(edit self, spot: Spot, code: Code?) {
   claim identical(self, Round { ..old self, entries: @entries })
   claim if @is_handed_in { identical(self, old self) }
@@ -122,20 +157,13 @@ pub fn Round.take_hint(edit self, spot: Spot) {
 // A clerk who has had a hint, or has seen the corrections, can't earn a star or the pass with it.
 pub fn Round.is_practice(self) -> Bool { not @hints.is_empty() or @retries > 0 }
 
-pub fn Round.is_blank(self, spot: Spot) -> Bool {
-  entry = @entries[spot.line]
-  if spot.column == entry.codes.size {
-    entry.call is none
-  } else {
-    entry.codes[spot.column] is none
-  }
-}
+pub fn Round.is_blank(self, spot: Spot) -> Bool { @written_at(spot) is none }
 
 pub fn Round.blanks(self) -> Int { @entries.sum(entry => entry.blanks()) }
 
 // Whether there's work on it that hasn't been handed in.
 pub fn Round.is_under_way(self) -> Bool {
-  not @is_handed_in and @blanks() < @cases.size * (@school.periods() + 1)
+  not @is_handed_in and @blanks() < @cases.size * @columns()
 }
 
 pub spec fn is_filled_in(round: Round) -> Bool {
