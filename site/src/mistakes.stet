@@ -117,30 +117,169 @@ pub fn mistaken_marking(mistake: Mistake, school: School, papers: Papers) -> Mar
   require can_misread(mistake, school, papers)
   claim never panics
 
-  if papers.sign_out is some(entry) {
-    if mistake == :roll_beats_book { return trusting_ticks(school, papers, entry) }
-    if mistake == :out_for_the_day { return as_if_still_out(school, papers, entry) }
+  match effect_of(mistake, school, papers) {
+    :reads(seen) => right_marking(school, seen)
+    :writes(marking) => marking
   }
+}
 
-  var marking = right_marking(school, misread(mistake, school, papers))
-  is_back = marking.codes[school.periods() - 1].was_seen and not papers.is_still_with_non_contact()
-  if mistake == :missing_can_wait and marking.call == :alarm { marking.call = :home }
-  if mistake == :back_means_fine and is_back and marking.codes.has(:unexcused) {
-    marking.call = :no_call
+// Most mistakes amount to applying the right rules to papers that say something else. The rest
+// can't be put that way, and give their own marking.
+type Effect = reads(Papers) | writes(Marking)
+
+// What each mistake does. A new one gets a row here.
+fn effect_of(mistake: Mistake, school: School, papers: Papers) -> Effect {
+  require can_misread(mistake, school, papers)
+  claim never panics
+
+  match mistake {
+    :note_covers_day => :reads(with_hours_as_all_day(papers))
+    :roll_beats_slip => :reads(Papers { ..papers, slip: none })
+    :missing_can_wait => :writes(calling_home_for_alarm(school, papers))
+    :back_means_fine => :writes(sparing_whoever_is_back(school, papers))
+    :any_slip_is_late => :reads(with_stamps_moved(school, papers, past_grace))
+    :register_never_closes => :reads(with_stamps_moved(school, papers, before_closing))
+    :roll_beats_trip => :reads(Papers { ..papers, trip: none })
+    :list_is_head_count => :reads(with_head_count(papers))
+    :late_needs_no_call => :writes(sparing_latecomers(school, papers))
+    :half_is_whole => :reads(with_half_as_all_day(papers))
+    :half_ends_at_noon => :reads(with_halves_split_at_noon(school, papers))
+    :note_beats_roll => :reads(without_noted_ticks(school, papers))
+    :deadline_ignored => :reads(with_note_on_time(papers))
+    :weekends_count => :reads(with_weekends_counted(school, papers))
+    :any_reason_will_do => :reads(with_good_reasons(papers))
+    :roll_beats_book => :writes(trusting_ticks(school, papers))
+    :out_for_the_day => :writes(as_if_still_out(school, papers))
+    :any_adult_will_do => :reads(with_contact_signing(papers))
   }
+}
 
-  is_only_late = marking.codes.has(:late)
-    and not marking.codes.has(:unexcused)
-    and not papers.left_with_non_contact()
-  if mistake == :late_needs_no_call and is_only_late { marking.call = :no_call }
+// The papers as this mistake reads them, for the lemmas in twinning.stet.
+pub spec fn misread(mistake: Mistake, school: School, papers: Papers) -> Papers {
+  require can_misread(mistake, school, papers)
 
+  if effect_of(mistake, school, papers) is :reads(seen) { seen } else { papers }
+}
+
+fn with_hours_as_all_day(take papers: Papers) -> Papers {
+  if edit papers.note is some(note) and note.span is :between(_) { note.span = :all_day }
+  papers
+}
+
+fn calling_home_for_alarm(school: School, papers: Papers) -> Marking {
+  require papers.fit(school)
+
+  var marking = right_marking(school, papers)
+  if marking.call == :alarm { marking.call = :home }
   marking
 }
 
-// A tick in one of the book's periods is P, unless a trip comes first.
-fn trusting_ticks(school: School, papers: Papers, entry: SignOut) -> Marking {
+fn sparing_whoever_is_back(school: School, papers: Papers) -> Marking {
   require papers.fit(school)
 
+  var marking = right_marking(school, papers)
+  is_back = marking.codes[school.periods() - 1].was_seen and not papers.is_still_with_non_contact()
+  if is_back and marking.codes.has(:unexcused) { marking.call = :no_call }
+  marking
+}
+
+// The slip's stamp and the book's time back are each moved within the period that they're for.
+fn with_stamps_moved(
+  school: School,
+  take papers: Papers,
+  move: fn(School, Minute) -> Minute,
+) -> Papers {
+  if papers.slip is some(stamp) { papers.slip = move(school, stamp) }
+  if edit papers.sign_out is some(entry) and entry.back is some(back) {
+    entry.back = move(school, back)
+  }
+
+  papers
+}
+
+fn past_grace(school: School, stamp: Minute) -> Minute {
+  bell = school.bells.first_where(hours => stamp < hours.to) else return stamp
+  max(stamp, bell.from + school.grace + 1)
+}
+
+fn before_closing(school: School, stamp: Minute) -> Minute {
+  bell = school.bells.first_where(hours => stamp < hours.to) else return stamp
+  min(stamp, bell.from + school.closes_after)
+}
+
+fn with_head_count(take papers: Papers) -> Papers {
+  if edit papers.trip is some(trip) { trip.is_counted = true }
+  papers
+}
+
+fn sparing_latecomers(school: School, papers: Papers) -> Marking {
+  require papers.fit(school)
+
+  var marking = right_marking(school, papers)
+  is_only_late = marking.codes.has(:late)
+    and not marking.codes.has(:unexcused)
+    and not papers.left_with_non_contact()
+  if is_only_late { marking.call = :no_call }
+  marking
+}
+
+fn with_half_as_all_day(take papers: Papers) -> Papers {
+  if edit papers.note is some(note) and note.span is :morning | :afternoon { note.span = :all_day }
+  papers
+}
+
+fn with_halves_split_at_noon(school: School, take papers: Papers) -> Papers {
+  if edit papers.note is some(note) { note.span = split_at_noon(school, note.span) }
+  papers
+}
+
+fn without_noted_ticks(school: School, take papers: Papers) -> Papers {
+  require papers.fit(school)
+
+  if papers.note is some(note) { misread_rolls(school, note, edit papers.ticks) }
+  papers
+}
+
+fn misread_rolls(school: School, note: Note, edit ticks: List<Bool>) {
+  require ticks.size == school.periods()
+  claim ticks.size == school.periods()
+  claim every period, tick in ticks {
+    tick == ((old ticks)[period] and not note.span.covers(school, period))
+  }
+
+  for period in 0..school.periods() {
+    if note.span.covers(school, period) { ticks[period] = false }
+  }
+}
+
+fn with_note_on_time(take papers: Papers) -> Papers {
+  if edit papers.note is some(note) { note.received = papers.day }
+  papers
+}
+
+// A note that would be late if weekends counted is read as a day overdue.
+fn with_weekends_counted(school: School, take papers: Papers) -> Papers {
+  require can_misread(:weekends_count, school, papers)
+
+  if edit papers.note is some(note)
+      and with_weekends(note.received) - with_weekends(papers.day) > school.note_days {
+    note.received = papers.day + school.note_days + 1
+  }
+
+  papers
+}
+
+fn with_good_reasons(take papers: Papers) -> Papers {
+  if edit papers.note is some(note) { note.reason = :illness }
+  if edit papers.sign_out is some(entry) { entry.reason = :illness }
+  papers
+}
+
+// A tick in one of the book's periods is P, unless a trip comes first.
+fn trusting_ticks(school: School, papers: Papers) -> Marking {
+  require papers.fit(school)
+
+  entry = papers.sign_out else return right_marking(school, papers)
   codes = List.filled_by(school.periods(), period => {
     code = finding(school, papers, period).code
     if papers.ticks[period] and entry.settles(school, period) and code != :trip {
@@ -158,9 +297,10 @@ fn trusting_ticks(school: School, papers: Papers, entry: SignOut) -> Marking {
 
 // Each absence is marked as if the child had never signed back in, so a contact accounts for them
 // all.
-fn as_if_still_out(school: School, papers: Papers, entry: SignOut) -> Marking {
+fn as_if_still_out(school: School, papers: Papers) -> Marking {
   require papers.fit(school)
 
+  entry = papers.sign_out else return right_marking(school, papers)
   still_out = Papers { ..papers, sign_out: SignOut { ..entry, back: none } }
   codes = List.filled_by(school.periods(), period => {
     code = finding(school, papers, period).code
@@ -171,72 +311,10 @@ fn as_if_still_out(school: School, papers: Papers, entry: SignOut) -> Marking {
   Marking { call: if is_alarm { :alarm } else { ordinary_call(school, papers, codes) }, codes }
 }
 
-// Most mistakes amount to applying the right rules to papers that say something else.
-pub fn misread(mistake: Mistake, school: School, papers: Papers) -> Papers {
-  require can_misread(mistake, school, papers)
-  claim never panics
-
-  var seen = papers
-  match mistake {
-    :roll_beats_slip => seen.slip = none
-    :roll_beats_trip => seen.trip = none
-    :list_is_head_count => if edit seen.trip is some(trip) { trip.is_counted = true }
-    :any_slip_is_late | :register_never_closes => if papers.slip is some(stamp) {
-      seen.slip = misread_stamp(mistake, school, stamp)
-    }
-    :note_beats_roll => if papers.note is some(note) {
-      misread_rolls(school, note, edit seen.ticks)
-    }
-    else => if edit seen.note is some(note) { misread_note(mistake, school, papers, edit note) }
+fn with_contact_signing(take papers: Papers) -> Papers {
+  if edit papers.sign_out is some(entry) and not entry.signed_by.is_contact {
+    entry.signed_by = :parent
   }
 
-  if edit seen.sign_out is some(entry) { misread_entry(mistake, school, edit entry) }
-  seen
-}
-
-fn misread_rolls(school: School, note: Note, edit ticks: List<Bool>) {
-  require ticks.size == school.periods()
-  claim ticks.size == school.periods()
-  claim every period, tick in ticks {
-    tick == ((old ticks)[period] and not note.span.covers(school, period))
-  }
-
-  for period in 0..school.periods() {
-    if note.span.covers(school, period) { ticks[period] = false }
-  }
-}
-
-fn misread_stamp(mistake: Mistake, school: School, stamp: Minute) -> Minute {
-  bell = school.bells.first_where(hours => stamp < hours.to) else return stamp
-  if mistake == :any_slip_is_late {
-    max(stamp, bell.from + school.grace + 1)
-  } else {
-    min(stamp, bell.from + school.closes_after)
-  }
-}
-
-fn misread_entry(mistake: Mistake, school: School, edit entry: SignOut) {
-  match mistake {
-    :any_slip_is_late | :register_never_closes => if entry.back is some(back) {
-      entry.back = misread_stamp(mistake, school, back)
-    }
-    :any_reason_will_do => entry.reason = :illness
-    :any_adult_will_do if not entry.signed_by.is_contact => entry.signed_by = :parent
-    else => {}
-  }
-}
-
-fn misread_note(mistake: Mistake, school: School, papers: Papers, edit note: Note) {
-  days_with_weekends = with_weekends(note.received) - with_weekends(papers.day)
-  match mistake {
-    :note_covers_day if note.span is :between(_) => note.span = :all_day
-    :half_is_whole if note.span is :morning | :afternoon => note.span = :all_day
-    :half_ends_at_noon => note.span = split_at_noon(school, note.span)
-    :any_reason_will_do => note.reason = :illness
-    :deadline_ignored => note.received = papers.day
-    :weekends_count if days_with_weekends > school.note_days => {
-      note.received = papers.day + school.note_days + 1
-    }
-    else => {}
-  }
+  papers
 }
