@@ -61,10 +61,10 @@ fn fresh_pair(edit make: Inventor, mistake: Mistake, seen: [Papers]) -> Pair {
   claim keeps_to_book(mistake, make.school, result)
   claim never panics
 
-  var pair = twins.invent(edit make, mistake)
+  var pair = scenes.propose(edit make, mistake)
   for _ in 0..most_redraws {
     if not seen.has(pair.trap) and not seen.has(pair.plain) { break }
-    other = twins.invent(edit make, mistake)
+    other = scenes.propose(edit make, mistake)
     if not seen.has(other.trap) { pair = other }
   }
 
@@ -104,7 +104,7 @@ pub fn deal_register(edit make: Inventor, stage: Stage, wanted: [Mistake]) -> Ro
     invariant make.school == old make.school
     invariant every papers in bundles { suits(stage, make.school, papers) }
 
-    trap = twins.invent(edit make, mistake).trap
+    trap = scenes.propose(edit make, mistake).trap
     busier = with_another_paper(edit make, stage, trap)
     bundles.push(if is_trap_for(mistake, make.school, busier) { busier } else { trap })
   }
@@ -125,7 +125,7 @@ pub fn deal_register(edit make: Inventor, stage: Stage, wanted: [Mistake]) -> Ro
     invariant every papers in bundles { suits(stage, make.school, papers) }
     invariant if stage == :sign_outs { fills_the_book(bundles) }
 
-    pair = twins.invent(edit make, mistake)
+    pair = scenes.propose(edit make, mistake)
     is_trap = not aimed_at.has(mistake) and make.rng.chance(0.5)
     bundles.push(with_another_paper(edit make, stage, if is_trap { pair.trap } else { pair.plain }))
   }

@@ -1,9 +1,8 @@
 // Twin cases differ in one fact, and a mistaken rule gets one of them right and the other wrong.
-import ./inventor { Inventor }
 import ./marking { right_marking }
 import ./mistakes { Mistake, can_misread, mistaken_marking }
 import ./papers { Papers }
-import ./scenes { Pair, keeps_to_book }
+import ./scenes { Pair }
 import ./school { School }
 
 // One thing that the papers say. `note`, `trip` and `sign_out` are whether there's such a paper at
@@ -157,15 +156,4 @@ pub fn are_twins(mistake: Mistake, school: School, pair: Pair) -> Bool {
     and right_marking(school, pair.plain) != right_marking(school, pair.trap)
     and is_trap_for(mistake, school, pair.trap)
     and not is_trap_for(mistake, school, pair.plain)
-}
-
-pub fn invent(edit make: Inventor, mistake: Mistake) -> Pair {
-  proved require mistake.matters_at(make.school)
-  claim never panics
-  claim are_twins(mistake, make.school, result)
-  claim keeps_to_book(mistake, make.school, result)
-
-  pair = scenes.propose(edit make, mistake)
-  if not are_twins(mistake, make.school, pair) { panic("these twins don't test their rule") }
-  pair
 }

@@ -1,5 +1,6 @@
 import ./calendar { Today, at }
 import ./helpers { noted, random_school, rolls, signed_out, sprawling_school }
+import ./inventor { Inventor }
 import ./school { larkfield }
 
 test "each fact that differs is listed" {
