@@ -18,23 +18,14 @@ fn instruction(progress: Course) -> Text {
     return "It's back from the head clerk. Choose a name to see what their papers prove."
   }
 
-  if round.retries > 0 {
-    return "You've seen the corrections, so this try is only practice. Errors still count against you."
+  match (round.aid(), round.kind) {
+    (none, :register) => introduction(progress.stage, round.school.spans_noon())
+    (none, :twins(_)) => "Their papers differ in just one fact. Mark both correctly without a hint, and the rule counts as learned."
+    (some(:hint), :register) => "You've asked for a hint, so this register is only practice. Failing it still counts against you."
+    (some(:hint), :twins(_)) => "You've asked for a hint, so this pair is only practice."
+    (some(:corrections), _) =>
+      "You've seen the corrections, so this try is only practice. Errors still count against you."
   }
-
-  if round.kind == :register {
-    if round.hints.is_empty() {
-      return introduction(progress.stage, round.school.spans_noon())
-    }
-
-    return "You've asked for a hint, so this register is only practice. Failing it still counts against you."
-  }
-
-  if not round.hints.is_empty() {
-    return "You've asked for a hint, so this pair is only practice."
-  }
-
-  "Their papers differ in just one fact. Mark both correctly without a hint, and the rule counts as learned."
 }
 
 pub view Briefing(progress: Course) {

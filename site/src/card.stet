@@ -56,11 +56,11 @@ pub spec fn keeps_confusions(before: Card, after: Card) -> Bool {
 
 // Twins that settle nothing leave a confusion as it was, and a hint doesn't cost a star.
 table standing_after(before: Standing, outcome: Verdict) -> Standing {
-  _                        | :learned            => :learned
-  _                        | :confirmed          => :confirmed
-  :confirmed or :suspected | :helped or :muddled => before
-  :learned                 | :helped             => :learned
-  _                        | :helped or :muddled => :unsettled
+  _                        | :learned               => :learned
+  _                        | :confirmed             => :confirmed
+  :confirmed or :suspected | :helped(_) or :muddled => before
+  :learned                 | :helped(_)             => :learned
+  _                        | :helped(_) or :muddled => :unsettled
 }
 
 // Writes up a round that's been handed in, whose errors point to these `suspects`.

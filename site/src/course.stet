@@ -341,7 +341,7 @@ pub fn Course.hand_in(edit self) {
 // Only a register counts. Failing one cancels the pass, and it takes an unaided one to give it.
 fn holds_pass_after(round: Round, held_pass: Bool) -> Bool {
   if round.kind != :register { return held_pass }
-  round.passes() and (held_pass or not round.is_practice())
+  round.passes() and (held_pass or round.aid() is none)
 }
 
 // Opens the round again, if it has come back with a wrong line.

@@ -2,7 +2,7 @@
 import ./marking { Code }
 import ./mistakes { Mistake, Stage, mistaken_marking, syllabus }
 import ./papers { Papers }
-import ./round { Entry, Round, Spot, is_unaided }
+import ./round { Aid, Entry, Round, Spot, is_unaided }
 import ./twins { is_trap_for }
 
 // `explains` are the wrong boxes in which the clerk wrote just what the mistaken rule would.
@@ -140,13 +140,13 @@ fn is_marked_by(round: Round, mistake: Mistake) -> Bool {
 
 // How a pair of twins came out. `confirmed` means that the clerk got the plain twin right, that
 // this mistaken rule best explains their errors on the other, and that no other fits every box.
-pub type Verdict = learned | helped | confirmed | muddled
+pub type Verdict = learned | helped(Aid) | confirmed | muddled
 
 pub fn verdict(round: Round, mistake: Mistake) -> Verdict {
   require round.kind == :twins(mistake)
   spec are_both_right = round.is_right(0) and round.is_right(1)
   claim (result == :learned) == (are_both_right and is_unaided(round))
-  claim (result == :helped) == (are_both_right and not is_unaided(round))
+  claim (result is :helped(_)) == (are_both_right and not is_unaided(round))
 
   // A clerk who marks both twins by one mistaken rule is never told that they hold another.
   claim every held: Mistake {
@@ -154,7 +154,7 @@ pub fn verdict(round: Round, mistake: Mistake) -> Verdict {
   }
 
   if round.is_right(0) and round.is_right(1) {
-    return if round.is_practice() { :helped } else { :learned }
+    return if round.aid() is some(aid) { :helped(aid) } else { :learned }
   }
 
   plain = if is_trap_for(mistake, round.school, round.cases[0].papers) { 1 } else { 0 }

@@ -100,7 +100,8 @@ test "each way that twins can come out" {
     answered([noted("xxxxxx", :all_day), dentist()], [plain, trap], :twins(:note_covers_day))
   expect verdict(round, :note_covers_day) == expected
   round.take_hint(Spot { line: 0, column: 0 })
-  expect verdict(round, :note_covers_day) == if expected == :learned { :helped } else { expected }
+  expect verdict(round, :note_covers_day)
+    == if expected == :learned { :helped(:hint) } else { expected }
 }
 
 test "twins don't confirm a rule when another explains more" {

@@ -5,7 +5,7 @@ import ./course { Course }
 import ./diagnosis { verdict }
 import ./lessons
 import ./mistakes { Mistake }
-import ./round { Round, pass_percent }
+import ./round { Aid, Round, pass_percent }
 
 pub view Remarks(progress: Course, on.next, on.try_again) {
   <section class="remarks" aria-label="Red pen" tabindex="-1" autofocus>
@@ -60,13 +60,14 @@ view Result(round: Round) {
       "No adult can account for {overlooked.join(" or ")}, and you didn't raise the alarm. That alone fails the round."
     </p>
   }
-  if round.kind == :register and round.passes() {
-    if round.retries > 0 {
-      <p>"You'd seen the corrections, so this try is only practice."</p>
-    } else if not round.hints.is_empty() {
-      <p>"You had a hint, so this register is only practice."</p>
-    }
+  if round.kind == :register and round.passes() and round.aid() is some(aid) {
+    <p>{on_aided_register(aid)}</p>
   }
+}
+
+table on_aided_register(aid: Aid) -> Str {
+  :hint        => "You had a hint, so this register is only practice."
+  :corrections => "You'd seen the corrections, so this try is only practice."
 }
 
 view Hunches(progress: Course) {
@@ -102,10 +103,7 @@ view Lesson(round: Round, mistake: Mistake) {
   <p class="finding">
     match verdict(round, mistake) {
       :learned => "Both right, and no hints. I'm marking this rule as learned."
-      :helped
-        if round.retries
-          > 0 => "Both right, but you'd seen the corrections, so this pair doesn't count toward learning the rule."
-      :helped => "Both right, but with a hint, so this pair doesn't count toward learning the rule."
+      :helped(aid) => "{on_aided_twins(aid)}"
       :confirmed => "So you do think that {lessons.belief(mistake)}. It will come round again."
       :muddled => "These errors don't settle the rule that I was testing. It will come round again."
     }
@@ -114,4 +112,9 @@ view Lesson(round: Round, mistake: Mistake) {
   <p class="lesson">
     <u>"{lessons.title(mistake)}."</u> " {lessons.lesson(mistake, round.school)}"
   </p>
+}
+
+table on_aided_twins(aid: Aid) -> Str {
+  :hint        => "Both right, but with a hint, so this pair doesn't count toward learning the rule."
+  :corrections => "Both right, but you'd seen the corrections, so this pair doesn't count toward learning the rule."
 }

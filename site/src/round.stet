@@ -154,8 +154,14 @@ pub fn Round.take_hint(edit self, spot: Spot) {
   if not @is_handed_in and not @hints.has(spot) { @hints.push(spot) }
 }
 
-// A clerk who has had a hint, or has seen the corrections, can't earn a star or the pass with it.
-pub fn Round.is_practice(self) -> Bool { not @hints.is_empty() or @retries > 0 }
+// Help that keeps a round from earning a star or the pass. The screens say "only practice".
+pub type Aid = hint | corrections
+
+// The corrections give away more than any hint, so they're the reason if the clerk has had both.
+pub fn Round.aid(self) -> Aid? {
+  if @retries > 0 { return :corrections }
+  if @hints.is_empty() { none } else { :hint }
+}
 
 pub fn Round.is_blank(self, spot: Spot) -> Bool { @written_at(spot) is none }
 
