@@ -65,6 +65,9 @@ table standing_after(before: Standing, outcome: Verdict) -> Standing {
 
 // Writes up a round that's been handed in, whose errors point to these `suspects`.
 pub fn Card.record(edit self, round: Round, suspects: [Mistake]) {
+  claim every mistake in suspects { @is_in_doubt(mistake) or earns(round, mistake) }
+  claim if round.kind == :register and suspects.is_empty() { identical(self, old self) }
+
   for at, mistake in suspects {
     invariant learns_nothing(old self, self) and keeps_confusions(old self, self)
     invariant every earlier in suspects[..at] { @is_in_doubt(earlier) }

@@ -334,6 +334,12 @@ pub fn Course.hand_in(edit self) {
   proof blame_falls_somewhere(@round, hunches)
   suspects = hunches.map(it => it.mistake)
   @card.record(@round, suspects)
+
+  // The confusion is the rule that these twins confirmed, or else the first suspect.
+  prove if suspects.first() is some(first) {
+    @card.is_in_doubt(first) and syllabus(@round.school, @stage).has(first)
+  }
+
   @has_passed_register = holds_pass_after(@round, @has_passed_register)
   @due = schedule.after_hand_in(self, suspects)
 }

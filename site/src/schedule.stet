@@ -1,7 +1,7 @@
 // Which rules' twins are due before the next register, and in what order.
 import ./card { Card }
 import ./course { Course }
-import ./mistakes { Mistake }
+import ./mistakes { Mistake, syllabus }
 
 // No more pairs than this follow a register, counting the missing child's.
 const most_pairs = 3
@@ -17,6 +17,29 @@ const least_pairs = 2
 // 4. spot checks of rules that aren't learned yet.
 // A later try that raises no suspicion keeps what was due, in place of 2 to 4.
 pub fn after_hand_in(course: Course, suspects: [Mistake]) -> List<Mistake> {
+  claim every mistake in result {
+    course.due.has(mistake)
+      or suspects.has(mistake)
+      or syllabus(course.round.school, course.stage).has(mistake)
+  }
+
+  claim if course.round.kind is :twins(tested) {
+    every mistake: Mistake {
+      result.has(mistake) == (course.due.has(mistake) and mistake != tested)
+    }
+  }
+
+  claim if course.round.kind == :register and course.card.is_in_doubt(:missing_can_wait) {
+    result.first() == :missing_can_wait
+  }
+
+  claim if course.round.kind == :register {
+    (course.round.retries > 0 and suspects.is_empty() and result == course.due)
+      or (result.size <= 3 and every mistake in syllabus(course.round.school, course.stage) {
+        course.card.has_learned(mistake) or not result.is_empty()
+      })
+  }
+
   if course.round.kind is :twins(tested) { return course.due.filter(it => it != tested) }
 
   others = if course.round.retries == 0 {
@@ -47,6 +70,8 @@ fn with_spot_checks(take suspects: List<Mistake>, unlearned: [Mistake]) -> List<
 
 // Overlooking a child is the worst error, so it doesn't matter which round cast the doubt.
 pub fn missing_child_first(others: [Mistake], card: Card) -> List<Mistake> {
+  claim every mistake in result { others.has(mistake) or mistake == :missing_can_wait }
+
   if not card.is_in_doubt(:missing_can_wait) { return others }
   var due = others.filter(it => it != :missing_can_wait)
   due.insert(0, :missing_can_wait)

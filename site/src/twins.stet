@@ -150,6 +150,9 @@ pub proof fn dropped_mistakes_are_harmless(mistake: Mistake, school: School, pap
 pub fn are_twins(mistake: Mistake, school: School, pair: Pair) -> Bool {
   claim never panics
 
+  // The dealer's proofs need this, since they rest on a call that's claimed but never run.
+  claim terminates
+
   can_misread(mistake, school, pair.plain)
     and can_misread(mistake, school, pair.trap)
     and differences(pair.plain, pair.trap).size == 1
