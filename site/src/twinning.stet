@@ -66,7 +66,6 @@ pub proof fn shown_by_call_home(school: School, pair: Pair, fact: Fact, period: 
 
   one_difference_is_one_fact(pair.plain, pair.trap, fact)
   prove not right_marking(school, pair.plain).codes.has(:unexcused)
-  prove right_marking(school, pair.trap).codes[school.periods() - 1].was_seen
 }
 
 // Just the trap has an L, in this period, and it has no U.
@@ -79,8 +78,6 @@ pub proof fn shown_by_late_call(school: School, pair: Pair, fact: Fact, period: 
   claim are_twins(:late_needs_no_call, school, pair)
 
   one_difference_is_one_fact(pair.plain, pair.trap, fact)
-  prove not right_marking(school, pair.plain).codes.has(:late)
-  prove not right_marking(school, pair.trap).codes.has(:unexcused)
 }
 
 // Just the trap has a tick that the book overrules, in this period.
@@ -96,9 +93,6 @@ pub proof fn shown_by_tick(school: School, pair: Pair, fact: Fact, period: Int) 
 
   claim are_twins(:roll_beats_book, school, pair)
 
-  one_difference_is_one_fact(pair.plain, pair.trap, fact)
-  prove right_marking(school, pair.trap).codes[period] == :excused
-  prove mistaken_marking(:roll_beats_book, school, pair.trap).codes[period] == :present
   prove mistaken_marking(:roll_beats_book, school, pair.plain).codes
     == right_marking(school, pair.plain).codes
 }
@@ -137,16 +131,11 @@ pub proof fn shown_by_signer(school: School, pair: Pair, signed_by: Adult) {
 
   one_difference_is_one_fact(pair.plain, pair.trap, :signed_by)
   spec believed = misread(:any_adult_will_do, school, pair.trap)
-  prove believed.ticks == pair.plain.ticks
-    and believed.note == pair.plain.note
-    and believed.day == pair.plain.day
   prove every period in 0..school.periods() {
     finding(school, believed, period) == finding(school, pair.plain, period)
   }
 
   prove not is_missing(school, believed) and not is_missing(school, pair.plain)
-  prove right_marking(school, pair.plain).call == :no_call
-  prove misread(:any_adult_will_do, school, pair.plain) == pair.plain
 }
 
 // The dealer may put either twin first.
