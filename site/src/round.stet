@@ -163,7 +163,12 @@ pub fn Round.aid(self) -> Aid? {
   if @hints.is_empty() { none } else { :hint }
 }
 
-pub fn Round.is_blank(self, spot: Spot) -> Bool { @written_at(spot) is none }
+pub fn Round.is_blank(self, spot: Spot) -> Bool {
+  match @box_at(spot) {
+    :period(period) => @entries[spot.line].codes[period] is none
+    :call => @entries[spot.line].call is none
+  }
+}
 
 pub fn Round.blanks(self) -> Int { @entries.sum(entry => entry.blanks()) }
 
