@@ -1,9 +1,27 @@
 import test_tabs { css, open_tab, wait }
 import ./clerk {
-  first_answers, first_answers_but, hand_in, red_ink, type_lines, work_round, written,
+  first_answers, first_answers_but, hand_in, note_rule, red_ink, standing, type_lines, work_round,
+  written,
 }
 
 with test_tabs
+
+test "README.md's example runs as shown" {
+  tab = open_tab("/")
+  hand_in(tab, ["eeeeepn", "eeeeeen", "puuuuua", "lpppppn", "pppuupc"])
+  expect tab.texts(css(".score, .verdict, .remarks > p")) == [
+    "4 of 5 lines right. You need 4.",
+    "Failed",
+    "No adult can account for Nia Ito, and you didn't raise the alarm. That alone fails the round.",
+    "From how you marked Nia, I suspect you think that a note for an appointment excuses the whole day.",
+    "It may have been a one-off. Twin cases will tell me.",
+  ]
+  expect tab.texts(css(".note .span, .note .reason"))
+    == ["from 8:55 to 10:30", "to see the dentist"]
+  tab.click("Next: twin cases")
+  work_round(tab)
+  expect standing(tab, note_rule) == "Learned"
+}
 
 test "choosing a pupil opens their papers" {
   tab = open_tab("/")
